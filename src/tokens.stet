@@ -1,0 +1,193 @@
+// Splits a message into numbers, known words and everything else.
+//
+// Korean runs its words together, and its number words are also ordinary syllables. So a run of
+// letters is only taken apart if all of it is known: 보증금은천만원 is, and 천호동 isn't.
+import unicode
+import ./numerals { Numeral }
+import ./vocabulary { Vocabulary, Word }
+
+pub type Kind =
+  | number(Numeral?)  // A malformed one holds none.
+  | word(Word)
+  | unknown
+  | mark
+
+// `gap` is the white space before the token.
+pub data Token { gap: Text, text: Text, kind: Kind }
+
+// Part of a number, or a whole token.
+type Piece { end: Int, kind: Kind }
+
+type Script = latin | other_letter | digit | not_word
+
+fn script(c: Char) -> Script {
+  if c is 'a'..='z' | 'A'..='Z' { return :latin }
+  if c is '0'..='9' { return :digit }
+  if unicode.is_letter(c) { :other_letter } else { :not_word }
+}
+
+fn is_numeric(c: Char) -> Bool {
+  c is '0'..='9' or numerals.is_unit_word(c) or numerals.digit_word(c) is not none
+}
+
+type Splitter {
+  chars: List<Char>,
+  follows_digits: List<Bool>,  // For each position, whether a number such as 65 or 65만 ends there
+  known: List<Piece?>,         // The known piece at each position, if the rest of its run is known
+}
+
+// The text has a space on either side.
+fn Splitter.char(self, at: Int) -> Char { @chars.get(at) else ' ' }
+
+fn Splitter.is_break(self, at: Int) -> Bool {
+  script(@char(at)) == :not_word or script(@char(at)) != script(@char(at - 1))
+}
+
+fn Splitter.can_end_at(self, at: Int) -> Bool { @is_break(at) or @known[at] is not none }
+
+fn Splitter.is_number_word(self, at: Int) -> Bool {
+  before = @char(at - 1)
+  c = @char(at)
+  after = @char(at + 1)
+
+  // 만 also means "only", and 이 is also a particle.
+  if c == '만' {
+    return is_numeric(before) or is_numeric(after) or after == '원'
+  }
+
+  if numerals.is_unit_word(c) { return true }
+  digit = numerals.digit_word(c) else return false
+  if numerals.is_unit_word(after) { return true }
+  if numerals.is_unit_word(before) { return c != '이' or before is '십' | '백' }
+
+  // 칠평 is an area, but 삼평 and 사평 are places.
+  after == '평' and digit >= 5
+}
+
+fn Splitter.word_fits(self, word: Word, at: Int, end: Int) -> Bool {
+  if word is not (:counter(_) | :won) { return @can_end_at(end) }
+  if @follows_digits[at] { return script(@char(at)) != :latin or @is_break(end) }
+  (@is_break(at) or is_numeric(@char(at - 1))) and @can_end_at(end)
+}
+
+// Needs `known` to be filled in for every later position.
+fn Splitter.find_known(self, at: Int, vocabulary: Vocabulary) -> Piece? {
+  longest = vocabulary.matches(@chars[at..])
+    .filter(((size, word)) => @word_fits(word, at, at + size))
+    .last()
+  if longest is some((size, word)) and (size > 1 or not @is_number_word(at)) {
+    return Piece { end: at + size, kind: :word(word) }
+  }
+
+  if not (@is_number_word(at) and @can_end_at(at + 1)) { return none }
+  Piece { end: at + 1, kind: :number(none) }
+}
+
+fn Splitter.new(text: Str, vocabulary: Vocabulary) -> Splitter {
+  chars = text.char_list()
+  var follows_digits: List<Bool> = [false]
+  for at, c in chars {
+    follows_digits.push(c.is_digit() or (follows_digits[at] and is_numeric(c)))
+  }
+
+  known = List<Piece?>.filled(chars.size, none)
+  var splitter = Splitter { chars, follows_digits, known }
+  for at in reverse 0..splitter.chars.size {
+    splitter.known[at] = splitter.find_known(at, vocabulary)
+  }
+
+  splitter
+}
+
+fn Splitter.digits_end(self, from: Int) -> Int {
+  var at = from
+  loop {
+    while @char(at).is_digit() { at += 1 }
+    var digits_after = 0
+    while @char(at + 1 + digits_after).is_digit() { digits_after += 1 }
+    is_inside = match @char(at) {
+      '.' => digits_after > 0
+      ',' => digits_after == 3
+      else => false
+    }
+
+    if not is_inside { return at }
+    at += 1
+  }
+}
+
+// An unknown word stops short of a label that ends its run, as in 망원동전세.
+fn Splitter.unknown_end(self, from: Int) -> Int {
+  var at = from + 1
+  while not @is_break(at) {
+    if @known[at] is some(piece)
+        and piece.end - at > 1
+        and piece.kind is :word(:label(_) | :neutral) {
+      break
+    }
+
+    at += 1
+  }
+
+  at
+}
+
+fn Splitter.is_link(self, at: Int) -> Bool {
+  ["http://", "https://", "www."].any(start => {
+    @char(at) is 'h' | 'w' and @text(at, min(at + start.size, @chars.size)) == start
+  })
+}
+
+fn Splitter.piece(self, at: Int) -> Piece {
+  if @is_link(at) {
+    size = @chars[at..].find_where(c => c.is_space()) else @chars.size - at
+    return Piece { end: at + size, kind: :unknown }
+  }
+
+  if @known[at] is some(piece) { return piece }
+  match script(@char(at)) {
+    :digit => Piece { end: @digits_end(at), kind: :number(none) }
+    :latin | :other_letter => Piece { end: @unknown_end(at), kind: :unknown }
+    :not_word => Piece { end: at + 1, kind: :mark }
+  }
+}
+
+fn Splitter.text(self, from: Int, to: Int) -> Text {
+  var text = ""
+  for c in @chars[from..to] { text.push_char(c) }
+  text
+}
+
+// White space at the end of the text is dropped.
+pub fn split(text: Str, vocabulary: Vocabulary) -> List<Token> {
+  splitter = Splitter(text, vocabulary)
+  var tokens = List<Token>(), gap_start = 0, at = 0
+  while at < splitter.chars.size {
+    if splitter.char(at).is_space() {
+      at += 1
+      continue
+    }
+
+    var piece = splitter.piece(at)
+    if piece.kind is :number(_) {
+      while piece.end < splitter.chars.size {
+        next = splitter.piece(piece.end)
+        if next.kind is not :number(_) { break }
+        piece.end = next.end
+      }
+
+      piece.kind = :number(numerals.read(splitter.text(at, piece.end)))
+    }
+
+    tokens.push(Token {
+      gap: splitter.text(gap_start, at),
+      text: splitter.text(at, piece.end),
+      kind: piece.kind,
+    })
+
+    at = piece.end
+    gap_start = at
+  }
+
+  tokens
+}

@@ -1,0 +1,77 @@
+// The standard words that give the numbers around them a meaning.
+import ./money { Role }
+
+pub type Counter = floor | day | pyeong | square_meter | other
+
+pub type Word =
+  | label(Role)
+  | month  // 월 is a month in 3월, and a monthly sum in 월 65.
+  | won
+  | counter(Counter)  // The number before it isn't money.
+  | at                // 에, as in 1000에 65
+  | particle
+  | filler   // It may stand between a label and its amount.
+  | neutral  // It's listed so that a label inside it isn't mistaken for one.
+
+// Spellings are separated by commas, and a space in one may be left out.
+const standard: List<(Word, Text)> = [
+  (:label(:deposit), "보증금,월세 보증금,임대 보증금"),
+  (:label(:lease), "전세,전세가,전세금,전세 보증금,올전세"),
+  (:label(:rent), "월세,월차임,차임,임대료,월 임대료"),
+  (:label(:fee), "관리비,월 관리비,공용 관리비"),
+  (:label(:other_sum), "매매,매매가,시세,공시가,융자,융자금,근저당,대출,전세 대출,전세 자금 대출"),
+  (:label(:other_sum), "권리금,계약금,가계약금,잔금,예치금"),
+  (:label(:other_charge), "주차비,주차료,청소비,중개 보수,수수료,공과금"),
+  (:month, "월,매월"),
+  (:won, "원"),
+  (:counter(:floor), "층"),
+  (:counter(:day), "일"),
+  (:counter(:pyeong), "평,평형,py"),
+  (:counter(:square_meter), "㎡,m2,m²,제곱미터"),
+  (:counter(:other), "호,호선,동,번,번지,년,개월,주,시,분,개,명,인,대,실,회,세,세대,평대"),
+  (:counter(:other), "룸,베이,%,프로,미터,m,km,cm"),
+  (:at, "에"),
+  (:particle, "은,는,이,가,도,만,과,와,로,으로,에는,이고,이며,이요,이에요,예요,입니다,임"),
+  (:particle, "정도,선,짜리,이하,이상,내외"),
+  (:filler, "약,원룸,투룸,쓰리룸,아파트,빌라,오피스텔,주택,신축"),
+  (:neutral, "반전세,준전세,전월세,전세/월세,전세 월세,전세 또는 월세"),
+  (:neutral, "전세 가능,전세도 가능,전세 불가,전세 안됨,전세 x,전세 문의,전세 전환,전세 보증 보험"),
+]
+
+pub type Vocabulary {
+  words: Map<Text, Word> = Map(),
+  prefixes: Set<Text> = Set(),  // These let a search stop as soon as no word can match.
+}
+
+pub fn Vocabulary.new() -> Vocabulary {
+  var vocabulary = Vocabulary {}
+  for (word, spellings) in standard {
+    for spelling in spellings.split(',') { vocabulary.add(spelling, word) }
+  }
+
+  vocabulary
+}
+
+fn Vocabulary.add(edit self, spelling: Str, word: Word) {
+  for key in [spelling.lower_ascii(), spelling.lower_ascii().replace(" ", "")] {
+    var prefix = ""
+    for c in key.chars {
+      prefix.push_char(c)
+      @prefixes.add(prefix)
+    }
+
+    @words[key] = word
+  }
+}
+
+// Every word that `chars` begins with and its length in characters, from shortest to longest.
+pub fn Vocabulary.matches(self, chars: [Char]) -> List<(Int, Word)> {
+  var found = List<(Int, Word)>(), key = ""
+  for index, c in chars {
+    key.push_char(c.lower_ascii())
+    if not @prefixes.has(key) { break }
+    if @words.get(key) is some(word) { found.push((index + 1, word)) }
+  }
+
+  found
+}

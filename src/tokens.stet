@@ -191,3 +191,27 @@ pub fn split(text: Str, vocabulary: Vocabulary) -> List<Token> {
 
   tokens
 }
+
+// The tokens of one message. Looking past either end finds an empty mark.
+pub data Message { tokens: List<Token> }
+
+pub fn Message.kind(self, at: Int) -> Kind { @tokens.get(at)?.kind else :mark }
+
+pub fn Message.text(self, at: Int) -> Str {
+  if @tokens.get(at) is some(token) { token.text } else { "" }
+}
+
+// Whether the token touches the one before it.
+pub fn Message.is_attached(self, at: Int) -> Bool {
+  at > 0 and @tokens.get(at) is some(token) and token.gap.is_empty()
+}
+
+pub fn Message.written(self, from: Int, to: Int) -> Text {
+  var text = ""
+  for index, token in @tokens[from..to] {
+    if index > 0 { text.add(token.gap) }
+    text.add(token.text)
+  }
+
+  text
+}

@@ -1,0 +1,129 @@
+// Finds the numbers that were written together, as in 1억 5000/50 or 60~65.
+import ./money { Role, Won }
+import ./numerals { Numeral }
+import ./tokens { Message }
+import ./vocabulary { Counter }
+
+// One number with its 원, if it has one. `end` is the token after it.
+pub data Part { numeral: Numeral?, says_won: Bool, end: Int }
+
+pub type Joiner = slash | at | plus | range
+
+// What's attached to the end of a number.
+pub type Suffix = nothing | counter(Counter) | unknown_word
+
+// There's a joiner between each two parts.
+pub data Run { parts: List<Part>, joiners: List<Joiner> }
+
+// Floors, dates and areas are never written like this.
+pub fn Part.is_written_as_money(self) -> Bool {
+  @says_won or (@numeral is some(numeral) and numeral.has_words)
+}
+
+pub fn Part.won(self, role: Role) -> Won? {
+  numeral = try @numeral
+  if @says_won { money.stated(numeral) } else { money.implied(numeral, role) }
+}
+
+// The value of a part that's just a whole number in digits.
+pub fn Part.count(self) -> Int? {
+  if @is_written_as_money() { return none }
+  (try @numeral).whole()
+}
+
+pub fn Run.end(self) -> Int { @parts[@parts.size - 1].end }
+
+pub fn Run.first(self, count: Int) -> Run {
+  Run { parts: @parts[..count], joiners: @joiners[..count - 1] }
+}
+
+fn count_at(message: Message, at: Int) -> Int? {
+  :number(some(numeral)) = message.kind(at) else return none
+  numeral.whole()
+}
+
+// Whether the 월 at this position ends a month, as in 3월 15일. It doesn't in 관리비5월65.
+pub fn ends_month(message: Message, at: Int) -> Bool {
+  message.kind(at) is :word(:month)
+    and message.is_attached(at)
+    and count_at(message, at - 1) is some(1..=12)
+    and not (message.is_attached(at + 1) and count_at(message, at + 1) is some(32..))
+}
+
+// What follows the number that ends before the token at `end`.
+pub fn suffix(message: Message, end: Int) -> Suffix {
+  if ends_month(message, end) { return :counter(:other) }
+  match message.kind(end) {
+    :word(:counter(counter)) if message.is_attached(end) => :counter(counter)
+    :word(:counter(:pyeong)) => :counter(:pyeong)
+    :word(:counter(:square_meter)) => :counter(:square_meter)
+    :word(:counter(:floor))
+      if message.text(end + 1) != ":" and message.kind(end + 1) is not :number(_) =>
+        :counter(:floor)
+    :unknown if message.is_attached(end) => :unknown_word
+    else => :nothing
+  }
+}
+
+// Whether a number goes on after a space, as in 2억 5천, 6만 5천, 3천 5백 and 65 만원.
+fn goes_on(head: Str, tail: Str) -> Bool {
+  if tail.starts_with("만") or tail.starts_with("억") { return true }
+  if head.ends_with("만") { return tail.contains("천") }
+  if head.ends_with("천") { return tail.contains("백") }
+  if not head.ends_with("억") { return false }
+
+  // After 1억, a small number may be a rent, and an odd one may be a room's.
+  numeral = numerals.read(tail.trim_suffix("만")) else return false
+  numeral.whole() is some(man) and man >= 500 and (man % 10 == 0 or not tail.is_ascii())
+}
+
+fn read_part(message: Message, from: Int) -> Part? {
+  :number(first) = message.kind(from) else return none
+  var numeral = first, text = Text(message.text(from)), end = from + 1
+  while message.kind(end) is :number(_) or (message.text(end) == "만" and numeral is not none) {
+    if not goes_on(text, message.text(end)) or suffix(message, end + 1) is :counter(_) { break }
+    numeral = numerals.read(text + message.text(end)) else break
+    text.add(message.text(end))
+    end += 1
+  }
+
+  says_won = message.kind(end) is :word(:won)
+  Part { numeral, says_won, end: if says_won { end + 1 } else { end } }
+}
+
+fn is_tight(message: Message, at: Int) -> Bool {
+  message.is_attached(at) and message.is_attached(at + 1)
+}
+
+// The joiner, if any, between a run and the part that comes one token after it.
+fn joiner(message: Message, run: Run, next: Part) -> Joiner? {
+  at = run.end()
+  if message.kind(at) is :word(:at) {
+    return if run.parts.size == 1 and suffix(message, next.end) == :nothing { :at } else { none }
+  }
+
+  match message.text(at) {
+    "~" | "∼" | "〜" => :range
+    "-" | "–" if is_tight(message, at) => :range
+    "+" => :plus
+    "/" if is_tight(message, at) => :slash
+    "/" => {
+      // A slash with spaces binds less than one without, as in 1000/65 / 3/5층.
+      before_is_tight = run.parts.size > 1 and is_tight(message, run.parts[0].end)
+      after_is_tight = message.text(next.end) == "/" and is_tight(message, next.end)
+      if before_is_tight or after_is_tight { none } else { :slash }
+    }
+    else => none
+  }
+}
+
+// The run that begins at a token, or none if that isn't a number.
+pub fn read(message: Message, from: Int) -> Run? {
+  var run = Run { parts: [try read_part(message, from)], joiners: [] }
+  while read_part(message, run.end() + 1) is some(next) {
+    run.joiners.push(joiner(message, run, next) else break)
+    run.parts.push(next)
+  }
+
+  run
+}

@@ -65,6 +65,9 @@ fn read_digits(text: Str) -> Exact? {
   whole = try whole_text.replace(",", "").parse_digits(10)
   decimals = fraction_text else "0"
   if not (1 <= decimals.size <= decimal_places) { return none }
+
+  // The point in 650.000 is likely a slip for a comma.
+  if decimals.size == 3 and decimals.ends_with("0") { return none }
   fraction = try decimals.pad_end(decimal_places, '0').parse_digits(10)
   Exact.of(i128(whole) * one + i128(fraction))
 }

@@ -1,0 +1,54 @@
+// The parts of a message once they've been understood, and how each is rewritten.
+import unicode
+import ./money { Role, Won }
+import ./vocabulary { Word }
+
+// Why something was left as it was written.
+pub table Doubt | reason: Str {
+  amount        | "금액이나 단위가 분명하지 않음"
+  pair          | "가격인지 층이나 날짜인지 알 수 없음"
+  range         | "범위로 적혀 있어 하나로 정할 수 없음"
+}
+
+pub type Meaning = text | word(Word) | amount(Role, Won) | doubt(Doubt)
+
+// `gap` is the white space before the phrase.
+pub data Phrase { gap: Text, written: Text, meaning: Meaning }
+
+pub fn Phrase.rewritten(self) -> Text {
+  // What's in doubt stays as it was written, with a flag.
+  claim if @meaning is :doubt(_) { result == "{@written}[확인]" }
+  claim if @meaning is :text | :word(_) { result == @written }
+
+  match @meaning {
+    :text | :word(_) => @written
+    :amount(_, won) => money.show(won)
+    :doubt(_) => "{@written}[확인]"
+  }
+}
+
+// Whether two phrases that touch need a space once they're rewritten, as in 보증금1000월세65.
+fn needs_space(before: Phrase, after: Phrase) -> Bool {
+  if before.meaning is :text | :word(_) {
+    return after.meaning is not (:text | :word(_))
+      and before.written.char_list().last() is some(c)
+      and Int(c) > 127
+      and unicode.is_letter(c)
+  }
+
+  after.meaning is :word(word) and word is not (:particle | :at)
+}
+
+pub fn rewrite(phrases: [Phrase]) -> Text {
+  var text = ""
+  for index, phrase in phrases {
+    text.add(phrase.gap)
+    if index > 0 and phrase.gap.is_empty() and needs_space(phrases[index - 1], phrase) {
+      text.add(" ")
+    }
+
+    text.add(phrase.rewritten())
+  }
+
+  text
+}

@@ -1,5 +1,6 @@
 // What the words beside a number say about it.
 import ./money { Role }
+import ./pairs { Cue }
 import ./runs
 import ./tokens { Message }
 
@@ -16,6 +17,13 @@ pub fn word_before(message: Message, at: Int) -> Int {
   before
 }
 
+// The position of the first token from this one on that isn't filler.
+fn word_from(message: Message, at: Int) -> Int {
+  var next = at
+  while is_filler(message, next) { next += 1 }
+  next
+}
+
 // Whether an unknown word names a charge, as 경비비 and 사용료 do.
 fn names_charge(message: Message, at: Int) -> Bool {
   message.kind(at) is :unknown
@@ -26,6 +34,7 @@ fn names_charge(message: Message, at: Int) -> Bool {
 pub fn label(message: Message, at: Int) -> Role? {
   before = word_before(message, at)
   if message.kind(before) is :word(:label(role)) { return role }
+  if message.kind(before) is :word(:price_heading) { return :deposit }
   if message.kind(before) is not :word(:month) or runs.ends_month(message, before) { return none }
 
   // 월 65 is a rent, unless the word before it names something else that's paid by the month.
@@ -46,9 +55,7 @@ pub fn label_after(message: Message, end: Int) -> Role? {
   }
 
   if message.kind(end) is not :word(:label(:lease)) { return none }
-  var next = end + 1
-  while is_filler(message, next) { next += 1 }
-  if is_bare_number(message, next) { none } else { :lease }
+  if is_bare_number(message, word_from(message, end + 1)) { none } else { :lease }
 }
 
 // Whether a number stands here with nothing after it to say what it counts.
@@ -62,4 +69,59 @@ pub fn is_adjustment(message: Message, end: Int) -> Bool {
   [
     "추가", "인상", "인하", "차감", "할인", "증액", "감액", "올리", "올릴", "올림", "내리", "내림",
   ].any(start => message.text(end).starts_with(start))
+}
+
+// Whether the tokens from this one on could be a month and a day, as 3/15 could.
+fn is_month_and_day(message: Message, at: Int) -> Bool {
+  runs.count_at(message, at) is some(1..=12)
+    and message.text(at + 1) == "/"
+    and runs.count_at(message, at + 2) is some(1..=31)
+    and runs.suffix(message, at + 3) != :counter(:floor)
+}
+
+// Whether the date label at this position already has a date before it, as in 즉시 입주.
+fn has_date_before(message: Message, label_at: Int) -> Bool {
+  before = label_at - 1
+  message.kind(before) is :word(:open_date | :date_ending | :month | :counter(:day))
+    or is_month_and_day(message, before - 2)
+}
+
+// Whether the date label at this position has a date after it, as in 입주 4월 and 입주 협의.
+fn has_date_after(message: Message, label_at: Int) -> Bool {
+  next = word_from(message, label_at + 1)
+  message.text(label_at + 1) == ":"
+    or message.kind(next) is :word(:open_date)
+    or runs.ends_month(message, next + 1)
+    or message.text(next + 1) == "년"
+    or is_month_and_day(message, next)
+    or (message.text(next + 3) == "/" and is_month_and_day(message, next + 2))
+}
+
+fn cue_before(message: Message, from: Int) -> Cue {
+  // 월세 is no cue, since it also names the kind of lease, as in 월세 3/5 남향.
+  if label(message, from) == :deposit { return :prices }
+  before = word_before(message, from)
+  match message.kind(before) {
+    :word(:floor_label) => :floors
+    :word(:counter(:floor)) if message.kind(before - 1) is not :number(_) => :floors
+    :word(:date_label) if not has_date_before(message, before) => :date
+    else => :nothing
+  }
+}
+
+fn cue_after(message: Message, end: Int) -> Cue {
+  next = if message.kind(end) is :word(:at) { end + 1 } else { end }
+  match message.kind(next) {
+    :word(:date_ending) => :date
+    :word(:date_label) if not has_date_after(message, next) => :date
+    else => :nothing
+  }
+}
+
+// What the words around these tokens say that they are. Prices against a date settle nothing.
+pub fn cue(message: Message, from: Int, end: Int) -> Cue {
+  before = cue_before(message, from)
+  after = cue_after(message, end)
+  if before == :prices and after == :date and is_month_and_day(message, from) { return :nothing }
+  if before == :nothing { after } else { before }
 }

@@ -10,10 +10,25 @@ pub table Doubt | reason: Str {
   range         | "범위로 적혀 있어 하나로 정할 수 없음"
 }
 
-pub type Meaning = text | word(Word) | amount(Role, Won) | doubt(Doubt)
+// A deposit and a rent that were written together. 1000/65/5 has a maintenance fee too.
+pub data Prices { deposit: Won, rent: Won, fee: Won? = none }
+
+pub type Meaning =
+  | text
+  | word(Word)
+  | amount(Role, Won)
+  | prices(Prices)
+  | floors(floor: Int, top: Int)
+  | date(year: Int?, month: Int, day: Int)
+  | doubt(Doubt)
 
 // `gap` is the white space before the phrase.
 pub data Phrase { gap: Text, written: Text, meaning: Meaning }
+
+fn Prices.text(self) -> Text {
+  pair = "보증금 {money.show(@deposit)} 월세 {money.show(@rent)}"
+  if @fee is some(fee) { "{pair} 관리비 {money.show(fee)}" } else { pair }
+}
 
 pub fn Phrase.rewritten(self) -> Text {
   // What's in doubt stays as it was written, with a flag.
@@ -23,6 +38,10 @@ pub fn Phrase.rewritten(self) -> Text {
   match @meaning {
     :text | :word(_) => @written
     :amount(_, won) => money.show(won)
+    :prices(prices) => prices.text()
+    :floors(floor, top) => "{floor}층(총 {top}층)"
+    :date(none, month, day) => "{month}월 {day}일"
+    :date(some(year), month, day) => "{year}년 {month}월 {day}일"
     :doubt(_) => "{@written}[확인]"
   }
 }
@@ -36,7 +55,7 @@ fn needs_space(before: Phrase, after: Phrase) -> Bool {
       and unicode.is_letter(c)
   }
 
-  after.meaning is :word(word) and word is not (:particle | :at)
+  after.meaning is :word(word) and word is not (:particle | :at | :date_ending | :counter(_))
 }
 
 pub fn rewrite(phrases: [Phrase]) -> Text {

@@ -1,9 +1,12 @@
 // Decides what each number in a message means.
+import time
 import ./context
 import ./money { Role }
-import ./phrases { Meaning, Phrase }
-import ./runs { Part, Run }
+import ./pairs { Cue, Reading }
+import ./phrases { Meaning, Phrase, Prices }
+import ./runs { Joiner, Part, Run }
 import ./tokens { Message }
+import ./vocabulary { Counter }
 
 // A meaning, and the tokens that it covers.
 data Span { from: Int, to: Int, meaning: Meaning }
@@ -16,11 +19,8 @@ fn may_continue(message: Message, end: Int) -> Bool {
 }
 
 fn read_labelled(message: Message, part: Part, role: Role) -> Meaning {
-  if not part.says_won {
-    if runs.suffix(message, part.end) == :unknown_word or may_continue(message, part.end) {
-      return :doubt(:amount)
-    }
-  }
+  if runs.suffix(message, part.end) == :unknown_word { return :doubt(:amount) }
+  if not part.says_won and may_continue(message, part.end) { return :doubt(:amount) }
 
   won = part.won(role) else return :doubt(:amount)
   :amount(if context.is_adjustment(message, part.end) { :other_charge } else { role }, won)
@@ -39,7 +39,7 @@ fn read_unlabelled(message: Message, from: Int, part: Part) -> Meaning {
 }
 
 fn read_single(message: Message, from: Int, part: Part) -> Meaning {
-  if not part.says_won and runs.suffix(message, part.end) is :counter(_) { return :text }
+  if runs.suffix(message, part.end) is :counter(_) { return :text }
   role = context.label(message, from) else return read_unlabelled(message, from, part)
   read_labelled(message, part, role)
 }
@@ -54,16 +54,111 @@ fn read_range(message: Message, from: Int, run: Run) -> Meaning {
   if is_price and not is_phone_number { :doubt(:range) } else { :text }
 }
 
-fn read_run(message: Message, from: Int, run: Run) -> Span {
-  meaning: Meaning = if run.parts is [part] {
-    read_single(message, from, part)
-  } else if run.joiners.has(:range) {
-    read_range(message, from, run)
+// Reads a run as a deposit, a rent and perhaps a fee, which has to be less than the rent.
+fn read_prices(run: Run) -> Meaning {
+  deposit = run.parts[0].won(:deposit) else return :doubt(:amount)
+  rent = run.parts[1].won(:rent) else return :doubt(:amount)
+  if run.parts.size == 2 { return :prices(Prices { deposit, rent }) }
+  fee = run.parts[2].won(:fee) else return :doubt(:amount)
+  if fee < rent { :prices(Prices { deposit, rent, fee }) } else { :doubt(:amount) }
+}
+
+// What a run's first two parts are.
+fn read_pair(run: Run, cue: Cue) -> Reading {
+  left = run.parts[0]
+  right = run.parts[1]
+  if left.is_written_as_money() or right.is_written_as_money() { return :prices }
+  (some(first), some(second)) = (left.numeral, right.numeral) else return :unclear
+  pairs.read(first.tail, second.tail, cue)
+}
+
+// Reads 2027/3/15. It takes a cue to read 27/3/15, or 2000/10/5, which could be prices.
+fn read_full_date(run: Run, cue: Cue) -> Meaning? {
+  if run.joiners != [Joiner.slash, Joiner.slash] or cue == :prices { return none }
+  [some(year), some(month), some(day)] = run.parts.map(part => part.count()) else return none
+  _ = try time.Date.of(year, month, day)
+  is_year = if pairs.is_year(year) {
+    cue == :date or year % 50 != 0
   } else {
-    :doubt(:pair)
+    cue == :date and year < 100
   }
 
-  Span { from, to: run.end(), meaning }
+  if is_year { :date(year, month, day) } else { none }
+}
+
+// Reads two or more numbers that have nothing attached to their end.
+fn read_uncounted(message: Message, from: Int, run: Run) -> Meaning {
+  cue = context.cue(message, from, run.end())
+  if read_full_date(run, cue) is some(date) { return date }
+  if run.parts.size > 3 or run.joiners[0] == :plus { return :doubt(:amount) }
+  is_other_money = context.label(message, from) is some(:fee | :other_sum | :other_charge)
+  match read_pair(run, cue) {
+    :floors(floor, top) if run.is_pair() => :floors(floor, top)
+    :date(month, day) if run.is_pair() => :date(none, month, day)
+    :prices => if is_other_money { :doubt(:amount) } else { read_prices(run) }
+    else => :doubt(:pair)
+  }
+}
+
+// Reads a pair that shares its counter, as 3/5층 does.
+fn read_counted_pair(run: Run, counter: Counter) -> Meaning? {
+  if not run.is_pair() { return none }
+  if counter == :floor and read_pair(run, :floors) is :floors(floor, top) {
+    return :floors(floor, top)
+  }
+
+  if counter == :day and read_pair(run, :date) is :date(month, day) {
+    return :date(none, month, day)
+  }
+
+  none
+}
+
+// Reads two or more numbers that end in a counter. Slashes also separate a listing's fields, so
+// the counter may belong to the last number alone, as in 1000/65/3층 and 관리비 5/7층.
+fn read_counted(message: Message, from: Int, run: Run, counter: Counter) -> Span {
+  end = run.end()
+  if run.parts.size > 2 and read_pair(run, context.cue(message, from, end)) == :prices {
+    pair = run.first(2)
+    return Span { from, to: pair.end(), meaning: read_uncounted(message, from, pair) }
+  }
+
+  // 월세 and 전세 may just name the kind of lease, but any other label has its amount here.
+  label = context.label(message, from)
+  if label is none | some(:rent | :lease) and read_counted_pair(run, counter) is some(meaning) {
+    return Span { from, to: end + 1, meaning }
+  }
+
+  first = run.parts[0]
+  if first.is_written_as_money() or (label is not none and run.parts.size == 2) {
+    return Span { from, to: first.end, meaning: read_single(message, from, first) }
+  }
+
+  Span { from, to: end, meaning: :doubt(:pair) }
+}
+
+fn read_run(message: Message, from: Int, run: Run) -> Span {
+  to = run.end()
+  if run.parts is [part] {
+    return Span { from, to, meaning: read_single(message, from, part) }
+  }
+
+  if run.joiners.has(:range) {
+    return Span { from, to, meaning: read_range(message, from, run) }
+  }
+
+  match runs.suffix(message, to) {
+    :counter(counter) => read_counted(message, from, run, counter)
+    :unknown_word => Span { from, to, meaning: :doubt(:pair) }
+    :nothing => Span { from, to, meaning: read_uncounted(message, from, run) }
+  }
+}
+
+// Prices are rewritten with labels of their own, so they take in one that's just before them.
+fn absorb_label(message: Message, span: Span) -> Span {
+  label_at = if message.text(span.from - 1) == ":" { span.from - 2 } else { span.from - 1 }
+  is_label = message.kind(label_at) is :word(:label(:deposit | :rent) | :price_heading)
+  if span.meaning is :prices(_) and is_label { Span { ..span, from: label_at } } else { span }
 }
 
 fn read_span(message: Message, from: Int) -> Span {
@@ -75,7 +170,8 @@ fn read_span(message: Message, from: Int) -> Span {
 pub fn read(message: Message) -> List<Phrase> {
   var spans = List<Span>(), at = 0
   while at < message.tokens.size {
-    span = read_span(message, at)
+    span = absorb_label(message, read_span(message, at))
+    while spans.last() is some(last) and last.from >= span.from { _ = spans.pop() }
     at = span.to
     spans.push(span)
   }

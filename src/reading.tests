@@ -56,3 +56,69 @@ test "numbers that aren't money come through as they were" {
   )
   expect rewritten(text) == text
 }
+
+test "a deposit and a rent" {
+  text = each(
+    "1000/65",
+    "1,000 / 65",
+    "천/육십오",
+    "1천/65만원",
+    "1000에 65",
+    "천에육십오",
+    "월세 1000/65",
+    "보증금/월세: 1000/65",
+    "10,000,000/650,000",
+  )
+  expect rewritten(text) == "보증금 10,000,000원 월세 650,000원"
+  expect rewritten("반전세 1억 5천/32.5") == "반전세 보증금 150,000,000원 월세 325,000원"
+  expect rewritten("보증금 30/30") == "보증금 300,000원 월세 300,000원"
+}
+
+test "a third price is the maintenance fee" {
+  expect rewritten(each("1000/65/5", "1000/65+5"))
+    == "보증금 10,000,000원 월세 650,000원 관리비 50,000원"
+}
+
+test "floors" {
+  expect rewritten(each("3/5층", "3 / 5 층")) == "3층(총 5층)"
+  expect rewritten("월세 3/5층") == "월세 3층(총 5층)"
+  expect rewritten("층수: 3/5 입주") == "층수: 3층(총 5층) 입주"
+  expect rewritten("B1/4층") == "B1층(총 4층)"
+}
+
+test "dates" {
+  expect rewritten(each("3/15 입주", "3/15입주", "3/15일 입주")) == "3월 15일 입주"
+  expect rewritten("입주일: 3/15") == "입주일: 3월 15일"
+  expect rewritten("3/15부터") == "3월 15일부터"
+  expect rewritten("3/15 입주 3/5층") == "3월 15일 입주 3층(총 5층)"
+  expect rewritten("2027/3/15") == "2027년 3월 15일"
+  expect rewritten("만기 27/3/15") == "만기 27년 3월 15일"
+}
+
+test "slashes may also separate fields" {
+  expect rewritten("원룸/1000/65/3/5층") == "원룸/보증금 10,000,000원 월세 650,000원/3층(총 5층)"
+  expect rewritten("월세 65/3층") == "월세 650,000원/3층"
+  expect rewritten("관리비 5/7층") == "관리비 50,000원/7층"
+}
+
+test "a pair that could be floors or prices stays as written, with a flag" {
+  (before, pair, after) = each(
+    ("고시원 ", "30/30", ""),
+    ("", "10 / 15", " 남향"),
+    ("월세 ", "3/5", ""),
+    ("2층 ", "3/5", ""),
+    ("", "7/5", "층"),
+    ("", "1000/65", "층"),
+    ("즉시 입주 ", "3/5", ""),
+    ("4월 입주 ", "3/5", ""),
+    ("", "3/5", " 입주 협의"),
+    ("", "3/5", " 입주 4월"),
+    ("보증금 ", "10/15", " 입주"),
+    ("", "2000/10/5", ""),
+    ("", "1000/65/3/5", ""),
+    ("", "1000/100,500/110", ""),
+    ("융자 ", "1000/65", ""),
+  )
+  expect rewritten(before + pair + after) == "{before}{pair}[확인]{after}"
+  expect rewritten("3/15 입주 3/5") == "3/15[확인] 입주 3/5[확인]"
+}

@@ -33,11 +33,13 @@ pub fn Part.count(self) -> Int? {
 
 pub fn Run.end(self) -> Int { @parts[@parts.size - 1].end }
 
+pub fn Run.is_pair(self) -> Bool { @joiners == [Joiner.slash] }
+
 pub fn Run.first(self, count: Int) -> Run {
   Run { parts: @parts[..count], joiners: @joiners[..count - 1] }
 }
 
-fn count_at(message: Message, at: Int) -> Int? {
+pub fn count_at(message: Message, at: Int) -> Int? {
   :number(some(numeral)) = message.kind(at) else return none
   numeral.whole()
 }
@@ -52,6 +54,7 @@ pub fn ends_month(message: Message, at: Int) -> Bool {
 
 // What follows the number that ends before the token at `end`.
 pub fn suffix(message: Message, end: Int) -> Suffix {
+  if message.kind(end - 1) is :word(:won) { return :nothing }
   if ends_month(message, end) { return :counter(:other) }
   match message.kind(end) {
     :word(:counter(counter)) if message.is_attached(end) => :counter(counter)

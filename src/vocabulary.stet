@@ -8,7 +8,12 @@ pub type Word =
   | month  // 월 is a month in 3월, and a monthly sum in 월 65.
   | won
   | counter(Counter)  // The number before it isn't money.
-  | at                // 에, as in 1000에 65
+  | price_heading     // 보증금/월세
+  | floor_label
+  | date_label   // It may stand before or after its date.
+  | date_ending  // It follows a date, as 부터 does.
+  | open_date    // It stands in place of a date, as 즉시 does.
+  | at           // 에, as in 1000에 65
   | particle
   | filler   // It may stand between a label and its amount.
   | neutral  // It's listed so that a label inside it isn't mistaken for one.
@@ -30,6 +35,12 @@ const standard: List<(Word, Text)> = [
   (:counter(:square_meter), "㎡,m2,m²,제곱미터"),
   (:counter(:other), "호,호선,동,번,번지,년,개월,주,시,분,개,명,인,대,실,회,세,세대,평대"),
   (:counter(:other), "룸,베이,%,프로,미터,m,km,cm"),
+  (:price_heading, "보증금/월세,보증금 / 월세"),
+  (:floor_label, "층수,해당 층,현재 층,해당 층/총 층,층/총 층"),
+  (:date_label, "입주,입주일,입주 가능,입주 가능일,입주 예정,입주 예정일,이사,이사일,날짜"),
+  (:date_label, "만기,만기일,퇴실,퇴실일,계약일,잔금일,등록일,확인일,방문"),
+  (:date_ending, "부터,까지,이후,이전,(월),(화),(수),(목),(금),(토),(일)"),
+  (:open_date, "즉시,바로,상시,협의"),
   (:at, "에"),
   (:particle, "은,는,이,가,도,만,과,와,로,으로,에는,이고,이며,이요,이에요,예요,입니다,임"),
   (:particle, "정도,선,짜리,이하,이상,내외"),

@@ -1,9 +1,8 @@
 // Reads rental listings from a file or standard input, and prints each one expanded.
 import cli
 import io
-import ./phrases
-import ./reading
-import ./tokens { Message }
+import unicode
+import ./listing
 import ./vocabulary { Vocabulary }
 
 // Expands the shorthand in Korean rental listings.
@@ -22,7 +21,9 @@ fn expand_input(options: Options, vocabulary: Vocabulary) -> Bool {
       return
     }
 
-    Console.print(phrases.rewrite(reading.read(Message { tokens: tokens.split(line, vocabulary) })))
+    if not unicode.trim(line).is_empty() {
+      Console.print("{listing.read(line, vocabulary).report()}\n")
+    }
   })
 
   is_complete

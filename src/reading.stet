@@ -168,9 +168,20 @@ fn read_span(message: Message, from: Int) -> Span {
 }
 
 pub fn read(message: Message) -> List<Phrase> {
-  var spans = List<Span>(), at = 0
+  var spans = List<Span>(), at = 0, awaits_rent = false
   while at < message.tokens.size {
-    span = absorb_label(message, read_span(message, at))
+    var span = read_span(message, at)
+
+    // In 보증금 5000 월세 150/10, the pair may be a rent and a fee.
+    if awaits_rent and span.meaning is :prices(_) and context.label(message, at) == :rent {
+      span.meaning = :doubt(:amount)
+    }
+
+    if span.meaning is :amount(:deposit | :rent, _) | :prices(_) {
+      awaits_rent = span.meaning is :amount(:deposit, _)
+    }
+
+    span = absorb_label(message, span)
     while spans.last() is some(last) and last.from >= span.from { _ = spans.pop() }
     at = span.to
     spans.push(span)

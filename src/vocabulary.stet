@@ -14,6 +14,7 @@ pub type Word =
   | date_ending  // It follows a date, as 부터 does.
   | open_date    // It stands in place of a date, as 즉시 does.
   | at           // 에, as in 1000에 65
+  | alternative
   | particle
   | filler   // It may stand between a label and its amount.
   | neutral  // It's listed so that a label inside it isn't mistaken for one.
@@ -42,6 +43,7 @@ const standard: List<(Word, Text)> = [
   (:date_ending, "부터,까지,이후,이전,(월),(화),(수),(목),(금),(토),(일)"),
   (:open_date, "즉시,바로,상시,협의"),
   (:at, "에"),
+  (:alternative, "또는,혹은,or"),
   (:particle, "은,는,이,가,도,만,과,와,로,으로,에는,이고,이며,이요,이에요,예요,입니다,임"),
   (:particle, "정도,선,짜리,이하,이상,내외"),
   (:filler, "약,원룸,투룸,쓰리룸,아파트,빌라,오피스텔,주택,신축"),

@@ -1,0 +1,58 @@
+// Reads a whole message, and reports it in the same form as every other.
+import printf
+import unicode
+import ./money { Won }
+import ./offers { Offer }
+import ./phrases { Phrase }
+import ./reading
+import ./tokens { Message }
+import ./vocabulary { Vocabulary }
+
+pub data Listing { phrases: List<Phrase>, offers: List<Offer> }
+
+// Phones and Macs can send Hangul in pieces, full-width digits and odd spaces.
+fn normalize(text: Str) -> Text {
+  var normal = ""
+  for c in unicode.nfc(unicode.trim(text)).chars {
+    if c.is_space() {
+      normal.push(' ')
+    } else if c is '！'..='～' {
+      normal.push_char(Char(u8(Int(c) - Int('！') + Int('!'))))
+    } else if c != '\u{200b}' {
+      normal.push_char(c)
+    }
+  }
+
+  printf.replace_control_chars(normal)
+}
+
+pub fn read(text: Str, vocabulary: Vocabulary) -> Listing {
+  phrases = reading.read(Message { tokens: tokens.split(normalize(text), vocabulary) })
+  Listing { offers: offers.read(phrases), phrases }
+}
+
+fn show_or_unknown(amount: Won?) -> Text {
+  if amount is some(won) { money.show(won) } else { "미상" }
+}
+
+fn describe_offer(offer: Offer) -> Text {
+  match offer {
+    :deposit_only(deposit) => "전세 보증금 {show_or_unknown(deposit)}"
+    :monthly(deposit, rent) => "보증금 {show_or_unknown(deposit)}, 월세 {show_or_unknown(rent)}"
+  }
+}
+
+// The rewritten message, and then an indented line for each fact.
+pub fn Listing.report(self) -> Text {
+  var lines: List<Text> = [phrases.rewrite(@phrases)]
+  for index, offer in @offers {
+    number = if @offers.size > 1 { " {index + 1}" } else { "" }
+    lines.push("조건{number}: {describe_offer(offer)}")
+  }
+
+  for phrase in @phrases {
+    if phrase.meaning is :doubt(doubt) { lines.push("확인: {phrase.written} ({doubt.reason})") }
+  }
+
+  lines.join("\n  ")
+}

@@ -27,8 +27,10 @@ fn normalize(text: Str) -> Text {
 }
 
 pub fn read(text: Str, vocabulary: Vocabulary) -> Listing {
-  phrases = reading.read(Message { tokens: tokens.split(normalize(text), vocabulary) })
-  Listing { offers: offers.read(phrases), phrases }
+  var found = reading.read(Message { tokens: tokens.split(normalize(text), vocabulary) })
+  terms = offers.read(found)
+  offers.flag_stray_rents(edit found, terms)
+  Listing { phrases: found, offers: terms }
 }
 
 fn show_or_unknown(amount: Won?) -> Text {

@@ -37,10 +37,60 @@ fn pair_up(phrases: [Phrase]) -> List<Offer> {
   offers
 }
 
+// Beside a 전세, a pair with a smaller deposit than this may be a flat's areas, such as 100/80.
+const least_second_deposit = 3_000_000
+
+// Sorts out the offers in a message that says 전세. A rent only stands in a second offer, as in
+// 전세 2억 또는 1000/80, where each of the two has a deposit of its own.
+fn beside_lease(candidates: [Offer]) -> List<Offer> {
+  var lease_deposits = Set<Int>()
+  for offer in candidates {
+    if offer is :deposit_only(some(deposit)) { lease_deposits.add(deposit) }
+  }
+
+  var offers = List<Offer>()
+  for offer in candidates {
+    match offer {
+      :deposit_only(_) => offers.push(offer)
+      :monthly(none, _) => {}
+      :monthly(some(deposit), rent) => if lease_deposits.is_empty() {
+        if rent is none | some(0) { offers.push(:deposit_only(deposit)) }
+      } else if deposit >= least_second_deposit and not lease_deposits.has(deposit) {
+        offers.push(offer)
+      }
+    }
+  }
+
+  offers
+}
+
+fn says_lease(phrases: [Phrase]) -> Bool {
+  phrases.any(phrase => phrase.meaning is :word(:label(:lease)))
+}
+
 // There's always at least one offer, though nothing may be known of it.
 pub fn read(phrases: [Phrase]) -> List<Offer> {
+  is_lease = says_lease(phrases)
   var offers = pair_up(phrases)
-  if offers.is_empty() { offers.push(:monthly(none, none)) }
+  if is_lease { offers = beside_lease(offers) }
+  if offers.is_empty() {
+    offers.push(if is_lease { :deposit_only(none) } else { :monthly(none, none) })
+  }
+
   offers.dedup()
   offers
+}
+
+// Flags each rent that no offer has, so that the rewritten message doesn't state it either.
+pub fn flag_stray_rents(edit phrases: List<Phrase>, offers: [Offer]) {
+  var rents = Set.of([0])
+  for offer in offers {
+    if offer is :monthly(_, some(rent)) { rents.add(rent) }
+  }
+
+  for edit phrase in phrases {
+    if phrase.rent() is some(rent) and not rents.has(rent) {
+      phrase.meaning = :doubt(:rent_in_lease)
+    }
+  }
 }

@@ -46,3 +46,51 @@ test "a deposit doesn't take another offer's rent" {
 test "after a deposit, 월세 150/10 is more likely a rent and a fee" {
   expect offers_in("보증금 5000 월세 150/10") == [monthly(5000, none)]
 }
+
+const lease_of_2_eok: Offer = :deposit_only(200_000_000)
+
+test "a deposit-only lease" {
+  text = each(
+    "전세 2억",
+    "2억 전세",
+    "망원동전세2억",
+    "전세 남향 보증금 2억",
+    "전세 2억/0",
+    "전세 2억 보증금 2억",
+  )
+  expect offers_in(text) == [lease_of_2_eok]
+  expect offers_in("전세 있어요") == [Offer.deposit_only(none)]
+}
+
+test "a deposit-only lease never acquires a rent" {
+  rest = each(
+    "월 30",
+    "월세 30만원",
+    "남향 100/80",
+    "남향 112/84",
+    "(보증금 2억) 월 30",
+    "10/15",
+    "3/5층 3/15 입주",
+    "관리비 월 10만",
+    "이자 월 40",
+    "렌탈 월 3만",
+  )
+  read = listing.read("전세 2억 {rest}", Vocabulary())
+  expect read.offers == [lease_of_2_eok]
+  expect read.phrases.all(phrase => phrase.rent() is none)
+}
+
+test "a pair that's given for a deposit-only lease stays as written" {
+  expect listing.read("전세 1억/10", Vocabulary()).report() == """
+    전세 1억/10[확인]
+      조건: 전세 보증금 미상
+      확인: 1억/10 (전세 매물이라 월세로 읽지 않음)
+    """
+}
+
+test "a second offer may have a rent" {
+  text = each("전세 2억 또는 1000/80", "전세 2억, 월세 1000/80", "전세 2억 보증금 1000 월 80")
+  expect offers_in(text) == [lease_of_2_eok, monthly(1000, 80)]
+  expect offers_in(each("1000/80 전세 가능", "반전세 1000/80", "1000/80 전세대출 불가"))
+    == [monthly(1000, 80)]
+}

@@ -8,6 +8,7 @@ pub table Doubt | reason: Str {
   amount        | "금액이나 단위가 분명하지 않음"
   pair          | "가격인지 층이나 날짜인지 알 수 없음"
   range         | "범위로 적혀 있어 하나로 정할 수 없음"
+  rent_in_lease | "전세 매물이라 월세로 읽지 않음"
 }
 
 // A deposit and a rent that were written together. 1000/65/5 has a maintenance fee too.
@@ -24,6 +25,14 @@ pub type Meaning =
 
 // `gap` is the white space before the phrase.
 pub data Phrase { gap: Text, written: Text, meaning: Meaning }
+
+pub fn Phrase.rent(self) -> Won? {
+  match @meaning {
+    :amount(:rent, rent) => rent
+    :prices(prices) => prices.rent
+    else => none
+  }
+}
 
 fn Prices.text(self) -> Text {
   pair = "보증금 {money.show(@deposit)} 월세 {money.show(@rent)}"

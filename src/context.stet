@@ -24,9 +24,9 @@ fn word_from(message: Message, at: Int) -> Int {
   next
 }
 
-// Whether an unknown word names a charge, as 경비비 and 사용료 do.
+// Whether a word names a charge, as 주차비 and 사용료 do.
 fn names_charge(message: Message, at: Int) -> Bool {
-  message.kind(at) is :unknown
+  message.kind(at) is :unknown | :word(:utility(_))
     and ["비", "료", "금", "세", "이자", "수익"].any(ending => message.text(at).ends_with(ending))
 }
 
@@ -35,13 +35,20 @@ pub fn label(message: Message, at: Int) -> Role? {
   before = word_before(message, at)
   if message.kind(before) is :word(:label(role)) { return role }
   if message.kind(before) is :word(:price_heading) { return :deposit }
+
+  // 주차 1 counts cars, and TV 55 inches.
+  if message.kind(before) is :word(:utility(_)) {
+    is_money = names_charge(message, before) or message.text(at).contains("만")
+    return if is_money { :other_charge } else { none }
+  }
+
   if message.kind(before) is not :word(:month) or runs.ends_month(message, before) { return none }
 
   // 월 65 is a rent, unless the word before it names something else that's paid by the month.
   subject = word_before(message, before)
   match message.kind(subject) {
     :word(:label(:fee)) => :fee
-    :word(:label(:other_sum | :other_charge)) => :other_charge
+    :word(:label(:other_sum | :other_charge) | :utility(_)) => :other_charge
     else => if names_charge(message, subject) { :other_charge } else { :rent }
   }
 }
@@ -124,4 +131,12 @@ pub fn cue(message: Message, from: Int, end: Int) -> Cue {
   after = cue_after(message, end)
   if before == :prices and after == :date and is_month_and_day(message, from) { return :nothing }
   if before == :nothing { after } else { before }
+}
+
+// Whether the word at this position is denied or only asked about, as in 포함 안 됨 and 포함 여부.
+pub fn is_denied(message: Message, at: Int) -> Bool {
+  next = message.text(word_from(message, at + 1)).lower_ascii()
+  ["안", "않", "아니", "아닌", "아님", "있지", "여부", "x", "?"].any(
+    start => next.starts_with(start)
+  )
 }

@@ -6,9 +6,10 @@ import ./offers { Offer }
 import ./phrases { Phrase }
 import ./reading
 import ./tokens { Message }
-import ./vocabulary { Vocabulary }
+import ./utilities { Utilities }
+import ./vocabulary { Utility, Vocabulary }
 
-pub data Listing { phrases: List<Phrase>, offers: List<Offer> }
+pub data Listing { phrases: List<Phrase>, offers: List<Offer>, utilities: Utilities }
 
 // Phones and Macs can send Hangul in pieces, full-width digits and odd spaces.
 fn normalize(text: Str) -> Text {
@@ -30,7 +31,7 @@ pub fn read(text: Str, vocabulary: Vocabulary) -> Listing {
   var found = reading.read(Message { tokens: tokens.split(normalize(text), vocabulary) })
   terms = offers.read(found)
   offers.flag_stray_rents(edit found, terms)
-  Listing { phrases: found, offers: terms }
+  Listing { offers: terms, utilities: utilities.read(found), phrases: found }
 }
 
 fn show_or_unknown(amount: Won?) -> Text {
@@ -44,6 +45,10 @@ fn describe_offer(offer: Offer) -> Text {
   }
 }
 
+fn add_list(edit lines: List<Text>, heading: Str, items: [Text]) {
+  if not items.is_empty() { lines.push("{heading}: {items.join(", ")}") }
+}
+
 // The rewritten message, and then an indented line for each fact.
 pub fn Listing.report(self) -> Text {
   var lines: List<Text> = [phrases.rewrite(@phrases)]
@@ -52,6 +57,8 @@ pub fn Listing.report(self) -> Text {
     lines.push("조건{number}: {describe_offer(offer)}")
   }
 
+  add_list(edit lines, "포함 항목", @utilities.included.map(utility => Text(utility.korean)))
+  add_list(edit lines, "별도 항목", @utilities.separate.map(utility => Text(utility.korean)))
   for phrase in @phrases {
     if phrase.meaning is :doubt(doubt) { lines.push("확인: {phrase.written} ({doubt.reason})") }
   }

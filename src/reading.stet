@@ -163,7 +163,12 @@ fn absorb_label(message: Message, span: Span) -> Span {
 
 fn read_span(message: Message, from: Int) -> Span {
   if runs.read(message, from) is some(run) { return read_run(message, from, run) }
-  meaning: Meaning = if message.kind(from) is :word(word) { :word(word) } else { :text }
+  meaning: Meaning = match message.kind(from) {
+    :word(:inclusion(_)) if context.is_denied(message, from) => :text
+    :word(word) => :word(word)
+    else => :text
+  }
+
   Span { from, to: from + 1, meaning }
 }
 

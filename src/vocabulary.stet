@@ -3,12 +3,28 @@ import ./money { Role }
 
 pub type Counter = floor | day | pyeong | square_meter | other
 
+pub type Inclusion = included | separate
+
+pub table Utility | korean: Str {
+  water           | "수도"
+  electricity     | "전기"
+  gas             | "가스"
+  heating         | "난방"
+  internet        | "인터넷"
+  television      | "TV"
+  cleaning        | "청소"
+  parking         | "주차"
+  all_bills       | "공과금"
+}
+
 pub type Word =
   | label(Role)
   | month  // 월 is a month in 3월, and a monthly sum in 월 65.
   | won
   | counter(Counter)  // The number before it isn't money.
-  | price_heading     // 보증금/월세
+  | utility(Utility)
+  | inclusion(Inclusion)
+  | price_heading  // 보증금/월세
   | floor_label
   | date_label   // It may stand before or after its date.
   | date_ending  // It follows a date, as 부터 does.
@@ -27,7 +43,18 @@ const standard: List<(Word, Text)> = [
   (:label(:fee), "관리비,월 관리비,공용 관리비"),
   (:label(:other_sum), "매매,매매가,시세,공시가,융자,융자금,근저당,대출,전세 대출,전세 자금 대출"),
   (:label(:other_sum), "권리금,계약금,가계약금,잔금,예치금"),
-  (:label(:other_charge), "주차비,주차료,청소비,중개 보수,수수료,공과금"),
+  (:label(:other_charge), "중개 보수,수수료"),
+  (:utility(:water), "수도,수도세,수도료,수도 요금"),
+  (:utility(:electricity), "전기,전기세,전기료,전기 요금"),
+  (:utility(:gas), "가스,가스비,가스 요금,도시 가스"),
+  (:utility(:heating), "난방,난방비"),
+  (:utility(:internet), "인터넷,인터넷비,와이파이,wifi"),
+  (:utility(:television), "tv,티비,유선,유선 방송"),
+  (:utility(:cleaning), "청소,청소비"),
+  (:utility(:parking), "주차,주차비,주차료"),
+  (:utility(:all_bills), "공과금"),
+  (:inclusion(:included), "포함,포함된,포함됨,포함되어,포함돼,포함됩니다,포함한,포함해서"),
+  (:inclusion(:separate), "별도,따로,미포함,불포함,비포함,제외,실비"),
   (:month, "월,매월"),
   (:won, "원"),
   (:counter(:floor), "층"),
@@ -45,7 +72,7 @@ const standard: List<(Word, Text)> = [
   (:at, "에"),
   (:alternative, "또는,혹은,or"),
   (:particle, "은,는,이,가,도,만,과,와,로,으로,에는,이고,이며,이요,이에요,예요,입니다,임"),
-  (:particle, "정도,선,짜리,이하,이상,내외"),
+  (:particle, "정도,선,등,짜리,이하,이상,내외"),
   (:filler, "약,원룸,투룸,쓰리룸,아파트,빌라,오피스텔,주택,신축"),
   (:neutral, "반전세,준전세,전월세,전세/월세,전세 월세,전세 또는 월세"),
   (:neutral, "전세 가능,전세도 가능,전세 불가,전세 안됨,전세 x,전세 문의,전세 전환,전세 보증 보험"),

@@ -1,0 +1,83 @@
+// Finds which utilities a listing includes, and which are charged separately.
+import ./phrases { Phrase }
+import ./vocabulary { Inclusion, Utility }
+
+pub data Utilities { included: List<Utility> = [], separate: List<Utility> = [] }
+
+fn written(phrases: [Phrase], at: Int) -> Str {
+  if phrases.get(at) is some(phrase) { phrase.written } else { "" }
+}
+
+fn inclusion_at(phrases: [Phrase], at: Int) -> Inclusion? {
+  if phrases.get(at)?.meaning is some(:word(:inclusion(inclusion))) { inclusion } else { none }
+}
+
+fn is_utility(phrase: Phrase) -> Bool { phrase.meaning is :word(:utility(_)) }
+
+// A slash with a space before it ends a list.
+fn continues_list(phrase: Phrase) -> Bool {
+  phrase.meaning is :word(:utility(_) | :particle) | :amount(:other_charge, _)
+    or phrase.written is "," | "·" | "ㆍ" | "+" | "&" | "및"
+    or (phrase.written == "/" and phrase.gap.is_empty())
+}
+
+fn list_end(phrases: [Phrase], from: Int) -> Int {
+  var end = from
+  while end < phrases.size and continues_list(phrases[end]) { end += 1 }
+  end
+}
+
+// What the word after a list says of it, unless that word heads a list of its own.
+fn closing_word(phrases: [Phrase], end: Int) -> Inclusion? {
+  if written(phrases, end + 1) == ":" { none } else { inclusion_at(phrases, end) }
+}
+
+// Whether the 포함 or 별도 at this position is about what follows it, as in 포함: 수도.
+pub fn heads_list(phrases: [Phrase], at: Int) -> Bool {
+  if written(phrases, at + 1) is ":" | "항목" | "내역" | "사항" { return true }
+  from = if written(phrases, at + 1) == "(" { at + 2 } else { at + 1 }
+  from < phrases.size
+    and is_utility(phrases[from])
+    and closing_word(phrases, list_end(phrases, from)) is none
+}
+
+fn list_inclusion(phrases: [Phrase], from: Int, end: Int) -> Inclusion? {
+  opener = written(phrases, from - 1)
+  var heading_at = if opener is ":" | "(" { from - 2 } else { from - 1 }
+  if written(phrases, heading_at) is "항목" | "내역" | "사항" { heading_at -= 1 }
+  heading = inclusion_at(phrases, heading_at)
+  if closing_word(phrases, end) is some(closing) {
+    // In 포함: 수도, 전기 별도 there's no telling where one list ends and the next begins.
+    return if opener == ":" and heading is some(other) and other != closing {
+      none
+    } else {
+      closing
+    }
+  }
+
+  // 관리비 5(수도, 인터넷) lists what the fee covers.
+  follows_fee = phrases.get(heading_at)?.meaning is some(:amount(:fee, _))
+  if follows_fee and opener == "(" and written(phrases, end) == ")" { :included } else { heading }
+}
+
+pub fn read(phrases: [Phrase]) -> Utilities {
+  var found = Utilities {}, at = 0
+  while at < phrases.size {
+    if not is_utility(phrases[at]) {
+      at += 1
+      continue
+    }
+
+    end = list_end(phrases, at)
+    if list_inclusion(phrases, at, end) is some(inclusion) {
+      edit list = if inclusion == :included { found.included } else { found.separate }
+      for phrase in phrases[at..end] {
+        if phrase.meaning is :word(:utility(utility)) { _ = list.push_unique(utility) }
+      }
+    }
+
+    at = end
+  }
+
+  found
+}

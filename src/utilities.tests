@@ -1,0 +1,36 @@
+import ./listing
+import ./vocabulary { Vocabulary }
+
+fn utilities_in(text: Str) -> Utilities { listing.read(text, Vocabulary()).utilities }
+
+test "what's included" {
+  text = each(
+    "관리비 5(수도, 인터넷 포함)",
+    "관리비 5(수도,인터넷)",
+    "수도세와 와이파이 포함입니다",
+    "관리비 5 포함: 수도/인터넷",
+    "관리비 포함 항목: 수도 및 인터넷",
+  )
+  expect utilities_in(text) == Utilities { included: [:water, :internet] }
+}
+
+test "what's included and what isn't" {
+  text = each(
+    "수도 포함, 전기 가스 별도",
+    "수도포함 전기,가스 미포함",
+    "포함: 수도 별도: 전기, 가스",
+    "포함: 수도 / 전기, 가스 별도",
+  )
+  expect utilities_in(text) == Utilities { included: [:water], separate: [:electricity, :gas] }
+}
+
+test "a mention alone says nothing" {
+  text = each("주차 가능, TV 있음", "수도 포함 안 됨", "수도 포함?", "포함: 수도, 전기 별도")
+  expect utilities_in(text) == Utilities {}
+}
+
+test "a utility's own charge isn't a rent" {
+  read = listing.read("주차 월 3, TV 55, 수도 1만", Vocabulary())
+  expect phrases.rewrite(read.phrases) == "주차 월 30,000원, TV 55, 수도 10,000원"
+  expect read.phrases.all(phrase => phrase.rent() is none)
+}

@@ -53,6 +53,27 @@ pub fn label(message: Message, at: Int) -> Role? {
   }
 }
 
+// As `label`, for a number that stands alone. A fee's label may then be further back, as in
+// 관리비 별도 5 and 관리비(수도 포함) 5. But 관리비 포함 70 is a rent that includes the fee.
+pub fn label_of_single(message: Message, at: Int) -> Role? {
+  if label(message, at) is some(role) { return role }
+  last = word_before(message, at)
+  var before = last, names_utility = false
+  while message.kind(before) is :word(:utility(_) | :inclusion(_))
+      or message.text(before) is "," | "/" | "·" | ")" {
+    if message.kind(before) is :word(:utility(_)) { names_utility = true }
+    before = word_before(message, before)
+  }
+
+  if message.kind(before) is not :word(:label(:fee)) { return none }
+  is_closed = message.text(last) == ")"
+  match message.kind(if is_closed { last - 1 } else { last }) {
+    :word(:inclusion(:included)) => if names_utility { :fee } else { :rent }
+    :word(:inclusion(:separate)) if not names_utility and not is_closed => :fee
+    else => none
+  }
+}
+
 // What the words after an unlabelled number say that it's for, as in 1000/월65 and 2억 전세.
 pub fn label_after(message: Message, end: Int) -> Role? {
   if (message.text(end) == "/" or message.kind(end) is :word(:at))

@@ -1,6 +1,7 @@
 // Reads a whole message, and reports it in the same form as every other.
 import printf
 import unicode
+import ./fees { Fee }
 import ./money { Won }
 import ./offers { Offer }
 import ./phrases { Phrase }
@@ -9,7 +10,7 @@ import ./tokens { Message }
 import ./utilities { Utilities }
 import ./vocabulary { Utility, Vocabulary }
 
-pub data Listing { phrases: List<Phrase>, offers: List<Offer>, utilities: Utilities }
+pub data Listing { phrases: List<Phrase>, offers: List<Offer>, fee: Fee, utilities: Utilities }
 
 // Phones and Macs can send Hangul in pieces, full-width digits and odd spaces.
 fn normalize(text: Str) -> Text {
@@ -31,7 +32,7 @@ pub fn read(text: Str, vocabulary: Vocabulary) -> Listing {
   var found = reading.read(Message { tokens: tokens.split(normalize(text), vocabulary) })
   terms = offers.read(found)
   offers.flag_stray_rents(edit found, terms)
-  Listing { offers: terms, utilities: utilities.read(found), phrases: found }
+  Listing { offers: terms, fee: fees.read(found), utilities: utilities.read(found), phrases: found }
 }
 
 fn show_or_unknown(amount: Won?) -> Text {
@@ -57,6 +58,7 @@ pub fn Listing.report(self) -> Text {
     lines.push("조건{number}: {describe_offer(offer)}")
   }
 
+  lines.push("관리비: {@fee.describe()}")
   add_list(edit lines, "포함 항목", @utilities.included.map(utility => Text(utility.korean)))
   add_list(edit lines, "별도 항목", @utilities.separate.map(utility => Text(utility.korean)))
   for phrase in @phrases {

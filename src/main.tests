@@ -1,7 +1,7 @@
 // These tests run the real main on a simulated machine.
 import server/scenarios { CommandResult, run_command }
 
-const rent_report = "월세 650,000원\n  조건: 보증금 미상, 월세 650,000원\n\n"
+const rent_report = "월세 650,000원\n  조건: 보증금 미상, 월세 650,000원\n  관리비: 미상\n\n"
 
 fn with_tool(scene: fn()) {
   scenarios.run(main, autostart: false, files: [("in", "월세 65\n")], scene)

@@ -84,6 +84,7 @@ test "a pair that's given for a deposit-only lease stays as written" {
   expect listing.read("전세 1억/10", Vocabulary()).report() == """
     전세 1억/10[확인]
       조건: 전세 보증금 미상
+      관리비: 미상
       확인: 1억/10 (전세 매물이라 월세로 읽지 않음)
     """
 }

@@ -34,6 +34,14 @@ pub fn Phrase.rent(self) -> Won? {
   }
 }
 
+pub fn Phrase.fee(self) -> Won? {
+  match @meaning {
+    :amount(:fee, fee) => fee
+    :prices(prices) => prices.fee
+    else => none
+  }
+}
+
 fn Prices.text(self) -> Text {
   pair = "보증금 {money.show(@deposit)} 월세 {money.show(@rent)}"
   if @fee is some(fee) { "{pair} 관리비 {money.show(fee)}" } else { pair }

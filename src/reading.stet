@@ -40,7 +40,7 @@ fn read_unlabelled(message: Message, from: Int, part: Part) -> Meaning {
 
 fn read_single(message: Message, from: Int, part: Part) -> Meaning {
   if runs.suffix(message, part.end) is :counter(_) { return :text }
-  role = context.label(message, from) else return read_unlabelled(message, from, part)
+  role = context.label_of_single(message, from) else return read_unlabelled(message, from, part)
   read_labelled(message, part, role)
 }
 
@@ -161,10 +161,22 @@ fn absorb_label(message: Message, span: Span) -> Span {
   if span.meaning is :prices(_) and is_label { Span { ..span, from: label_at } } else { span }
 }
 
+// Reads the 없음 in 관리비 없음. In 관리비 포함 X it isn't an amount.
+fn read_zero(message: Message, at: Int) -> Meaning {
+  if message.kind(context.word_before(message, at)) is :word(:inclusion(:included)) { return :text }
+  match context.label_of_single(message, at) {
+    some(:deposit) => :amount(:deposit, 0)
+    some(:rent) => :amount(:rent, 0)
+    some(:fee) => :amount(:fee, 0)
+    else => :text
+  }
+}
+
 fn read_span(message: Message, from: Int) -> Span {
   if runs.read(message, from) is some(run) { return read_run(message, from, run) }
   meaning: Meaning = match message.kind(from) {
     :word(:inclusion(_)) if context.is_denied(message, from) => :text
+    :word(:zero) => read_zero(message, from)
     :word(word) => :word(word)
     else => :text
   }

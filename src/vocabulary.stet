@@ -24,6 +24,7 @@ pub type Word =
   | counter(Counter)  // The number before it isn't money.
   | utility(Utility)
   | inclusion(Inclusion)
+  | zero           // 없음, after a label
   | price_heading  // 보증금/월세
   | floor_label
   | date_label   // It may stand before or after its date.
@@ -55,6 +56,7 @@ const standard: List<(Word, Text)> = [
   (:utility(:all_bills), "공과금"),
   (:inclusion(:included), "포함,포함된,포함됨,포함되어,포함돼,포함됩니다,포함한,포함해서"),
   (:inclusion(:separate), "별도,따로,미포함,불포함,비포함,제외,실비"),
+  (:zero, "없음,없고,없어요,없습니다,무,무료,x"),
   (:month, "월,매월"),
   (:won, "원"),
   (:counter(:floor), "층"),
@@ -75,7 +77,10 @@ const standard: List<(Word, Text)> = [
   (:particle, "정도,선,등,짜리,이하,이상,내외"),
   (:filler, "약,원룸,투룸,쓰리룸,아파트,빌라,오피스텔,주택,신축"),
   (:neutral, "반전세,준전세,전월세,전세/월세,전세 월세,전세 또는 월세"),
-  (:neutral, "전세 가능,전세도 가능,전세 불가,전세 안됨,전세 x,전세 문의,전세 전환,전세 보증 보험"),
+  (
+    :neutral,
+    "전세 가능,전세도 가능,전세 불가,전세 안됨,전세 없음,전세 x,전세 문의,전세 전환,전세 보증 보험",
+  ),
 ]
 
 pub type Vocabulary {

@@ -19,7 +19,7 @@ expect_text() {
 }
 
 echo '월세 65' > in
-printf '월세 650,000원\n  조건: 보증금 미상, 월세 650,000원\n\n' > expected
+printf '월세 650,000원\n  조건: 보증금 미상, 월세 650,000원\n  관리비: 미상\n\n' > expected
 expect_exit 0 "$PROGRAM" in
 diff expected out
 

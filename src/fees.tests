@@ -6,7 +6,7 @@ fn fee_in(text: Str) -> Fee { listing.read(text, Vocabulary()).fee }
 test "a fee that isn't mentioned is unknown" {
   text = each("1000/65", "전세 2억", "1000/65 수도 포함", "1000/65 주차비 3", "")
   expect fee_in(text) == :unknown
-  expect listing.read(text, Vocabulary()).report().contains("\n  관리비: 미상")
+  expect listing.read(text, Vocabulary()).report(5).contains("\n  관리비: 미상")
 }
 
 test "so is one that's only asked about, or described" {

@@ -1,6 +1,7 @@
 // Reads a whole message, and reports it in the same form as every other.
 import printf
 import unicode
+import ./cost { Rate }
 import ./fees { Fee }
 import ./money { Won }
 import ./offers { Offer }
@@ -46,21 +47,25 @@ fn describe_offer(offer: Offer) -> Text {
   }
 }
 
+fn add_numbered(edit lines: List<Text>, heading: Str, items: [Text]) {
+  for index, item in items {
+    lines.push(if items.size == 1 { "{heading}: {item}" } else { "{heading} {index + 1}: {item}" })
+  }
+}
+
 fn add_list(edit lines: List<Text>, heading: Str, items: [Text]) {
   if not items.is_empty() { lines.push("{heading}: {items.join(", ")}") }
 }
 
 // The rewritten message, and then an indented line for each fact.
-pub fn Listing.report(self) -> Text {
+pub fn Listing.report(self, rate: Rate) -> Text {
   var lines: List<Text> = [phrases.rewrite(@phrases)]
-  for index, offer in @offers {
-    number = if @offers.size > 1 { " {index + 1}" } else { "" }
-    lines.push("조건{number}: {describe_offer(offer)}")
-  }
+  add_numbered(edit lines, "조건", @offers.map(describe_offer))
 
   lines.push("관리비: {@fee.describe()}")
   add_list(edit lines, "포함 항목", @utilities.included.map(utility => Text(utility.korean)))
   add_list(edit lines, "별도 항목", @utilities.separate.map(utility => Text(utility.korean)))
+  add_numbered(edit lines, "환산 월비용", @offers.map(offer => cost.describe(offer, @fee, rate)))
   for phrase in @phrases {
     if phrase.meaning is :doubt(doubt) { lines.push("확인: {phrase.written} ({doubt.reason})") }
   }

@@ -2,13 +2,17 @@
 import cli
 import io
 import unicode
+import ./cost { Rate }
 import ./listing
 import ./vocabulary { Vocabulary }
 
 // Expands the shorthand in Korean rental listings.
-data Options { file: cli.File? }
+data Options {
+  file: cli.File?,  // the messages (default: standard input)
+  rate: Rate,       // the yearly rate at which a deposit converts to a monthly cost, such as 4.5
+}
 
-Options is cli.Cli { file as "FILE" }
+Options is cli.Cli { file as "FILE", rate as "-r --rate PERCENT" }
 
 // Returns false if any line had to be skipped.
 fn expand_input(options: Options, vocabulary: Vocabulary) -> Bool {
@@ -22,7 +26,7 @@ fn expand_input(options: Options, vocabulary: Vocabulary) -> Bool {
     }
 
     if not unicode.trim(line).is_empty() {
-      Console.print("{listing.read(line, vocabulary).report()}\n")
+      Console.print("{listing.read(line, vocabulary).report(options.rate)}\n")
     }
   })
 

@@ -1,7 +1,8 @@
 // These tests run the real main on a simulated machine.
 import server/scenarios { CommandResult, run_command }
 
-const rent_report = "월세 650,000원\n  조건: 보증금 미상, 월세 650,000원\n  관리비: 미상\n\n"
+const rent_report =
+  "월세 650,000원\n  조건: 보증금 미상, 월세 650,000원\n  관리비: 미상\n  환산 월비용: 미상\n\n"
 
 fn with_tool(scene: fn()) {
   scenarios.run(main, autostart: false, files: [("in", "월세 65\n")], scene)
@@ -9,19 +10,30 @@ fn with_tool(scene: fn()) {
 
 test "a file or standard input" with scenarios {
   with_tool(() => {
-    expect run_command("in") == CommandResult { stdout: rent_report }
-    expect run_command("", input: "월세 65") == CommandResult { stdout: rent_report }
-    expect run_command("x")
+    expect run_command("-r 5 in") == CommandResult { stdout: rent_report }
+    expect run_command("-r 5", input: "월세 65") == CommandResult { stdout: rent_report }
+    expect run_command("-r 5 x")
       == CommandResult { exit_code: 2, stderr: "expand-listing: \"x\": no such file or folder\n" }
   })
 }
 
 test "a line that isn't UTF-8 is reported, and the rest are expanded" with scenarios {
   with_tool(() => {
-    expect run_command("", input: concat([[0xbf, 0xf9], "\n월세 65\n"])) == CommandResult {
+    expect run_command("-r 5", input: concat([[0xbf, 0xf9], "\n월세 65\n"])) == CommandResult {
       exit_code: 1,
       stdout: rent_report,
       stderr: "expand-listing: line 1 isn't UTF-8, so it was skipped\n",
     }
+  })
+}
+
+test "the rate has to be given, as a percentage" with scenarios {
+  with_tool(() => {
+    for arguments in ["in", "in --rate -1", "in --rate 100.01", "in --rate five"] {
+      result = run_command(arguments)
+      expect result.exit_code == 2 and result.stdout == "" and result.stderr.contains("--rate")
+    }
+
+    expect run_command("--rate 4.5", input: "1000/65/5").stdout.contains("환산 월비용: 737,500원 (")
   })
 }

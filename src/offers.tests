@@ -81,10 +81,11 @@ test "a deposit-only lease never acquires a rent" {
 }
 
 test "a pair that's given for a deposit-only lease stays as written" {
-  expect listing.read("전세 1억/10", Vocabulary()).report() == """
+  expect listing.read("전세 1억/10", Vocabulary()).report(5) == """
     전세 1억/10[확인]
       조건: 전세 보증금 미상
       관리비: 미상
+      환산 월비용: 미상
       확인: 1억/10 (전세 매물이라 월세로 읽지 않음)
     """
 }

@@ -19,11 +19,11 @@ expect_text() {
 }
 
 echo '월세 65' > in
-printf '월세 650,000원\n  조건: 보증금 미상, 월세 650,000원\n  관리비: 미상\n\n' > expected
-expect_exit 0 "$PROGRAM" in
+printf '월세 650,000원\n  조건: 보증금 미상, 월세 650,000원\n  관리비: 미상\n  환산 월비용: 미상\n\n' > expected
+expect_exit 0 "$PROGRAM" --rate 5 in
 diff expected out
 
-expect_exit 2 "$PROGRAM" missing
+expect_exit 2 "$PROGRAM" --rate 5 missing
 expect_text err 'no such file or folder'
 
 expect_exit 0 "$PROGRAM" --help

@@ -1,0 +1,45 @@
+// Turns an offer into one monthly figure, so that listings can be compared.
+import ./fees { Fee }
+import ./money { Won }
+import ./offers { Offer }
+
+pub type Percent = Decimal(4)
+
+// The share of a deposit that it's reckoned to cost in a year.
+pub type Rate = Percent where 0 <= it <= 100, "must be a percentage from 0 to 100"
+
+// If the fee isn't known, `won` leaves it out.
+pub data Cost { won: Int, has_fee: Bool }
+
+// What a deposit costs in a month, to the nearest won.
+fn converted(deposit: Won, rate: Rate) -> Won {
+  months = 12
+  deposit.mul_div(rate.units, months * Percent(100).units, :half_up) else never
+}
+
+// What's paid on top of the rent, if that's known. A fee can't be part of a rent that isn't there.
+fn fee_on_top(offer: Offer, fee: Fee) -> Won? {
+  match fee {
+    :charged(won) => won
+    :in_rent(_) => if offer is :monthly(_, some(rent)) and rent > 0 { 0 } else { none }
+    :unknown | :unclear | :separate => none
+  }
+}
+
+// Returns none if the deposit or the rent isn't known.
+pub fn monthly(offer: Offer, fee: Fee, rate: Rate) -> Cost? {
+  (deposit, rent): (Won, Won) = match offer {
+    :deposit_only(deposit) => (try deposit, 0)
+    :monthly(deposit, rent) => (try deposit, try rent)
+  }
+
+  without_fee = converted(deposit, rate) + rent
+  extra = fee_on_top(offer, fee) else return Cost { won: without_fee, has_fee: false }
+  Cost { won: without_fee + extra, has_fee: true }
+}
+
+pub fn describe(offer: Offer, fee: Fee, rate: Rate) -> Text {
+  cost = monthly(offer, fee, rate) else return "미상"
+  remainder = if cost.has_fee { "" } else { " + 관리비 미상" }
+  "{money.show(cost.won)}{remainder} (전환율 연 {rate.text().without_trailing_zeros()}%)"
+}

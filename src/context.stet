@@ -1,4 +1,5 @@
 // What the words beside a number say about it.
+import ./areas { Basis }
 import ./money { Role }
 import ./pairs { Cue }
 import ./runs
@@ -130,6 +131,7 @@ fn cue_before(message: Message, from: Int) -> Cue {
   if label(message, from) == :deposit { return :prices }
   before = word_before(message, from)
   match message.kind(before) {
+    :word(:area_label(_) | :area_heading(_, _)) => :areas
     :word(:floor_label) => :floors
     :word(:counter(:floor)) if message.kind(before - 1) is not :number(_) => :floors
     :word(:date_label) if not has_date_before(message, before) => :date
@@ -160,4 +162,13 @@ pub fn is_denied(message: Message, at: Int) -> Bool {
   ["안", "않", "아니", "아닌", "아님", "있지", "여부", "x", "?"].any(
     start => next.starts_with(start)
   )
+}
+
+// What the label before one area or two says that they measure.
+pub fn bases(message: Message, at: Int, count: Int) -> List<Basis> {
+  match message.kind(word_before(message, at)) {
+    :word(:area_label(basis)) if count == 1 => [basis]
+    :word(:area_heading(first, second)) if count == 2 => [first, second]
+    else => List.filled(count, Basis.unstated)
+  }
 }

@@ -1,6 +1,7 @@
 // Reads a whole message, and reports it in the same form as every other.
 import printf
 import unicode
+import ./areas { Area }
 import ./cost { Rate }
 import ./fees { Fee }
 import ./money { Won }
@@ -36,6 +37,15 @@ pub fn read(text: Str, vocabulary: Vocabulary) -> Listing {
   Listing { offers: terms, fee: fees.read(found), utilities: utilities.read(found), phrases: found }
 }
 
+pub fn Listing.areas(self) -> List<Area> {
+  var found = List<Area>()
+  for phrase in @phrases {
+    if phrase.meaning is :areas(list) { found.extend(list) }
+  }
+
+  found
+}
+
 fn show_or_unknown(amount: Won?) -> Text {
   if amount is some(won) { money.show(won) } else { "미상" }
 }
@@ -65,6 +75,7 @@ pub fn Listing.report(self, rate: Rate) -> Text {
   lines.push("관리비: {@fee.describe()}")
   add_list(edit lines, "포함 항목", @utilities.included.map(utility => Text(utility.korean)))
   add_list(edit lines, "별도 항목", @utilities.separate.map(utility => Text(utility.korean)))
+  add_list(edit lines, "면적", @areas().map(area => area.describe()))
   add_numbered(edit lines, "환산 월비용", @offers.map(offer => cost.describe(offer, @fee, rate)))
   for phrase in @phrases {
     if phrase.meaning is :doubt(doubt) { lines.push("확인: {phrase.written} ({doubt.reason})") }

@@ -1,4 +1,4 @@
-// Decides whether two numbers with a slash between them are prices, floors or a date.
+// Decides whether two numbers with a slash between them are prices, floors, areas or a date.
 import time
 import ./numerals { Exact, one }
 
@@ -6,9 +6,9 @@ import ./numerals { Exact, one }
 const most_floors = 123
 
 // What the words beside a pair say that it is.
-pub type Cue = nothing | prices | floors | date
+pub type Cue = nothing | prices | floors | areas | date
 
-pub type Reading = prices | floors(Int, Int) | date(Int, Int) | unclear
+pub type Reading = prices | floors(Int, Int) | areas | date(Int, Int) | unclear
 
 fn whole(value: Exact) -> Int? {
   if value % one == 0 { Int(value / one) } else { none }
@@ -25,6 +25,11 @@ fn as_date(left: Exact, right: Exact) -> Reading? {
   (some(month), some(day)) = (whole(left), whole(right)) else return none
   leap_year = 2000
   if time.Date.of(leap_year, month, day) is none { none } else { :date(month, day) }
+}
+
+// A home's area with and without its share of the halls, in either order
+fn as_areas(left: Exact, right: Exact) -> Reading? {
+  if left < 3 * right and right < 3 * left { :areas } else { none }
 }
 
 pub fn is_year(number: Int) -> Bool { 1950 <= number <= 2099 }
@@ -55,13 +60,17 @@ pub fn read(left: Exact, right: Exact, cue: Cue) -> Reading {
   claim if result is :floors(a, b) { cue == :floors and a * one == left and b * one == right }
   claim if result is :date(a, b) { cue == :date and a * one == left and b * one == right }
 
-  // An everyday pair, with a deposit of 300 or more and a smaller rent of 13 or more, is prices.
-  claim if left % one == 0 and left >= 300 * one and 13 * one <= right <= left { result == :prices }
+  // An everyday pair, with a deposit of 300 or more and a smaller rent of 13 or more, is prices
+  // unless it's labelled as areas.
+  claim if cue != :areas and left % one == 0 and left >= 300 * one and 13 * one <= right <= left {
+    result == :prices
+  }
 
   cued: Reading? = match cue {
     :nothing => none
     :prices => :prices
     :floors => as_floors(left, right)
+    :areas => as_areas(left, right)
     :date => as_date(left, right)
   }
 

@@ -1,5 +1,6 @@
 // The parts of a message once they've been understood, and how each is rewritten.
 import unicode
+import ./areas { Area }
 import ./money { Role, Won }
 import ./vocabulary { Word }
 
@@ -8,6 +9,7 @@ pub table Doubt | reason: Str {
   amount        | "금액이나 단위가 분명하지 않음"
   pair          | "가격인지 층이나 날짜인지 알 수 없음"
   range         | "범위로 적혀 있어 하나로 정할 수 없음"
+  area          | "면적이나 단위가 분명하지 않음"
   rent_in_lease | "전세 매물이라 월세로 읽지 않음"
 }
 
@@ -19,6 +21,7 @@ pub type Meaning =
   | word(Word)
   | amount(Role, Won)
   | prices(Prices)
+  | areas(List<Area>)
   | floors(floor: Int, top: Int)
   | date(year: Int?, month: Int, day: Int)
   | doubt(Doubt)
@@ -56,6 +59,7 @@ pub fn Phrase.rewritten(self) -> Text {
     :text | :word(_) => @written
     :amount(_, won) => money.show(won)
     :prices(prices) => prices.text()
+    :areas(list) => list.map(area => area.in_own_unit()).join("/")
     :floors(floor, top) => "{floor}층(총 {top}층)"
     :date(none, month, day) => "{month}월 {day}일"
     :date(some(year), month, day) => "{year}년 {month}월 {day}일"

@@ -1,5 +1,6 @@
 // Decides what each number in a message means.
 import time
+import ./areas { Area, Unit }
 import ./context
 import ./money { Role }
 import ./pairs { Cue, Reading }
@@ -40,14 +41,16 @@ fn read_unlabelled(message: Message, from: Int, part: Part) -> Meaning {
 
 fn read_single(message: Message, from: Int, part: Part) -> Meaning {
   if runs.suffix(message, part.end) is :counter(_) { return :text }
+  if context.cue(message, from, part.end) == :areas { return :doubt(:area) }
   role = context.label_of_single(message, from) else return read_unlabelled(message, from, part)
   read_labelled(message, part, role)
 }
 
 // A range is only flagged where it's a price, so that 2~3층 and phone numbers pass.
 fn read_range(message: Message, from: Int, run: Run) -> Meaning {
-  if run.joiners.has(:slash) { return :doubt(:range) }
-  if runs.suffix(message, run.end()) is :counter(_) { return :text }
+  suffix = runs.suffix(message, run.end())
+  if run.joiners.has(:slash) or suffix is :counter(:area(_)) { return :doubt(:range) }
+  if suffix is :counter(_) { return :text }
   is_phone_number = run.parts.size > 2 and run.parts[0].numeral is none
   is_price =
     context.label(message, from) is not none or run.parts.any(part => part.is_written_as_money())
@@ -95,9 +98,23 @@ fn read_uncounted(message: Message, from: Int, run: Run) -> Meaning {
   match read_pair(run, cue) {
     :floors(floor, top) if run.is_pair() => :floors(floor, top)
     :date(month, day) if run.is_pair() => :date(none, month, day)
+    :areas => :doubt(:area)
     :prices => if is_other_money { :doubt(:amount) } else { read_prices(run) }
     else => :doubt(:pair)
   }
+}
+
+// Reads each number in a run as an area.
+fn read_areas(message: Message, from: Int, run: Run, unit: Unit) -> Span {
+  bases = context.bases(message, from, run.parts.size)
+  var found = List<Area>()
+  for index, part in run.parts {
+    some(numeral) = part.numeral else break
+    found.push(Area.of(numeral, unit, bases[index]) else break)
+  }
+
+  if found.size < run.parts.size { return Span { from, to: run.end(), meaning: :doubt(:area) } }
+  Span { from, to: run.end() + 1, meaning: :areas(found) }
 }
 
 // Reads a pair that shares its counter, as 3/5층 does.
@@ -129,6 +146,12 @@ fn read_counted(message: Message, from: Int, run: Run, counter: Counter) -> Span
     return Span { from, to: end + 1, meaning }
   }
 
+  // 월세 40/18평 may be a rent and an area, or two areas.
+  if counter is :area(unit) and run.is_pair() and read_pair(run, :areas) == :areas {
+    if label is none | some(:lease) { return read_areas(message, from, run, unit) }
+    return Span { from, to: end, meaning: :doubt(:area) }
+  }
+
   first = run.parts[0]
   if first.is_written_as_money() or (label is not none and run.parts.size == 2) {
     return Span { from, to: first.end, meaning: read_single(message, from, first) }
@@ -140,6 +163,10 @@ fn read_counted(message: Message, from: Int, run: Run, counter: Counter) -> Span
 fn read_run(message: Message, from: Int, run: Run) -> Span {
   to = run.end()
   if run.parts is [part] {
+    if runs.suffix(message, to) is :counter(:area(unit)) {
+      return read_areas(message, from, run, unit)
+    }
+
     return Span { from, to, meaning: read_single(message, from, part) }
   }
 
@@ -155,7 +182,7 @@ fn read_run(message: Message, from: Int, run: Run) -> Span {
 }
 
 // Prices are rewritten with labels of their own, so they take in one that's just before them.
-fn absorb_label(message: Message, span: Span) -> Span {
+fn absorb_label(message: Message, take span: Span) -> Span {
   label_at = if message.text(span.from - 1) == ":" { span.from - 2 } else { span.from - 1 }
   is_label = message.kind(label_at) is :word(:label(:deposit | :rent) | :price_heading)
   if span.meaning is :prices(_) and is_label { Span { ..span, from: label_at } } else { span }

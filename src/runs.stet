@@ -58,8 +58,7 @@ pub fn suffix(message: Message, end: Int) -> Suffix {
   if ends_month(message, end) { return :counter(:other) }
   match message.kind(end) {
     :word(:counter(counter)) if message.is_attached(end) => :counter(counter)
-    :word(:counter(:pyeong)) => :counter(:pyeong)
-    :word(:counter(:square_meter)) => :counter(:square_meter)
+    :word(:counter(:area(unit))) => :counter(:area(unit))
     :word(:counter(:floor))
       if message.text(end + 1) != ":" and message.kind(end + 1) is not :number(_) =>
         :counter(:floor)

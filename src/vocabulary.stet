@@ -1,7 +1,8 @@
 // The standard words that give the numbers around them a meaning.
+import ./areas { Basis, Unit }
 import ./money { Role }
 
-pub type Counter = floor | day | pyeong | square_meter | other
+pub type Counter = floor | day | area(Unit) | other
 
 pub type Inclusion = included | separate
 
@@ -26,6 +27,8 @@ pub type Word =
   | inclusion(Inclusion)
   | zero           // 없음, after a label
   | price_heading  // 보증금/월세
+  | area_label(Basis)
+  | area_heading(Basis, Basis)  // 공급/전용
   | floor_label
   | date_label   // It may stand before or after its date.
   | date_ending  // It follows a date, as 부터 does.
@@ -61,11 +64,18 @@ const standard: List<(Word, Text)> = [
   (:won, "원"),
   (:counter(:floor), "층"),
   (:counter(:day), "일"),
-  (:counter(:pyeong), "평,평형,py"),
-  (:counter(:square_meter), "㎡,m2,m²,제곱미터"),
+  (:counter(:area(:pyeong)), "평,평형,py"),
+  (:counter(:area(:square_meter)), "㎡,m2,m²,제곱미터"),
   (:counter(:other), "호,호선,동,번,번지,년,개월,주,시,분,개,명,인,대,실,회,세,세대,평대"),
   (:counter(:other), "룸,베이,%,프로,미터,m,km,cm"),
   (:price_heading, "보증금/월세,보증금 / 월세"),
+  (:area_label(:unstated), "면적,평수"),
+  (:area_label(:exclusive), "전용,전용 면적,실면적,실평수"),
+  (:area_label(:supply), "공급,공급 면적,분양 면적"),
+  (:area_label(:contract), "계약 면적"),
+  (:area_label(:land), "대지,대지 면적"),
+  (:area_heading(:supply, :exclusive), "공급/전용,공급/전용 면적"),
+  (:area_heading(:exclusive, :supply), "전용/공급,전용/공급 면적"),
   (:floor_label, "층수,해당 층,현재 층,해당 층/총 층,층/총 층"),
   (:date_label, "입주,입주일,입주 가능,입주 가능일,입주 예정,입주 예정일,이사,이사일,날짜"),
   (:date_label, "만기,만기일,퇴실,퇴실일,계약일,잔금일,등록일,확인일,방문"),
@@ -76,6 +86,7 @@ const standard: List<(Word, Text)> = [
   (:particle, "은,는,이,가,도,만,과,와,로,으로,에는,이고,이며,이요,이에요,예요,입니다,임"),
   (:particle, "정도,선,등,짜리,이하,이상,내외"),
   (:filler, "약,원룸,투룸,쓰리룸,아파트,빌라,오피스텔,주택,신축"),
+  (:neutral, "여성 전용,남성 전용"),
   (:neutral, "반전세,준전세,전월세,전세/월세,전세 월세,전세 또는 월세"),
   (
     :neutral,

@@ -1,0 +1,45 @@
+import ./listing
+import ./phrases
+import ./vocabulary { Vocabulary }
+
+fn areas_in(text: Str) -> Text {
+  listing.read(text, Vocabulary()).areas().map(area => area.describe()).join(", ")
+}
+
+fn rewritten(text: Str) -> Text { phrases.rewrite(listing.read(text, Vocabulary()).phrases) }
+
+test "pyeong gain square meters" {
+  expect areas_in(each("7평", "7 평", "칠평", "7py", "약 7평형", "여성 전용 7평"))
+    == "7평 (23.14㎡)"
+  expect areas_in("전용 십팔평") == "전용 18평 (59.50㎡)"
+  expect areas_in("7.5평") == "7.5평 (24.79㎡)"
+  expect areas_in("대지 1210평") == "대지 1,210평 (4,000.00㎡)"
+}
+
+test "square meters are kept as given" {
+  expect areas_in(each("59.98㎡", "59.98m2", "59.98 제곱미터")) == "59.98㎡"
+  expect areas_in("25평(59㎡)") == "25평 (82.64㎡), 59㎡"
+}
+
+test "a pair of areas isn't a pair of prices" {
+  expect areas_in("25/18평") == "25평 (82.64㎡), 18평 (59.50㎡)"
+  expect areas_in("공급/전용 112/84㎡") == "공급 112㎡, 전용 84㎡"
+  expect areas_in("전용/공급 84/112㎡") == "전용 84㎡, 공급 112㎡"
+  expect rewritten("전세 5억 112/84m2") == "전세 500,000,000원 112㎡/84㎡"
+  expect rewritten("1000/65/7평") == "보증금 10,000,000원 월세 650,000원/7평"
+  expect rewritten("전세 9000/18평") == "전세 90,000,000원/18평"
+}
+
+test "an area that isn't clear is flagged" {
+  (before, number, after) = each(
+    ("전용 ", "59", ""),
+    ("공급/전용 ", "100/80", ""),
+    ("", "10~12", "평"),
+    ("", "0", "평"),
+    ("월세 ", "40/18", "평"),
+  )
+  expect rewritten(before + number + after) == "{before}{number}[확인]{after}"
+  expect areas_in(before + number + after) == ""
+}
+
+test "words that only look like areas" { expect areas_in(each("30평대", "삼평동", "사평역")) == "" }

@@ -1,12 +1,12 @@
+import ./glossary { Glossary }
 import ./listing
 import ./phrases
-import ./vocabulary { Vocabulary }
 
 fn areas_in(text: Str) -> Text {
-  listing.read(text, Vocabulary()).areas().map(area => area.describe()).join(", ")
+  listing.read(text, Glossary()).areas().map(area => area.describe()).join(", ")
 }
 
-fn rewritten(text: Str) -> Text { phrases.rewrite(listing.read(text, Vocabulary()).phrases) }
+fn rewritten(text: Str) -> Text { phrases.rewrite(listing.read(text, Glossary()).phrases) }
 
 test "pyeong gain square meters" {
   expect areas_in(each("7평", "7 평", "칠평", "7py", "약 7평형", "여성 전용 7평"))

@@ -1,12 +1,12 @@
+import ./glossary { Glossary }
 import ./listing
-import ./vocabulary { Vocabulary }
 
-fn fee_in(text: Str) -> Fee { listing.read(text, Vocabulary()).fee }
+fn fee_in(text: Str) -> Fee { listing.read(text, Glossary()).fee }
 
 test "a fee that isn't mentioned is unknown" {
   text = each("1000/65", "전세 2억", "1000/65 수도 포함", "1000/65 주차비 3", "")
   expect fee_in(text) == :unknown
-  expect listing.read(text, Vocabulary()).report(5).contains("\n  관리비: 미상")
+  expect listing.read(text, Glossary()).report(5).contains("\n  관리비: 미상")
 }
 
 test "so is one that's only asked about, or described" {
@@ -49,7 +49,7 @@ test "a fee that's part of the rent" {
   expect fee_in(each("1000/65 관리비 포함", "관리비 포함 전기 별도", "관리비 포함 70"))
     == :in_rent(none)
   expect fee_in("월세 70 (관리비 5 포함)") == :in_rent(50_000)
-  expect listing.read("보증금 1000 관리비 포함 70", Vocabulary()).offers
+  expect listing.read("보증금 1000 관리비 포함 70", Glossary()).offers
     == [:monthly(10_000_000, 700_000)]
 }
 

@@ -1,37 +1,18 @@
 // Reads a whole message, and reports it in the same form as every other.
-import printf
-import unicode
 import ./areas { Area }
 import ./cost { Rate }
 import ./fees { Fee }
+import ./glossary { Glossary }
 import ./money { Won }
 import ./offers { Offer }
 import ./phrases { Phrase }
 import ./reading
-import ./tokens { Message }
 import ./utilities { Utilities }
-import ./vocabulary { Utility, Vocabulary }
 
 pub data Listing { phrases: List<Phrase>, offers: List<Offer>, fee: Fee, utilities: Utilities }
 
-// Phones and Macs can send Hangul in pieces, full-width digits and odd spaces.
-fn normalize(text: Str) -> Text {
-  var normal = ""
-  for c in unicode.nfc(unicode.trim(text)).chars {
-    if c.is_space() {
-      normal.push(' ')
-    } else if c is '！'..='～' {
-      normal.push_char(Char(u8(Int(c) - Int('！') + Int('!'))))
-    } else if c != '\u{200b}' {
-      normal.push_char(c)
-    }
-  }
-
-  printf.replace_control_chars(normal)
-}
-
-pub fn read(text: Str, vocabulary: Vocabulary) -> Listing {
-  var found = reading.read(Message { tokens: tokens.split(normalize(text), vocabulary) })
+pub fn read(text: Str, glossary: Glossary) -> Listing {
+  var found = reading.read(glossary.expand(text))
   terms = offers.read(found)
   offers.flag_stray_rents(edit found, terms)
   Listing { offers: terms, fee: fees.read(found), utilities: utilities.read(found), phrases: found }

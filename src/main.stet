@@ -3,19 +3,28 @@ import cli
 import io
 import unicode
 import ./cost { Rate }
+import ./glossary { BadEntry, Glossary }
 import ./listing
-import ./vocabulary { Vocabulary }
 
 // Expands the shorthand in Korean rental listings.
 data Options {
   file: cli.File?,  // the messages (default: standard input)
-  rate: Rate,       // the yearly rate at which a deposit converts to a monthly cost, such as 4.5
+  rate: Rate,  // the yearly rate at which a deposit converts to a monthly cost, such as 4.5
+  glossary: cli.File?,  // the office's shorthand, with a line such as 엘베 = 엘리베이터 for each
 }
 
-Options is cli.Cli { file as "FILE", rate as "-r --rate PERCENT" }
+Options is cli.Cli {
+  file as "FILE", rate as "-r --rate PERCENT", glossary as "-g --glossary FILE"
+}
+
+fn load_glossary(file: cli.File?) -> Glossary {
+  var loaded = Glossary()
+  if file is some(named) { loaded.add(io.read_text(named.path())) }
+  loaded
+}
 
 // Returns false if any line had to be skipped.
-fn expand_input(options: Options, vocabulary: Vocabulary) -> Bool {
+fn expand_input(options: Options, glossary: Glossary) -> Bool {
   var line_number = 0, is_complete = true
   io.reader_or_stdin(options.file?.path()).each_line(bytes => {
     line_number += 1
@@ -26,7 +35,7 @@ fn expand_input(options: Options, vocabulary: Vocabulary) -> Bool {
     }
 
     if not unicode.trim(line).is_empty() {
-      Console.print("{listing.read(line, vocabulary).report(options.rate)}\n")
+      Console.print("{listing.read(line, glossary).report(options.rate)}\n")
     }
   })
 
@@ -35,8 +44,12 @@ fn expand_input(options: Options, vocabulary: Vocabulary) -> Bool {
 
 fn main() -> u8 {
   options = cli.read<Options>("expand-listing") catch e { return cli.report(e) }
-  is_complete = expand_input(options, Vocabulary()) catch e {
-    return io.report(2, "expand-listing: {e}")
+  is_complete = expand_input(options, load_glossary(options.glossary)) catch e {
+    return match e {
+      BadEntry(bad) =>
+        io.report(2, "expand-listing: glossary line {bad.line_number}: {bad.problem.message}")
+      io.Error(error) => io.report(2, "expand-listing: {error}")
+    }
   }
 
   if is_complete { 0 } else { 1 }

@@ -5,7 +5,12 @@ const rent_report =
   "월세 650,000원\n  조건: 보증금 미상, 월세 650,000원\n  관리비: 미상\n  환산 월비용: 미상\n\n"
 
 fn with_tool(scene: fn()) {
-  scenarios.run(main, autostart: false, files: [("in", "월세 65\n")], scene)
+  scenarios.run(
+    main,
+    autostart: false,
+    files: [("in", "월세 65\n"), ("office", "세# = 월세\n")],
+    scene,
+  )
 }
 
 test "a file or standard input" with scenarios {
@@ -35,5 +40,18 @@ test "the rate has to be given, as a percentage" with scenarios {
     }
 
     expect run_command("--rate 4.5", input: "1000/65/5").stdout.contains("환산 월비용: 737,500원 (")
+  })
+}
+
+test "the office's glossary" with scenarios {
+  with_tool(() => {
+    expect run_command("-r 5 -g office", input: "세65") == CommandResult { stdout: rent_report }
+    expect run_command("-r 5 -g in in") == CommandResult {
+      exit_code: 2,
+      stderr: "expand-listing: glossary line 1: expected SHORTHAND = MEANING\n",
+    }
+
+    expect run_command("-r 5 -g x in")
+      == CommandResult { exit_code: 2, stderr: "expand-listing: \"x\": no such file or folder\n" }
   })
 }

@@ -1,7 +1,7 @@
+import ./glossary { Glossary }
 import ./listing
-import ./vocabulary { Vocabulary }
 
-fn offers_in(text: Str) -> List<Offer> { listing.read(text, Vocabulary()).offers }
+fn offers_in(text: Str) -> List<Offer> { listing.read(text, Glossary()).offers }
 
 fn monthly(deposit_in_man: Int?, rent_in_man: Int?) -> Offer {
   :monthly(deposit_in_man.map(man => Won(man * 10_000)), rent_in_man.map(man => Won(man * 10_000)))
@@ -75,13 +75,13 @@ test "a deposit-only lease never acquires a rent" {
     "이자 월 40",
     "렌탈 월 3만",
   )
-  read = listing.read("전세 2억 {rest}", Vocabulary())
+  read = listing.read("전세 2억 {rest}", Glossary())
   expect read.offers == [lease_of_2_eok]
   expect read.phrases.all(phrase => phrase.rent() is none)
 }
 
 test "a pair that's given for a deposit-only lease stays as written" {
-  expect listing.read("전세 1억/10", Vocabulary()).report(5) == """
+  expect listing.read("전세 1억/10", Glossary()).report(5) == """
     전세 1억/10[확인]
       조건: 전세 보증금 미상
       관리비: 미상

@@ -79,6 +79,13 @@ fn needs_space(before: Phrase, after: Phrase) -> Bool {
   after.meaning is :word(word) and word is not (:particle | :at | :date_ending | :counter(_))
 }
 
+// Whether this phrase is a 월 that stands for 월세.
+fn is_short_rent_label(phrases: [Phrase], at: Int) -> Bool {
+  phrases[at].meaning is :word(:month)
+    and phrases.get(at + 1)?.meaning is some(:amount(:rent, _))
+    and phrases.get(at - 1)?.meaning is not some(:word(:label(:rent)))
+}
+
 pub fn rewrite(phrases: [Phrase]) -> Text {
   var text = ""
   for index, phrase in phrases {
@@ -87,7 +94,7 @@ pub fn rewrite(phrases: [Phrase]) -> Text {
       text.add(" ")
     }
 
-    text.add(phrase.rewritten())
+    text.add(if is_short_rent_label(phrases, index) { "월세" } else { phrase.rewritten() })
   }
 
   text

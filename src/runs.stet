@@ -79,7 +79,7 @@ fn goes_on(head: Str, tail: Str) -> Bool {
   numeral.whole() is some(man) and man >= 500 and (man % 10 == 0 or not tail.is_ascii())
 }
 
-fn read_part(message: Message, from: Int) -> Part? {
+pub fn read_part(message: Message, from: Int) -> Part? {
   :number(first) = message.kind(from) else return none
   var numeral = first, text = Text(message.text(from)), end = from + 1
   while message.kind(end) is :number(_) or (message.text(end) == "만" and numeral is not none) {

@@ -2,6 +2,7 @@
 //
 // Korean runs its words together, and its number words are also ordinary syllables. So a run of
 // letters is only taken apart if all of it is known: 보증금은천만원 is, and 천호동 isn't.
+import printf
 import unicode
 import ./numerals { Numeral }
 import ./vocabulary { Vocabulary, Word }
@@ -156,6 +157,22 @@ fn Splitter.text(self, from: Int, to: Int) -> Text {
   var text = ""
   for c in @chars[from..to] { text.push_char(c) }
   text
+}
+
+// Phones and Macs can send Hangul in pieces, full-width digits and odd spaces.
+pub fn normalize(text: Str) -> Text {
+  var normal = ""
+  for c in unicode.nfc(unicode.trim(text)).chars {
+    if c.is_space() {
+      normal.push(' ')
+    } else if c is '！'..='～' {
+      normal.push_char(Char(u8(Int(c) - Int('！') + Int('!'))))
+    } else if c is not '\u{200b}' | '\u{feff}' {
+      normal.push_char(c)
+    }
+  }
+
+  printf.replace_control_chars(normal)
 }
 
 // White space at the end of the text is dropped.

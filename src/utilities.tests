@@ -1,7 +1,7 @@
+import ./glossary { Glossary }
 import ./listing
-import ./vocabulary { Vocabulary }
 
-fn utilities_in(text: Str) -> Utilities { listing.read(text, Vocabulary()).utilities }
+fn utilities_in(text: Str) -> Utilities { listing.read(text, Glossary()).utilities }
 
 test "what's included" {
   text = each(
@@ -30,7 +30,7 @@ test "a mention alone says nothing" {
 }
 
 test "a utility's own charge isn't a rent" {
-  read = listing.read("주차 월 3, TV 55, 수도 1만", Vocabulary())
+  read = listing.read("주차 월 3, TV 55, 수도 1만", Glossary())
   expect phrases.rewrite(read.phrases) == "주차 월 30,000원, TV 55, 수도 10,000원"
   expect read.phrases.all(phrase => phrase.rent() is none)
 }

@@ -35,6 +35,7 @@ pub type Word =
   | open_date    // It stands in place of a date, as 즉시 does.
   | at           // 에, as in 1000에 65
   | alternative
+  | shorthand(meaning: Text, needs_amount: Bool)
   | particle
   | filler   // It may stand between a label and its amount.
   | neutral  // It's listed so that a label inside it isn't mistaken for one.
@@ -108,7 +109,7 @@ pub fn Vocabulary.new() -> Vocabulary {
   vocabulary
 }
 
-fn Vocabulary.add(edit self, spelling: Str, word: Word) {
+pub fn Vocabulary.add(edit self, spelling: Str, word: Word) {
   for key in [spelling.lower_ascii(), spelling.lower_ascii().replace(" ", "")] {
     var prefix = ""
     for c in key.chars {

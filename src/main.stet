@@ -11,10 +11,14 @@ data Options {
   file: cli.File?,  // the messages (default: standard input)
   rate: Rate,  // the yearly rate at which a deposit converts to a monthly cost, such as 4.5
   glossary: cli.File?,  // the office's shorthand, with a line such as 엘베 = 엘리베이터 for each
+  paragraphs: Bool,  // a blank line ends each message, and not a line break
 }
 
 Options is cli.Cli {
-  file as "FILE", rate as "-r --rate PERCENT", glossary as "-g --glossary FILE"
+  file as "FILE",
+  rate as "-r --rate PERCENT",
+  glossary as "-g --glossary FILE",
+  paragraphs as "-p --paragraphs"
 }
 
 fn load_glossary(file: cli.File?) -> Glossary {
@@ -23,22 +27,36 @@ fn load_glossary(file: cli.File?) -> Glossary {
   loaded
 }
 
-// Returns false if any line had to be skipped.
+fn print_listing(lines: [Text], glossary: Glossary, rate: Rate) {
+  if lines.is_empty() { return }
+
+  // The bar keeps a label at the end of one line from taking a number at the start of the next.
+  Console.print("{listing.read(lines.join(" | "), glossary).report(rate)}\n")
+}
+
+// Returns false if any message had to be skipped.
 fn expand_input(options: Options, glossary: Glossary) -> Bool {
-  var line_number = 0, is_complete = true
+  var lines = List<Text>(), line_number = 0, is_damaged = false, is_complete = true
   io.reader_or_stdin(options.file?.path()).each_line(bytes => {
     line_number += 1
-    line = bytes.utf8() else {
-      io.print_error("expand-listing: line {line_number} isn't UTF-8, so it was skipped")
+    line = bytes.utf8()
+    is_blank = line is some(text) and unicode.trim(text).is_empty()
+    if line is some(text) {
+      if not is_blank { lines.push(unicode.trim(text)) }
+    } else {
+      io.print_error("expand-listing: line {line_number} isn't UTF-8, so its message was skipped")
+      is_damaged = true
       is_complete = false
-      return
     }
 
-    if not unicode.trim(line).is_empty() {
-      Console.print("{listing.read(line, glossary).report(options.rate)}\n")
+    if is_blank or not options.paragraphs {
+      if not is_damaged { print_listing(lines, glossary, options.rate) }
+      lines.clear()
+      is_damaged = false
     }
   })
 
+  if not is_damaged { print_listing(lines, glossary, options.rate) }
   is_complete
 }
 

@@ -27,7 +27,7 @@ test "a line that isn't UTF-8 is reported, and the rest are expanded" with scena
     expect run_command("-r 5", input: concat([[0xbf, 0xf9], "\n월세 65\n"])) == CommandResult {
       exit_code: 1,
       stdout: rent_report,
-      stderr: "expand-listing: line 1 isn't UTF-8, so it was skipped\n",
+      stderr: "expand-listing: line 1 isn't UTF-8, so its message was skipped\n",
     }
   })
 }
@@ -53,5 +53,35 @@ test "the office's glossary" with scenarios {
 
     expect run_command("-r 5 -g x in")
       == CommandResult { exit_code: 2, stderr: "expand-listing: \"x\": no such file or folder\n" }
+  })
+}
+
+test "each line is a message, so a fee stays with its own listing" with scenarios {
+  with_tool(() => {
+    expect run_command("-r 5", input: "관리비 5\r\n\r\n월세 65\r\n").stdout
+      .ends_with("\n\n{rent_report}")
+    expect run_command("-r 5") == CommandResult {}
+  })
+}
+
+test "a message may be a paragraph" with scenarios {
+  with_tool(() => {
+    input = "망원동 월세\n301\n보증금 1000\n월세 65\n관리비 5\n포함: 수도\n \n월세 65"
+    expect run_command("-r 6 -p", input: input).stdout == """
+      망원동 월세 | 301 | 보증금 10,000,000원 | 월세 650,000원 | 관리비 50,000원 | 포함: 수도
+        조건: 보증금 10,000,000원, 월세 650,000원
+        관리비: 50,000원
+        포함 항목: 수도
+        환산 월비용: 750,000원 (전환율 연 6%)
+
+      {rent_report}
+      """
+  })
+}
+
+test "a paragraph with a damaged line isn't read in part" with scenarios {
+  with_tool(() => {
+    result = run_command("-r 5 -p", input: concat(["1000/65\n", [0xbf, 0xf9], "\n\n월세 65"]))
+    expect result.exit_code == 1 and result.stdout == rent_report
   })
 }

@@ -80,6 +80,13 @@ test "a deposit-only lease never acquires a rent" {
   expect read.phrases.all(phrase => phrase.rent() is none)
 }
 
+test "전세 counts inside a longer word, unless that word is about something else" {
+  text = each("전세매물 1억/10", "신림동전세나왔어요 1억/10", "전세방 월 10")
+  expect offers_in(text) == [Offer.deposit_only(none)]
+  word = each("전세대출됩니다", "반전세매물", "전세입자퇴실", "전세대남향")
+  expect offers_in("{word}, 1000/80") == [monthly(1000, 80)]
+}
+
 test "a pair that's given for a deposit-only lease stays as written" {
   expect listing.read("전세 1억/10", Glossary()).report(5) == """
     전세 1억/10[확인]

@@ -66,6 +66,8 @@ fn Splitter.is_number_word(self, at: Int) -> Bool {
 }
 
 fn Splitter.word_fits(self, word: Word, at: Int, end: Int) -> Bool {
+  // 전세 is found even inside a longer word, since a rent could be made up if it were missed.
+  if @text(at, end).contains("전세") { return true }
   if word is not (:counter(_) | :won) { return @can_end_at(end) }
   if @follows_digits[at] { return script(@char(at)) != :latin or @is_break(end) }
   (@is_break(at) or is_numeric(@char(at - 1))) and @can_end_at(end)

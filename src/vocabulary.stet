@@ -43,7 +43,7 @@ pub type Word =
 // Spellings are separated by commas, and a space in one may be left out.
 const standard: List<(Word, Text)> = [
   (:label(:deposit), "보증금,월세 보증금,임대 보증금"),
-  (:label(:lease), "전세,전세가,전세금,전세 보증금,올전세"),
+  (:label(:lease), "전세,전세가,전세금,전세 보증금,올전세,전세방,전세집,전세 매물"),
   (:label(:rent), "월세,월차임,차임,임대료,월 임대료"),
   (:label(:fee), "관리비,월 관리비,공용 관리비"),
   (:label(:other_sum), "매매,매매가,시세,공시가,융자,융자금,근저당,대출,전세 대출,전세 자금 대출"),
@@ -88,6 +88,7 @@ const standard: List<(Word, Text)> = [
   (:particle, "정도,선,등,짜리,이하,이상,내외"),
   (:filler, "약,원룸,투룸,쓰리룸,아파트,빌라,오피스텔,주택,신축"),
   (:neutral, "여성 전용,남성 전용"),
+  (:neutral, "전세입자,전세대,전세계,전세권,전세 사기"),
   (:neutral, "반전세,준전세,전월세,전세/월세,전세 월세,전세 또는 월세"),
   (
     :neutral,

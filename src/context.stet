@@ -1,6 +1,7 @@
 // What the words beside a number say about it.
 import ./areas { Basis }
 import ./money { Role }
+import ./numerals
 import ./pairs { Cue }
 import ./runs
 import ./tokens { Message }
@@ -171,4 +172,30 @@ pub fn bases(message: Message, at: Int, count: Int) -> List<Basis> {
     :word(:area_heading(first, second)) if count == 2 => [first, second]
     else => List.filled(count, Basis.unstated)
   }
+}
+
+// Whether the amount that ends here is only a bound or a guess, as in 2억 초반.
+pub fn is_inexact(message: Message, end: Int) -> Bool {
+  ["초반", "중반", "후반", "이하", "이상", "미만", "초과"].any(
+    start => message.text(end).starts_with(start)
+  )
+}
+
+// Whether the amount that ends here is for each of something, as in 1만원/평 and 1/n.
+pub fn is_per_unit(message: Message, end: Int) -> Bool {
+  message.text(end) == "/"
+    and (message.kind(end + 1) is :word(:counter(_)) or message.text(end + 1) is "n" | "N")
+    and message.text(end + 2) != ":"
+}
+
+pub fn has_minus_sign(message: Message, at: Int) -> Bool {
+  message.text(at - 1) == "-" and message.is_attached(at) and not message.is_attached(at - 1)
+}
+
+// Whether the unknown word that's attached here may be part of the amount before it.
+pub fn may_be_unit(message: Message, at: Int) -> Bool {
+  word = message.text(at)
+  word.is_ascii()
+    or word.chars.any(numerals.is_unit_word)
+    or ["달러", "불", "엔", "위안", "유로"].any(start => word.starts_with(start))
 }

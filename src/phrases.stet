@@ -76,6 +76,11 @@ fn needs_space(before: Phrase, after: Phrase) -> Bool {
       and unicode.is_letter(c)
   }
 
+  // What was attached to 원 already, as in 65만원쯤, is an ending.
+  if after.meaning is :text and before.meaning is :amount(_, _) | :prices(_) {
+    return not before.written.ends_with("원") and after.written.chars.any(unicode.is_letter)
+  }
+
   after.meaning is :word(word) and word is not (:particle | :at | :date_ending | :counter(_))
 }
 

@@ -19,10 +19,22 @@ fn may_continue(message: Message, end: Int) -> Bool {
   context.is_bare_number(message, next)
 }
 
-fn read_labelled(message: Message, part: Part, role: Role) -> Meaning {
-  if runs.suffix(message, part.end) == :unknown_word { return :doubt(:amount) }
-  if not part.says_won and may_continue(message, part.end) { return :doubt(:amount) }
+// Whether what's around a number keeps it from being read as a whole amount.
+fn is_qualified(message: Message, from: Int, part: Part) -> Bool {
+  if context.has_minus_sign(message, from) or context.is_per_unit(message, part.end) { return true }
+  if part.says_won { return false }
 
+  // A word that's attached to plain digits may be a counter that isn't listed, as in 월세 3가구.
+  if runs.suffix(message, part.end) == :unknown_word {
+    return not part.is_written_as_money() or context.may_be_unit(message, part.end)
+  }
+
+  may_continue(message, part.end)
+}
+
+fn read_labelled(message: Message, from: Int, part: Part, role: Role) -> Meaning {
+  if context.is_inexact(message, part.end) { return :doubt(:range) }
+  if is_qualified(message, from, part) { return :doubt(:amount) }
   won = part.won(role) else return :doubt(:amount)
   :amount(if context.is_adjustment(message, part.end) { :other_charge } else { role }, won)
 }
@@ -32,18 +44,18 @@ fn read_unlabelled(message: Message, from: Int, part: Part) -> Meaning {
   numeral = part.numeral else return if part.says_won { :doubt(:amount) } else { :text }
   is_round = part.is_written_as_money() or (part.count() is some(count) and count % 100 == 0)
   if is_round and context.label_after(message, part.end) is some(role) {
-    return read_labelled(message, part, role)
+    return read_labelled(message, from, part, role)
   }
 
   is_in_eok = numeral.last_group == :eok and message.text(from) != "억"
-  if part.says_won or is_in_eok { read_labelled(message, part, :other_sum) } else { :text }
+  if part.says_won or is_in_eok { read_labelled(message, from, part, :other_sum) } else { :text }
 }
 
 fn read_single(message: Message, from: Int, part: Part) -> Meaning {
   if runs.suffix(message, part.end) is :counter(_) { return :text }
   if context.cue(message, from, part.end) == :areas { return :doubt(:area) }
   role = context.label_of_single(message, from) else return read_unlabelled(message, from, part)
-  read_labelled(message, part, role)
+  read_labelled(message, from, part, role)
 }
 
 // A range is only flagged where it's a price, so that 2~3층 and phone numbers pass.
@@ -176,8 +188,8 @@ fn read_run(message: Message, from: Int, run: Run) -> Span {
 
   match runs.suffix(message, to) {
     :counter(counter) => read_counted(message, from, run, counter)
-    :unknown_word => Span { from, to, meaning: :doubt(:pair) }
-    :nothing => Span { from, to, meaning: read_uncounted(message, from, run) }
+    :unknown_word if context.may_be_unit(message, to) => Span { from, to, meaning: :doubt(:pair) }
+    :unknown_word | :nothing => Span { from, to, meaning: read_uncounted(message, from, run) }
   }
 }
 

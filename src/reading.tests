@@ -122,3 +122,28 @@ test "a pair that could be floors or prices stays as written, with a flag" {
   expect rewritten(before + pair + after) == "{before}{pair}[확인]{after}"
   expect rewritten("3/15 입주 3/5") == "3/15[확인] 입주 3/5[확인]"
 }
+
+test "an amount that's qualified isn't taken as the whole price" {
+  (before, amount, after) = each(
+    ("전세 ", "2억", " 초반"),
+    ("관리비 ", "10만", " 이하"),
+    ("관리비 ", "1", "/n"),
+    ("관리비 ", "1만원", "/평"),
+    ("월세 -", "65", ""),
+    ("월세 ", "3", "가구"),
+    ("전세 ", "2억5", "천급매"),
+    ("", "1000/65", "달러"),
+  )
+  expect rewritten(before + amount + after) == "{before}{amount}[확인]{after}"
+}
+
+test "a plain price may have a word attached" {
+  expect rewritten("1000/65남향") == "보증금 10,000,000원 월세 650,000원 남향"
+  expect rewritten("전세2억급매") == "전세 200,000,000원 급매"
+  expect rewritten("월세 65만원쯤") == "월세 650,000원쯤"
+}
+
+test "a heading's unit and a first month's terms aren't prices" {
+  expect rewritten("보증금(만원) 1000") == "보증금(만원) 10,000,000원"
+  expect roles("(단위: 만원) 첫달 관리비 없음") == []
+}

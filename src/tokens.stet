@@ -82,7 +82,8 @@ fn Splitter.find_known(self, at: Int, vocabulary: Vocabulary) -> Piece? {
     return Piece { end: at + size, kind: :word(word) }
   }
 
-  if not (@is_number_word(at) and @can_end_at(at + 1)) { return none }
+  is_eok = @char(at) == '억' and @follows_digits[at]
+  if not (is_eok or (@is_number_word(at) and @can_end_at(at + 1))) { return none }
   Piece { end: at + 1, kind: :number(none) }
 }
 

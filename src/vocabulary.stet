@@ -85,8 +85,10 @@ const standard: List<(Word, Text)> = [
   (:at, "에"),
   (:alternative, "또는,혹은,or"),
   (:particle, "은,는,이,가,도,만,과,와,로,으로,에는,이고,이며,이요,이에요,예요,입니다,임"),
-  (:particle, "정도,선,등,짜리,이하,이상,내외"),
+  (:particle, "정도,선,등,짜리,내외"),
+  (:filler, "(만원),단위 만원,단위: 만원,만원 단위"),
   (:filler, "약,원룸,투룸,쓰리룸,아파트,빌라,오피스텔,주택,신축"),
+  (:neutral, "첫달 월세,첫 달 월세,첫달 관리비,첫 달 관리비"),
   (:neutral, "여성 전용,남성 전용"),
   (:neutral, "전세입자,전세대,전세계,전세권,전세 사기"),
   (:neutral, "반전세,준전세,전월세,전세/월세,전세 월세,전세 또는 월세"),

@@ -109,22 +109,34 @@ fn is_month_and_day(message: Message, at: Int) -> Bool {
     and runs.suffix(message, at + 3) != :counter(:floor)
 }
 
-// Whether the date label at this position already has a date before it, as in 즉시 입주.
+// Whether the date label at this position already has a date before it, as in 즉시 입주. A date
+// that has an earlier label of its own doesn't count, as in 퇴실 3/15 입주 3/20.
 fn has_date_before(message: Message, label_at: Int) -> Bool {
-  before = label_at - 1
-  message.kind(before) is :word(:open_date | :date_ending | :month | :counter(:day))
-    or is_month_and_day(message, before - 2)
+  var at = label_at
+  while is_month_and_day(message, at - 3) {
+    at = word_before(message, at - 3)
+    if message.kind(at) is not :word(:date_label) { return true }
+  }
+
+  message.kind(at - 1) is :word(:open_date | :date_ending | :month | :counter(:day))
 }
 
-// Whether the date label at this position has a date after it, as in 입주 4월 and 입주 협의.
+// Whether the date label at this position has a date after it, as in 입주 4월 and 입주 협의. A date
+// that has a later label of its own doesn't count, as in 3/15 퇴실 3/20 입주.
 fn has_date_after(message: Message, label_at: Int) -> Bool {
-  next = word_from(message, label_at + 1)
-  message.text(label_at + 1) == ":"
+  var at = label_at, next = word_from(message, label_at + 1)
+  while message.text(at + 1) != ":" and is_month_and_day(message, next) {
+    at = next + 3
+    if message.kind(at) is not :word(:date_label) { return true }
+    next = word_from(message, at + 1)
+  }
+
+  is_full_date = message.text(next + 1) == "/" and is_month_and_day(message, next + 2)
+  is_full_date
+    or message.text(at + 1) == ":"
     or message.kind(next) is :word(:open_date)
     or runs.ends_month(message, next + 1)
     or message.text(next + 1) == "년"
-    or is_month_and_day(message, next)
-    or (message.text(next + 3) == "/" and is_month_and_day(message, next + 2))
 }
 
 fn cue_before(message: Message, from: Int) -> Cue {

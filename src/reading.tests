@@ -91,6 +91,8 @@ test "dates" {
   expect rewritten("입주일: 3/15") == "입주일: 3월 15일"
   expect rewritten("3/15부터") == "3월 15일부터"
   expect rewritten("3/15 입주 3/5층") == "3월 15일 입주 3층(총 5층)"
+  expect rewritten("3/15 퇴실 3/20 입주") == "3월 15일 퇴실 3월 20일 입주"
+  expect rewritten("퇴실 3/15 입주 3/20") == "퇴실 3월 15일 입주 3월 20일"
   expect rewritten("2027/3/15") == "2027년 3월 15일"
   expect rewritten("만기 27/3/15") == "만기 27년 3월 15일"
 }

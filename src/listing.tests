@@ -1,0 +1,120 @@
+// Writes listings from known facts, in many styles and orders, and expects the facts back.
+import random
+import ./spelling { Style, spell_section }
+
+const built_in = Glossary()
+
+type Hundreds = Int where 3 <= it <= 99
+type Rent = Int where 13 <= it <= 299
+type Small = Int where 1 <= it <= 40
+type Eok = Int where 0 <= it <= 30
+type BasisPoints = Int where 0 <= it <= 10_000
+
+table Layout   | pattern: Str {
+  slash        | "D/R"
+  spaced_slash | "D / R"
+  spoken       | "D에 R"
+  short_labels | "보D 월R"
+  full_labels  | "보증금: D, 월세: R"
+  deposit_only | "전세 D"
+}
+
+table Extra | text: Str {
+  place     | "천호동 123-4"
+  floors    | "3/5층"
+  date      | "3/15 입주"
+  phone     | "010-1234-5678"
+  walk      | "역 5분"
+  room      | "301호"
+  loan      | "융자 3000만원"
+  parking   | "주차비 월 3만원"
+}
+
+// Money is in 만원.
+data Facts {
+  eok: Eok,
+  hundreds: Hundreds,
+  rent: Rent,
+  fee: Small?,
+  pyeong: Small?,
+  layout: Layout,
+  style: Style,
+  extras: List<Extra>,
+}
+
+fn write(facts: Facts, seed: u32) -> Text {
+  eok = if facts.eok == 0 { "" } else { "{spell_section(facts.eok, facts.style)}억" }
+  var fields: List<Text> = [
+    facts.layout.pattern
+      .replace("D", eok + spell_section(facts.hundreds * 100, facts.style))
+      .replace("R", spell_section(facts.rent, facts.style)),
+  ]
+  if facts.fee is some(fee) { fields.push("관{fee}") }
+  if facts.pyeong is some(pyeong) { fields.push("{pyeong}평") }
+  for extra in facts.extras.first_items(4) { fields.push(extra.text) }
+  var rng = random.new(seed)
+  rng.shuffle(edit fields)
+  fields.join(if seed % 2 == 0 { " " } else { ", " })
+}
+
+fn expected_summary(facts: Facts, rate: BasisPoints) -> List<Text> {
+  deposit = facts.eok * 100_000_000 + facts.hundreds * 1_000_000
+  rent = if facts.layout == :deposit_only { 0 } else { facts.rent * 10_000 }
+  fee = (facts.fee else 0) * 10_000
+  var lines: List<Text> = [
+    if facts.layout == :deposit_only {
+      "조건: 전세 보증금 {deposit.with_commas()}원"
+    } else {
+      "조건: 보증금 {deposit.with_commas()}원, 월세 {rent.with_commas()}원"
+    },
+    if facts.fee is none { "관리비: 미상" } else { "관리비: {fee.with_commas()}원" },
+  ]
+  if facts.pyeong is some(pyeong) {
+    lines.push("면적: {pyeong}평 ({(F64(pyeong) * 3.3057851).to_fixed(2)}㎡)")
+  }
+
+  total = rent + fee + (deposit * rate + 60_000) / 120_000
+  missing = if facts.fee is none { " + 관리비 미상" } else { "" }
+  lines.push("환산 월비용: {total.with_commas()}원{missing} (전환율 연 {F64(rate) / 100.0}%)")
+  lines
+}
+
+test "a listing gives back the facts that it was written from" (
+  facts: Facts,
+  seed: u32,
+  rate: BasisPoints,
+) {
+  report = read(write(facts, seed), built_in).report(cost.Percent.units(rate * 100))
+
+  // A 전세 under 500만 is flagged, since its unit is in doubt.
+  if facts.layout == :deposit_only and facts.eok == 0 and facts.hundreds < 5 {
+    expect report.contains("[확인]") and report.contains("조건: 전세 보증금 미상")
+    return
+  }
+
+  expect report.lines()[1..].map(line => Text(line.trim())) == expected_summary(facts, rate)
+}
+
+const scraps = "전세,월세,보,월,관,관리비,포함,별도,없음,수도,입주,층,평,원,에,억,만,천,오,0,3,15,65,1000,1.5,/,/,~,-,+,:,(,), , , ,또는"
+
+fn jumble(picks: [u8]) -> Text {
+  all = scraps.split(',').list()
+  picks.map(pick => all[Int(pick) % all.size]).join("")
+}
+
+test "no jumble of listing words breaks the rules" (picks: List<u8>) {
+  text = jumble(picks)
+  listing = read(text, built_in)
+  _ = listing.report(5)
+  if not text.contains("관") and not text.contains("/") and not text.contains("+") {
+    expect listing.fee == :unknown
+  }
+
+  // Nothing is dropped or reordered.
+  written = listing.phrases.map(phrase => phrase.gap + phrase.written).join("")
+  if not text.contains("관") and not text.contains("보") { expect written == text.trim() }
+}
+
+test "any text is reported, and can't drive the terminal" (text: Text) {
+  expect not read(text, built_in).report(5).replace("\n", "").has_controls()
+}

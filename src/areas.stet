@@ -32,6 +32,9 @@ pub fn Area.of(numeral: Numeral, unit: Unit, basis: Basis) -> Area? {
 fn to_square_meters(pyeong: Measure) -> SquareMeters {
   require pyeong > 0
 
+  // It's right to the nearest hundredth. `pyeong.units` are ten-thousandths.
+  claim -121 < 2 * (result.units * 121 - pyeong.units * 4) <= 121
+
   SquareMeters.units(pyeong.units.mul_div(400, 121 * 100, :half_up) else never)
 }
 

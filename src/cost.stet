@@ -13,6 +13,9 @@ pub data Cost { won: Int, has_fee: Bool }
 
 // What a deposit costs in a month, to the nearest won.
 fn converted(deposit: Won, rate: Rate) -> Won {
+  // A rate's units are millionths, so the exact share is deposit × units ÷ 12,000,000.
+  claim -6_000_000 < result * 12_000_000 - deposit * rate.units <= 6_000_000
+
   months = 12
   deposit.mul_div(rate.units, months * Percent(100).units, :half_up) else never
 }
@@ -28,6 +31,21 @@ fn fee_on_top(offer: Offer, fee: Fee) -> Won? {
 
 // Returns none if the deposit or the rent isn't known.
 pub fn monthly(offer: Offer, fee: Fee, rate: Rate) -> Cost? {
+  claim (result is not none) == (offer is :deposit_only(some(_)) | :monthly(some(_), some(_)))
+
+  // Each part counts once, and a deposit-only lease pays no rent.
+  spec charged = if fee is :charged(won) { won } else { 0 }
+  claim if result is some(cost) and offer is :monthly(some(held), some(paid)) {
+    cost.won == converted(held, rate) + paid + charged
+  }
+
+  claim if result is some(cost) and offer is :deposit_only(some(held)) {
+    cost.won == converted(held, rate) + charged
+  }
+
+  // A listing that doesn't give its fee never looks as if its cost were complete.
+  claim if result is some(cost) and fee is :unknown | :unclear | :separate { not cost.has_fee }
+
   (deposit, rent): (Won, Won) = match offer {
     :deposit_only(deposit) => (try deposit, 0)
     :monthly(deposit, rent) => (try deposit, try rent)

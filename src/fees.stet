@@ -35,9 +35,25 @@ fn remark(phrases: [Phrase], label_at: Int, rent_count: Int) -> Remark {
 }
 
 pub fn read(phrases: [Phrase]) -> Fee {
+  // A fee that isn't mentioned is unknown.
+  claim if every phrase in phrases {
+    phrase.meaning is not :word(:label(:fee)) and phrase.fee() is none
+  } {
+    result == :unknown
+  }
+
+  // A fee that's charged was stated, even if it's zero, and no other amount was.
+  claim if result is :charged(won) {
+    (any phrase in phrases { phrase.fee() == won })
+      and (every phrase in phrases { phrase.fee() is none or phrase.fee() == won })
+  }
+
   rent_count = phrases.count(phrase => phrase.rent() is not none)
   var amount: Won? = none, inclusion: Inclusion? = none
   for at, phrase in phrases {
+    invariant amount is none or any earlier in phrases[..at] { earlier.fee() == amount }
+    invariant every earlier in phrases[..at] { earlier.fee() is none or earlier.fee() == amount }
+
     if phrase.fee() is some(won) {
       if amount is some(earlier) and earlier != won { return :unclear }
       amount = won
@@ -63,6 +79,8 @@ pub fn read(phrases: [Phrase]) -> Fee {
 }
 
 pub fn Fee.describe(self) -> Text {
+  claim if self == :unknown { result == "미상" }
+
   match self {
     :unknown => "미상"
     :unclear => "미상 (원문 확인)"

@@ -5,6 +5,22 @@ import ./phrases { Meaning, Phrase }
 // An amount is none if the message doesn't give it.
 pub type Offer = deposit_only(Won?) | monthly(deposit: Won?, rent: Won?)
 
+// Every offer's rent is one that a phrase states.
+spec fn invents_no_rent(offers: [Offer], phrases: [Phrase]) -> Bool {
+  every offer in offers {
+    if offer is :monthly(_, some(rent)) {
+      any phrase in phrases { phrase.rent() == rent }
+    }
+  }
+}
+
+// Every 전세 deposit is offered by itself, with no rent.
+spec fn keeps_leases(offers: [Offer], phrases: [Phrase]) -> Bool {
+  every phrase in phrases {
+    if phrase.meaning is :amount(:lease, deposit) { offers.has(:deposit_only(deposit)) }
+  }
+}
+
 // Whether a deposit on one side of this phrase can't belong with a rent on the other.
 fn divides_offers(meaning: Meaning) -> Bool {
   meaning is :word(:alternative) | :doubt(:amount | :range) | :prices(_) | :amount(:lease, _)
@@ -13,10 +29,16 @@ fn divides_offers(meaning: Meaning) -> Bool {
 // Matches each deposit with the rent after it. A message that begins with a rent goes the other
 // way.
 fn pair_up(phrases: [Phrase]) -> List<Offer> {
+  claim invents_no_rent(result, phrases)
+  claim keeps_leases(result, phrases)
+
   first = phrases.first_where(phrase => phrase.meaning is :amount(:deposit | :rent, _) | :prices(_))
   rent_leads = first?.meaning is some(:amount(:rent, _))
   var offers = List<Offer>(), is_open = false
-  for phrase in phrases {
+  for at, phrase in phrases {
+    invariant invents_no_rent(offers, phrases)
+    invariant keeps_leases(offers, phrases[..at])
+
     open: Offer? = if is_open { offers.last() } else { none }
     match (phrase.meaning, open) {
       (:amount(:rent, rent), some(:monthly(deposit, none))) =>
@@ -43,13 +65,41 @@ const least_second_deposit = 3_000_000
 // Sorts out the offers in a message that says 전세. A rent only stands in a second offer, as in
 // 전세 2억 또는 1000/80, where each of the two has a deposit of its own.
 fn beside_lease(candidates: [Offer]) -> List<Offer> {
+  claim every offer in candidates {
+    if offer is :deposit_only(_) { result.has(offer) }
+  }
+
+  claim every offer in result {
+    if offer is :monthly(deposit, _) {
+      candidates.has(offer) and is_second_deposit(deposit, result)
+    }
+  }
+
   var lease_deposits = Set<Int>()
-  for offer in candidates {
+  for at, offer in candidates {
+    invariant every deposit: Won {
+      lease_deposits.has(deposit) == candidates[..at].has(:deposit_only(deposit))
+    }
+
+    invariant lease_deposits.is_empty()
+      or any earlier in candidates { earlier is :deposit_only(some(_)) }
+
     if offer is :deposit_only(some(deposit)) { lease_deposits.add(deposit) }
   }
 
   var offers = List<Offer>()
-  for offer in candidates {
+  for at, offer in candidates {
+    invariant every earlier in candidates[..at] {
+      if earlier is :deposit_only(_) { offers.has(earlier) }
+    }
+
+    invariant lease_deposits.is_empty() or every kept in offers { candidates.has(kept) }
+    invariant every kept in offers {
+      if kept is :monthly(held, _) {
+        held is some(won) and not lease_deposits.has(won) and not lease_deposits.is_empty()
+      }
+    }
+
     match offer {
       :deposit_only(_) => offers.push(offer)
       :monthly(none, _) => {}
@@ -64,12 +114,29 @@ fn beside_lease(candidates: [Offer]) -> List<Offer> {
   offers
 }
 
+spec fn is_second_deposit(deposit: Won?, offers: [Offer]) -> Bool {
+  deposit is not none
+    and not offers.has(:deposit_only(deposit))
+    and any offer in offers { offer is :deposit_only(some(_)) }
+}
+
 fn says_lease(phrases: [Phrase]) -> Bool {
   phrases.any(phrase => phrase.meaning is :word(:label(:lease)))
 }
 
 // There's always at least one offer, though nothing may be known of it.
 pub fn read(phrases: [Phrase]) -> List<Offer> {
+  claim invents_no_rent(result, phrases)
+
+  claim keeps_leases(result, phrases)
+
+  // Where a message says 전세, a rent needs a deposit of its own beside the 전세's.
+  claim if says_lease(phrases) {
+    every offer in result {
+      if offer is :monthly(deposit, _) { is_second_deposit(deposit, result) }
+    }
+  }
+
   is_lease = says_lease(phrases)
   var offers = pair_up(phrases)
   if is_lease { offers = beside_lease(offers) }
@@ -81,10 +148,20 @@ pub fn read(phrases: [Phrase]) -> List<Offer> {
   offers
 }
 
+spec fn offers_rent(offers: [Offer], rent: Int) -> Bool {
+  any offer in offers { offer is :monthly(_, some(offered)) and offered == rent }
+}
+
 // Flags each rent that no offer has, so that the rewritten message doesn't state it either.
 pub fn flag_stray_rents(edit phrases: List<Phrase>, offers: [Offer]) {
+  claim every phrase in phrases {
+    if phrase.rent() is some(rent) and rent > 0 { offers_rent(offers, rent) }
+  }
+
   var rents = Set.of([0])
   for offer in offers {
+    invariant every rent in rents { rent == 0 or offers_rent(offers, rent) }
+
     if offer is :monthly(_, some(rent)) { rents.add(rent) }
   }
 

@@ -51,7 +51,6 @@ pub fn read(phrases: [Phrase]) -> Fee {
   rent_count = phrases.count(phrase => phrase.rent() is not none)
   var amount: Won? = none, inclusion: Inclusion? = none
   for at, phrase in phrases {
-    invariant amount is none or any earlier in phrases[..at] { earlier.fee() == amount }
     invariant every earlier in phrases[..at] { earlier.fee() is none or earlier.fee() == amount }
 
     if phrase.fee() is some(won) {

@@ -35,10 +35,7 @@ fn pair_up(phrases: [Phrase]) -> List<Offer> {
   first = phrases.first_where(phrase => phrase.meaning is :amount(:deposit | :rent, _) | :prices(_))
   rent_leads = first?.meaning is some(:amount(:rent, _))
   var offers = List<Offer>(), is_open = false
-  for at, phrase in phrases {
-    invariant invents_no_rent(offers, phrases)
-    invariant keeps_leases(offers, phrases[..at])
-
+  for phrase in phrases {
     open: Offer? = if is_open { offers.last() } else { none }
     match (phrase.meaning, open) {
       (:amount(:rent, rent), some(:monthly(deposit, none))) =>

@@ -211,3 +211,10 @@ pub fn may_be_unit(message: Message, at: Int) -> Bool {
     or word.chars.any(numerals.is_unit_word)
     or ["달러", "불", "엔", "위안", "유로"].any(start => word.starts_with(start))
 }
+
+// Whether the slash after this number is like one that joins it to the number before it.
+pub fn continues_slashes(message: Message, at: Int) -> Bool {
+  message.text(at - 1) == "/"
+    and message.kind(at - 2) is :number(_)
+    and message.is_attached(at) == message.is_attached(at + 1)
+}

@@ -143,11 +143,27 @@ fn read_counted_pair(run: Run, counter: Counter) -> Meaning? {
   none
 }
 
+// Whether a run's last two numbers could share its counter.
+fn ends_in_pair(run: Run, counter: Counter) -> Bool {
+  last_two = Run { parts: run.parts.last_items(2), joiners: run.joiners.last_items(1) }
+  read_counted_pair(last_two, counter) is not none
+    or (counter is :area(_) and read_pair(last_two, :areas) == :areas)
+}
+
 // Reads two or more numbers that end in a counter. Slashes also separate a listing's fields, so
 // the counter may belong to the last number alone, as in 1000/65/3층 and 관리비 5/7층.
 fn read_counted(message: Message, from: Int, run: Run, counter: Counter) -> Span {
   end = run.end()
-  if run.parts.size > 2 and read_pair(run, context.cue(message, from, end)) == :prices {
+
+  // In 1000/65/5/7층, the 5 may be a fee or a floor.
+  if context.continues_slashes(message, from) {
+    return Span { from, to: end, meaning: :doubt(:pair) }
+  }
+
+  // In 1000/3/5층, the 3 may be a rent or a floor.
+  starts_with_prices =
+    run.parts.size > 3 or (run.parts.size == 3 and not ends_in_pair(run, counter))
+  if starts_with_prices and read_pair(run, context.cue(message, from, end)) == :prices {
     pair = run.first(2)
     return Span { from, to: pair.end(), meaning: read_uncounted(message, from, pair) }
   }
@@ -161,7 +177,7 @@ fn read_counted(message: Message, from: Int, run: Run, counter: Counter) -> Span
   // 월세 40/18평 may be a rent and an area, or two areas.
   if counter is :area(unit) and run.is_pair() and read_pair(run, :areas) == :areas {
     if label is none | some(:lease) { return read_areas(message, from, run, unit) }
-    return Span { from, to: end, meaning: :doubt(:area) }
+    if label == :rent { return Span { from, to: end, meaning: :doubt(:area) } }
   }
 
   first = run.parts[0]

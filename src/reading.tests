@@ -98,7 +98,13 @@ test "dates" {
 }
 
 test "slashes may also separate fields" {
-  expect rewritten("원룸/1000/65/3/5층") == "원룸/보증금 10,000,000원 월세 650,000원/3층(총 5층)"
+  expect rewritten("원룸/1000/65/3층") == "원룸/보증금 10,000,000원 월세 650,000원/3층"
+  expect rewritten("1000/65 / 3/5층") == "보증금 10,000,000원 월세 650,000원 / 3층(총 5층)"
+  expect rewritten("1000/65/3/5층") == "보증금 10,000,000원 월세 650,000원/3/5[확인]층"
+  expect rewritten("1000/65/5/7평") == "보증금 10,000,000원 월세 650,000원/5/7[확인]평"
+  expect rewritten("1000/3/5층") == "1000/3/5[확인]층"
+  expect rewritten("전세 2억/3/5층") == "전세 200,000,000원/3/5[확인]층"
+  expect rewritten("관리비 5/7평") == "관리비 50,000원/7평"
   expect rewritten("월세 65/3층") == "월세 650,000원/3층"
   expect rewritten("관리비 5/7층") == "관리비 50,000원/7층"
 }

@@ -1,0 +1,19 @@
+#!/bin/sh
+# Runs the built program, $PROGRAM, on 100,000 messages, and then on very long single ones.
+set -eu
+
+repeat() {
+  awk -v count="$1" -v text="$2" 'BEGIN { for (i = 0; i < count; i++) printf "%s", text }'
+}
+
+repeat 100000 '망원동 1000/65 관5(수도 포함) 7평 3/5층 3/15 입주\n' > many
+"$PROGRAM" --rate 5 many > out
+test "$(grep -c '환산 월비용: 741,667원 ' out)" = 100000
+
+"$PROGRAM" --rate 5 --paragraphs many > out
+test "$(grep -c '환산 월비용: 741,667원 ' out)" = 1
+
+for text in 9 천 1억/ 1000/65/; do
+  { printf '보증금 '; repeat 100000 "$text"; echo 3층 월세 65; } | "$PROGRAM" --rate 5 > out
+  grep -q '월세 650,000원' out
+done

@@ -180,8 +180,11 @@ fn read_counted(message: Message, from: Int, run: Run, counter: Counter) -> Span
     if label == :rent { return Span { from, to: end, meaning: :doubt(:area) } }
   }
 
+  // The small number in 월세 7/5층 or 월세 2/3룸 is hardly a rent.
   first = run.parts[0]
-  if first.is_written_as_money() or (label is not none and run.parts.size == 2) {
+  is_too_small = label == :rent and first.count() is some(0..20)
+  if first.is_written_as_money()
+      or (label is not none and run.parts.size == 2 and not is_too_small) {
     return Span { from, to: first.end, meaning: read_single(message, from, first) }
   }
 

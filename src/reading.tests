@@ -116,6 +116,7 @@ test "a pair that could be floors or prices stays as written, with a flag" {
     ("월세 ", "3/5", ""),
     ("2층 ", "3/5", ""),
     ("", "7/5", "층"),
+    ("월세 ", "7/5", "층"),
     ("", "1000/65", "층"),
     ("즉시 입주 ", "3/5", ""),
     ("4월 입주 ", "3/5", ""),
@@ -148,6 +149,7 @@ test "an amount that's qualified isn't taken as the whole price" {
 test "a plain price may have a word attached" {
   expect rewritten("1000/65남향") == "보증금 10,000,000원 월세 650,000원 남향"
   expect rewritten("전세2억급매") == "전세 200,000,000원 급매"
+  expect rewritten("월세 65 원투룸") == "월세 650,000원 원투룸"
   expect rewritten("월세 65만원쯤") == "월세 650,000원쯤"
 }
 

@@ -89,7 +89,11 @@ pub fn read_part(message: Message, from: Int) -> Part? {
     end += 1
   }
 
-  says_won = message.kind(end) is :word(:won)
+  // The 원 in 65 원투룸 begins another word.
+  begins_word = not message.is_attached(end)
+    and message.is_attached(end + 1)
+    and message.kind(end + 1) is :word(:filler | :counter(_))
+  says_won = message.kind(end) is :word(:won) and not begins_word
   Part { numeral, says_won, end: if says_won { end + 1 } else { end } }
 }
 

@@ -2,9 +2,10 @@
 
 ## Open questions
 - The spec gives no glossary. A small one is built in, and the office's own file adds to it.
-- The spec doesn't say where a message ends. Each line is one, so that a fee can't pass from one listing to the next.
+- The spec doesn't say where a message ends. Each line is one, so that a fee can't pass from one listing to the next, unless `--paragraphs` is given.
 - The spec doesn't give the output's language. It's Korean, so "unknown" is 미상 and the flag is 확인.
 - The spec doesn't define the comparable cost. Here it's rent + maintenance fee + deposit × yearly rate ÷ 12.
+- Should a small pair such as 15/20 count as floors when the message has its prices elsewhere? For now it's flagged.
 
 ## Rules that must always hold
 1. An amount is exactly what was written, in whole won. It's never rounded.
@@ -13,3 +14,30 @@
 4. A pair that could be either floors or prices stays as written, with a flag.
 5. Listings compare fairly: the monthly cost counts each part once, and is right to the nearest won.
 6. Text that isn't shorthand, such as a name or a phone number, comes through as it was.
+
+## Other rules
+Amounts
+- A number with no unit is in 만원 if it's small, in won if it's large (월세 650000), and flagged in between (보증금 200000) or if it's too small to be meant (전세 2.5). The table in src/money.stet has the bounds for each kind of amount.
+- What follows 억 is in 만원, and a lone digit is the next place down: 2억5 is 2억 5천만, and 6만5 is 6만 5천. 1억25, 1천5 and 2억5천원 are flagged.
+- Ranges (60~65), bounds (2억 초반), amounts per unit (1만원/평), sums (65+5), fractions of a won and amounts above 10^18 won are flagged.
+- A label may follow a round amount, as in 9000 전세 and 1000/월65. A number with no label is only expanded if it has 원 or 억, and is then neither a deposit nor a rent.
+- Loans, key money, parking and changes to a price (월세 5만 할인) are expanded, but aren't part of the terms or the cost.
+
+Pairs
+- Only the words beside a pair are cues: 층 or 층수 for floors, 입주, 부터 and the like for a date, 보증금 for prices, and 평 or ㎡ for areas. 월세 isn't one, since it also names the kind of lease.
+- With no cue, a pair is prices if it has a number word or 원, begins with 0, or begins with 100 or more and is no smaller than its second number. Even then it's flagged if it could be floors (up to 123), a year and a month (2000/10) or two areas (112/84).
+- A third number is the maintenance fee, as in 1000/65/5 and 1000/65+5.
+
+Terms and fees
+- A message may have several offers, which are numbered, and share its one maintenance fee.
+- A deposit with no rent isn't taken for a 전세 unless the message says so. An offer with an unknown deposit or rent has no monthly cost.
+- 전세 가능, 전세 대출, 반전세 and the like don't make a listing deposit-only.
+- Beside a 전세, a second offer needs a deposit of 300만 or more.
+- A fee that's in doubt, or is given two different ways, is 미상. A fee that's said to be in the rent adds nothing to the cost, but for a 전세 the cost treats it as unknown.
+- Half a won, or half of 0.01㎡, rounds up. An area with no unit (전용 59) is flagged.
+
+Text
+- Full-width digits and signs become plain ones, tabs and odd spaces become spaces, and control characters become U+FFFD. Links are left alone.
+- A paragraph's lines are joined with " | ", and a label doesn't reach from one line to the next.
+- Shorthand isn't expanded inside an unknown word, and a meaning isn't expanded again. The case of Latin letters doesn't matter, and a shorthand's spaces may be left out.
+- The rate may have up to four decimal places.

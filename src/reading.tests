@@ -157,3 +157,33 @@ test "a heading's unit and a first month's terms aren't prices" {
   expect rewritten("보증금(만원) 1000") == "보증금(만원) 10,000,000원"
   expect roles("(단위: 만원) 첫달 관리비 없음") == []
 }
+
+test "an amount doesn't take in a count, a year or a room that follows it" {
+  (before, amount, after) = each(
+    ("전세 ", "2억 1500", " 세대"),
+    ("전세 ", "2억 1500", " 대단지"),
+    ("전세 ", "2억 1500", "가구"),
+    ("전세 ", "2억 1천", " 세대"),
+    ("전세 ", "2억 1천", " 여 세대"),
+    ("전세 ", "2억 500", " 미터"),
+    ("전세 ", "1억 2020", " 준공"),
+    ("전세 ", "1억 2000", " 준공"),
+    ("전세 ", "1억 2020", " 신축"),
+    ("전세 ", "1억 1010", ""),
+    ("", "1억 2020", " 전세"),
+    ("", "1억 2020/50", ""),
+    ("", "1000/65만 1천", " 세대"),
+    ("관리비 ", "5만 3천", " 세대"),
+    ("보증금 ", "3천 5백", " 가구"),
+  )
+  expect rewritten(before + amount + after) == "{before}{amount}[확인]{after}"
+}
+
+test "an amount still goes on after a space where nothing else could be meant" {
+  after = each("", ", 준공 2020", " 남향", " 3층", " 주차 가능", " 즉시 입주")
+  expect rewritten("전세 2억 5000{after}") == "전세 250,000,000원{after}"
+  word = each("망원동", "명동", "주인 거주")
+  expect rewritten("전세 2억 5천 {word}") == "전세 250,000,000원 {word}"
+  expect rewritten(each("전세 1억 2020만 준공", "전세 1억 2020 만원 준공"))
+    == "전세 120,200,000원 준공"
+}

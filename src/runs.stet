@@ -4,8 +4,9 @@ import ./numerals { Numeral }
 import ./tokens { Message }
 import ./vocabulary { Counter }
 
-// One number with its 원, if it has one. `end` is the token after it.
-pub data Part { numeral: Numeral?, says_won: Bool, end: Int }
+// One number with its 원, if it has one. `end` is the token after it. In 2억 1500 세대, it
+// `may_be_two` numbers.
+pub data Part { numeral: Numeral?, says_won: Bool, may_be_two: Bool, end: Int }
 
 pub type Joiner = slash | at | plus | range
 
@@ -21,6 +22,7 @@ pub fn Part.is_written_as_money(self) -> Bool {
 }
 
 pub fn Part.won(self, role: Role) -> Won? {
+  if @may_be_two { return none }
   numeral = try @numeral
   if @says_won { money.stated(numeral) } else { money.implied(numeral, role) }
 }
@@ -79,6 +81,33 @@ fn goes_on(head: Str, tail: Str) -> Bool {
   numeral.whole() is some(man) and man >= 500 and (man % 10 == 0 or not tail.is_ascii())
 }
 
+// Whether the word at this position may say what the number before it counts, though there's a
+// space between them. The 주 in 주인 and the 호 in 호: 301 don't.
+pub fn may_count(message: Message, at: Int) -> Bool {
+  word = message.text(at)
+  if word == "여" or word.starts_with("세대") or word.starts_with("가구") { return true }
+  begins_word = message.is_attached(at + 1) and message.kind(at + 1) is :word(:counter(_) | :won)
+  message.kind(at) is :word(:counter(:day | :other))
+    and not begins_word
+    and message.text(at + 1) != ":"
+}
+
+// Whether this is one of the usual remarks after a price, which never take a number.
+fn is_remark(word: Str) -> Bool {
+  [
+    "남향", "동향", "서향", "북향", "남동향", "남서향", "급매", "풀옵션", "역세권", "엘리베이터",
+  ].any(start => word.starts_with(start))
+}
+
+// Whether the number at this position, which could be the rest of the amount before it, could
+// also be a count, a year or a room. Plain digits say nothing of money, so they need more care.
+fn may_stand_apart(message: Message, at: Int) -> Bool {
+  if may_count(message, at + 1) { return true }
+  if not message.text(at).is_ascii() { return false }
+  is_round = count_at(message, at) is some(count) and count % 50 == 0
+  not is_round or (message.kind(at + 1) is :unknown and not is_remark(message.text(at + 1)))
+}
+
 pub fn read_part(message: Message, from: Int) -> Part? {
   :number(first) = message.kind(from) else return none
   var numeral = first, text = Text(message.text(from)), end = from + 1
@@ -94,7 +123,8 @@ pub fn read_part(message: Message, from: Int) -> Part? {
     and message.is_attached(end + 1)
     and message.kind(end + 1) is :word(:filler | :counter(_))
   says_won = message.kind(end) is :word(:won) and not begins_word
-  Part { numeral, says_won, end: if says_won { end + 1 } else { end } }
+  may_be_two = end > from + 1 and not says_won and may_stand_apart(message, end - 1)
+  Part { numeral, says_won, may_be_two, end: if says_won { end + 1 } else { end } }
 }
 
 fn is_tight(message: Message, at: Int) -> Bool {

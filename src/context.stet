@@ -204,6 +204,24 @@ pub fn has_minus_sign(message: Message, at: Int) -> Bool {
   message.text(at - 1) == "-" and message.is_attached(at) and not message.is_attached(at - 1)
 }
 
+// Whether the number here is the end of something longer, as in 1,2억 and .5억.
+pub fn is_fragment(message: Message, at: Int) -> Bool {
+  if not message.is_attached(at) { return false }
+  match message.text(at - 1) {
+    "," => message.is_attached(at - 1) and message.kind(at - 2) is :number(_)
+    "." => not message.is_attached(at - 1)
+    else => false
+  }
+}
+
+// Whether the number here could finish the amount before it, as in 1억 300/50 and 1천 500/50.
+pub fn may_finish_amount(message: Message, at: Int) -> Bool {
+  before = message.text(at - 1)
+  message.kind(at - 1) is :number(_)
+    and (before.ends_with("억") or before.ends_with("천"))
+    and numerals.read(before + message.text(at)) is not none
+}
+
 // Whether the unknown word that's attached here may be part of the amount before it.
 pub fn may_be_unit(message: Message, at: Int) -> Bool {
   word = message.text(at)

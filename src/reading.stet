@@ -19,10 +19,17 @@ fn may_continue(message: Message, end: Int) -> Bool {
   context.is_bare_number(message, next)
 }
 
+// Whether plain digits have a counter after a space, as in 월세 2 년 계약.
+fn may_be_count(message: Message, part: Part) -> Bool {
+  not part.is_written_as_money() and runs.may_count(message, part.end)
+}
+
 // Whether what's around a number keeps it from being read as a whole amount.
 fn is_qualified(message: Message, from: Int, part: Part) -> Bool {
   if context.has_minus_sign(message, from) or context.is_per_unit(message, part.end) { return true }
+  if context.is_fragment(message, from) { return true }
   if part.says_won { return false }
+  if may_be_count(message, part) { return true }
 
   // A word that's attached to plain digits may be a counter that isn't listed, as in 월세 3가구.
   if runs.suffix(message, part.end) == :unknown_word {
@@ -107,11 +114,13 @@ fn read_uncounted(message: Message, from: Int, run: Run) -> Meaning {
   if read_full_date(run, cue) is some(date) { return date }
   if run.parts.size > 3 or run.joiners[0] == :plus { return :doubt(:amount) }
   is_other_money = context.label(message, from) is some(:fee | :other_sum | :other_charge)
+  is_cut_short = context.may_finish_amount(message, from)
+    or (run.parts.size == 3 and may_be_count(message, run.parts[2]))
   match read_pair(run, cue) {
     :floors(floor, top) if run.is_pair() => :floors(floor, top)
     :date(month, day) if run.is_pair() => :date(none, month, day)
     :areas => :doubt(:area)
-    :prices => if is_other_money { :doubt(:amount) } else { read_prices(run) }
+    :prices => if is_other_money or is_cut_short { :doubt(:amount) } else { read_prices(run) }
     else => :doubt(:pair)
   }
 }

@@ -187,3 +187,29 @@ test "an amount still goes on after a space where nothing else could be meant" {
   expect rewritten(each("전세 1억 2020만 준공", "전세 1억 2020 만원 준공"))
     == "전세 120,200,000원 준공"
 }
+
+test "a part of a number isn't taken for the whole amount" {
+  (before, amount) = each(("1,", "2억"), ("3,", "4천만원"), ("전세 .", "5억"), ("1천 ", "500/50"))
+  expect rewritten(before + amount) == "{before}{amount}[확인]"
+  expect rewritten("반전세 1억 300/50") == "반전세 100,000,000원 300/50[확인]"
+  text = each("전세 이삼억", "보증금 이삼천")
+  expect rewritten(text) == text
+}
+
+test "what only touches an amount doesn't put it in doubt" {
+  expect rewritten("보증금이삼천") == "보증금이 30,000,000원"
+  expect rewritten("3층,2억 전세") == "3층,200,000,000원 전세"
+  expect rewritten("남향.2억 전세") == "남향.200,000,000원 전세"
+  expect rewritten("관리비 5만 1000/65") == "관리비 50,000원 보증금 10,000,000원 월세 650,000원"
+  expect rewritten("월세 65 주인 거주") == "월세 650,000원 주인 거주"
+}
+
+test "a count isn't an amount, even with a space before its counter" {
+  (before, count, after) =
+    each(("월세 ", "2", " 년 계약"), ("관리비 ", "3", " 개월 무료"), ("", "1000/65/2", " 룸"))
+  expect rewritten(before + count + after) == "{before}{count}[확인]{after}"
+}
+
+test "the 만 of an age isn't a unit" {
+  expect rewritten("관리비 5000 만 19세 이상") == "관리비 5,000원 만 19세 이상"
+}

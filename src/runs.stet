@@ -108,11 +108,19 @@ fn may_stand_apart(message: Message, at: Int) -> Bool {
   not is_round or (message.kind(at + 1) is :unknown and not is_remark(message.text(at + 1)))
 }
 
+// Whether the 만 at this position begins an age or a term, as in 만 19세 and 만 2년.
+fn begins_age(message: Message, at: Int) -> Bool {
+  message.text(at) == "만"
+    and message.kind(at + 1) is :number(_)
+    and message.text(at + 2) is "세" | "년"
+}
+
 pub fn read_part(message: Message, from: Int) -> Part? {
   :number(first) = message.kind(from) else return none
   var numeral = first, text = Text(message.text(from)), end = from + 1
   while message.kind(end) is :number(_) or (message.text(end) == "만" and numeral is not none) {
     if not goes_on(text, message.text(end)) or suffix(message, end + 1) is :counter(_) { break }
+    if begins_age(message, end) { break }
     numeral = numerals.read(text + message.text(end)) else break
     text.add(message.text(end))
     end += 1

@@ -68,6 +68,13 @@ fn Splitter.is_number_word(self, at: Int) -> Bool {
 fn Splitter.word_fits(self, word: Word, at: Int, end: Int) -> Bool {
   // 전세 is found even inside a longer word, since a rent could be made up if it were missed.
   if @text(at, end).contains("전세") { return true }
+
+  // The 이 that begins 이삼억 is a digit, since a particle never begins a word.
+  begins_word = @is_break(at) and not @follows_digits[at]
+  if word is :particle and begins_word and not @is_break(end) and is_numeric(@char(end)) {
+    return false
+  }
+
   if word is not (:counter(_) | :won) { return @can_end_at(end) }
   if @follows_digits[at] { return script(@char(at)) != :latin or @is_break(end) }
   (@is_break(at) or is_numeric(@char(at - 1))) and @can_end_at(end)

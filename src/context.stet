@@ -88,6 +88,14 @@ pub fn label_after(message: Message, end: Int) -> Role? {
   if is_bare_number(message, word_from(message, end + 1)) { none } else { :lease }
 }
 
+// Whether a word says that the pair in these tokens is an offer with a rent, as in 월세 1000/80,
+// 또는 1000/80 and 1000/80 또는 전세 2억.
+pub fn announces_offer(message: Message, from: Int, end: Int) -> Bool {
+  label(message, from) is some(:deposit | :rent)
+    or message.kind(word_before(message, from)) is :word(:alternative | :lease_with_rent)
+    or (message.kind(end) is :word(:alternative) and message.kind(end + 1) is :word(:label(:lease)))
+}
+
 // Whether a number stands here with nothing after it to say what it counts.
 pub fn is_bare_number(message: Message, at: Int) -> Bool {
   run = runs.read(message, at) else return false

@@ -13,6 +13,7 @@ pub data Listing { phrases: List<Phrase>, offers: List<Offer>, fee: Fee, utiliti
 
 pub fn read(text: Str, glossary: Glossary) -> Listing {
   var found = reading.read(glossary.expand(text))
+  offers.flag_bare_pairs(edit found)
   terms = offers.read(found)
   offers.flag_stray_rents(edit found, terms)
   Listing { offers: terms, fee: fees.read(found), utilities: utilities.read(found), phrases: found }

@@ -121,6 +121,16 @@ fn says_lease(phrases: [Phrase]) -> Bool {
   phrases.any(phrase => phrase.meaning is :word(:label(:lease)))
 }
 
+// Beside a 전세, a pair that only looks like prices may count anything, as in 세대수 1200/15.
+pub fn flag_bare_pairs(edit phrases: List<Phrase>) {
+  if not says_lease(phrases) { return }
+  for edit phrase in phrases {
+    if phrase.meaning is :prices(prices) and not prices.is_announced {
+      phrase.meaning = :doubt(:rent_in_lease)
+    }
+  }
+}
+
 // There's always at least one offer, though nothing may be known of it.
 pub fn read(phrases: [Phrase]) -> List<Offer> {
   claim invents_no_rent(result, phrases)

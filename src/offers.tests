@@ -103,3 +103,31 @@ test "a second offer may have a rent" {
   expect offers_in(each("1000/80 전세 가능", "반전세 1000/80", "1000/80 전세대출 불가"))
     == [monthly(1000, 80)]
 }
+
+test "a pair beside a 전세 isn't a second offer just because it's large" {
+  (before, pair, after) = each(
+    ("전세 2억 세대수 ", "1200/15", ""),
+    ("전세 2억 세대수 ", "1200/0", ""),
+    ("전세 2억 또는 세대수 ", "1200/15", ""),
+    ("전세 2억 주차 ", "1200/1000", ""),
+    ("전세 2억, ", "1천/15", ""),
+    ("전세 2억 ", "300/244", ""),
+    ("전세 2억, 전세 ", "1억/10", ""),
+    ("", "1200/15", " 전세 2억"),
+  )
+  read = listing.read(before + pair + after, Glossary())
+  expect read.offers == [lease_of_2_eok]
+  expect read.report(5).lines()[0] == "{before}{pair}[확인]{after}".replace("2억", "200,000,000원")
+}
+
+test "one second offer doesn't vouch for another pair with the same rent" {
+  read = listing.read("전세 2억 또는 1000/80 세대수 1200/80", Glossary())
+  expect read.offers == [lease_of_2_eok, monthly(1000, 80)]
+  expect read.report(5).lines()[0].ends_with("세대수 1200/80[확인]")
+}
+
+test "each way to announce a second offer" {
+  word = each("또는", "혹은 원룸", "월세:", "보증금", "보/월", "반전세", "반전")
+  expect offers_in("전세 2억 {word} 1000/80") == [lease_of_2_eok, monthly(1000, 80)]
+  expect offers_in("1000/80 또는 전세 2억") == [monthly(1000, 80), lease_of_2_eok]
+}

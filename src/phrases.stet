@@ -14,7 +14,8 @@ pub table Doubt | reason: Str {
 }
 
 // A deposit and a rent that were written together. 1000/65/5 has a maintenance fee too.
-pub data Prices { deposit: Won, rent: Won, fee: Won? = none }
+// `is_announced` is whether a word beside them says that they're an offer, and not just their size.
+pub data Prices { deposit: Won, rent: Won, fee: Won?, is_announced: Bool }
 
 pub type Meaning =
   | text

@@ -77,12 +77,19 @@ fn read_range(message: Message, from: Int, run: Run) -> Meaning {
 }
 
 // Reads a run as a deposit, a rent and perhaps a fee, which has to be less than the rent.
-fn read_prices(run: Run) -> Meaning {
+fn read_prices(message: Message, from: Int, run: Run) -> Meaning {
   deposit = run.parts[0].won(:deposit) else return :doubt(:amount)
   rent = run.parts[1].won(:rent) else return :doubt(:amount)
-  if run.parts.size == 2 { return :prices(Prices { deposit, rent }) }
+
+  // 전세 2억/0 is the lease itself.
+  is_announced = context.announces_offer(message, from, run.end())
+    or (rent == 0 and context.label(message, from) == :lease)
+  if run.parts.size == 2 {
+    return :prices(Prices { deposit, rent, fee: none, is_announced })
+  }
+
   fee = run.parts[2].won(:fee) else return :doubt(:amount)
-  if fee < rent { :prices(Prices { deposit, rent, fee }) } else { :doubt(:amount) }
+  if fee < rent { :prices(Prices { deposit, rent, fee, is_announced }) } else { :doubt(:amount) }
 }
 
 // What a run's first two parts are.
@@ -120,7 +127,11 @@ fn read_uncounted(message: Message, from: Int, run: Run) -> Meaning {
     :floors(floor, top) if run.is_pair() => :floors(floor, top)
     :date(month, day) if run.is_pair() => :date(none, month, day)
     :areas => :doubt(:area)
-    :prices => if is_other_money or is_cut_short { :doubt(:amount) } else { read_prices(run) }
+    :prices => if is_other_money or is_cut_short {
+      :doubt(:amount)
+    } else {
+      read_prices(message, from, run)
+    }
     else => :doubt(:pair)
   }
 }

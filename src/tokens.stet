@@ -133,7 +133,7 @@ fn Splitter.unknown_end(self, from: Int) -> Int {
   while not @is_break(at) {
     if @known[at] is some(piece)
         and piece.end - at > 1
-        and piece.kind is :word(:label(_) | :neutral) {
+        and piece.kind is :word(:label(_) | :lease_with_rent | :neutral) {
       break
     }
 

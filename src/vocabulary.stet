@@ -35,6 +35,7 @@ pub type Word =
   | open_date    // It stands in place of a date, as 즉시 does.
   | at           // 에, as in 1000에 65
   | alternative
+  | lease_with_rent  // 반전세, which isn't a 전세
   | shorthand(meaning: Text, needs_amount: Bool)
   | particle
   | filler   // It may stand between a label and its amount.
@@ -91,7 +92,7 @@ const standard: List<(Word, Text)> = [
   (:neutral, "첫달 월세,첫 달 월세,첫달 관리비,첫 달 관리비"),
   (:neutral, "여성 전용,남성 전용"),
   (:neutral, "전세입자,전세대,전세계,전세권,전세 사기"),
-  (:neutral, "반전세,준전세,전월세,전세/월세,전세 월세,전세 또는 월세"),
+  (:lease_with_rent, "반전세,준전세,전월세,전세/월세,전세 월세,전세 또는 월세"),
   (
     :neutral,
     "전세 가능,전세도 가능,전세 불가,전세 안됨,전세 없음,전세 x,전세 문의,전세 전환,전세 보증 보험",

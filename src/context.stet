@@ -185,6 +185,33 @@ pub fn is_denied(message: Message, at: Int) -> Bool {
   )
 }
 
+// Whether the 없음, 무료 or X at this position may not mean that its label's amount is zero.
+pub fn zero_is_in_doubt(message: Message, at: Int) -> Bool {
+  next = message.text(at + 1)
+  is_taken_back = next == "안"
+    or ["?", "여부", "아니", "아닌", "아님", "안됨", "안돼"].any(start => next.starts_with(start))
+  match message.text(at) {
+    "무료" => is_taken_back or may_be_perk(message, at)
+    "x" | "X" => is_taken_back or is_bare_number(message, at + 1)  // It's also a times sign.
+    else => is_taken_back
+  }
+}
+
+// Whether this 무료 may be about something else (무료 주차), or only last a while (3개월 관리비
+// 무료).
+fn may_be_perk(message: Message, at: Int) -> Bool {
+  label_at = word_before(message, at)
+  message.kind(label_at) is not :word(:label(_))
+    or message.kind(at + 1) is :word(:utility(_))
+    or is_months(message, label_at - 1)
+    or is_months(message, word_from(message, at + 1))
+    or is_months(message, word_from(message, at + 1) + 1)
+}
+
+fn is_months(message: Message, at: Int) -> Bool {
+  message.text(at) is "개월" | "달" | "한달" | "두달" | "첫달"
+}
+
 // What the label before one area or two says that they measure.
 pub fn bases(message: Message, at: Int, count: Int) -> List<Basis> {
   match message.kind(word_before(message, at)) {

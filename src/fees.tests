@@ -1,5 +1,6 @@
 import ./glossary { Glossary }
 import ./listing
+import ./phrases
 
 fn fee_in(text: Str) -> Fee { listing.read(text, Glossary()).fee }
 
@@ -62,4 +63,44 @@ test "a fee that's told two ways isn't picked from them" {
     "1000/65 관리비 포함 70",
   )
   expect fee_in(text) == :unclear
+}
+
+fn first_line(text: Str) -> Text { phrases.rewrite(listing.read(text, Glossary()).phrases) }
+
+test "a word that begins with 무 or X isn't a zero" {
+  label = each("관리비", "보증금", "월세")
+  text = "{label} {each("무관", "무선 인터넷", "무융자", "무도", "xx")}"
+  expect first_line(text) == text
+  expect fee_in("1000/65 {text}") == :unknown
+  expect listing.read(text, Glossary()).offers == [:monthly(none, none)]
+}
+
+test "a zero that may not be meant is flagged, and isn't the fee" {
+  (before, zero, after) = each(
+    ("관리비 ", "없음", "?"),
+    ("관리비 ", "무료", " 아님"),
+    ("관리비 ", "무료", " 주차"),
+    ("관리비 ", "무료", "(3개월)"),
+    ("관리비 ", "무료", " 첫달"),
+    ("3개월 관리비 ", "무료", ""),
+    ("한 달 관리비 ", "무료", ""),
+    ("관리비 별도 ", "무료", " 세탁"),
+    ("관리비(수도 포함) ", "무료", " 세탁"),
+    ("관리비 ", "x", " 2"),
+    ("관리비 ", "00", ""),
+  )
+  expect first_line(before + zero + after) == "{before}{zero}[확인]{after}"
+  expect fee_in(before + zero + after) is :unknown | :unclear | :separate
+}
+
+test "a zero that's meant is still read" {
+  text = each(
+    "관리비 무",
+    "관리비무",
+    "관리비 무료입니다",
+    "관리비 없음 안암역",
+    "관리비 X 1000/65",
+    "계약 2년 관리비 없음",
+  )
+  expect fee_in(text) == :charged(0)
 }

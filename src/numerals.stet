@@ -61,7 +61,11 @@ fn read_digits(text: Str) -> Exact? {
   }
 
   // A leading zero belongs to a code or a phone number, apart from a month's or a day's.
-  if whole_text.size > 2 and whole_text.starts_with("0") { return none }
+  // 00 stands for an amount that has yet to be filled in.
+  if whole_text.starts_with("00") or (whole_text.size > 2 and whole_text.starts_with("0")) {
+    return none
+  }
+
   whole = try whole_text.replace(",", "").parse_digits(10)
   decimals = fraction_text else "0"
   if not (1 <= decimals.size <= decimal_places) { return none }

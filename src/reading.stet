@@ -242,12 +242,9 @@ fn absorb_label(message: Message, take span: Span) -> Span {
 // Reads the 없음 in 관리비 없음. In 관리비 포함 X it isn't an amount.
 fn read_zero(message: Message, at: Int) -> Meaning {
   if message.kind(context.word_before(message, at)) is :word(:inclusion(:included)) { return :text }
-  match context.label_of_single(message, at) {
-    some(:deposit) => :amount(:deposit, 0)
-    some(:rent) => :amount(:rent, 0)
-    some(:fee) => :amount(:fee, 0)
-    else => :text
-  }
+  role = context.label_of_single(message, at) else return :text
+  if role is not (:deposit | :rent | :fee) { return :text }
+  if context.zero_is_in_doubt(message, at) { :doubt(:amount) } else { :amount(role, 0) }
 }
 
 fn read_span(message: Message, from: Int) -> Span {

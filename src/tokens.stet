@@ -75,6 +75,8 @@ fn Splitter.word_fits(self, word: Word, at: Int, end: Int) -> Bool {
     return false
   }
 
+  // 무 also begins 무관 and 무선, whose other syllables are words of their own.
+  if word is :zero and end == at + 1 { return @is_break(end) }
   if word is not (:counter(_) | :won) { return @can_end_at(end) }
   if @follows_digits[at] { return script(@char(at)) != :latin or @is_break(end) }
   (@is_break(at) or is_numeric(@char(at - 1))) and @can_end_at(end)

@@ -53,6 +53,21 @@ fn lacks_amount(message: Message, at: Int) -> Bool {
   runs.suffix(message, part.end) is :counter(_)
 }
 
+// Whether the shorthand that's attached here is the end of another word, as in A관, 동관 and 도보.
+// Many single syllables are known words, but a counter is only one after its number, as in 3층관5.
+fn ends_word(earlier: [Token], shorthand: Str) -> Bool {
+  last = earlier.last() else return false
+  if last.kind is :unknown { return true }
+  if shorthand.char_count() > 1 { return false }
+  follows_number = last.gap.is_empty() and earlier.get(earlier.size - 2)?.kind is some(:number(_))
+  match last.kind {
+    :word(:utility(_)) => true
+    :word(:month) => false
+    :word(_) => last.text.char_count() == 1 and not follows_number
+    else => false
+  }
+}
+
 // Splits a message into tokens, with its shorthand written out. A meaning isn't expanded again.
 pub fn Glossary.expand(self, text: Str) -> Message {
   message = Message { tokens: tokens.split(tokens.normalize(text), @with_shorthand) }
@@ -63,8 +78,9 @@ pub fn Glossary.expand(self, text: Str) -> Message {
       continue
     }
 
-    // The 관 in A관 or 보관 is the end of another word, and the 역세 in 역세권 the start of one.
-    ends_a_word = message.is_attached(at) and expanded.last()?.kind is some(:unknown)
+    ends_a_word = message.is_attached(at) and ends_word(expanded, token.text)
+
+    // The 역세 in 역세권 is the start of another word.
     starts_a_word = message.is_attached(at + 1) and lacks_amount(message, at + 1)
     applies = not (ends_a_word or starts_a_word or lacks_amount(message, at))
     for index, piece in tokens.split(if applies { meaning } else { token.text }, @standard) {

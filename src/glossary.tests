@@ -20,6 +20,19 @@ test "shorthand isn't found inside other words" {
   expect rewritten(text) == text
 }
 
+test "nor at the end of a word whose first syllable is a known one" {
+  text =
+    each("성별 무관 20", "동관 301", "회관 5", "개관 2020", "수도관 20", "역 도보 10", "주차권 3")
+  expect rewritten(text) == text
+  read = listing.read(text, Glossary())
+  expect read.fee == :unknown and read.offers == [:monthly(none, none)]
+}
+
+test "shorthand may still be run together with what's before it" {
+  before = each("월세65만원", "3층", "7평", "원룸", "수도포함", "월", "/")
+  expect listing.read("{before}관5", Glossary()).fee == :charged(50_000)
+}
+
 test "an office adds shorthand, which is understood as its meaning is" {
   office = "\u{feff}# ours\r\n\r\n전# = 전세\r\n1R = 원룸\r\n엘베 = 승강기\r\n"
   expect rewritten("1r 전2억 월30 엘베 입주 전", office)

@@ -249,6 +249,11 @@ pub fn is_fragment(message: Message, at: Int) -> Bool {
   }
 }
 
+// Whether these tokens are the name of a city that's spelled like a number, as in 이천 전세.
+pub fn may_be_city(message: Message, from: Int, end: Int) -> Bool {
+  end == from + 1 and message.text(from) is "이천" | "사천"
+}
+
 // Whether the number here could finish the amount before it, as in 1억 300/50 and 1천 500/50.
 pub fn may_finish_amount(message: Message, at: Int) -> Bool {
   before = message.text(at - 1)

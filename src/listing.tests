@@ -97,15 +97,15 @@ test "a listing gives back the facts that it was written from" (
 
 const scraps = "전세,월세,보,월,관,관리비,포함,별도,없음,수도,입주,층,평,원,에,억,만,천,오,0,3,15,65,1000,1.5,/,/,~,-,+,:,(,), , , ,또는"
 
-fn jumble(picks: [u8]) -> Text {
-  all = scraps.split(',').list()
+fn jumble(picks: [u8], source: Str = scraps) -> Text {
+  all = source.split(',').list()
   picks.map(pick => all[Int(pick) % all.size]).join("")
 }
 
 test "no jumble of listing words breaks the rules" (picks: List<u8>) {
   text = jumble(picks)
   listing = read(text, built_in)
-  _ = listing.report(5)
+  line = listing.report(5).lines()[0]
   if not text.contains("관") and not text.contains("/") and not text.contains("+") {
     expect listing.fee == :unknown
   }
@@ -113,6 +113,77 @@ test "no jumble of listing words breaks the rules" (picks: List<u8>) {
   // Nothing is dropped or reordered.
   written = listing.phrases.map(phrase => phrase.gap + phrase.written).join("")
   if not text.contains("관") and not text.contains("보") { expect written == text.trim() }
+
+  // The printed line keeps all that wasn't expanded, and has a flag for each doubt and no other.
+  kept = listing.phrases.map(phrase => match phrase.meaning {
+    :text | :word(_) => phrase.gap + phrase.written
+    :doubt(_) => "{phrase.gap}{phrase.written}[확인]"
+    else => phrase.gap
+  })
+
+  expect is_subsequence(kept.join(""), line)
+  expect line.count("[확인]") == listing.phrases.count(phrase => phrase.meaning is :doubt(_))
+}
+
+fn printed_line(text: Str) -> Text { read(text, built_in).report(5).lines()[0] }
+
+// Whether the characters of `part` are all in `whole`, in order.
+fn is_subsequence(part: Str, whole: Str) -> Bool {
+  wanted = part.char_list()
+  var found = 0
+  for c in whole.chars {
+    if wanted.get(found) == c { found += 1 }
+  }
+
+  found == wanted.size
+}
+
+const wordy_scraps = "전세,월세,보증금,월,관리비,포함,별도,수도,입주,층,평,원,에,김,동,무관,도보,A,/,~,-,+,:,(,), , , ,또는"
+
+test "a jumble with no number is printed exactly as it was" (picks: List<u8>) {
+  text = jumble(picks, wordy_scraps)
+  expect printed_line(text) == text.trim()
+}
+
+table Bystander | text: Str {
+  name          | "김보관"
+  numeric_name  | "박천만"
+  title         | "권 실장"
+  building      | "동관 301호"
+  mobile        | "010-1234-5600"
+  spaced_mobile | "010 1234 5600"
+  dotted_mobile | "010.1234.5600"
+  solid_mobile  | "01012345600"
+  landline      | "02)123-4500"
+  abroad        | "+82 10 1234 5600"
+  link          | "https://a.example/1000/65"
+}
+
+test "a name, a phone number or a link is printed as it was, whatever is beside it" (
+  before: List<u8>,
+  after: List<u8>,
+) {
+  for bystander in Bystander.all {
+    line = printed_line("{jumble(before)} {bystander.text} {jumble(after)}")
+    expect " {line} ".contains(" {bystander.text} ")
+  }
+}
+
+test "a phone number is no amount, and leaves those beside it alone" {
+  phone = each(Bystander.mobile, :spaced_mobile, :dotted_mobile, :landline, :abroad).text
+  text =
+    each("{phone} 전세", "전세 {phone}", "관리비 {phone}", "홍길동 권 {phone}", "{phone}/{phone}")
+  expect printed_line(text) == text
+  expect printed_line("월세 65 {phone}") == "월세 650,000원 {phone}"
+  expect printed_line("1000/65/{phone}") == "보증금 10,000,000원 월세 650,000원/{phone}"
+  expect printed_line("전세 2억 5000 {phone}") == "전세 250,000,000원 {phone}"
+}
+
+test "a city that's spelled like a number isn't taken for a price" {
+  expect printed_line("이천 전세") == "이천[확인] 전세"
+  expect printed_line("월세 사천") == "월세 사천[확인]"
+  expect printed_line("보증금 이천") == "보증금 20,000,000원"
+  expect printed_line("전세 이천만") == "전세 20,000,000원"
 }
 
 test "any text is reported, and can't drive the terminal" (text: Text) {

@@ -42,6 +42,10 @@ fn is_qualified(message: Message, from: Int, part: Part) -> Bool {
 fn read_labelled(message: Message, from: Int, part: Part, role: Role) -> Meaning {
   if context.is_inexact(message, part.end) { return :doubt(:range) }
   if is_qualified(message, from, part) { return :doubt(:amount) }
+  if role is :lease | :rent and context.may_be_city(message, from, part.end) {
+    return :doubt(:amount)
+  }
+
   won = part.won(role) else return :doubt(:amount)
   :amount(if context.is_adjustment(message, part.end) { :other_charge } else { role }, won)
 }

@@ -11,6 +11,7 @@ pub type Kind =
   | number(Numeral?)  // A malformed one holds none.
   | word(Word)
   | unknown
+  | contact  // A link or a phone number
   | mark
 
 // `gap` is the white space before the token.
@@ -151,12 +152,41 @@ fn Splitter.is_link(self, at: Int) -> Bool {
   })
 }
 
+// The end of the phone number that begins here, such as 010 1234 5678, 02)123-4567 or
+// +82-10-1234-5678.
+fn Splitter.phone_end(self, from: Int) -> Int? {
+  var at = from + 1
+  if @char(from) == '+' and @char(from + 1) == '8' and @char(from + 2) == '2' {
+    at = @after_separator(from + 3)
+    if @char(at) == '0' { at += 1 }
+  } else if @char(from) != '0' {
+    return none
+  }
+
+  // An area's or a carrier's code, an exchange and a line, which may be run together
+  var sizes = List<Int>()
+  while sizes.size < 3 and @char(at) is '0'..='9' {
+    start = at
+    while @char(at) is '0'..='9' { at += 1 }
+    sizes.push(at - start)
+    if sizes is [8..=10] | [1..=3, 7..=8] | [1..=3, 3..=4, 4] { return at }
+    at = @after_separator(at)
+  }
+
+  none
+}
+
+fn Splitter.after_separator(self, at: Int) -> Int {
+  if @char(at) is '-' | '.' | ' ' | ')' { at + 1 } else { at }
+}
+
 fn Splitter.piece(self, at: Int) -> Piece {
   if @is_link(at) {
     size = @chars[at..].find_where(c => c.is_space()) else @chars.size - at
-    return Piece { end: at + size, kind: :unknown }
+    return Piece { end: at + size, kind: :contact }
   }
 
+  if @phone_end(at) is some(end) { return Piece { end, kind: :contact } }
   if @known[at] is some(piece) { return piece }
   match script(@char(at)) {
     :digit => Piece { end: @digits_end(at), kind: :number(none) }

@@ -28,6 +28,10 @@ test "nor at the end of a word whose first syllable is a known one" {
   expect read.fee == :unknown and read.offers == [:monthly(none, none)]
 }
 
+test "such a word isn't a counter for the amount before it" {
+  expect rewritten("관1 동관 301") == "관리비 10,000원 동관 301"
+}
+
 test "shorthand may still be run together with what's before it" {
   before = each("월세65만원", "3층", "7평", "원룸", "수도포함", "월", "/")
   expect listing.read("{before}관5", Glossary()).fee == :charged(50_000)

@@ -86,7 +86,9 @@ fn goes_on(head: Str, tail: Str) -> Bool {
 pub fn may_count(message: Message, at: Int) -> Bool {
   word = message.text(at)
   if word == "여" or word.starts_with("세대") or word.starts_with("가구") { return true }
-  begins_word = message.is_attached(at + 1) and message.kind(at + 1) is :word(:counter(_) | :won)
+  begins_word = message.is_attached(at + 1)
+    and message.kind(at + 1) is :unknown | :word(_)
+    and message.kind(at + 1) is not :word(:particle)
   message.kind(at) is :word(:counter(:day | :other))
     and not begins_word
     and message.text(at + 1) != ":"

@@ -1,7 +1,7 @@
 // Replaces an office's shorthand with the standard words that it stands for.
 import unicode
 import ./runs
-import ./tokens { Message, Token }
+import ./tokens { Kind, Message, Token }
 import ./vocabulary { Vocabulary }
 
 const built_in: [u8] = embed "glossary.txt"
@@ -54,16 +54,20 @@ fn lacks_amount(message: Message, at: Int) -> Bool {
 }
 
 // Whether the shorthand that's attached here is the end of another word, as in A관, 동관 and 도보.
-// Many single syllables are known words, but a counter is only one after its number, as in 3층관5.
-fn ends_word(earlier: [Token], shorthand: Str) -> Bool {
+// Many single syllables are known words, but only count as such after a number, as in 3층관5, or
+// as a particle after another word, as in 원룸에풀옵.
+fn ends_word(earlier: [Token]) -> Bool {
   last = earlier.last() else return false
-  if last.kind is :unknown { return true }
-  if shorthand.char_count() > 1 { return false }
-  follows_number = last.gap.is_empty() and earlier.get(earlier.size - 2)?.kind is some(:number(_))
-  match last.kind {
-    :word(:utility(_)) => true
-    :word(:month) => false
-    :word(_) => last.text.char_count() == 1 and not follows_number
+  host: Kind = if last.gap.is_empty() {
+    earlier.get(earlier.size - 2)?.kind else :mark
+  } else {
+    :mark
+  }
+
+  match (host, last.kind) {
+    (_, :unknown | :word(:utility(_))) => true
+    (:number(_), _) | (:word(_), :word(:particle | :at)) | (_, :word(:month)) => false
+    (_, :word(_)) => last.text.char_count() == 1
     else => false
   }
 }
@@ -78,7 +82,7 @@ pub fn Glossary.expand(self, text: Str) -> Message {
       continue
     }
 
-    ends_a_word = message.is_attached(at) and ends_word(expanded, token.text)
+    ends_a_word = message.is_attached(at) and ends_word(expanded)
 
     // The 역세 in 역세권 is the start of another word.
     starts_a_word = message.is_attached(at + 1) and lacks_amount(message, at + 1)

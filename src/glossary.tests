@@ -21,11 +21,27 @@ test "shorthand isn't found inside other words" {
 }
 
 test "nor at the end of a word whose first syllable is a known one" {
-  text =
-    each("성별 무관 20", "동관 301", "회관 5", "개관 2020", "수도관 20", "역 도보 10", "주차권 3")
+  text = each(
+    "성별 무관 20",
+    "동관 301",
+    "회관 5",
+    "개관 2020",
+    "수도관 20",
+    "역 도보 10",
+    "주차권 3",
+    "도보/월",
+    "아파트도보 10",
+    "원룸도보/월",
+    "회관 없음",
+    "가스관 별도",
+  )
   expect rewritten(text) == text
   read = listing.read(text, Glossary())
   expect read.fee == :unknown and read.offers == [:monthly(none, none)]
+}
+
+test "도보 is one word, even where its 도 could be a particle" {
+  expect rewritten("전세도보/월") == "전세도보/월"
 }
 
 test "such a word isn't a counter for the amount before it" {
@@ -33,7 +49,7 @@ test "such a word isn't a counter for the amount before it" {
 }
 
 test "shorthand may still be run together with what's before it" {
-  before = each("월세65만원", "3층", "7평", "원룸", "수도포함", "월", "/")
+  before = each("월세65만원", "3층", "7평", "원룸", "원룸에", "수도포함", "월", "/")
   expect listing.read("{before}관5", Glossary()).fee == :charged(50_000)
 }
 

@@ -28,6 +28,10 @@ table Extra | text: Str {
   room      | "301호"
   loan      | "융자 3000만원"
   parking   | "주차비 월 3만원"
+  wing      | "동관 301"
+  anyone    | "성별 무관 20"
+  minutes   | "도보 10"
+  mobile    | "010 1234 5600"
 }
 
 // Money is in 만원.
@@ -79,11 +83,7 @@ fn expected_summary(facts: Facts, rate: BasisPoints) -> List<Text> {
   lines
 }
 
-test "a listing gives back the facts that it was written from" (
-  facts: Facts,
-  seed: u32,
-  rate: BasisPoints,
-) {
+fn expect_facts_back(facts: Facts, seed: u32, rate: BasisPoints) {
   report = read(write(facts, seed), built_in).report(cost.Percent.units(rate * 100))
 
   // A 전세 under 500만 is flagged, since its unit is in doubt.
@@ -93,6 +93,53 @@ test "a listing gives back the facts that it was written from" (
   }
 
   expect report.lines()[1..].map(line => Text(line.trim())) == expected_summary(facts, rate)
+}
+
+test "a listing gives back the facts that it was written from" (
+  facts: Facts,
+  seed: u32,
+  rate: BasisPoints,
+) {
+  expect_facts_back(facts, seed, rate)
+}
+
+test "so does one with the smallest deposits, in each layout and style" {
+  facts = Facts {
+    eok: 0,
+    hundreds: each(3, 4, 5),
+    rent: 13,
+    fee: none,
+    pyeong: none,
+    layout: each(Layout.all),
+    style: each(Style.all),
+    extras: [],
+  }
+
+  expect_facts_back(facts, 0, 500)
+}
+
+type Count = Int where 1 <= it <= 9999
+
+test "a count after a deposit is never added to it, and a pair of counts is never a rent" (
+  eok: Small,
+  count: Count,
+  other: Count,
+  style: Style,
+) {
+  deposit: Offer = :deposit_only(eok * 100_000_000)
+  spelled = spell_section(count, style)
+  for rest in [
+    "{spelled} 세대",
+    "{spelled}세대",
+    "{count} 준공",
+    "{count}가구",
+    "세대수 {spelled}/{other}",
+    "{count}/{other}",
+  ] {
+    listing = read("전세 {eok}억 {rest}", built_in)
+    is_flagged = listing.report(5).lines()[0].contains("[확인]")
+    expect listing.offers == [deposit] or (is_flagged and listing.offers == [:deposit_only(none)])
+  }
 }
 
 const scraps = "전세,월세,보,월,관,관리비,포함,별도,없음,수도,입주,층,평,원,에,억,만,천,오,0,3,15,65,1000,1.5,/,/,~,-,+,:,(,), , , ,또는"
@@ -171,8 +218,14 @@ test "a name, a phone number or a link is printed as it was, whatever is beside 
 
 test "a phone number is no amount, and leaves those beside it alone" {
   phone = each(Bystander.mobile, :spaced_mobile, :dotted_mobile, :landline, :abroad).text
-  text =
-    each("{phone} 전세", "전세 {phone}", "관리비 {phone}", "홍길동 권 {phone}", "{phone}/{phone}")
+  text = each(
+    "{phone} 전세",
+    "00 {phone} 전세",
+    "전세 {phone}",
+    "관리비 {phone}",
+    "홍길동 권 {phone}",
+    "{phone}/{phone}",
+  )
   expect printed_line(text) == text
   expect printed_line("월세 65 {phone}") == "월세 650,000원 {phone}"
   expect printed_line("1000/65/{phone}") == "보증금 10,000,000원 월세 650,000원/{phone}"
@@ -181,9 +234,9 @@ test "a phone number is no amount, and leaves those beside it alone" {
 
 test "a city that's spelled like a number isn't taken for a price" {
   expect printed_line("이천 전세") == "이천[확인] 전세"
-  expect printed_line("월세 사천") == "월세 사천[확인]"
-  expect printed_line("보증금 이천") == "보증금 20,000,000원"
-  expect printed_line("전세 이천만") == "전세 20,000,000원"
+  expect printed_line("사천 전세") == "사천[확인] 전세"
+  expect printed_line("전세 이천") == "전세 20,000,000원"
+  expect printed_line("이천만 전세") == "20,000,000원 전세"
 }
 
 test "any text is reported, and can't drive the terminal" (text: Text) {

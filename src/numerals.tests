@@ -46,3 +46,46 @@ test "every number up to 20,000 reads back" {
   style = each(Style.all)
   for number in 1..=20_000 { expect whole(spell(number, style)) == number }
 }
+
+// Adds up a numeral from left to right, as a person would, without asking if it's well formed.
+fn model_value(text: Str) -> F64 {
+  var total = 0.0, section = 0.0, digits = ""
+  for c in text.chars {
+    pending = digits.replace(",", "").to_float()
+    match c {
+      '십' | '백' | '천' => {
+        section += (pending else 1.0)
+          * if c == '십' { 10.0 } else if c == '백' { 100.0 } else { 1000.0 }
+        digits = ""
+      }
+      '만' | '억' => {
+        count = if section == 0.0 { pending else 1.0 } else { section + (pending else 0.0) }
+        total += count * if c == '만' { 10_000.0 } else { 100_000_000.0 }
+        section = 0.0
+        digits = ""
+      }
+      '이' => digits.add("2")
+      else => digits.push_char(c)
+    }
+  }
+
+  total + section + (digits.replace(",", "").to_float() else 0.0)
+}
+
+fn expect_model_value(text: Str) {
+  numeral = read(text) else return
+
+  // With four pieces, a value has at most five decimal places.
+  expect (text, F64(numeral.face_value() / 1000)) == (text, (model_value(text) * 100_000.0).round())
+}
+
+const pieces: List<Text> = ["0", "5", "12", ",500", ".", "이", "십", "백", "천", "만", "억"]
+
+test "whatever is read has the value that it spells, for all texts of four pieces" {
+  first = each(pieces)
+  for second in pieces {
+    for third in pieces {
+      for fourth in pieces { expect_model_value(first + second + third + fourth) }
+    }
+  }
+}

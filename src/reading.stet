@@ -42,10 +42,6 @@ fn is_qualified(message: Message, from: Int, part: Part) -> Bool {
 fn read_labelled(message: Message, from: Int, part: Part, role: Role) -> Meaning {
   if context.is_inexact(message, part.end) { return :doubt(:range) }
   if is_qualified(message, from, part) { return :doubt(:amount) }
-  if role is :lease | :rent and context.may_be_city(message, from, part.end) {
-    return :doubt(:amount)
-  }
-
   won = part.won(role) else return :doubt(:amount)
   :amount(if context.is_adjustment(message, part.end) { :other_charge } else { role }, won)
 }
@@ -55,6 +51,7 @@ fn read_unlabelled(message: Message, from: Int, part: Part) -> Meaning {
   numeral = part.numeral else return if part.says_won { :doubt(:amount) } else { :text }
   is_round = part.is_written_as_money() or (part.count() is some(count) and count % 100 == 0)
   if is_round and context.label_after(message, part.end) is some(role) {
+    if role == :lease and context.may_be_city(message, from, part.end) { return :doubt(:amount) }
     return read_labelled(message, from, part, role)
   }
 

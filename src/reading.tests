@@ -165,6 +165,7 @@ test "an amount doesn't take in a count, a year or a room that follows it" {
     ("전세 ", "2억 1500", "가구"),
     ("전세 ", "2억 1천", " 세대"),
     ("전세 ", "2억 1천", " 여 세대"),
+    ("전세 ", "2억 구천", "이 세대"),
     ("전세 ", "2억 500", " 미터"),
     ("전세 ", "1억 2020", " 준공"),
     ("전세 ", "1억 2000", " 준공"),

@@ -105,6 +105,9 @@ fn is_remark(word: Str) -> Bool {
 // also be a count, a year or a room. Plain digits say nothing of money, so they need more care.
 fn may_stand_apart(message: Message, at: Int) -> Bool {
   if may_count(message, at + 1) { return true }
+
+  // The 이 in 구천이 세대 was taken for a particle, but is the count's last digit.
+  if message.text(at + 1) == "이" and may_count(message, at + 2) { return true }
   if not message.text(at).is_ascii() { return false }
   is_round = count_at(message, at) is some(count) and count % 50 == 0
   not is_round or (message.kind(at + 1) is :unknown and not is_remark(message.text(at + 1)))

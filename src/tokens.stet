@@ -170,6 +170,9 @@ fn Splitter.phone_end(self, from: Int) -> Int? {
     while @char(at) is '0'..='9' { at += 1 }
     sizes.push(at - start)
     if sizes is [8..=10] | [1..=3, 7..=8] | [1..=3, 3..=4, 4] { return at }
+
+    // No exchange begins with 0, so in 03 010-1234-5678 the phone number begins later.
+    if sizes.size == 1 and @char(at) == ' ' and @char(at + 1) == '0' { return none }
     at = @after_separator(at)
   }
 

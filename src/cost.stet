@@ -46,6 +46,12 @@ pub fn monthly(offer: Offer, fee: Fee, rate: Rate) -> Cost? {
   // A listing that doesn't give its fee never looks as if its cost were complete.
   claim if result is some(cost) and fee is :unknown | :unclear | :separate { not cost.has_fee }
 
+  // One that does give it is never marked as lacking it, but a 전세 has no rent to hold a fee.
+  claim if result is some(cost) and fee is :charged(_) { cost.has_fee }
+  claim if result is some(cost) and fee is :in_rent(_) {
+    cost.has_fee == (offer is :monthly(_, some(paid)) and paid > 0)
+  }
+
   (deposit, rent): (Won, Won) = match offer {
     :deposit_only(deposit) => (try deposit, 0)
     :monthly(deposit, rent) => (try deposit, try rent)
@@ -56,7 +62,34 @@ pub fn monthly(offer: Offer, fee: Fee, rate: Rate) -> Cost? {
   Cost { won: without_fee + extra, has_fee: true }
 }
 
+// Of two listings, the one that asks no more in any part never looks dearer.
+pub proof fn compares_fairly(
+  deposit: Won,
+  rent: Won,
+  fee: Won,
+  higher_deposit: Won,
+  higher_rent: Won,
+  higher_fee: Won,
+  rate: Rate,
+) {
+  require deposit <= higher_deposit, rent <= higher_rent, fee <= higher_fee
+
+  claim monthly(:monthly(deposit, rent), :charged(fee), rate) is some(cheaper)
+    and monthly(:monthly(higher_deposit, higher_rent), :charged(higher_fee), rate) is some(dearer)
+    and cheaper.won <= dearer.won
+}
+
 pub fn describe(offer: Offer, fee: Fee, rate: Rate) -> Text {
+  // What's shown is that cost, and it says so if it lacks the fee.
+  claim match monthly(offer, fee, rate) {
+    none => result == "미상"
+    some(cost) => if cost.has_fee {
+      result.starts_with("{money.show(cost.won)} (")
+    } else {
+      result.starts_with("{money.show(cost.won)} + 관리비 미상 (")
+    }
+  }
+
   cost = monthly(offer, fee, rate) else return "미상"
   remainder = if cost.has_fee { "" } else { " + 관리비 미상" }
   "{money.show(cost.won)}{remainder} (전환율 연 {rate.text().without_trailing_zeros()}%)"

@@ -79,6 +79,8 @@ pub fn read(phrases: [Phrase]) -> Fee {
 
 pub fn Fee.describe(self) -> Text {
   claim if self == :unknown { result == "미상" }
+  claim if self is :charged(won) { result == money.show(won) }
+  claim if self is :unclear | :separate { result.contains("미상") }
 
   match self {
     :unknown => "미상"

@@ -50,8 +50,16 @@ pub fn is_unit_word(c: Char) -> Bool {
   place_word(c) is not none or Group.all.any(group => group.word == c)
 }
 
+spec fn is_plain(text: [u8]) -> Bool {
+  text.size > 0 and every c in text { c is '0'..='9' }
+}
+
 // Reads digits such as 1,250.5.
 fn read_digits(text: Str) -> Exact? {
+  claim if result is some(value) and is_plain(text) {
+    text.parse_digits(10) is some(whole) and value == whole * one
+  }
+
   (whole_text, fraction_text) = text.cut('.')
   thousands = whole_text.split(',').list()
   if thousands.size > 1 {
@@ -73,19 +81,32 @@ fn read_digits(text: Str) -> Exact? {
   // The point in 650.000 is likely a slip for a comma.
   if decimals.size == 3 and decimals.ends_with("0") { return none }
   fraction = try decimals.pad_end(decimal_places, '0').parse_digits(10)
+  prove if is_plain(text) { whole_text == text and fraction_text is none }
+  prove if is_plain(text) { whole_text.replace(",", "") == text }
+  prove if is_plain(text) { fraction == 0 }
   Exact.of(i128(whole) * one + i128(fraction))
 }
 
 // Reads what stands before a unit, or at the end: digits, or one digit word.
 fn read_count(text: Str) -> Exact? {
+  claim if result is some(value) and is_plain(text) {
+    text.parse_digits(10) is some(whole) and value == whole * one
+  }
+
   if text.char_list() is [c] and digit_word(c) is some(digit) { return i128(digit) * one }
   read_digits(text)
 }
 
 // Reads the part of a numeral that has no 만 or 억, such as 3천5백 or 3500.
 fn read_section(text: Str) -> Exact? {
+  claim if result is some(value) and is_plain(text) {
+    text.parse_digits(10) is some(whole) and value == whole * one
+  }
+
   var rest = text, total: i128 = 0, room: i128? = none
   for word in ['천', '백', '십'] {
+    invariant if is_plain(text) { rest == text and total == 0 }
+
     (before, some(after)) = rest.cut_text("{word}") else continue
     place = i128(try place_word(word))
     count = if before.is_empty() { one } else { try read_count(before) }
@@ -104,9 +125,20 @@ fn read_section(text: Str) -> Exact? {
 
 // Returns none if the text isn't one well-formed number, or is too large or too precise to hold.
 pub fn read(text: Str) -> Numeral? {
+  // Plain digits have their own value, and no unit.
+  claim if result is some(numeral) and is_plain(text) {
+    text.parse_digits(10) is some(whole)
+      and numeral.tail == whole * one
+      and numeral.head == 0
+      and numeral.last_group is none
+      and not numeral.has_words
+  }
+
   if text.is_empty() { return none }
   var rest = text, head: i128 = 0, last_group: Group? = none, room: i128? = none
   for group in [Group.eok, Group.man] {
+    invariant if is_plain(text) { rest == text and head == 0 and last_group is none }
+
     (before, some(after)) = rest.cut_text("{group.word}") else continue
     count = if before.is_empty() { one } else { try read_section(before) }
     value = count * i128(group.size)

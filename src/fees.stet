@@ -34,19 +34,27 @@ fn remark(phrases: [Phrase], label_at: Int, rent_count: Int) -> Remark {
   :nothing
 }
 
+pub spec fn is_unmentioned(phrases: [Phrase]) -> Bool {
+  every phrase in phrases {
+    phrase.meaning is not :word(:label(:fee)) and phrase.fee() is none
+  }
+}
+
+pub spec fn is_only_fee(won: Won, phrases: [Phrase]) -> Bool {
+  (any phrase in phrases { phrase.fee() == won })
+    and (every phrase in phrases { phrase.fee() is none or phrase.fee() == won })
+}
+
 pub fn read(phrases: [Phrase]) -> Fee {
   // A fee that isn't mentioned is unknown.
-  claim if every phrase in phrases {
-    phrase.meaning is not :word(:label(:fee)) and phrase.fee() is none
-  } {
-    result == :unknown
+  claim if is_unmentioned(phrases) { result == :unknown }
+
+  claim if result == :unknown {
+    every phrase in phrases { phrase.fee() is none }
   }
 
   // A fee that's charged was stated, even if it's zero, and no other amount was.
-  claim if result is :charged(won) {
-    (any phrase in phrases { phrase.fee() == won })
-      and (every phrase in phrases { phrase.fee() is none or phrase.fee() == won })
-  }
+  claim if result is :charged(won) { is_only_fee(won, phrases) }
 
   rent_count = phrases.count(phrase => phrase.rent() is not none)
   var amount: Won? = none, inclusion: Inclusion? = none

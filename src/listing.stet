@@ -12,6 +12,42 @@ import ./utilities { Utilities }
 pub data Listing { phrases: List<Phrase>, offers: List<Offer>, fee: Fee, utilities: Utilities }
 
 pub fn read(text: Str, glossary: Glossary) -> Listing {
+  // The phrases are the ones that were read, though a rent may have been flagged beside a 전세.
+  spec as_read = reading.read(glossary.expand(text))
+  claim offers.only_flags_rents(as_read, result.phrases)
+  claim if not offers.says_lease(as_read) { result.phrases == as_read }
+
+  // The terms are those that the phrases give, and the message states no rent that they lack.
+  claim result.offers.size > 0
+  claim offers.invents_no_rent(result.offers, result.phrases)
+  claim offers.invents_no_deposit(result.offers, as_read)
+  claim offers.keeps_leases(result.offers, result.phrases)
+  claim if not offers.says_lease(result.phrases) {
+    offers.keeps_rents(result.offers, result.phrases)
+  }
+
+  claim every phrase in result.phrases {
+    if phrase.rent() is some(rent) and rent > 0 { offers.offers_rent(result.offers, rent) }
+  }
+
+  // Beside a 전세, a rent needs a second deposit, and is never taken from a bare pair.
+  claim if offers.says_lease(result.phrases) {
+    (every offer in result.offers {
+      if offer is :monthly(deposit, _) { offers.is_second_deposit(deposit, result.offers) }
+    })
+      and every phrase in result.phrases {
+        if phrase.meaning is :prices(prices) { prices.is_announced }
+      }
+  }
+
+  // The fee is unknown unless it's mentioned, and one that's charged is the only one stated.
+  claim if fees.is_unmentioned(result.phrases) { result.fee == :unknown }
+  claim if result.fee == :unknown {
+    every phrase in result.phrases { phrase.fee() is none }
+  }
+
+  claim if result.fee is :charged(won) { fees.is_only_fee(won, result.phrases) }
+
   var found = reading.read(glossary.expand(text))
   offers.flag_bare_pairs(edit found)
   terms = offers.read(found)

@@ -6,7 +6,7 @@ import ./phrases { Meaning, Phrase }
 pub type Offer = deposit_only(Won?) | monthly(deposit: Won?, rent: Won?)
 
 // Every offer's rent is one that a phrase states.
-spec fn invents_no_rent(offers: [Offer], phrases: [Phrase]) -> Bool {
+pub spec fn invents_no_rent(offers: [Offer], phrases: [Phrase]) -> Bool {
   every offer in offers {
     if offer is :monthly(_, some(rent)) {
       any phrase in phrases { phrase.rent() == rent }
@@ -15,9 +15,26 @@ spec fn invents_no_rent(offers: [Offer], phrases: [Phrase]) -> Bool {
 }
 
 // Every 전세 deposit is offered by itself, with no rent.
-spec fn keeps_leases(offers: [Offer], phrases: [Phrase]) -> Bool {
+pub spec fn keeps_leases(offers: [Offer], phrases: [Phrase]) -> Bool {
   every phrase in phrases {
     if phrase.meaning is :amount(:lease, deposit) { offers.has(:deposit_only(deposit)) }
+  }
+}
+
+// Every offer's deposit is one that a phrase states.
+pub spec fn invents_no_deposit(offers: [Offer], phrases: [Phrase]) -> Bool {
+  every offer in offers {
+    if offer is :deposit_only(some(deposit)) | :monthly(some(deposit), _) {
+      any phrase in phrases { phrase.states_deposit(deposit) }
+    }
+  }
+}
+
+// Every rent is offered, and one in a pair of prices is offered with that pair's deposit.
+pub spec fn keeps_rents(offers: [Offer], phrases: [Phrase]) -> Bool {
+  every phrase in phrases {
+    (if phrase.meaning is :prices(prices) { offers.has(:monthly(prices.deposit, prices.rent)) })
+      and (if phrase.meaning is :amount(:rent, rent) { offers_rent(offers, rent) })
   }
 }
 
@@ -30,7 +47,9 @@ fn divides_offers(meaning: Meaning) -> Bool {
 // way.
 fn pair_up(phrases: [Phrase]) -> List<Offer> {
   claim invents_no_rent(result, phrases)
+  claim invents_no_deposit(result, phrases)
   claim keeps_leases(result, phrases)
+  claim keeps_rents(result, phrases)
 
   first = phrases.first_where(phrase => phrase.meaning is :amount(:deposit | :rent, _) | :prices(_))
   rent_leads = first?.meaning is some(:amount(:rent, _))
@@ -72,6 +91,10 @@ fn beside_lease(candidates: [Offer]) -> List<Offer> {
     }
   }
 
+  claim every offer in result {
+    if offer is :deposit_only(some(deposit)) { holds_deposit(candidates, deposit) }
+  }
+
   var lease_deposits = Set<Int>()
   for at, offer in candidates {
     invariant every deposit: Won {
@@ -88,6 +111,10 @@ fn beside_lease(candidates: [Offer]) -> List<Offer> {
   for at, offer in candidates {
     invariant every earlier in candidates[..at] {
       if earlier is :deposit_only(_) { offers.has(earlier) }
+    }
+
+    invariant every kept in offers {
+      if kept is :deposit_only(some(deposit)) { holds_deposit(candidates, deposit) }
     }
 
     invariant lease_deposits.is_empty() or every kept in offers { candidates.has(kept) }
@@ -111,18 +138,42 @@ fn beside_lease(candidates: [Offer]) -> List<Offer> {
   offers
 }
 
-spec fn is_second_deposit(deposit: Won?, offers: [Offer]) -> Bool {
+spec fn holds_deposit(offers: [Offer], deposit: Won) -> Bool {
+  any offer in offers {
+    offer is :deposit_only(some(held)) | :monthly(some(held), _) and held == deposit
+  }
+}
+
+pub spec fn is_second_deposit(deposit: Won?, offers: [Offer]) -> Bool {
   deposit is not none
     and not offers.has(:deposit_only(deposit))
     and any offer in offers { offer is :deposit_only(some(_)) }
 }
 
-fn says_lease(phrases: [Phrase]) -> Bool {
+pub fn says_lease(phrases: [Phrase]) -> Bool {
   phrases.any(phrase => phrase.meaning is :word(:label(:lease)))
+}
+
+// Whether the only change is that some phrases with a rent have been flagged.
+pub spec fn only_flags_rents(before: [Phrase], after: [Phrase]) -> Bool {
+  after.size == before.size and every at in 0..before.size {
+    after[at].gap == before[at].gap
+      and after[at].written == before[at].written
+      and (after[at].meaning == before[at].meaning
+        or (before[at].rent() is not none and after[at].meaning == :doubt(:rent_in_lease)))
+  }
 }
 
 // Beside a 전세, a pair that only looks like prices may count anything, as in 세대수 1200/15.
 pub fn flag_bare_pairs(edit phrases: List<Phrase>) {
+  claim only_flags_rents(old phrases, phrases)
+  claim if not says_lease(old phrases) { phrases == old phrases }
+  claim if says_lease(old phrases) {
+    every phrase in phrases {
+      if phrase.meaning is :prices(prices) { prices.is_announced }
+    }
+  }
+
   if not says_lease(phrases) { return }
   for edit phrase in phrases {
     if phrase.meaning is :prices(prices) and not prices.is_announced {
@@ -133,9 +184,11 @@ pub fn flag_bare_pairs(edit phrases: List<Phrase>) {
 
 // There's always at least one offer, though nothing may be known of it.
 pub fn read(phrases: [Phrase]) -> List<Offer> {
+  claim result.size > 0
   claim invents_no_rent(result, phrases)
-
+  claim invents_no_deposit(result, phrases)
   claim keeps_leases(result, phrases)
+  claim if not says_lease(phrases) { keeps_rents(result, phrases) }
 
   // Where a message says 전세, a rent needs a deposit of its own beside the 전세's.
   claim if says_lease(phrases) {
@@ -155,7 +208,7 @@ pub fn read(phrases: [Phrase]) -> List<Offer> {
   offers
 }
 
-spec fn offers_rent(offers: [Offer], rent: Int) -> Bool {
+pub spec fn offers_rent(offers: [Offer], rent: Int) -> Bool {
   any offer in offers { offer is :monthly(_, some(offered)) and offered == rent }
 }
 
@@ -165,8 +218,17 @@ pub fn flag_stray_rents(edit phrases: List<Phrase>, offers: [Offer]) {
     if phrase.rent() is some(rent) and rent > 0 { offers_rent(offers, rent) }
   }
 
+  claim only_flags_rents(old phrases, phrases)
+  claim every at, phrase in old phrases {
+    if phrase.rent() is some(rent) and offers_rent(offers, rent) { phrases[at] == phrase }
+  }
+
   var rents = Set.of([0])
-  for offer in offers {
+  for at, offer in offers {
+    invariant every earlier in offers[..at] {
+      if earlier is :monthly(_, some(rent)) { rents.has(rent) }
+    }
+
     invariant every rent in rents { rent == 0 or offers_rent(offers, rent) }
 
     if offer is :monthly(_, some(rent)) { rents.add(rent) }

@@ -30,6 +30,14 @@ pub type Meaning =
 // `gap` is the white space before the phrase.
 pub data Phrase { gap: Text, written: Text, meaning: Meaning }
 
+pub spec fn Phrase.states_deposit(self, deposit: Won) -> Bool {
+  match @meaning {
+    :amount(:deposit | :lease, won) => won == deposit
+    :prices(prices) => prices.deposit == deposit
+    else => false
+  }
+}
+
 pub fn Phrase.rent(self) -> Won? {
   match @meaning {
     :amount(:rent, rent) => rent

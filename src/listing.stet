@@ -68,14 +68,43 @@ fn show_or_unknown(amount: Won?) -> Text {
   if amount is some(won) { money.show(won) } else { "미상" }
 }
 
+spec fn won_or_unknown(amount: Won?) -> [u8] {
+  if amount is some(won) { money.in_won(won) } else { "미상" }
+}
+
+// A 전세 is shown with its deposit and nothing else.
+spec fn terms_of(offer: Offer) -> [u8] {
+  match offer {
+    :deposit_only(deposit) => "전세 보증금 " + won_or_unknown(deposit)
+    :monthly(deposit, rent) =>
+      "보증금 " + won_or_unknown(deposit) + ", 월세 " + won_or_unknown(rent)
+  }
+}
+
 fn describe_offer(offer: Offer) -> Text {
+  claim result == terms_of(offer)
+
   match offer {
     :deposit_only(deposit) => "전세 보증금 {show_or_unknown(deposit)}"
     :monthly(deposit, rent) => "보증금 {show_or_unknown(deposit)}, 월세 {show_or_unknown(rent)}"
   }
 }
 
+// The line for one of `count` items under a heading.
+spec fn numbered(heading: [u8], index: Int, count: Int, item: [u8]) -> [u8] {
+  if count == 1 {
+    heading + ": " + item
+  } else {
+    heading + " " + signed_decimal(index + 1) + ": " + item
+  }
+}
+
 fn add_numbered(edit lines: List<Text>, heading: Str, items: [Text]) {
+  claim lines.size == (old lines).size + items.size and (old lines).is_prefix_of(lines)
+  claim every index, item in items {
+    lines[(old lines).size + index] == numbered(heading, index, items.size, item)
+  }
+
   for index, item in items {
     lines.push(if items.size == 1 { "{heading}: {item}" } else { "{heading} {index + 1}: {item}" })
   }
@@ -85,8 +114,27 @@ fn add_list(edit lines: List<Text>, heading: Str, items: [Text]) {
   if not items.is_empty() { lines.push("{heading}: {items.join(", ")}") }
 }
 
-// The rewritten message, and then an indented line for each fact.
-pub fn Listing.report(self, rate: Rate) -> Text {
+// The rewritten message, and then a line for each fact.
+fn Listing.lines(self, rate: Rate) -> List<Text> {
+  claim result.size >= 2 + 2 * @offers.size
+  claim result[0] == phrases.pieces(@phrases).join("")
+  claim every index, offer in @offers {
+    result[1 + index] == numbered("조건", index, @offers.size, terms_of(offer))
+  }
+
+  claim result[1 + @offers.size] == "관리비: " + @fee.describe()
+
+  // Each offer's cost has that offer's number, and is worked out with this fee and this rate.
+  claim every index, offer in @offers {
+    any line in result {
+      line == numbered("환산 월비용", index, @offers.size, cost.describe(offer, @fee, rate))
+    }
+  }
+
+  claim every phrase in @phrases {
+    if phrase.meaning is :doubt(doubt) { result.has("확인: {phrase.written} ({doubt.reason})") }
+  }
+
   var lines: List<Text> = [phrases.rewrite(@phrases)]
   add_numbered(edit lines, "조건", @offers.map(describe_offer))
 
@@ -99,5 +147,11 @@ pub fn Listing.report(self, rate: Rate) -> Text {
     if phrase.meaning is :doubt(doubt) { lines.push("확인: {phrase.written} ({doubt.reason})") }
   }
 
-  lines.join("\n  ")
+  lines
+}
+
+pub fn Listing.report(self, rate: Rate) -> Text {
+  claim result == @lines(rate).join("\n  ")
+
+  @lines(rate).join("\n  ")
 }

@@ -21,6 +21,9 @@ Options is cli.Cli {
   paragraphs as "-p --paragraphs"
 }
 
+// Each message is printed as its report, by the one function whose claims say so.
+claim never uses Console.print except [print_listing, cli.read, cli.report]
+
 fn load_glossary(file: cli.File?) -> Glossary {
   var loaded = Glossary()
   if file is some(named) { loaded.add(io.read_text(named.path())) }
@@ -28,6 +31,11 @@ fn load_glossary(file: cli.File?) -> Glossary {
 }
 
 fn print_listing(lines: [Text], glossary: Glossary, rate: Rate) {
+  claim Console.print.calls.size == if lines.is_empty() { 0 } else { 1 }
+  claim before Console.print(printed) {
+    printed == "{listing.read(lines.join(" | "), glossary).report(rate)}\n"
+  }
+
   if lines.is_empty() { return }
 
   // The bar keeps a label at the end of one line from taking a number at the start of the next.
@@ -36,6 +44,8 @@ fn print_listing(lines: [Text], glossary: Glossary, rate: Rate) {
 
 // Returns false if any message had to be skipped.
 fn expand_input(options: Options, glossary: Glossary) -> Bool {
+  claim before print_listing(_, used, rate) { identical(used, glossary) and rate == options.rate }
+
   var lines = List<Text>(), line_number = 0, is_damaged = false, is_complete = true
   io.reader_or_stdin(options.file?.path()).each_line(bytes => {
     line_number += 1

@@ -138,8 +138,10 @@ pub fn implied(numeral: Numeral, role: Role) -> Won? {
   won
 }
 
+pub spec fn in_won(won: Int) -> [u8] { decimal_with_commas(won) + "원" }
+
 pub fn show(won: Int) -> Text {
-  claim result == decimal_with_commas(won) + "원"
+  claim result == in_won(won)
 
   "{won.with_commas()}원"
 }

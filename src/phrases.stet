@@ -54,7 +54,14 @@ pub fn Phrase.fee(self) -> Won? {
   }
 }
 
+spec fn spelled_out(prices: Prices) -> [u8] {
+  pair = "보증금 " + money.in_won(prices.deposit) + " 월세 " + money.in_won(prices.rent)
+  if prices.fee is some(fee) { pair + " 관리비 " + money.in_won(fee) } else { pair }
+}
+
 fn Prices.text(self) -> Text {
+  claim result == spelled_out(self)
+
   pair = "보증금 {money.show(@deposit)} 월세 {money.show(@rent)}"
   if @fee is some(fee) { "{pair} 관리비 {money.show(fee)}" } else { pair }
 }
@@ -63,6 +70,8 @@ pub fn Phrase.rewritten(self) -> Text {
   // What's in doubt stays as it was written, with a flag.
   claim if @meaning is :doubt(_) { result == "{@written}[확인]" }
   claim if @meaning is :text | :word(_) { result == @written }
+  claim if @meaning is :amount(_, won) { result == money.in_won(won) }
+  claim if @meaning is :prices(prices) { result == spelled_out(prices) }
 
   match @meaning {
     :text | :word(_) => @written
@@ -100,16 +109,50 @@ fn is_short_rent_label(phrases: [Phrase], at: Int) -> Bool {
     and phrases.get(at - 1)?.meaning is not some(:word(:label(:rent)))
 }
 
-pub fn rewrite(phrases: [Phrase]) -> Text {
-  var text = ""
-  for index, phrase in phrases {
-    text.add(phrase.gap)
-    if index > 0 and phrase.gap.is_empty() and needs_space(phrases[index - 1], phrase) {
-      text.add(" ")
-    }
+// Whether a piece of the rewritten message is this text in place of the phrase. All that may be
+// added is a space.
+spec fn shows(piece: [u8], phrase: Phrase, text: [u8]) -> Bool {
+  piece == phrase.gap + text or (phrase.gap.size == 0 and piece == " " + text)
+}
 
-    text.add(if is_short_rent_label(phrases, index) { "월세" } else { phrase.rewritten() })
+// Whether a piece says just what its phrase does. Floors, dates and areas aren't covered.
+pub spec fn is_faithful(piece: [u8], phrase: Phrase) -> Bool {
+  match phrase.meaning {
+    :word(:month) => shows(piece, phrase, phrase.written) or shows(piece, phrase, "월세")
+    :text | :word(_) => shows(piece, phrase, phrase.written)
+    :doubt(_) => shows(piece, phrase, phrase.written + "[확인]")
+    :amount(_, won) => shows(piece, phrase, money.in_won(won))
+    :prices(prices) => shows(piece, phrase, spelled_out(prices))
+    :areas(_) | :floors(_, _) | :date(_, _, _) => true
+  }
+}
+
+// The part of the rewritten message that each phrase becomes.
+pub fn pieces(phrases: [Phrase]) -> List<Text> {
+  claim result.size == phrases.size
+  claim every at, phrase in phrases { is_faithful(result[at], phrase) }
+
+  // Where there's nothing to expand or flag, not even a space is added.
+  claim if is_all_text(phrases) {
+    every at, phrase in phrases { result[at] == phrase.gap + phrase.written }
   }
 
-  text
+  var found = List<Text>()
+  for index, phrase in phrases {
+    var piece = copy phrase.gap
+    if index > 0 and phrase.gap.is_empty() and needs_space(phrases[index - 1], phrase) {
+      piece.add(" ")
+    }
+
+    piece.add(if is_short_rent_label(phrases, index) { "월세" } else { phrase.rewritten() })
+    found.push(piece)
+  }
+
+  found
 }
+
+spec fn is_all_text(phrases: [Phrase]) -> Bool {
+  every phrase in phrases { phrase.meaning is :text | :word(_) }
+}
+
+pub fn rewrite(phrases: [Phrase]) -> Text { pieces(phrases).join("") }

@@ -74,6 +74,8 @@ fn ends_word(earlier: [Token]) -> Bool {
 
 // Splits a message into tokens, with its shorthand written out. A meaning isn't expanded again.
 pub fn Glossary.expand(self, text: Str) -> Message {
+  claim every token in result.tokens { tokens.holds_own_value(token) }
+
   message = Message { tokens: tokens.split(tokens.normalize(text), @with_shorthand) }
   var expanded = List<Token>()
   for at, token in message.tokens {

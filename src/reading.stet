@@ -2,7 +2,7 @@
 import time
 import ./areas { Area, Unit }
 import ./context
-import ./money { Role }
+import ./money { Role, Won }
 import ./pairs { Cue, Reading }
 import ./phrases { Meaning, Phrase, Prices }
 import ./runs { Joiner, Part, Run }
@@ -234,10 +234,12 @@ fn read_run(message: Message, from: Int, run: Run) -> Span {
 }
 
 // Prices are rewritten with labels of their own, so they take in one that's just before them.
-fn absorb_label(message: Message, take span: Span) -> Span {
-  label_at = if message.text(span.from - 1) == ":" { span.from - 2 } else { span.from - 1 }
-  is_label = message.kind(label_at) is :word(:label(:deposit | :rent) | :price_heading)
-  if span.meaning is :prices(_) and is_label { Span { ..span, from: label_at } } else { span }
+// Returns how many of the spans before them that is.
+fn label_size(message: Message, spans: [Span]) -> Int {
+  last = spans.last() else return 0
+  size = if last.meaning is :text and message.text(last.from) == ":" { 2 } else { 1 }
+  label = spans.get(spans.size - size) else return 0
+  if label.meaning is :word(:label(:deposit | :rent) | :price_heading) { size } else { 0 }
 }
 
 // Reads the 없음 in 관리비 없음. In 관리비 포함 X it isn't an amount.
@@ -248,7 +250,47 @@ fn read_zero(message: Message, at: Int) -> Meaning {
   if context.zero_is_in_doubt(message, at) { :doubt(:amount) } else { :amount(role, 0) }
 }
 
+// An amount is the value of just the tokens that it replaces, or else a word for zero.
+spec fn is_amount_at(message: Message, from: Int, to: Int, role: Role, won: Won) -> Bool {
+  if runs.read_part(message, from) is some(part) {
+    part.end == to
+      and (part.won(role) == won
+        or (role == :other_charge and any labelled: Role { part.won(labelled) == won }))
+  } else {
+    message.kind(from) is :word(:zero) and to == from + 1 and won == 0
+  }
+}
+
+// Prices are the values of the numbers that they replace, in the order that those were written.
+spec fn are_prices_at(message: Message, from: Int, to: Int, prices: Prices) -> Bool {
+  runs.read_part(message, from) is some(first)
+    and runs.read_part(message, first.end + 1) is some(second)
+    and first.won(:deposit) == prices.deposit
+    and second.won(:rent) == prices.rent
+    and match prices.fee {
+      none => second.end == to
+      some(fee) => runs.read_part(message, second.end + 1) is some(third)
+        and third.won(:fee) == fee
+        and third.end == to
+    }
+}
+
+spec fn is_as_written(message: Message, span: Span) -> Bool {
+  match span.meaning {
+    :amount(role, won) => is_amount_at(message, span.from, span.to, role, won)
+    :prices(prices) => any start: Int { are_prices_at(message, start, span.to, prices) }
+    else => true
+  }
+}
+
 fn read_span(message: Message, from: Int) -> Span {
+  claim result.from == from
+  claim if result.meaning is :amount(role, won) {
+    is_amount_at(message, from, result.to, role, won)
+  }
+
+  claim if result.meaning is :prices(prices) { are_prices_at(message, from, result.to, prices) }
+
   if runs.read(message, from) is some(run) { return read_run(message, from, run) }
   meaning: Meaning = match message.kind(from) {
     :word(:inclusion(_)) if context.is_denied(message, from) => :text
@@ -260,7 +302,9 @@ fn read_span(message: Message, from: Int) -> Span {
   Span { from, to: from + 1, meaning }
 }
 
-pub fn read(message: Message) -> List<Phrase> {
+fn find_spans(message: Message) -> List<Span> {
+  claim every span in result { is_as_written(message, span) }
+
   var spans = List<Span>(), at = 0, awaits_rent = false
   while at < message.tokens.size {
     var span = read_span(message, at)
@@ -274,13 +318,23 @@ pub fn read(message: Message) -> List<Phrase> {
       awaits_rent = span.meaning is :amount(:deposit, _)
     }
 
-    span = absorb_label(message, span)
-    while spans.last() is some(last) and last.from >= span.from { _ = spans.pop() }
+    kept = if span.meaning is :prices(_) {
+      spans.size - label_size(message, spans)
+    } else {
+      spans.size
+    }
+
+    if kept < spans.size { span.from = spans[kept].from }
+    spans.truncate(kept)
     at = span.to
     spans.push(span)
   }
 
-  spans.map(span => Phrase {
+  spans
+}
+
+pub fn read(message: Message) -> List<Phrase> {
+  find_spans(message).map(span => Phrase {
     gap: message.tokens[span.from].gap,
     written: message.written(span.from, span.to),
     meaning: span.meaning,

@@ -21,7 +21,18 @@ pub fn Part.is_written_as_money(self) -> Bool {
   @says_won or (@numeral is some(numeral) and numeral.has_words)
 }
 
+// The position of the part's last token that isn't its 원.
+spec fn Part.last_number(self) -> Int {
+  if @says_won { @end - 2 } else { @end - 1 }
+}
+
 pub fn Part.won(self, role: Role) -> Won? {
+  claim if result is not none {
+    not @may_be_two
+      and @numeral is some(numeral)
+      and result == if @says_won { money.stated(numeral) } else { money.implied(numeral, role) }
+  }
+
   if @may_be_two { return none }
   numeral = try @numeral
   if @says_won { money.stated(numeral) } else { money.implied(numeral, role) }
@@ -120,10 +131,69 @@ fn begins_age(message: Message, at: Int) -> Bool {
     and message.text(at + 2) is "세" | "년"
 }
 
+// The text of some tokens, without the spaces between them.
+spec fn run_together(message: Message, from: Int, to: Int) -> [u8] {
+  decreases to - from
+
+  if to <= from { "" } else { run_together(message, from, to - 1) + message.text(to - 1) }
+}
+
+// Whether a counter such as 세대 or 년 stands here as a word of its own.
+spec fn is_lone_counter(message: Message, at: Int) -> Bool {
+  message.kind(at) is :word(:counter(:day | :other))
+    and not message.is_attached(at + 1)
+    and message.text(at + 1) != ":"
+}
+
+// Whether plain digits are a multiple of 50, with no unknown word after them but a usual remark.
+spec fn is_round_amount(message: Message, at: Int) -> Bool {
+  count_at(message, at) is some(count)
+    and count % 50 == 0
+    and (message.kind(at + 1) is not :unknown or is_remark(message.text(at + 1)))
+}
+
 pub fn read_part(message: Message, from: Int) -> Part? {
+  claim (result is not none) == (message.kind(from) is :number(_))
+
+  // A part is made of numbers, and then perhaps 원.
+  claim if result is some(part) {
+    from < part.last_number() + 1
+      and part.end <= message.tokens.size
+      and (every at in from..part.last_number() + 1 {
+        message.kind(at) is :number(_) or message.text(at) == "만"
+      })
+      and (not part.says_won or message.kind(part.end - 1) is :word(:won))
+  }
+
+  // Its value is that of those numbers, as if they'd been written with no spaces.
+  claim if result is some(part) {
+    if part.last_number() == from {
+      message.kind(from) == :number(part.numeral)
+    } else {
+      any text: Text {
+        text == run_together(message, from, part.last_number() + 1)
+          and part.numeral == numerals.read(text)
+      }
+    }
+  }
+
+  // Unless 원 follows, a number after a space is only trusted if it could be no count and no year.
+  claim if result is some(part)
+      and part.last_number() > from
+      and not part.says_won
+      and not part.may_be_two {
+    suffix(message, part.end) is not :counter(_)
+      and not is_lone_counter(message, part.end)
+      and (if message.text(part.end - 1).is_ascii() { is_round_amount(message, part.end - 1) })
+  }
+
   :number(first) = message.kind(from) else return none
   var numeral = first, text = Text(message.text(from)), end = from + 1
   while message.kind(end) is :number(_) or (message.text(end) == "만" and numeral is not none) {
+    invariant text == run_together(message, from, end)
+    invariant end == from + 1
+      or (numeral == numerals.read(text) and suffix(message, end) is not :counter(_))
+
     if not goes_on(text, message.text(end)) or suffix(message, end + 1) is :counter(_) { break }
     if begins_age(message, end) { break }
     numeral = numerals.read(text + message.text(end)) else break
@@ -166,10 +236,24 @@ fn joiner(message: Message, run: Run, next: Part) -> Joiner? {
   }
 }
 
+// Whether each part is the one that begins at `from`, or one token after the part before it.
+pub spec fn is_run_at(message: Message, from: Int, run: Run) -> Bool {
+  run.parts.size == run.joiners.size + 1
+    and read_part(message, from) == run.parts[0]
+    and every index in 1..run.parts.size {
+      read_part(message, run.parts[index - 1].end + 1) == run.parts[index]
+    }
+}
+
 // The run that begins at a token, or none if that isn't a number.
 pub fn read(message: Message, from: Int) -> Run? {
+  claim (result is not none) == (message.kind(from) is :number(_))
+  claim if result is some(run) { is_run_at(message, from, run) }
+
   var run = Run { parts: [try read_part(message, from)], joiners: [] }
   while read_part(message, run.end() + 1) is some(next) {
+    invariant is_run_at(message, from, run)
+
     run.joiners.push(joiner(message, run, next) else break)
     run.parts.push(next)
   }

@@ -220,8 +220,15 @@ pub fn normalize(text: Str) -> Text {
   printf.replace_control_chars(normal)
 }
 
+// A number holds the value of its own text, and of nothing beside it.
+pub spec fn holds_own_value(token: Token) -> Bool {
+  if token.kind is :number(numeral) { numeral == numerals.read(token.text) }
+}
+
 // White space at the end of the text is dropped.
 pub fn split(text: Str, vocabulary: Vocabulary) -> List<Token> {
+  claim every token in result { holds_own_value(token) }
+
   splitter = Splitter(text, vocabulary)
   var tokens = List<Token>(), gap_start = 0, at = 0
   while at < splitter.chars.size {

@@ -171,6 +171,19 @@ fn cue_after(message: Message, end: Int) -> Cue {
 
 // What the words around these tokens say that they are. Prices against a date settle nothing.
 pub fn cue(message: Message, from: Int, end: Int) -> Cue {
+  // Only these words are cues, so 월세, 전세 and words that aren't known settle nothing.
+  claim if message.kind(word_before(message, from)) is not :word(
+    :label(:deposit)
+      | :price_heading
+      | :area_label(_)
+      | :area_heading(_, _)
+      | :floor_label
+      | :counter(:floor)
+      | :date_label
+  ) and message.kind(end) is not :word(:at | :date_label | :date_ending) {
+    result == :nothing
+  }
+
   before = cue_before(message, from)
   after = cue_after(message, end)
   if before == :prices and after == :date and is_month_and_day(message, from) { return :nothing }

@@ -30,6 +30,11 @@ pub type Meaning =
 // `gap` is the white space before the phrase.
 pub data Phrase { gap: Text, written: Text, meaning: Meaning }
 
+// Some phrases as they were written.
+pub spec fn spelled(phrases: [Phrase]) -> [u8] {
+  phrases.flat_map(phrase => phrase.gap.bytes + phrase.written.bytes)
+}
+
 pub spec fn Phrase.states_deposit(self, deposit: Won) -> Bool {
   match @meaning {
     :amount(:deposit | :lease, won) => won == deposit

@@ -3,6 +3,7 @@ import time
 import ./areas { Area, Unit }
 import ./context
 import ./money { Role, Won }
+import ./numerals { one }
 import ./pairs { Cue, Reading }
 import ./phrases { Meaning, Phrase, Prices }
 import ./runs { Joiner, Part, Run }
@@ -283,8 +284,27 @@ spec fn is_as_written(message: Message, span: Span) -> Bool {
   }
 }
 
+// Whether a pair of plain numbers stands here, apart from any others, that could be a floor and its
+// building's height, and has no cue beside it.
+pub spec fn is_floors_or_prices(message: Message, at: Int) -> Bool {
+  runs.is_bare_pair(message, at)
+    and not runs.may_extend(message, at)
+    and message.kind(at) is :number(some(floor))
+    and message.kind(at + 2) is :number(some(top))
+    and not (floor.has_words or top.has_words)
+    and floor.tail % one == 0
+    and top.tail % one == 0
+    and one <= floor.tail <= top.tail <= 123 * one
+    and context.cue(message, at, at + 3) == :nothing
+}
+
 fn read_span(message: Message, from: Int) -> Span {
-  claim result.from == from
+  require 0 <= from < message.tokens.size
+  claim result.from == from and runs.hang_together(message, from, result.to)
+  claim if is_floors_or_prices(message, from) {
+    result.to == from + 3 and result.meaning == :doubt(:pair)
+  }
+
   claim if result.meaning is :amount(role, won) {
     is_amount_at(message, from, result.to, role, won)
   }
@@ -302,11 +322,35 @@ fn read_span(message: Message, from: Int) -> Span {
   Span { from, to: from + 1, meaning }
 }
 
+// Whether each token before `end` is in just one span, in order.
+spec fn covers(spans: [Span], end: Int) -> Bool {
+  (every index, span in spans {
+    0 <= span.from < span.to <= end
+      and span.from == if index == 0 { 0 } else { spans[index - 1].to }
+  }) and end == if spans.size == 0 { 0 } else { spans[spans.size - 1].to }
+}
+
+spec fn flags_pairs(message: Message, spans: [Span], end: Int) -> Bool {
+  every at in 0..end {
+    if is_floors_or_prices(message, at) {
+      any span in spans {
+        span.from == at and span.to == at + 3 and span.meaning == :doubt(:pair)
+      }
+    }
+  }
+}
+
 fn find_spans(message: Message) -> List<Span> {
+  claim covers(result, message.tokens.size)
   claim every span in result { is_as_written(message, span) }
+  claim flags_pairs(message, result, message.tokens.size)
 
   var spans = List<Span>(), at = 0, awaits_rent = false
   while at < message.tokens.size {
+    invariant 0 <= at <= message.tokens.size and covers(spans, at)
+    invariant every earlier in spans { is_as_written(message, earlier) }
+    invariant flags_pairs(message, spans, at)
+
     var span = read_span(message, at)
 
     // In 보증금 5000 월세 150/10, the pair may be a rent and a fee.
@@ -333,10 +377,44 @@ fn find_spans(message: Message) -> List<Span> {
   spans
 }
 
+// Whether a phrase is the pair that begins at this token, left as it was and in doubt.
+pub spec fn is_flagged_pair(phrase: Phrase, message: Message, at: Int) -> Bool {
+  phrase.meaning == :doubt(:pair)
+    and at + 3 <= message.tokens.size
+    and 0 <= at
+    and phrase.gap + phrase.written == tokens.spelled(message.tokens[at..at + 3])
+}
+
 pub fn read(message: Message) -> List<Phrase> {
-  find_spans(message).map(span => Phrase {
-    gap: message.tokens[span.from].gap,
-    written: message.written(span.from, span.to),
-    meaning: span.meaning,
-  })
+  // Nothing is dropped, repeated or moved.
+  claim phrases.spelled(result) == tokens.spelled(message.tokens)
+
+  claim every at in 0..message.tokens.size {
+    if is_floors_or_prices(message, at) {
+      any phrase in result { is_flagged_pair(phrase, message, at) }
+    }
+  }
+
+  spans = find_spans(message)
+  var found = List<Phrase>()
+  for index, span in spans {
+    invariant found.size == index
+    invariant every done in 0..index { is_phrase_of(found[done], message, spans[done]) }
+    invariant phrases.spelled(found)
+      == tokens.spelled(message.tokens[..if index == 0 { 0 } else { spans[index - 1].to }])
+
+    found.push(Phrase {
+      gap: message.tokens[span.from].gap,
+      written: message.written(span.from, span.to),
+      meaning: span.meaning,
+    })
+  }
+
+  found
+}
+
+spec fn is_phrase_of(phrase: Phrase, message: Message, span: Span) -> Bool {
+  phrase.meaning == span.meaning
+    and 0 <= span.from < span.to <= message.tokens.size
+    and phrase.gap + phrase.written == tokens.spelled(message.tokens[span.from..span.to])
 }

@@ -236,6 +236,24 @@ fn joiner(message: Message, run: Run, next: Part) -> Joiner? {
   }
 }
 
+spec fn is_joiner(message: Message, at: Int) -> Bool {
+  message.kind(at) is :word(:at) or message.text(at) is "/" | "+" | "-" | "–" | "~" | "∼" | "〜"
+}
+
+// Whether the token here could belong with a number before it. Any other begins a new phrase.
+pub spec fn may_extend(message: Message, at: Int) -> Bool {
+  follows_part = message.kind(at - 1) is :number(_) or message.text(at - 1) == "만"
+  is_joiner(message, at)
+    or message.text(at) == "만"
+    or message.kind(at) is :word(:won | :counter(_))
+    or (message.kind(at) is :number(_) and (follows_part or is_joiner(message, at - 1)))
+}
+
+// Whether the tokens in this range could all belong with the first.
+pub spec fn hang_together(message: Message, from: Int, to: Int) -> Bool {
+  from < to <= message.tokens.size and every at in from + 1..to { may_extend(message, at) }
+}
+
 // Whether each part is the one that begins at `from`, or one token after the part before it.
 pub spec fn is_run_at(message: Message, from: Int, run: Run) -> Bool {
   run.parts.size == run.joiners.size + 1
@@ -245,14 +263,42 @@ pub spec fn is_run_at(message: Message, from: Int, run: Run) -> Bool {
     }
 }
 
+// Whether two numbers and a slash stand here, and nothing after them could belong with them.
+pub spec fn is_bare_pair(message: Message, at: Int) -> Bool {
+  message.kind(at) is :number(_)
+    and message.kind(at + 1) is :mark
+    and message.text(at + 1) == "/"
+    and message.kind(at + 2) is :number(_)
+    and not may_extend(message, at + 3)
+    and message.kind(at + 3) is not :word(:month)
+}
+
 // The run that begins at a token, or none if that isn't a number.
 pub fn read(message: Message, from: Int) -> Run? {
   claim (result is not none) == (message.kind(from) is :number(_))
   claim if result is some(run) { is_run_at(message, from, run) }
+  claim if result is some(run) {
+    every part in run.parts { hang_together(message, from, part.end) }
+  }
+
+  // A pair with nothing after it is read whole, and alone.
+  claim if is_bare_pair(message, from) {
+    result is some(run)
+      and run.joiners == [Joiner.slash]
+      and run.parts is [left, right]
+      and message.kind(from) == :number(left.numeral)
+      and message.kind(from + 2) == :number(right.numeral)
+      and not (left.says_won or right.says_won)
+      and right.end == from + 3
+  }
 
   var run = Run { parts: [try read_part(message, from)], joiners: [] }
   while read_part(message, run.end() + 1) is some(next) {
     invariant is_run_at(message, from, run)
+    invariant every part in run.parts { hang_together(message, from, part.end) }
+    invariant if is_bare_pair(message, from) {
+      run.parts.size == 1 or (run.parts.size == 2 and run.joiners == [Joiner.slash])
+    }
 
     run.joiners.push(joiner(message, run, next) else break)
     run.parts.push(next)

@@ -275,9 +275,23 @@ pub fn Message.is_attached(self, at: Int) -> Bool {
   at > 0 and @tokens.get(at) is some(token) and token.gap.is_empty()
 }
 
+// Some tokens, each with the white space before it.
+pub spec fn spelled(tokens: [Token]) -> [u8] {
+  tokens.flat_map(token => token.gap.bytes + token.text.bytes)
+}
+
 pub fn Message.written(self, from: Int, to: Int) -> Text {
+  require 0 <= from < to <= @tokens.size
+  claim @tokens[from].gap + result == spelled(@tokens[from..to])
+
   var text = ""
   for index, token in @tokens[from..to] {
+    invariant if index == 0 {
+      text == ""
+    } else {
+      @tokens[from].gap + text == spelled(@tokens[from..to][..index])
+    }
+
     if index > 0 { text.add(token.gap) }
     text.add(token.text)
   }

@@ -1,5 +1,6 @@
 // Reads a whole message, and reports it in the same form as every other.
 import ./areas { Area }
+import ./containing
 import ./cost { Rate }
 import ./fees { Fee }
 import ./glossary { Glossary }
@@ -7,15 +8,35 @@ import ./money { Won }
 import ./offers { Offer }
 import ./phrases { Phrase }
 import ./reading
+import ./tokens
 import ./utilities { Utilities }
 
 pub data Listing { phrases: List<Phrase>, offers: List<Offer>, fee: Fee, utilities: Utilities }
 
+// The 5 in 1000/65/5 is a fee, though it has no label.
+spec fn has_third_price(found: [Phrase]) -> Bool {
+  any phrase in found { phrase.meaning is :prices(prices) and prices.fee is not none }
+}
+
 pub fn read(text: Str, glossary: Glossary) -> Listing {
   // The phrases are the ones that were read, though a rent may have been flagged beside a 전세.
-  spec as_read = reading.read(glossary.expand(text))
+  spec message = glossary.expand(text)
+  spec as_read = reading.read(message)
   claim offers.only_flags_rents(as_read, result.phrases)
   claim if not offers.says_lease(as_read) { result.phrases == as_read }
+
+  // They hold the whole message, and each amount in them is what its own tokens say.
+  claim phrases.spelled(result.phrases) == tokens.spelled(message.tokens)
+  claim every phrase in result.phrases {
+    phrase.meaning is :doubt(_) or reading.is_read_from(phrase, message)
+  }
+
+  // A pair that could be floors or prices is left as it was, in doubt.
+  claim every at in 0..message.tokens.size {
+    if reading.is_floors_or_prices(message, at) {
+      any phrase in result.phrases { reading.is_flagged_pair(phrase, message, at) }
+    }
+  }
 
   // The terms are those that the phrases give, and the message states no rent that they lack.
   claim result.offers.size > 0
@@ -30,6 +51,11 @@ pub fn read(text: Str, glossary: Glossary) -> Listing {
     if phrase.rent() is some(rent) and rent > 0 { offers.offers_rent(result.offers, rent) }
   }
 
+  // No 전세 is overlooked.
+  claim every at in 0..message.tokens.size {
+    if reading.is_lease_label(message, at) { offers.says_lease(result.phrases) }
+  }
+
   // Beside a 전세, a rent needs a second deposit, and is never taken from a bare pair.
   claim if offers.says_lease(result.phrases) {
     (every offer in result.offers {
@@ -42,6 +68,10 @@ pub fn read(text: Str, glossary: Glossary) -> Listing {
 
   // The fee is unknown unless it's mentioned, and one that's charged is the only one stated.
   claim if fees.is_unmentioned(result.phrases) { result.fee == :unknown }
+  claim if not reading.has_fee_label(message) and not has_third_price(result.phrases) {
+    result.fee == :unknown
+  }
+
   claim if result.fee == :unknown {
     every phrase in result.phrases { phrase.fee() is none }
   }
@@ -153,5 +183,24 @@ fn Listing.lines(self, rate: Rate) -> List<Text> {
 pub fn Listing.report(self, rate: Rate) -> Text {
   claim result == @lines(rate).join("\n  ")
 
-  @lines(rate).join("\n  ")
+  // Whatever is in doubt is printed as it was written, with the flag.
+  claim every phrase in @phrases {
+    if phrase.meaning is :doubt(_) { result.bytes.contains(phrase.written.bytes + "[확인]") }
+  }
+
+  lines = @lines(rate)
+  spec pieces = phrases.pieces(@phrases)
+  prove every at, phrase in @phrases {
+    if phrase.meaning is :doubt(_) {
+      lines.join("\n  ").bytes.contains(phrase.written.bytes + "[확인]")
+    }
+  } by {
+    flagged = phrase.written.bytes + "[확인]"
+    containing.ends_with(phrase.gap, flagged)
+    containing.ends_with(" ", flagged)
+    containing.kept_by_joining(pieces, "", at, flagged)
+    containing.kept_by_joining(lines, "\n  ", 0, flagged)
+  }
+
+  lines.join("\n  ")
 }

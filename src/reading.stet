@@ -258,8 +258,26 @@ spec fn is_amount_at(message: Message, from: Int, to: Int, role: Role, won: Won)
       and (part.won(role) == won
         or (role == :other_charge and any labelled: Role { part.won(labelled) == won }))
   } else {
-    message.kind(from) is :word(:zero) and to == from + 1 and won == 0
+    message.kind(from) is :word(:zero)
+      and to == from + 1
+      and won == 0
+      and message.text(to) is not "?" | "여부" | "아님"
   }
+}
+
+spec fn is_announced_at(message: Message, from: Int, to: Int) -> Bool {
+  message.kind(context.word_before(message, from))
+      is :word(:label(:deposit | :rent) | :price_heading | :month | :alternative | :lease_with_rent)
+    or (message.kind(to) is :word(:alternative) and message.kind(to + 1) is :word(:label(:lease)))
+}
+
+pub spec fn has_fee_label(message: Message) -> Bool {
+  any token in message.tokens { token.kind is :word(:label(:fee)) }
+}
+
+// Whether a 전세 stands here, as a word that no number could take in.
+pub spec fn is_lease_label(message: Message, at: Int) -> Bool {
+  message.kind(at) is :word(:label(:lease)) and not runs.may_extend(message, at)
 }
 
 // Prices are the values of the numbers that they replace, in the order that those were written.
@@ -268,6 +286,7 @@ spec fn are_prices_at(message: Message, from: Int, to: Int, prices: Prices) -> B
     and runs.read_part(message, first.end + 1) is some(second)
     and first.won(:deposit) == prices.deposit
     and second.won(:rent) == prices.rent
+    and (not prices.is_announced or prices.rent == 0 or is_announced_at(message, from, to))
     and match prices.fee {
       none => second.end == to
       some(fee) => runs.read_part(message, second.end + 1) is some(third)
@@ -277,11 +296,14 @@ spec fn are_prices_at(message: Message, from: Int, to: Int, prices: Prices) -> B
 }
 
 spec fn is_as_written(message: Message, span: Span) -> Bool {
-  match span.meaning {
-    :amount(role, won) => is_amount_at(message, span.from, span.to, role, won)
-    :prices(prices) => any start: Int { are_prices_at(message, start, span.to, prices) }
-    else => true
-  }
+  (span.meaning is not (:word(:label(:fee)) | :amount(:fee, _)) or has_fee_label(message))
+    and match span.meaning {
+      :amount(role, won) => is_amount_at(message, span.from, span.to, role, won)
+      :prices(prices) => any start in span.from..span.to {
+        are_prices_at(message, start, span.to, prices)
+      }
+      else => true
+    }
 }
 
 // Whether a pair of plain numbers stands here, apart from any others, that could be a floor and its
@@ -300,6 +322,8 @@ pub spec fn is_floors_or_prices(message: Message, at: Int) -> Bool {
 
 fn read_span(message: Message, from: Int) -> Span {
   require 0 <= from < message.tokens.size
+  claim if result.meaning is :word(:label(:fee)) | :amount(:fee, _) { has_fee_label(message) }
+  claim if is_lease_label(message, from) { result.meaning == :word(:label(:lease)) }
   claim result.from == from and runs.hang_together(message, from, result.to)
   claim if is_floors_or_prices(message, from) {
     result.to == from + 3 and result.meaning == :doubt(:pair)
@@ -340,16 +364,26 @@ spec fn flags_pairs(message: Message, spans: [Span], end: Int) -> Bool {
   }
 }
 
+spec fn finds_leases(message: Message, spans: [Span], end: Int) -> Bool {
+  every at in 0..end {
+    if is_lease_label(message, at) {
+      any span in spans { span.meaning == :word(:label(:lease)) }
+    }
+  }
+}
+
 fn find_spans(message: Message) -> List<Span> {
   claim covers(result, message.tokens.size)
   claim every span in result { is_as_written(message, span) }
   claim flags_pairs(message, result, message.tokens.size)
+  claim finds_leases(message, result, message.tokens.size)
 
   var spans = List<Span>(), at = 0, awaits_rent = false
   while at < message.tokens.size {
     invariant 0 <= at <= message.tokens.size and covers(spans, at)
     invariant every earlier in spans { is_as_written(message, earlier) }
     invariant flags_pairs(message, spans, at)
+    invariant finds_leases(message, spans, at)
 
     var span = read_span(message, at)
 
@@ -385,6 +419,13 @@ pub spec fn is_flagged_pair(phrase: Phrase, message: Message, at: Int) -> Bool {
     and phrase.gap + phrase.written == tokens.spelled(message.tokens[at..at + 3])
 }
 
+// Whether a phrase stands for some of the message's tokens, and any money in it is what they say.
+pub spec fn is_read_from(phrase: Phrase, message: Message) -> Bool {
+  any span: Span {
+    is_phrase_of(phrase, message, span) and is_as_written(message, span)
+  }
+}
+
 pub fn read(message: Message) -> List<Phrase> {
   // Nothing is dropped, repeated or moved.
   claim phrases.spelled(result) == tokens.spelled(message.tokens)
@@ -392,6 +433,13 @@ pub fn read(message: Message) -> List<Phrase> {
   claim every at in 0..message.tokens.size {
     if is_floors_or_prices(message, at) {
       any phrase in result { is_flagged_pair(phrase, message, at) }
+    }
+  }
+
+  claim every phrase in result { is_read_from(phrase, message) }
+  claim every at in 0..message.tokens.size {
+    if is_lease_label(message, at) {
+      any phrase in result { phrase.meaning == :word(:label(:lease)) }
     }
   }
 

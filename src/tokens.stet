@@ -67,6 +67,12 @@ fn Splitter.is_number_word(self, at: Int) -> Bool {
 }
 
 fn Splitter.word_fits(self, word: Word, at: Int, end: Int) -> Bool {
+  // A one-letter zero is never the start of a longer word.
+  claim if result and word is :zero and end == at + 1 { @is_break(end) }
+
+  // 무 also begins 무관 and 무선, whose other syllables are words of their own.
+  if word is :zero and end == at + 1 { return @is_break(end) }
+
   // 전세 is found even inside a longer word, since a rent could be made up if it were missed.
   if @text(at, end).contains("전세") { return true }
 
@@ -76,8 +82,6 @@ fn Splitter.word_fits(self, word: Word, at: Int, end: Int) -> Bool {
     return false
   }
 
-  // 무 also begins 무관 and 무선, whose other syllables are words of their own.
-  if word is :zero and end == at + 1 { return @is_break(end) }
   if word is not (:counter(_) | :won) { return @can_end_at(end) }
   if @follows_digits[at] { return script(@char(at)) != :latin or @is_break(end) }
   (@is_break(at) or is_numeric(@char(at - 1))) and @can_end_at(end)

@@ -196,10 +196,7 @@ pub fn Listing.report(self, rate: Rate) -> Text {
     }
   } by {
     flagged = phrase.written.bytes + "[확인]"
-    containing.ends_with(phrase.gap, flagged)
-    containing.ends_with(" ", flagged)
     containing.kept_by_joining(pieces, "", at, flagged)
-    containing.kept_by_joining(lines, "\n  ", 0, flagged)
   }
 
   lines.join("\n  ")

@@ -82,7 +82,6 @@ fn read_digits(text: Str) -> Exact? {
   if decimals.size == 3 and decimals.ends_with("0") { return none }
   fraction = try decimals.pad_end(decimal_places, '0').parse_digits(10)
   prove if is_plain(text) { whole_text == text and fraction_text is none }
-  prove if is_plain(text) { whole_text.replace(",", "") == text }
   prove if is_plain(text) { fraction == 0 }
   Exact.of(i128(whole) * one + i128(fraction))
 }

@@ -380,10 +380,10 @@ fn find_spans(message: Message) -> List<Span> {
 
   var spans = List<Span>(), at = 0, awaits_rent = false
   while at < message.tokens.size {
+    // All three hold of the tokens so far, since prices only take in a label and its colon.
     invariant 0 <= at <= message.tokens.size and covers(spans, at)
     invariant every earlier in spans { is_as_written(message, earlier) }
-    invariant flags_pairs(message, spans, at)
-    invariant finds_leases(message, spans, at)
+    invariant flags_pairs(message, spans, at) and finds_leases(message, spans, at)
 
     var span = read_span(message, at)
 

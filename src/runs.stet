@@ -191,8 +191,6 @@ pub fn read_part(message: Message, from: Int) -> Part? {
   var numeral = first, text = Text(message.text(from)), end = from + 1
   while message.kind(end) is :number(_) or (message.text(end) == "만" and numeral is not none) {
     invariant text == run_together(message, from, end)
-    invariant end == from + 1
-      or (numeral == numerals.read(text) and suffix(message, end) is not :counter(_))
 
     if not goes_on(text, message.text(end)) or suffix(message, end + 1) is :counter(_) { break }
     if begins_age(message, end) { break }

@@ -56,7 +56,7 @@ fn lacks_amount(message: Message, at: Int) -> Bool {
 // Whether the shorthand that's attached here is the end of another word, as in A관, 동관 and 도보.
 // Many single syllables are known words, but only count as such after a number, as in 3층관5, or
 // as a particle after another word, as in 원룸에풀옵.
-fn ends_word(earlier: [Token]) -> Bool {
+fn ends_word(earlier: [Token], shorthand: Str) -> Bool {
   last = earlier.last() else return false
   host: Kind = if last.gap.is_empty() {
     earlier.get(earlier.size - 2)?.kind else :mark
@@ -66,6 +66,7 @@ fn ends_word(earlier: [Token]) -> Bool {
 
   match (host, last.kind) {
     (_, :unknown | :word(:utility(_))) => true
+    (:mark, :number(_)) => shorthand == "관" and last.text.size == 1  // 2관 is a building.
     (:number(_), _) | (:word(_), :word(:particle | :at)) | (_, :word(:month)) => false
     (_, :word(_)) => last.text.char_count() == 1
     else => false
@@ -84,7 +85,7 @@ pub fn Glossary.expand(self, text: Str) -> Message {
       continue
     }
 
-    ends_a_word = message.is_attached(at) and ends_word(expanded)
+    ends_a_word = message.is_attached(at) and ends_word(expanded, token.text)
 
     // The 역세 in 역세권 is the start of another word.
     starts_a_word = message.is_attached(at + 1) and lacks_amount(message, at + 1)

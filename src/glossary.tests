@@ -24,6 +24,7 @@ test "nor at the end of a word whose first syllable is a known one" {
   text = each(
     "성별 무관 20",
     "동관 301",
+    "2관 301",
     "회관 5",
     "개관 2020",
     "수도관 20",

@@ -6,6 +6,9 @@
 - The spec doesn't give the output's language. It's Korean, so "unknown" is 미상 and the flag is 확인.
 - The spec doesn't define the comparable cost. Here it's rent + maintenance fee + deposit × yearly rate ÷ 12.
 - Should a small pair such as 15/20 count as floors when the message has its prices elsewhere? For now it's flagged.
+- Is a bare pair beside a 전세 ever a second offer, as in 전세 2억, 1000/80? It can't be told from 세대수 1200/15, so it's flagged. In a message with no 전세, any large pair is still read as prices.
+- Is 전세 2억 5000 망원동 worth a flag? It can't be told from 전세 2억 1500 대단지, so it gets one. With number words (2억 5천 망원동) it's read as one amount.
+- Which way does a label face? One before a number wins, so 전세 2억 5천만원 융자 is a deposit of 2억 5천만. With none before it, a round number before 전세 is the deposit, even a lot number as in 망원동 1200 전세.
 
 ## Rules that must always hold
 1. An amount is exactly what was written, in whole won. It's never rounded.

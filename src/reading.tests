@@ -214,3 +214,21 @@ test "a count isn't an amount, even with a space before its counter" {
 test "the 만 of an age isn't a unit" {
   expect rewritten("관리비 5000 만 19세 이상") == "관리비 5,000원 만 19세 이상"
 }
+
+test "a known word that's attached to an amount keeps its first syllable" {
+  expect rewritten("500/40원룸임대") == "보증금 5,000,000원 월세 400,000원 원룸임대"
+  expect rewritten("전세 2억 5천대출가능") == "전세 250,000,000원 대출가능"
+  expect rewritten("관리비5만주차불가") == "관리비 50,000원 주차불가"
+  expect rewritten("30/30층간소음") == "30/30[확인] 층간소음"
+}
+
+test "an amount is flagged if it may end inside a word" {
+  (before, amount, after) = each(
+    ("전세 ", "2억", " 5천남향"),
+    ("전세 ", "2억", " 오천급매"),
+    ("전세 ", "2억", " 5000동향"),
+    ("전세 ", "2억구", "로"),
+    ("", "500/40원", "효로"),
+  )
+  expect rewritten(before + amount + after) == "{before}{amount}[확인]{after}"
+}

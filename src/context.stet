@@ -283,6 +283,14 @@ pub fn may_be_unit(message: Message, at: Int) -> Bool {
     or ["달러", "불", "엔", "위안", "유로"].any(start => word.starts_with(start))
 }
 
+// Whether the number that ends here may have taken its last digit from a word, as in 2억구로.
+pub fn may_borrow_digit(message: Message, end: Int) -> Bool {
+  message.is_attached(end)
+    and message.kind(end) is :word(:particle)
+    and message.text(end - 1).char_list().last_items(2) is ['백' | '천' | '만' | '억', last]
+    and numerals.digit_word(last) is not none
+}
+
 // Whether the slash after this number is like one that joins it to the number before it.
 pub fn continues_slashes(message: Message, at: Int) -> Bool {
   message.text(at - 1) == "/"

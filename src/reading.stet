@@ -5,7 +5,7 @@ import ./context
 import ./money { Role, Won }
 import ./numerals { one }
 import ./pairs { Cue, Reading }
-import ./phrases { Meaning, Phrase, Prices }
+import ./phrases { Doubt, Meaning, Phrase, Prices }
 import ./runs { Joiner, Part, Run }
 import ./tokens { Message }
 import ./vocabulary { Counter }
@@ -40,8 +40,26 @@ fn is_qualified(message: Message, from: Int, part: Part) -> Bool {
   may_continue(message, part.end)
 }
 
+// Whether the part's 원 may begin a word, as in 500/40원효로, and the amount depends on that.
+fn may_borrow_won(message: Message, part: Part, role: Role) -> Bool {
+  part.says_won
+    and role is not :other_sum | :other_charge
+    and message.is_attached(part.end)
+    and message.kind(part.end) is :unknown | :word(:filler | :counter(_))
+    and part.won(role) != Part { ..part, says_won: false }.won(role)
+}
+
+// Why what follows an amount puts it in doubt, whether it stands alone or ends a pair.
+fn doubt_after(message: Message, part: Part, role: Role) -> Doubt? {
+  may_end_elsewhere = may_borrow_won(message, part, role)
+    or context.may_borrow_digit(message, part.end)
+    or runs.may_go_on_into_word(message, part.end)
+  if may_end_elsewhere { :amount } else { none }
+}
+
 fn read_labelled(message: Message, from: Int, part: Part, role: Role) -> Meaning {
   if context.is_inexact(message, part.end) { return :doubt(:range) }
+  if doubt_after(message, part, role) is some(doubt) { return :doubt(doubt) }
   if is_qualified(message, from, part) { return :doubt(:amount) }
   won = part.won(role) else return :doubt(:amount)
   :amount(if context.is_adjustment(message, part.end) { :other_charge } else { role }, won)
@@ -80,6 +98,11 @@ fn read_range(message: Message, from: Int, run: Run) -> Meaning {
 
 // Reads a run as a deposit, a rent and perhaps a fee, which has to be less than the rent.
 fn read_prices(message: Message, from: Int, run: Run) -> Meaning {
+  last_role: Role = if run.parts.size == 2 { :rent } else { :fee }
+  if doubt_after(message, run.parts[run.parts.size - 1], last_role) is some(doubt) {
+    return :doubt(doubt)
+  }
+
   deposit = run.parts[0].won(:deposit) else return :doubt(:amount)
   rent = run.parts[1].won(:rent) else return :doubt(:amount)
 

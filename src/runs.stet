@@ -92,16 +92,39 @@ fn goes_on(head: Str, tail: Str) -> Bool {
   numeral.whole() is some(man) and man >= 500 and (man % 10 == 0 or not tail.is_ascii())
 }
 
+// Whether the known word at this position may be just the start of one, as 주 is of 주인.
+fn may_begin_word(message: Message, at: Int) -> Bool {
+  message.is_attached(at + 1)
+    and message.kind(at + 1) is :unknown | :word(_)
+    and message.kind(at + 1) is not :word(:particle)
+}
+
+// Whether the amount that ends here may go on in a number that runs into a word, as in 2억
+// 오천급매, 2억 5천남향 and 2억 5000동향. A sure counter settles it, as in 2억 2020년식 and 2억
+// 500세대단지.
+pub fn may_go_on_into_word(message: Message, end: Int) -> Bool {
+  head = message.text(end - 1)
+  next = message.text(end)
+  if message.kind(end) is :unknown and next.char_list() is [digit, unit, ..] {
+    return numerals.digit_word(digit) is not none and goes_on(head, "{digit}{unit}")
+  }
+
+  if message.kind(end) is not :number(_) or not message.is_attached(end + 1) { return false }
+  match (message.kind(end + 1), message.text(end + 1).char_list()) {
+    (:unknown, [unit, ..]) => numerals.is_unit_word(unit) and goes_on(head, "{next}{unit}")
+    (:word(:counter(:day | :other)), [counter]) =>
+      counter is not '년' | 'm' and may_begin_word(message, end + 1) and goes_on(head, next)
+    else => false
+  }
+}
+
 // Whether the word at this position may say what the number before it counts, though there's a
 // space between them. The 주 in 주인 and the 호 in 호: 301 don't.
 pub fn may_count(message: Message, at: Int) -> Bool {
   word = message.text(at)
   if word == "여" or word.starts_with("세대") or word.starts_with("가구") { return true }
-  begins_word = message.is_attached(at + 1)
-    and message.kind(at + 1) is :unknown | :word(_)
-    and message.kind(at + 1) is not :word(:particle)
   message.kind(at) is :word(:counter(:day | :other))
-    and not begins_word
+    and not may_begin_word(message, at)
     and message.text(at + 1) != ":"
 }
 

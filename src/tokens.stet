@@ -82,6 +82,11 @@ fn Splitter.word_fits(self, word: Word, at: Int, end: Int) -> Bool {
     return false
   }
 
+  // After a number, 원룸, 주차 and 대출 aren't 원, 주 and 대, whatever follows them.
+  if @follows_digits[at] and end > at + 1 and word is :filler | :utility(_) | :label(:other_sum) {
+    return true
+  }
+
   if word is not (:counter(_) | :won) { return @can_end_at(end) }
   if @follows_digits[at] { return script(@char(at)) != :latin or @is_break(end) }
   (@is_break(at) or is_numeric(@char(at - 1))) and @can_end_at(end)

@@ -90,7 +90,7 @@ const standard: List<(Word, Text)> = [
   (:filler, "(만원),단위 만원,단위: 만원,만원 단위"),
   (:filler, "약,원룸,투룸,쓰리룸,아파트,빌라,오피스텔,주택,신축"),
   (:neutral, "첫달 월세,첫 달 월세,첫달 관리비,첫 달 관리비"),
-  (:neutral, "여성 전용,남성 전용,도보"),
+  (:neutral, "여성 전용,남성 전용,도보,층간 소음"),
   (:neutral, "전세입자,전세대,전세계,전세권,전세 사기"),
   (:lease_with_rent, "반전세,준전세,전월세,전세/월세,전세 월세,전세 또는 월세"),
   (

@@ -232,3 +232,17 @@ test "an amount is flagged if it may end inside a word" {
   )
   expect rewritten(before + amount + after) == "{before}{amount}[확인]{after}"
 }
+
+test "neither half of a number with a space in it is taken for the whole" {
+  (before, amount, after) = each(
+    ("3천 ", "500", " 전세"),
+    ("2천 ", "500만원", ""),
+    ("", "1000/백", " 이십"),
+    ("", "1000/5", ",60"),
+    ("월세 ", "오십", " 오"),
+    ("십 ", "팔", "평"),
+    ("7,", "8", "평"),
+    (".", "5", "평"),
+  )
+  expect rewritten(before + amount + after) == "{before}{amount}[확인]{after}"
+}

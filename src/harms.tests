@@ -2,6 +2,7 @@
 // written, so these tests share no rule with the code that reads it.
 import ./glossary { Glossary }
 import ./listing { Listing }
+import ./spelling { Style, spell_section }
 
 const built_in = Glossary()
 
@@ -61,4 +62,74 @@ const ordinary_words: List<Text> = [
 test "a word that's attached to an amount never changes it" {
   (text, terms) = each(samples)
   for word in ordinary_words { expect_nothing_false(text + word, terms) }
+}
+
+fn is_flagged(text: Str) -> Bool { read(text).report(5).contains("확인") }
+
+// Whether all of the terms are reported, and nothing is flagged.
+fn is_read_in_full(text: Str, terms: Terms) -> Bool {
+  found = read(text)
+  says_nothing_false(text, terms)
+    and found.offers is [:deposit_only(some(_)) | :monthly(some(_), some(_))]
+    and (terms.fee is none or found.fee is :charged(_))
+    and not is_flagged(text)
+}
+
+// Puts a space after some of the words 억, 천, 백 and 십, one for each bit that's set.
+fn with_spaces(number: Str, bits: u8) -> Text {
+  var text = Text(number)
+  for index, word in ["억", "천", "백", "십"] {
+    if (bits >> index) % 2 == 1 { text = text.replace(word, "{word} ") }
+  }
+
+  text.trim()
+}
+
+type Eok = Int where 0 <= it <= 9
+type Tens = Int where 50 <= it <= 999
+type Rent = Int where 13 <= it <= 299
+
+test "wherever an amount has spaces, it's read whole or flagged" (
+  eok: Eok,
+  tens: Tens,
+  rent: Rent,
+  style: Style,
+  bits: u8,
+) {
+  deposit = eok * 10_000 + tens * 10
+  head = if eok == 0 { "" } else { "{eok}억" }
+  held = with_spaces(head + spell_section(tens * 10, style), bits)
+  paid = with_spaces(spell_section(rent, style), bits >> 4)
+  for text in [
+    "전세 {held}",
+    "{held}만 전세",
+    "{held}만원 전세",
+    "{held}만/{paid}",
+    "{held}만원에 {paid}만원",
+    "보증금 {held} 월세 {paid}",
+    "{held}만/월세 {paid}",
+  ] {
+    terms = Terms { deposit, rent: if text.contains("전세") { none } else { rent } }
+    expect_nothing_false(text, terms)
+    expect is_read_in_full(text, terms) or is_flagged(text)
+  }
+}
+
+test "so is an area in number words" {
+  for size in 10..200 {
+    text = "{with_spaces(spell_section(size, :words), 0xf)}평"
+    expect read(text).areas().all(area => area.in_own_unit() == "{size}평")
+  }
+}
+
+test "a particle isn't the rest of an amount" {
+  for particle in ["이", "이고", "에", "으로", "입니다"] {
+    expect is_read_in_full("전세 2억{particle} 맞아요", Terms { deposit: 20_000 })
+  }
+}
+
+test "an area isn't the rest of the price before it" {
+  (price, terms) = each(samples)
+  text = "{price}{each(" ", ",")}7평"
+  expect is_read_in_full(text, terms) and read(text).report(5).contains("면적: 7평")
 }

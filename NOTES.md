@@ -23,7 +23,7 @@ Amounts
 - A number with no unit is in 만원 if it's small, in won if it's large (월세 650000), and flagged in between (보증금 200000) or if it's too small to be meant (전세 2.5). The table in src/money.stet has the bounds for each kind of amount.
 - What follows 억 is in 만원, and a lone digit is the next place down: 2억5 is 2억 5천만, and 6만5 is 6만 5천. 1억25, 1천5 and 2억5천원 are flagged.
 - An amount goes on after a space, as in 2억 5천, but is flagged if its last number could be a count, a year or a room. That's so if a counter follows (2억 1천 세대), and for plain digits also if they aren't a multiple of 50 (1억 2020), or an unknown word follows (2억 1500 대단지) other than a usual remark such as 남향 or 급매.
-- What may be only part of a number is flagged: the 2억 in 1,2억, the 5억 in .5억 and the pair in 1억 300/50. So are plain digits with a counter after a space (월세 2 년). 이삼억 is left as it is, and the 만 in 만 19세 isn't a unit.
+- What may be only part of a number is flagged: the 2억 in 1,2억, the 5억 in .5억, the 500 in 3천 500 전세, the pairs in 1억 300/50 and 1000/백 이십, and the areas in 십 팔평 and 7,8평. So are plain digits with a counter after a space (월세 2 년). 이삼억 is left as it is, and the 만 in 만 19세 isn't a unit.
 - An amount that may end inside an attached word is flagged: 2억 5천남향, 2억구로 and 500/40원효로. Known words such as 원룸, 주차 and 대출 come apart cleanly.
 - 이천 and 사천 are also cities, so they're flagged before 전세 (이천 전세). After a label they're numbers.
 - Ranges (60~65), bounds (2억 초반), amounts per unit (1만원/평), sums (65+5), fractions of a won and amounts above 10^18 won are flagged.

@@ -267,12 +267,36 @@ pub fn may_be_city(message: Message, from: Int, end: Int) -> Bool {
   end == from + 1 and message.text(from) is "이천" | "사천"
 }
 
-// Whether the number here could finish the amount before it, as in 1억 300/50 and 1천 500/50.
-pub fn may_finish_amount(message: Message, at: Int) -> Bool {
+// Whether this token and the one before it could be one number, as in 3천 500 and 육십 오.
+pub fn may_be_one_number(message: Message, at: Int) -> Bool {
   before = message.text(at - 1)
   message.kind(at - 1) is :number(_)
-    and (before.ends_with("억") or before.ends_with("천"))
+    and message.kind(at) is not :mark
+    and not message.is_attached(at)
+    and before.char_list().last() is some(last)
+    and numerals.is_unit_word(last)
     and numerals.read(before + message.text(at)) is not none
+}
+
+// Whether the number here could finish the amount before it, as in 1억 300/50 and 1천 500/50. One
+// that ends in 만 is likely whole, as in 관리비 5만 1000/65.
+pub fn may_finish_amount(message: Message, at: Int) -> Bool {
+  may_be_one_number(message, at) and not message.text(at - 1).ends_with("만")
+}
+
+// Whether the number here may be just the end of an area, as in 십 팔평, .5평 and 7,8평. It isn't
+// after a price, as in 5천 18평 and 1000/65,7평.
+pub fn may_finish_area(message: Message, at: Int) -> Bool {
+  if is_fragment(message, at) {
+    return message.text(at - 1) == "."
+      or (runs.count_at(message, at - 2) is some(0..100)
+        and message.text(at - 3) is not "/" | "에" | "+"
+        and label_of_single(message, at - 2) is none)
+  }
+
+  not message.text(at).is_ascii()
+    and ["십", "백"].any(place => message.text(at - 1).ends_with(place))
+    and may_be_one_number(message, at)
 }
 
 // Whether the unknown word that's attached here may be part of the amount before it.

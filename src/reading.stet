@@ -28,7 +28,7 @@ fn may_be_count(message: Message, part: Part) -> Bool {
 // Whether what's around a number keeps it from being read as a whole amount.
 fn is_qualified(message: Message, from: Int, part: Part) -> Bool {
   if context.has_minus_sign(message, from) or context.is_per_unit(message, part.end) { return true }
-  if context.is_fragment(message, from) { return true }
+  if context.is_fragment(message, from) or context.may_finish_amount(message, from) { return true }
   if part.says_won { return false }
   if may_be_count(message, part) { return true }
 
@@ -38,6 +38,17 @@ fn is_qualified(message: Message, from: Int, part: Part) -> Bool {
   }
 
   may_continue(message, part.end)
+}
+
+// Whether what follows is spelled like the rest of this number, as in 육십 오, 65만 5000원 and
+// 5,60.
+fn may_be_cut(message: Message, part: Part) -> Bool {
+  if message.text(part.end) == "," {
+    return not part.is_written_as_money() and may_continue(message, part.end)
+  }
+
+  context.may_be_one_number(message, part.end)
+    and (message.kind(part.end) is not :number(_) or context.is_bare_number(message, part.end))
 }
 
 // Whether the part's 원 may begin a word, as in 500/40원효로, and the amount depends on that.
@@ -51,7 +62,8 @@ fn may_borrow_won(message: Message, part: Part, role: Role) -> Bool {
 
 // Why what follows an amount puts it in doubt, whether it stands alone or ends a pair.
 fn doubt_after(message: Message, part: Part, role: Role) -> Doubt? {
-  may_end_elsewhere = may_borrow_won(message, part, role)
+  may_end_elsewhere = may_be_cut(message, part)
+    or may_borrow_won(message, part, role)
     or context.may_borrow_digit(message, part.end)
     or runs.may_go_on_into_word(message, part.end)
   if may_end_elsewhere { :amount } else { none }
@@ -170,7 +182,10 @@ fn read_areas(message: Message, from: Int, run: Run, unit: Unit) -> Span {
     found.push(Area.of(numeral, unit, bases[index]) else break)
   }
 
-  if found.size < run.parts.size { return Span { from, to: run.end(), meaning: :doubt(:area) } }
+  if context.may_finish_area(message, from) or found.size < run.parts.size {
+    return Span { from, to: run.end(), meaning: :doubt(:area) }
+  }
+
   Span { from, to: run.end() + 1, meaning: :areas(found) }
 }
 

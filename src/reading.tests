@@ -246,3 +246,16 @@ test "neither half of a number with a space in it is taken for the whole" {
   )
   expect rewritten(before + amount + after) == "{before}{amount}[확인]{after}"
 }
+
+test "a bound or a foreign sum is flagged, in a pair too" {
+  (before, amount, after) = each(
+    ("전세 ", "2억원", "대"),
+    ("전세 ", "2억", "여원"),
+    ("월세 ", "50", "~"),
+    ("월세 ", "50만원", "부터"),
+    ("", "1000/65", " 이하"),
+    ("월세 ", "500", "$"),
+    ("월세 ", "500", " 달러"),
+  )
+  expect rewritten(before + amount + after) == "{before}{amount}[확인]{after}"
+}

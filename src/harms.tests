@@ -133,3 +133,18 @@ test "an area isn't the rest of the price before it" {
   text = "{price}{each(" ", ",")}7평"
   expect is_read_in_full(text, terms) and read(text).report(5).contains("면적: 7평")
 }
+
+test "no bound, estimate or foreign sum is given a monthly cost as if it were exact" {
+  (price, _) = each(samples)
+  for ending in [
+    " 이하", " 이상", " 이내", " 미만", " 초반", " 중후반", " 대", "부터", "까지", "~", "$", " USD",
+    " 달러",
+  ] {
+    text = price + ending
+    expect is_flagged(text)
+    expect read(text)
+      .report(5)
+      .lines()
+      .any(line => line.contains("월비용") and line.contains("미상"))
+  }
+}

@@ -234,11 +234,23 @@ pub fn bases(message: Message, at: Int, count: Int) -> List<Basis> {
   }
 }
 
-// Whether the amount that ends here is only a bound or a guess, as in 2억 초반.
+// Whether the amount that ends here is only a bound or a guess, as in 2억 초반 and 50만원대.
 pub fn is_inexact(message: Message, end: Int) -> Bool {
-  ["초반", "중반", "후반", "이하", "이상", "미만", "초과"].any(
-    start => message.text(end).starts_with(start)
-  )
+  word = message.text(end)
+  is_open_ending =
+    word is "~" | "∼" | "〜" or (word.starts_with("대") and not word.starts_with("대출"))
+  (is_open_ending and message.is_attached(end))
+    or word is "대" | "여" | "여원" | "부터" | "까지"
+    or ["초반", "중반", "후반", "초중반", "중후반", "이하", "이상", "이내", "미만", "초과"].any(
+      start => word.starts_with(start)
+    )
+}
+
+const other_currencies: List<Text> = ["$", "usd", "달러", "불", "엔", "위안", "유로"]
+
+// Whether the amount that ends here isn't in won.
+pub fn is_foreign(message: Message, end: Int) -> Bool {
+  other_currencies.any(name => message.text(end).equals_no_case_ascii(name))
 }
 
 // Whether the amount that ends here is for each of something, as in 1만원/평 and 1/n.
@@ -304,7 +316,7 @@ pub fn may_be_unit(message: Message, at: Int) -> Bool {
   word = message.text(at)
   word.is_ascii()
     or word.chars.any(numerals.is_unit_word)
-    or ["달러", "불", "엔", "위안", "유로"].any(start => word.starts_with(start))
+    or other_currencies.any(start => word.starts_with(start))
 }
 
 // Whether the number that ends here may have taken its last digit from a word, as in 2억구로.

@@ -62,6 +62,8 @@ fn may_borrow_won(message: Message, part: Part, role: Role) -> Bool {
 
 // Why what follows an amount puts it in doubt, whether it stands alone or ends a pair.
 fn doubt_after(message: Message, part: Part, role: Role) -> Doubt? {
+  if context.is_inexact(message, part.end) { return :range }
+  if context.is_foreign(message, part.end) { return :amount }
   may_end_elsewhere = may_be_cut(message, part)
     or may_borrow_won(message, part, role)
     or context.may_borrow_digit(message, part.end)
@@ -70,7 +72,6 @@ fn doubt_after(message: Message, part: Part, role: Role) -> Doubt? {
 }
 
 fn read_labelled(message: Message, from: Int, part: Part, role: Role) -> Meaning {
-  if context.is_inexact(message, part.end) { return :doubt(:range) }
   if doubt_after(message, part, role) is some(doubt) { return :doubt(doubt) }
   if is_qualified(message, from, part) { return :doubt(:amount) }
   won = part.won(role) else return :doubt(:amount)

@@ -131,3 +131,8 @@ test "each way to announce a second offer" {
   expect offers_in("전세 2억 {word} 1000/80") == [lease_of_2_eok, monthly(1000, 80)]
   expect offers_in("1000/80 또는 전세 2억") == [monthly(1000, 80), lease_of_2_eok]
 }
+
+test "an ordinary 전세 is no 반전세, and its contract isn't the whole world" {
+  expect offers_in("{each("일반전세", "기준전세")} 2억 월 10") == [lease_of_2_eok]
+  expect offers_in(each("일반전세 1억/10", "전세계약 1억/10")) == [Offer.deposit_only(none)]
+}

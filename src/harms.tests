@@ -148,3 +148,29 @@ test "no bound, estimate or foreign sum is given a monthly cost as if it were ex
       .any(line => line.contains("월비용") and line.contains("미상"))
   }
 }
+
+test "a 전세 gets no rent, whatever words run into it" {
+  before = each(
+    "",
+    "일반",
+    "2억초반",
+    "1억중반",
+    "3억후반",
+    "기준",
+    "표준",
+    "시세수준",
+    "망원동",
+    "원룸",
+    "LH",
+  )
+  for after in ["", "계약", "대단지", "대학가", "매물", "급매", "남향"] {
+    for rest in ["1억/10", "1억 월 10", "1200/15"] {
+      expect not read("{before}전세{after} {rest}").report(5).contains("월세 1")
+    }
+  }
+}
+
+test "a 반전세 keeps its rent" {
+  text = "{each("", "망원동", "투룸", "일반")}{each("반전세", "준전세")}{each("", "계약", "매물")} 1억/50"
+  expect is_read_in_full(text, Terms { deposit: 10_000, rent: 50 })
+}

@@ -38,7 +38,7 @@ Pairs
 Terms and fees
 - A message may have several offers, which are numbered, and share its one maintenance fee.
 - A deposit with no rent isn't taken for a 전세 unless the message says so. An offer with an unknown deposit or rent has no monthly cost.
-- 전세 가능, 전세 대출, 반전세 and the like don't make a listing deposit-only.
+- 전세 가능, 전세 대출, 반전세 and the like don't make a listing deposit-only. 일반전세 and 전세계약 do.
 - Beside a 전세, a second offer needs a deposit of 300만 or more, and a pair needs a word that announces it: 또는, 보증금, 월세 or 반전세 before it, or 또는 전세 after it. Any other pair is flagged.
 - A fee that's in doubt, or is given two different ways, is 미상. A fee that's said to be in the rent adds nothing to the cost, but for a 전세 the cost treats it as unknown.
 - 없음, 무료, 무 and X after a label are zero, but 무관 and 무선 aren't. A zero is flagged if it's asked about or denied, or may be about something else or only last a while (관리비 무료 주차, 3개월 관리비 무료, 관리비 x 2). So is 00.

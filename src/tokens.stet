@@ -66,6 +66,14 @@ fn Splitter.is_number_word(self, at: Int) -> Bool {
   after == '평' and digit >= 5
 }
 
+// Whether the syllables on either side of this position belong together. 일반전세 has no 반전세 in
+// it, and 전세계약 has no 전세계.
+fn Splitter.is_inside_word(self, at: Int) -> Bool {
+  ["일반", "초반", "중반", "후반", "기준", "표준", "수준", "계약", "대단", "대학"].any(
+    word => word == "{@char(at - 1)}{@char(at)}"
+  )
+}
+
 fn Splitter.word_fits(self, word: Word, at: Int, end: Int) -> Bool {
   // A one-letter zero is never the start of a longer word.
   claim if result and word is :zero and end == at + 1 { @is_break(end) }
@@ -74,7 +82,9 @@ fn Splitter.word_fits(self, word: Word, at: Int, end: Int) -> Bool {
   if word is :zero and end == at + 1 { return @is_break(end) }
 
   // 전세 is found even inside a longer word, since a rent could be made up if it were missed.
-  if @text(at, end).contains("전세") { return true }
+  if @text(at, end).contains("전세") {
+    return word is :label(_) or not (@is_inside_word(at) or @is_inside_word(end))
+  }
 
   // The 이 that begins 이삼억 is a digit, since a particle never begins a word.
   begins_word = @is_break(at) and not @follows_digits[at]

@@ -136,3 +136,12 @@ test "an ordinary 전세 is no 반전세, and its contract isn't the whole world
   expect offers_in("{each("일반전세", "기준전세")} 2억 월 10") == [lease_of_2_eok]
   expect offers_in(each("일반전세 1억/10", "전세계약 1억/10")) == [Offer.deposit_only(none)]
 }
+
+test "another monthly charge isn't the rent" {
+  charge = each("주차 1대 월 3만원", "관리비 별도 월 5만원", "관리비 평균 월 10만원")
+  expect offers_in("보증금 1억 {charge}") == [monthly(10_000, none)]
+}
+
+test "nor is a time or a day after 월" {
+  expect offers_in("1000/65 {each("월 10:00 방문", "3 월 15 입주")}") == [monthly(1000, 65)]
+}

@@ -174,3 +174,21 @@ test "a 반전세 keeps its rent" {
   text = "{each("", "망원동", "투룸", "일반")}{each("반전세", "준전세")}{each("", "계약", "매물")} 1억/50"
   expect is_read_in_full(text, Terms { deposit: 10_000, rent: 50 })
 }
+
+test "no other monthly charge becomes a rent, however it's described" {
+  charge = each("관리비", "주차", "주차비", "인터넷", "수도세", "청소비", "수수료")
+  for remark in [
+    "", " 별도", "는 따로", " 평균", " 약", " 가능", " 1대", " 1대당", " 사용 시", " 별도 부과",
+  ] {
+    for sum in [" 월 3", " 월 3만원", "(월 3만원)", ": 매월 삼만원"] {
+      text = "보증금 1억 {charge}{remark}{sum}"
+      expect_nothing_false(text, Terms { deposit: 10_000, fee: 3 })
+    }
+  }
+}
+
+test "월 is still the rent once a charge is settled" {
+  charge =
+    each("관리비 5", "관리비 5 별도", "관리비 5(전기 별도)", "관5 수도 포함", "관5 주차 가능,")
+  expect is_read_in_full("보증금 1000 {charge} 월 30", Terms { deposit: 1000, rent: 30, fee: 5 })
+}

@@ -76,6 +76,38 @@ pub fn label_of_single(message: Message, at: Int) -> Role? {
   }
 }
 
+// Whether one of the last few words names a charge that still lacks its amount, as in 주차 1대 and
+// 관리비 평균.
+fn follows_open_charge(message: Message, at: Int) -> Bool {
+  var before = at
+  for _ in 0..4 {
+    before = word_before(message, before)
+    match message.kind(before) {
+      :word(:label(:fee | :other_charge) | :utility(_)) => return true
+      :unknown | :word(:inclusion(:separate) | :counter(_)) => {}
+      :number(_) if runs.suffix(message, before + 1) is :counter(_) => {}
+      else => return false
+    }
+  }
+
+  false
+}
+
+// Whether the number here follows a 월 that may not stand for 월세. It may be another monthly
+// charge (관리비 별도 월 5), a time on Monday (월 10:00) or a day (3 월 15).
+pub fn month_is_in_doubt(message: Message, at: Int) -> Bool {
+  month = word_before(message, at)
+  if message.kind(month) is not :word(:month) { return false }
+  is_time = message.text(at + 1) == ":" and message.kind(at + 2) is :number(_)
+  is_day = runs.count_at(message, month - 1) is some(1..=12)
+    and runs.count_at(message, at) is some(1..=31)
+    and label_of_single(message, month - 1) is none
+  is_time
+    or is_day
+    or label_of_single(message, month) == :fee
+    or follows_open_charge(message, month)
+}
+
 // What the words after an unlabelled number say that it's for, as in 1000/월65 and 2억 전세.
 pub fn label_after(message: Message, end: Int) -> Role? {
   if (message.text(end) == "/" or message.kind(end) is :word(:at))

@@ -95,6 +95,7 @@ fn read_single(message: Message, from: Int, part: Part) -> Meaning {
   if runs.suffix(message, part.end) is :counter(_) { return :text }
   if context.cue(message, from, part.end) == :areas { return :doubt(:area) }
   role = context.label_of_single(message, from) else return read_unlabelled(message, from, part)
+  if role == :rent and context.month_is_in_doubt(message, from) { return :doubt(:amount) }
   read_labelled(message, from, part, role)
 }
 

@@ -104,3 +104,8 @@ test "a zero that's meant is still read" {
   )
   expect fee_in(text) == :charged(0)
 }
+
+test "arrears, an advance, a rate and a waiver aren't the monthly fee" {
+  text = each("미납 관리비 없음", "선수관리비 30만원", "평당 관리비 1만원", "3개월 관리비 없음")
+  expect fee_in("1000/65 {text}") == :unclear
+}

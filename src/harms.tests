@@ -192,3 +192,24 @@ test "월 is still the rent once a charge is settled" {
     each("관리비 5", "관리비 5 별도", "관리비 5(전기 별도)", "관5 수도 포함", "관5 주차 가능,")
   expect is_read_in_full("보증금 1000 {charge} 월 30", Terms { deposit: 1000, rent: 30, fee: 5 })
 }
+
+test "a sum that isn't the regular one never becomes a term" {
+  (price, terms) = each(samples)
+  for word in ["미납 ", "밀린 ", "체납", "선수", "추가 ", "연 ", "연간 ", "평당 ", "1인당 "] {
+    for sum in ["관리비 없음", "관리비 30", "관리비: 3만원", "월세 없음", "월세 5", "보증금 300"] {
+      expect_nothing_false("{price}, {word}{sum}", terms)
+    }
+  }
+}
+
+test "a waiver of some months is never a zero, however the zero is written" {
+  waiver = "{each("관리비", "월세")} {each("없음", "무료", "X", "0", "0원")}"
+  text = each(
+    "3개월 {waiver}",
+    "첫 2개월 {waiver}",
+    "한 달 {waiver}",
+    "{waiver}(3개월)",
+    "{waiver} (첫 3개월)",
+  )
+  expect_nothing_false("1000/65 {text}", Terms { deposit: 1000, rent: 65 })
+}

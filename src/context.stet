@@ -108,6 +108,22 @@ pub fn month_is_in_doubt(message: Message, at: Int) -> Bool {
     or follows_open_charge(message, month)
 }
 
+// Whether a word makes the label before this position that of some other sum, as in 미납 관리비.
+pub fn label_is_qualified(message: Message, at: Int) -> Bool {
+  label_at = word_before(message, at)
+  word = message.text(label_at - 1)
+  message.kind(label_at) is :word(:label(:deposit | :rent | :fee))
+    and word is "미납" | "밀린" | "체납" | "연체" | "선수" | "추가" | "연" | "연간" | "평당"
+      | "인당" | "당"
+}
+
+// Whether the zero in these tokens may only last some months, as in 3개월 관리비 없음 and
+// 관리비 0원(3개월).
+pub fn may_be_waiver(message: Message, from: Int, end: Int) -> Bool {
+  is_months(message, word_before(message, from) - 1)
+    or (message.text(end) == "(" and [1, 2, 3].any(step => is_months(message, end + step)))
+}
+
 // What the words after an unlabelled number say that it's for, as in 1000/월65 and 2억 전세.
 pub fn label_after(message: Message, end: Int) -> Role? {
   if (message.text(end) == "/" or message.kind(end) is :word(:at))

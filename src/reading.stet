@@ -71,10 +71,17 @@ fn doubt_after(message: Message, part: Part, role: Role) -> Doubt? {
   if may_end_elsewhere { :amount } else { none }
 }
 
+// Whether the sum in these tokens may not be the regular one that its label names.
+fn may_be_irregular(message: Message, from: Int, end: Int, role: Role, won: Won) -> Bool {
+  context.label_is_qualified(message, from)
+    or (won == 0 and role is :rent | :fee and context.may_be_waiver(message, from, end))
+}
+
 fn read_labelled(message: Message, from: Int, part: Part, role: Role) -> Meaning {
   if doubt_after(message, part, role) is some(doubt) { return :doubt(doubt) }
   if is_qualified(message, from, part) { return :doubt(:amount) }
   won = part.won(role) else return :doubt(:amount)
+  if may_be_irregular(message, from, part.end, role, won) { return :doubt(:amount) }
   :amount(if context.is_adjustment(message, part.end) { :other_charge } else { role }, won)
 }
 
@@ -288,6 +295,7 @@ fn read_zero(message: Message, at: Int) -> Meaning {
   if message.kind(context.word_before(message, at)) is :word(:inclusion(:included)) { return :text }
   role = context.label_of_single(message, at) else return :text
   if role is not (:deposit | :rent | :fee) { return :text }
+  if may_be_irregular(message, at, at + 1, role, 0) { return :doubt(:amount) }
   if context.zero_is_in_doubt(message, at) { :doubt(:amount) } else { :amount(role, 0) }
 }
 

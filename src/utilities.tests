@@ -34,3 +34,9 @@ test "a utility's own charge isn't a rent" {
   expect phrases.rewrite(read.phrases) == "주차 월 30,000원, TV 55, 수도 10,000원"
   expect read.phrases.all(phrase => phrase.rent() is none)
 }
+
+test "a utility that only stands beside a list isn't in it" {
+  text = each("수도 포함 주차 불가", "주차비 3만원, 수도 포함", "수도 포함 전기세 본인 부담")
+  expect utilities_in(text) == Utilities { included: [:water] }
+  expect listing.read("1000/65 관포 주차 가능", Glossary()).fee == :in_rent(none)
+}

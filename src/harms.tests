@@ -213,3 +213,24 @@ test "a waiver of some months is never a zero, however the zero is written" {
   )
   expect_nothing_false("1000/65 {text}", Terms { deposit: 1000, rent: 65 })
 }
+
+test "what's included is the same, whatever is said of another utility beside it" {
+  said =
+    each("관리비 포함", "관리비 별도", "수도 포함", "관리비 5(수도 포함)", "관리비 5 포함: 수도")
+  alone = read("1000/65 {said}")
+  for utility in ["주차", "TV", "인터넷"] {
+    for remark in [
+      " 가능", " 불가", "는 불가능", " 있음", " 없음", " X", " 안 됨", " 협의", " 1대",
+    ] {
+      for text in [
+        "{said} {utility}{remark}",
+        "{said}, {utility}{remark}",
+        "{utility}{remark} {said}",
+        "{utility} 3만원, {said}",
+      ] {
+        found = read("1000/65 {text}")
+        expect found.fee == alone.fee and found.utilities == alone.utilities
+      }
+    }
+  }
+}

@@ -129,7 +129,7 @@ pub fn may_count(message: Message, at: Int) -> Bool {
 }
 
 // Whether this is one of the usual remarks after a price, which never take a number.
-fn is_remark(word: Str) -> Bool {
+pub fn is_remark(word: Str) -> Bool {
   [
     "남향", "동향", "서향", "북향", "남동향", "남서향", "급매", "풀옵션", "역세권", "엘리베이터",
   ].any(start => word.starts_with(start))

@@ -1,5 +1,7 @@
 // Finds which utilities a listing includes, and which are charged separately.
+import unicode
 import ./phrases { Phrase }
+import ./runs
 import ./vocabulary { Inclusion, Utility }
 
 pub data Utilities { included: List<Utility> = [], separate: List<Utility> = [] }
@@ -21,10 +23,39 @@ fn continues_list(phrase: Phrase) -> Bool {
     or (phrase.written == "/" and phrase.gap.is_empty())
 }
 
+// Whether something else is said of the utility at this position, as in 주차 불가 and 주차 1대.
+fn has_own_remark(phrases: [Phrase], at: Int) -> Bool {
+  next = if phrases.get(at + 1)?.meaning is some(:word(:particle)) { at + 2 } else { at + 1 }
+  word = written(phrases, next)
+  written(phrases, next + 1) == "대"
+    or word is "x" | "X" | "안"
+    or ["가능", "불가", "있", "없", "안됨", "협의"].any(start => word.starts_with(start))
+}
+
+fn has_price(phrases: [Phrase], at: Int) -> Bool {
+  phrases.get(at + 1)?.meaning is some(:amount(:other_charge, _))
+}
+
+// A list stops short of a utility with a remark of its own, and of the 수도 in 주차비 3, 수도 포함.
 fn list_end(phrases: [Phrase], from: Int) -> Int {
-  var end = from
-  while end < phrases.size and continues_list(phrases[end]) { end += 1 }
+  var end = from, is_priced = false
+  while end < phrases.size and continues_list(phrases[end]) {
+    if is_utility(phrases[end]) {
+      if has_own_remark(phrases, end) or (is_priced and not has_price(phrases, end)) { break }
+      is_priced = has_price(phrases, end)
+    }
+
+    end += 1
+  }
+
   end
+}
+
+// Whether a word stands here that could say anything of what's before it.
+pub fn is_unknown_word(phrases: [Phrase], at: Int) -> Bool {
+  phrases.get(at)?.meaning is some(:text)
+    and written(phrases, at).chars.all(unicode.is_letter)
+    and not runs.is_remark(written(phrases, at))
 }
 
 // What the word after a list says of it, unless that word heads a list of its own.
@@ -38,6 +69,7 @@ pub fn heads_list(phrases: [Phrase], at: Int) -> Bool {
   from = if written(phrases, at + 1) == "(" { at + 2 } else { at + 1 }
   from < phrases.size
     and is_utility(phrases[from])
+    and not has_own_remark(phrases, from)
     and closing_word(phrases, list_end(phrases, from)) is none
 }
 
@@ -55,6 +87,9 @@ fn list_inclusion(phrases: [Phrase], from: Int, end: Int) -> Inclusion? {
     }
   }
 
+  // In 관리비 포함 전기세 본인 부담, the 포함 is no heading.
+  if inclusion_at(phrases, from - 1) is not none and is_unknown_word(phrases, end) { return none }
+
   // 관리비 5(수도, 인터넷) lists what the fee covers.
   follows_fee = phrases.get(heading_at)?.meaning is some(:amount(:fee, _))
   if follows_fee and opener == "(" and written(phrases, end) == ")" { :included } else { heading }
@@ -63,7 +98,7 @@ fn list_inclusion(phrases: [Phrase], from: Int, end: Int) -> Inclusion? {
 pub fn read(phrases: [Phrase]) -> Utilities {
   var found = Utilities {}, at = 0
   while at < phrases.size {
-    if not is_utility(phrases[at]) {
+    if not is_utility(phrases[at]) or has_own_remark(phrases, at) {
       at += 1
       continue
     }

@@ -109,3 +109,18 @@ test "arrears, an advance, a rate and a waiver aren't the monthly fee" {
   text = each("미납 관리비 없음", "선수관리비 30만원", "평당 관리비 1만원", "3개월 관리비 없음")
   expect fee_in("1000/65 {text}") == :unclear
 }
+
+test "a 포함 that lists what the fee covers, or gives a total, doesn't put it in the rent" {
+  text = each(
+    "관리비 10만원 (포함 - 수도, 인터넷)",
+    "관리비 10 포함(정수기, 수도)",
+    "관리비 10 (수도 인터넷 관리비 포함)",
+    "관리비 5 포함 총 70만원",
+  )
+  expect fee_in("1000/65 {text}") == :unclear
+  expect fee_in("1000/65 관리비 포함 {each("되지 않음", "불가")}") == :unknown
+}
+
+test "a fee that's said to be in the 월세 isn't added to it" {
+  expect fee_in("1000/65 관리비 5만원 월세에 포함") == :in_rent(50_000)
+}

@@ -1,5 +1,6 @@
 // Rules out each kind of wrong answer that looks right. A message's facts are known before it's
 // written, so these tests share no rule with the code that reads it.
+import ./cost
 import ./glossary { Glossary }
 import ./listing { Listing }
 import ./spelling { Style, spell_section }
@@ -232,5 +233,65 @@ test "what's included is the same, whatever is said of another utility beside it
         expect found.fee == alone.fee and found.utilities == alone.utilities
       }
     }
+  }
+}
+
+// The monthly cost at a rate of zero, if it's shown as complete.
+fn full_cost(text: Str) -> Int? {
+  found = read(text)
+  total = try cost.monthly(found.offers[0], found.fee, 0)
+  if total.has_fee { total.won } else { none }
+}
+
+test "a cost that's shown as complete never leaves out a fee that's paid on top" {
+  contents = each(
+    "(정수기, 수도)",
+    " [수도]",
+    " - 수도",
+    " 내용: 수도",
+    " 품목: 수도",
+    "된 것은 수도",
+    ": 정수기",
+  )
+  for fee in ["관5 포함", "관리비 5만원 (포함", "관리비 5, 관리비 포함"] {
+    expect full_cost("1000/65 {fee}{contents}") is none | some(700_000)
+  }
+}
+
+test "nor one that's only in a total, or whose 포함 is taken back" {
+  ending = each(
+    "70",
+    "총 70",
+    "총 70만원",
+    "월 70",
+    "합계 칠십",
+    "시 70",
+    "되지 않음",
+    "안 됨",
+    "불가",
+    "가능",
+  )
+  for fee in ["관포", "관리비 5 포함", "관리비 월세에 포함"] {
+    expect full_cost("1000/65 {fee} {ending}") is none | some(700_000)
+  }
+}
+
+test "a fee that's in the rent counts once" {
+  fee = each(
+    "관포",
+    "관리비 5 포함",
+    "(관리비 5 포함)",
+    "관리비 5만원 월세에 포함",
+    "관리비 5(월세 포함)",
+  )
+  for rest in [
+    "", ", 망원동", " 남향", " 3층", " 총 5층", " 7평", " 3/15 입주", " 주차 가능",
+    " 010-1234-5678",
+  ] {
+    expect full_cost("1000/65 {fee}{rest}") == 650_000
+  }
+
+  for word in ordinary_words + ["안암역", "안방"] {
+    expect full_cost("1000/65 {fee} {word}") is none | some(650_000)
   }
 }

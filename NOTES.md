@@ -42,6 +42,7 @@ Terms and fees
 - 전세 가능, 전세 대출, 반전세 and the like don't make a listing deposit-only. 일반전세 and 전세계약 do.
 - Beside a 전세, a second offer needs a deposit of 300만 or more, and a pair needs a word that announces it: 또는, 보증금, 월세 or 반전세 before it, or 또는 전세 after it. Any other pair is flagged.
 - A fee that's in doubt, or is given two different ways, is 미상. A fee that's said to be in the rent adds nothing to the cost, but for a 전세 the cost treats it as unknown.
+- A 포함 makes the fee 미상 if a total follows it (1000/65 관리비 포함 총 70). Where the fee has an amount, so does one that may be about what the fee covers: before a bracket, a dash or an unknown word, or in 수도 관리비 포함.
 - A utility with a remark or a price of its own (주차 불가, 주차비 3) isn't part of a list beside it. After 포함 or 별도 with no colon or bracket, utilities aren't listed if an unknown word follows them (포함 전기세 본인 부담).
 - 없음, 무료, 무 and X after a label are zero, but 무관 and 무선 aren't. A zero is flagged if it's asked about or denied, or may be about something else or only last a while (관리비 무료 주차, 3개월 관리비 무료, 관리비 x 2). So is 00.
 - A sum that isn't the regular one is flagged: arrears (미납 관리비 없음), an advance (선수관리비), an extra (추가 보증금) and a rate (평당 관리비, 연 관리비). So is a rent or a fee of zero that may only last some months (3개월 관리비 없음).

@@ -238,12 +238,15 @@ pub fn cue(message: Message, from: Int, end: Int) -> Cue {
   if before == :nothing { after } else { before }
 }
 
-// Whether the word at this position is denied or only asked about, as in 포함 안 됨 and 포함 여부.
+// Whether the word at this position is denied, or only asked about or offered, as in 포함 안 됨,
+// 포함 여부 and 포함 가능.
 pub fn is_denied(message: Message, at: Int) -> Bool {
   next = message.text(word_from(message, at + 1)).lower_ascii()
-  ["안", "않", "아니", "아닌", "아님", "있지", "여부", "x", "?"].any(
-    start => next.starts_with(start)
-  )
+  next is "안" | "하지" | "시" | "시에" | "시는"
+    or [
+      "안되", "안된", "안됨", "안됩", "안돼", "안하", "안한", "안함", "안합", "안해", "않", "아니",
+      "아닌", "아님", "있지", "되지", "되진", "하지않", "불가", "가능", "여부", "유무", "x", "?",
+    ].any(start => next.starts_with(start))
 }
 
 // Whether the 없음, 무료 or X at this position may not mean that its label's amount is zero.

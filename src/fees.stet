@@ -1,5 +1,6 @@
 // Finds what a listing says about its maintenance fee.
 import ./money { Won }
+import ./numerals
 import ./phrases { Phrase }
 import ./utilities
 import ./vocabulary { Inclusion }
@@ -14,18 +15,52 @@ pub type Fee =
 // What the words after one fee label say, past its amount if it has one.
 type Remark = nothing | doubtful | says(Inclusion)
 
-fn remark(phrases: [Phrase], label_at: Int, rent_count: Int) -> Remark {
+// Whether a sum stands here that's the rent and the fee together. In 1000/65 관리비 포함 총 70,
+// it's the 70 that includes the fee, and not the 65.
+fn is_total(phrases: [Phrase], from: Int, rent_count: Int) -> Bool {
+  first = phrases.get(from) else return false
+  at = if first.written is "총" | "합계" | "월" { from + 1 } else { from }
+  sum = phrases.get(at) else return false
+  match sum.meaning {
+    :amount(:rent, _) => rent_count > 1
+    :amount(:other_sum, _) => true
+    :text => numerals.read(sum.written) is not none
+      and phrases.get(at + 1)?.meaning is not some(:word(:counter(_) | :month))
+    else => false
+  }
+}
+
+// Whether the 포함 at this position may be about what the fee covers, and not about the rent, as in
+// 관리비 10 포함(정수기, 수도) and 관리비 10 (수도 관리비 포함).
+fn may_list_contents(phrases: [Phrase], label_at: Int, at: Int) -> Bool {
+  has_particle = phrases.get(label_at - 1)?.meaning is some(:word(:particle))
+  subject = if has_particle { label_at - 2 } else { label_at - 1 }
+  next = utilities.written(phrases, at + 1)
+  phrases.get(subject)?.meaning is some(:word(:utility(_)))
+    or next is "(" | "[" | "-" | "=" | "→"
+    or (next != "총" and utilities.is_unknown_word(phrases, at + 1))
+}
+
+// Whether the rent's label at this position begins 월세에 포함 or 월세 포함.
+fn says_in_rent(phrases: [Phrase], at: Int) -> Bool {
+  next = if phrases.get(at + 1)?.meaning is some(:word(:at)) { at + 2 } else { at + 1 }
+  phrases.get(next)?.meaning is some(:word(:inclusion(:included)))
+}
+
+fn remark(phrases: [Phrase], label_at: Int, rent_count: Int, has_amount: Bool) -> Remark {
   for at in label_at + 1..phrases.size {
     match phrases[at].meaning {
       :word(:particle | :filler | :month) | :amount(:fee, _) => {}
       :text if phrases[at].written is ":" | "(" => {}
+      :word(:label(:rent)) if says_in_rent(phrases, at) => {}
+      :word(:at) if phrases[at - 1].meaning is :word(:label(:rent)) => {}
       :doubt(:amount | :range) => return :doubtful
       :word(:inclusion(:separate)) if not utilities.heads_list(phrases, at) =>
         return :says(:separate)
       :word(:inclusion(:included)) if not utilities.heads_list(phrases, at) => {
-        // In 1000/65 관리비 포함 70, it's the 70 that includes the fee, and not the 65.
-        is_total = phrases.get(at + 1)?.meaning is some(:amount(:rent, _)) and rent_count > 1
-        return if is_total { :doubtful } else { :says(:included) }
+        is_doubtful = is_total(phrases, at + 1, rent_count)
+          or (has_amount and may_list_contents(phrases, label_at, at))
+        return if is_doubtful { :doubtful } else { :says(:included) }
       }
       else => break
     }
@@ -57,6 +92,7 @@ pub fn read(phrases: [Phrase]) -> Fee {
   claim if result is :charged(won) { is_only_fee(won, phrases) }
 
   rent_count = phrases.count(phrase => phrase.rent() is not none)
+  has_amount = phrases.any(phrase => phrase.fee() is not none)
   var amount: Won? = none, inclusion: Inclusion? = none
   for at, phrase in phrases {
     invariant every earlier in phrases[..at] { earlier.fee() is none or earlier.fee() == amount }
@@ -67,7 +103,7 @@ pub fn read(phrases: [Phrase]) -> Fee {
     }
 
     if phrase.meaning is not :word(:label(:fee)) { continue }
-    match remark(phrases, at, rent_count) {
+    match remark(phrases, at, rent_count, has_amount) {
       :nothing => {}
       :doubtful => return :unclear
       :says(said) => {

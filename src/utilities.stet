@@ -6,7 +6,7 @@ import ./vocabulary { Inclusion, Utility }
 
 pub data Utilities { included: List<Utility> = [], separate: List<Utility> = [] }
 
-fn written(phrases: [Phrase], at: Int) -> Str {
+pub fn written(phrases: [Phrase], at: Int) -> Str {
   if phrases.get(at) is some(phrase) { phrase.written } else { "" }
 }
 

@@ -145,3 +145,9 @@ test "another monthly charge isn't the rent" {
 test "nor is a time or a day after 월" {
   expect offers_in("1000/65 {each("월 10:00 방문", "3 월 15 입주")}") == [monthly(1000, 65)]
 }
+
+test "a place's name isn't a change to the price before it" {
+  expect offers_in("전세 2억 올림픽공원") == [lease_of_2_eok]
+  expect offers_in("보증금 1000 월세 65 {each("인하대 근처", "추가비용 없음")}")
+    == [monthly(1000, 65)]
+}

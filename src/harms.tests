@@ -295,3 +295,29 @@ test "a fee that's in the rent counts once" {
     expect full_cost("1000/65 {fee} {word}") is none | some(650_000)
   }
 }
+
+test "a remark that changes no price leaves every price in the terms" {
+  remark = each(
+    "올림픽공원",
+    "올림픽대로",
+    "인하대",
+    "인하공전",
+    "할인마트 근처",
+    "추가비용 없음",
+    "추가 요금 없어요",
+    "인상 없음",
+    "할인 불가",
+  )
+  for (price, terms) in samples {
+    expect_nothing_false("{price} {remark}", terms)
+    expect is_read_in_full("{price} {remark}", terms) or is_flagged("{price} {remark}")
+  }
+}
+
+test "a change to a price is never a term" {
+  change =
+    each("할인", "할인 가능", "할인행사", "인하", "인상 예정", "올림", "추가시", "추가 융자 없음")
+  for label in ["보증금 100", "월세 5", "관리비 2"] {
+    expect is_read_in_full("1000/65 {label} {change}", Terms { deposit: 1000, rent: 65 })
+  }
+}

@@ -150,11 +150,21 @@ pub fn is_bare_number(message: Message, at: Int) -> Bool {
   run.parts.size == 1 and runs.suffix(message, run.end()) == :nothing
 }
 
-// Whether the amount that ends here is a change to a price, as in 월세 5만 할인.
+// Whether the amount that ends here is a change to a price, as in 월세 5만 할인. It isn't before a
+// place (월세 65 인하대), or where there's no change (월세 65 추가 비용 없음).
 pub fn is_adjustment(message: Message, end: Int) -> Bool {
+  word = message.text(end)
+  if ["올림픽", "인하대", "인하공전", "할인마트", "할인매장", "할인점"].any(
+    place => word.starts_with(place)
+  ) {
+    return false
+  }
+
+  next = if message.text(end + 1) is "비용" | "요금" { end + 2 } else { end + 1 }
+  if message.text(next).starts_with("없") or message.text(next).starts_with("불가") { return false }
   [
     "추가", "인상", "인하", "차감", "할인", "증액", "감액", "올리", "올릴", "올림", "내리", "내림",
-  ].any(start => message.text(end).starts_with(start))
+  ].any(start => word.starts_with(start))
 }
 
 // Whether the tokens from this one on could be a month and a day, as 3/15 could.

@@ -151,3 +151,12 @@ test "a place's name isn't a change to the price before it" {
   expect offers_in("보증금 1000 월세 65 {each("인하대 근처", "추가비용 없음")}")
     == [monthly(1000, 65)]
 }
+
+test "a label that has its amount after it doesn't take the number before it too" {
+  expect offers_in(each("망원동 1200 전세 2억급매", "망원동 1200 전세 2억/3층")) == [lease_of_2_eok]
+}
+
+test "a sum for each month is no deposit, and a deposit is no fee" {
+  expect offers_in("65만원/월 3층") == [monthly(none, none)]
+  expect listing.read("관리비 별도 {each("9000", "2억5천")} 전세", Glossary()).fee == :separate
+}

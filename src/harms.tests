@@ -321,3 +321,25 @@ test "a change to a price is never a term" {
     expect is_read_in_full("1000/65 {label} {change}", Terms { deposit: 1000, rent: 65 })
   }
 }
+
+test "a number between two labels never goes to the wrong one" {
+  (price, terms) = each(
+    ("9000 전세", Terms { deposit: 9000 }),
+    ("2억5천 전세", Terms { deposit: 25_000 }),
+    ("전세 9000", Terms { deposit: 9000 }),
+    ("전세 2억", Terms { deposit: 20_000 }),
+    ("5000/월65", Terms { deposit: 5000, rent: 65 }),
+    ("300에 월세 30", Terms { deposit: 300, rent: 30 }),
+  )
+  for before in ["망원동 1200", "관리비 별도", "관리비(수도 포함)", "남향"] {
+    for after in ["", "급매", "/3층", " 3층", " 3/5층", " 3/15 입주"] {
+      expect_nothing_false("{before} {price}{after}", terms)
+    }
+  }
+}
+
+test "a sum for each month is never a deposit" {
+  for after in ["", " 3층", " 3/5층", " 3/15 입주", " 7평", " 301호"] {
+    expect_nothing_false("보증금 1000, 65만원/월{after}", Terms { deposit: 1000, rent: 65 })
+  }
+}

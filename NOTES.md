@@ -28,6 +28,7 @@ Amounts
 - 이천 and 사천 are also cities, so they're flagged before 전세 (이천 전세). After a label they're numbers.
 - Ranges (60~65), bounds (2억 초반, 50만원대, 50부터, 1000/65 이하), other currencies, amounts per unit (1만원/평), sums (65+5), fractions of a won and amounts above 10^18 won are flagged.
 - A label may follow a round amount, as in 9000 전세 and 1000/월65. A number with no label is only expanded if it has 원 or 억, and is then neither a deposit nor a rent.
+- An amount is flagged if a label after it could make it a deposit, and the one before it makes it something else (관리비 별도 9000 전세, 융자 3000 전세).
 - Loans, key money, parking and changes to a price (월세 5만 할인) are expanded, but aren't part of the terms or the cost. A place (인하대, 올림픽공원) and 추가 비용 없음 aren't changes.
 - 월 65 is a rent, but is flagged within four words of a charge that has no amount yet (주차 1대 월 3, 관리비 별도 월 5), or if it could be a time or a day (월 10:00, 3 월 15).
 

@@ -129,11 +129,22 @@ pub fn label_after(message: Message, end: Int) -> Role? {
   if (message.text(end) == "/" or message.kind(end) is :word(:at))
       and message.kind(end + 1) is :word(:label(:rent) | :month)
       and message.kind(end + 2) is :number(_) {
-    return :deposit
+    // 65만원/월 3층 is a sum for each month.
+    is_monthly = message.kind(end - 1) is :word(:won)
+      and message.kind(end + 1) is :word(:month)
+      and not (message.is_attached(end + 2) or may_be_amount(message, end + 2))
+    return if is_monthly { none } else { :deposit }
   }
 
   if message.kind(end) is not :word(:label(:lease)) { return none }
-  if is_bare_number(message, word_from(message, end + 1)) { none } else { :lease }
+  if may_be_amount(message, word_from(message, end + 1)) { none } else { :lease }
+}
+
+// Whether a number stands here that a label before it would take, as in 전세 2억/3층.
+fn may_be_amount(message: Message, at: Int) -> Bool {
+  part = runs.read_part(message, at) else return false
+  (part.is_round() and runs.suffix(message, part.end) is not :counter(_))
+    or is_bare_number(message, at)
 }
 
 // Whether a word says that the pair in these tokens is an offer with a rent, as in 월세 1000/80,

@@ -88,8 +88,7 @@ fn read_labelled(message: Message, from: Int, part: Part, role: Role) -> Meaning
 // With no label, a number is only money if it says so, by 원 or as in 2억.
 fn read_unlabelled(message: Message, from: Int, part: Part) -> Meaning {
   numeral = part.numeral else return if part.says_won { :doubt(:amount) } else { :text }
-  is_round = part.is_written_as_money() or (part.count() is some(count) and count % 100 == 0)
-  if is_round and context.label_after(message, part.end) is some(role) {
+  if part.is_round() and context.label_after(message, part.end) is some(role) {
     if role == :lease and context.may_be_city(message, from, part.end) { return :doubt(:amount) }
     return read_labelled(message, from, part, role)
   }
@@ -98,10 +97,21 @@ fn read_unlabelled(message: Message, from: Int, part: Part) -> Meaning {
   if part.says_won or is_in_eok { read_labelled(message, from, part, :other_sum) } else { :text }
 }
 
+// Whether a label after the number could make it a deposit, though the one before it doesn't, as in
+// 관리비 별도 5000/월65 and 시세 3억 9000 전세.
+fn may_face_either_way(message: Message, from: Int, part: Part, role: Role) -> Bool {
+  if role is :deposit | :lease or not part.is_round() { return false }
+  later = context.label_after(message, part.end) else return false
+  (later == :lease or context.label(message, from) is none)
+    and part.won(later) is some(won)
+    and won >= later.least
+}
+
 fn read_single(message: Message, from: Int, part: Part) -> Meaning {
   if runs.suffix(message, part.end) is :counter(_) { return :text }
   if context.cue(message, from, part.end) == :areas { return :doubt(:area) }
   role = context.label_of_single(message, from) else return read_unlabelled(message, from, part)
+  if may_face_either_way(message, from, part, role) { return :doubt(:amount) }
   if role == :rent and context.month_is_in_doubt(message, from) { return :doubt(:amount) }
   read_labelled(message, from, part, role)
 }

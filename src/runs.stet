@@ -44,6 +44,11 @@ pub fn Part.count(self) -> Int? {
   (try @numeral).whole()
 }
 
+// Whether the part looks enough like money to take a label that follows it.
+pub fn Part.is_round(self) -> Bool {
+  @is_written_as_money() or (@count() is some(count) and count % 100 == 0)
+}
+
 pub fn Run.end(self) -> Int { @parts[@parts.size - 1].end }
 
 pub fn Run.is_pair(self) -> Bool { @joiners == [Joiner.slash] }

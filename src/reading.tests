@@ -259,3 +259,18 @@ test "a bound or a foreign sum is flagged, in a pair too" {
   )
   expect rewritten(before + amount + after) == "{before}{amount}[확인]{after}"
 }
+
+test "a pair isn't a deposit and a rent where its words or its sizes say otherwise" {
+  (before, amount, after) = each(
+    ("세대수 ", "1200/15", ""),
+    ("주차 ", "1200/1000", ""),
+    ("", "3억/2억", ""),
+    ("월세/보증금 ", "40/500", ""),
+    ("보증금 ", "10/15", " 입금"),
+  )
+  expect rewritten(before + amount + after) == "{before}{amount}[확인]{after}"
+}
+
+test "before a deposit too, 월세 150/10 may be a rent and a fee" {
+  expect rewritten("월세 150/10 보증금 5000") == "월세 150/10[확인] 보증금 50,000,000원"
+}

@@ -343,3 +343,32 @@ test "a sum for each month is never a deposit" {
     expect_nothing_false("보증금 1000, 65만원/월{after}", Terms { deposit: 1000, rent: 65 })
   }
 }
+
+type Count = Int where 1 <= it <= 9999
+
+test "a pair under some other heading is never an offer" (left: Count, right: Count) {
+  for heading in ["세대수", "총세대수:", "가구수", "주차대수", "주차 대수", "지번", "매물번호"] {
+    expect_nothing_false("1000/65 {heading} {left}/{right}", Terms { deposit: 1000, rent: 65 })
+  }
+}
+
+test "a rent that comes first never becomes the deposit" (tens: Tens, rent: Rent) {
+  deposit = tens * 10
+  for text in [
+    "월세/보증금 {rent}/{deposit}",
+    "월/보 {rent}/{deposit}",
+    "월세 {rent}/10 보증금 {deposit}",
+  ] {
+    expect_nothing_false(text, Terms { deposit, rent, fee: 10 })
+  }
+}
+
+test "a pair is still an offer beside words that only look like those" {
+  text = each(
+    "원룸/월세/보증금 1000/65",
+    "월세 1000/65 보증금 2000 월 60",
+    "500세대 1000/65",
+    "무료 주차 1000/65",
+  )
+  expect read(text).offers[0] == :monthly(10_000_000, 650_000)
+}

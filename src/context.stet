@@ -155,6 +155,30 @@ pub fn announces_offer(message: Message, from: Int, end: Int) -> Bool {
     or (message.kind(end) is :word(:alternative) and message.kind(end + 1) is :word(:label(:lease)))
 }
 
+// Whether the word before this position says that numbers other than prices follow, as 세대수 does.
+pub fn follows_count_heading(message: Message, at: Int) -> Bool {
+  word = message.text(word_before(message, at))
+  ["대수", "가구수", "지번", "번호"].any(ending => word.ends_with(ending))
+}
+
+// Whether 월세/보증금 stands before this position.
+pub fn follows_reversed_heading(message: Message, at: Int) -> Bool {
+  before = word_before(message, at)
+  message.kind(before) is :word(:label(:deposit))
+    and message.text(before - 1) == "/"
+    and message.kind(before - 2) is :word(:label(:rent) | :month)
+}
+
+// Whether a deposit stands here with no rent after it.
+pub fn is_lone_deposit(message: Message, at: Int) -> Bool {
+  if message.kind(at) is not :word(:label(:deposit)) { return false }
+  run = runs.read(message, word_from(message, at + 1)) else return false
+  run.parts.size == 1
+    and not is_adjustment(message, run.end())
+    and label_after(message, run.end()) is none
+    and message.kind(word_from(message, run.end())) is not :word(:label(:rent) | :month)
+}
+
 // Whether a number stands here with nothing after it to say what it counts.
 pub fn is_bare_number(message: Message, at: Int) -> Bool {
   run = runs.read(message, at) else return false

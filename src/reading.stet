@@ -127,6 +127,20 @@ fn read_range(message: Message, from: Int, run: Run) -> Meaning {
   if is_price and not is_phone_number { :doubt(:range) } else { :text }
 }
 
+// Whether a pair may be something other than this deposit and this rent.
+fn may_be_other_pair(message: Message, from: Int, end: Int, deposit: Won, rent: Won) -> Bool {
+  // So high a rent comes with many months' deposit, so 3억/2억 is rather a sale price and a 전세.
+  is_out_of_scale = rent >= 10_000_000 and deposit < 5 * rent
+
+  // In 월세 150/10 보증금 5000, the pair may be a rent and a fee.
+  has_other_deposit =
+    context.label(message, from) == :rent and context.is_lone_deposit(message, end)
+  is_out_of_scale
+    or has_other_deposit
+    or context.follows_count_heading(message, from)
+    or (deposit < rent and context.follows_reversed_heading(message, from))
+}
+
 // Reads a run as a deposit, a rent and perhaps a fee, which has to be less than the rent.
 fn read_prices(message: Message, from: Int, run: Run) -> Meaning {
   last_role: Role = if run.parts.size == 2 { :rent } else { :fee }
@@ -136,6 +150,7 @@ fn read_prices(message: Message, from: Int, run: Run) -> Meaning {
 
   deposit = run.parts[0].won(:deposit) else return :doubt(:amount)
   rent = run.parts[1].won(:rent) else return :doubt(:amount)
+  if may_be_other_pair(message, from, run.end(), deposit, rent) { return :doubt(:amount) }
 
   // 전세 2억/0 is the lease itself.
   is_announced = context.announces_offer(message, from, run.end())

@@ -80,7 +80,7 @@ const standard: List<(Word, Text)> = [
   (:area_heading(:exclusive, :supply), "전용/공급,전용/공급 면적"),
   (:floor_label, "층수,해당 층,현재 층,해당 층/총 층,층/총 층"),
   (:date_label, "입주,입주일,입주 가능,입주 가능일,입주 예정,입주 예정일,이사,이사일,날짜"),
-  (:date_label, "만기,만기일,퇴실,퇴실일,계약일,잔금일,등록일,확인일,방문"),
+  (:date_label, "만기,만기일,퇴실,퇴실일,계약일,잔금일,등록일,확인일,방문,입금,입금일"),
   (:date_ending, "부터,까지,이후,이전,(월),(화),(수),(목),(금),(토),(일)"),
   (:open_date, "즉시,바로,상시,협의"),
   (:at, "에"),

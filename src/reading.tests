@@ -274,3 +274,8 @@ test "a pair isn't a deposit and a rent where its words or its sizes say otherwi
 test "before a deposit too, 월세 150/10 may be a rent and a fee" {
   expect rewritten("월세 150/10 보증금 5000") == "월세 150/10[확인] 보증금 50,000,000원"
 }
+
+test "the year that a home was built isn't its price" {
+  (before, amount, after) = each(("전세 ", "2024", " 신축"), ("월세 신축 ", "2024", ""))
+  expect rewritten(before + amount + after) == "{before}{amount}[확인]{after}"
+}

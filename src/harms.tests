@@ -372,3 +372,11 @@ test "a pair is still an offer beside words that only look like those" {
   )
   expect read(text).offers[0] == :monthly(10_000_000, 650_000)
 }
+
+test "no year of this century becomes a price" {
+  year = each(2001..=2049)
+  for built in ["{year} 신축", "신축 {year}", "{year} 준공", "아파트 {year}"] {
+    expect_nothing_false("전세 {built}, 보증금 2억", Terms { deposit: 20_000 })
+    expect_nothing_false("월세 {built}, 1000/65", Terms { deposit: 1000, rent: 65 })
+  }
+}

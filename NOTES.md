@@ -26,6 +26,7 @@ Amounts
 - What may be only part of a number is flagged: the 2억 in 1,2억, the 5억 in .5억, the 500 in 3천 500 전세, the pairs in 1억 300/50 and 1000/백 이십, and the areas in 십 팔평 and 7,8평. So are plain digits with a counter after a space (월세 2 년). 이삼억 is left as it is, and the 만 in 만 19세 isn't a unit.
 - An amount that may end inside an attached word is flagged: 2억 5천남향, 2억구로 and 500/40원효로. Known words such as 원룸, 주차 and 대출 come apart cleanly.
 - 이천 and 사천 are also cities, so they're flagged before 전세 (이천 전세). After a label they're numbers.
+- Plain digits from 1951 to 2099 are flagged as a possible year (전세 2024 신축), apart from 2000 and 2050.
 - Ranges (60~65), bounds (2억 초반, 50만원대, 50부터, 1000/65 이하), other currencies, amounts per unit (1만원/평), sums (65+5), fractions of a won and amounts above 10^18 won are flagged.
 - A label may follow a round amount, as in 9000 전세 and 1000/월65. A number with no label is only expanded if it has 원 or 억, and is then neither a deposit nor a rent.
 - An amount is flagged if a label after it could make it a deposit, and the one before it makes it something else (관리비 별도 9000 전세, 융자 3000 전세).

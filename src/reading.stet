@@ -25,12 +25,20 @@ fn may_be_count(message: Message, part: Part) -> Bool {
   not part.is_written_as_money() and runs.may_count(message, part.end)
 }
 
+// Whether plain digits are a year that's too odd for a price, as in 전세 2024 신축.
+fn may_be_year(message: Message, from: Int, part: Part) -> Bool {
+  part.count() is some(count)
+    and pairs.is_year(count)
+    and count % 50 != 0
+    and not message.text(from).has(',')
+}
+
 // Whether what's around a number keeps it from being read as a whole amount.
 fn is_qualified(message: Message, from: Int, part: Part) -> Bool {
   if context.has_minus_sign(message, from) or context.is_per_unit(message, part.end) { return true }
   if context.is_fragment(message, from) or context.may_finish_amount(message, from) { return true }
   if part.says_won { return false }
-  if may_be_count(message, part) { return true }
+  if may_be_count(message, part) or may_be_year(message, from, part) { return true }
 
   // A word that's attached to plain digits may be a counter that isn't listed, as in 월세 3가구.
   if runs.suffix(message, part.end) == :unknown_word {

@@ -279,3 +279,7 @@ test "the year that a home was built isn't its price" {
   (before, amount, after) = each(("전세 ", "2024", " 신축"), ("월세 신축 ", "2024", ""))
   expect rewritten(before + amount + after) == "{before}{amount}[확인]{after}"
 }
+
+test "a number that could be a fee or a floor is flagged after 원 too" {
+  expect rewritten("1000만원/65만원/5/7층") == "보증금 10,000,000원 월세 650,000원/5/7[확인]층"
+}

@@ -380,3 +380,15 @@ test "no year of this century becomes a price" {
     expect_nothing_false("월세 {built}, 1000/65", Terms { deposit: 1000, rent: 65 })
   }
 }
+
+test "writing 원 after 만 never changes how the rest is read" {
+  price = each("1000만/65만", "전세 9000만", "월세 65만", "관리비 5만")
+  for separator in ["/", " / ", " ", ", "] {
+    for rest in ["5/7층", "5/7평", "3/15일", "3층", "7평", "10/15 남향"] {
+      plain = read(price + separator + rest)
+      with_won = read(price.replace("만", "만원") + separator + rest)
+      expect with_won.phrases.map(phrase => phrase.meaning)
+        == plain.phrases.map(phrase => phrase.meaning)
+    }
+  }
+}

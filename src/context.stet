@@ -426,6 +426,6 @@ pub fn may_borrow_digit(message: Message, end: Int) -> Bool {
 // Whether the slash after this number is like one that joins it to the number before it.
 pub fn continues_slashes(message: Message, at: Int) -> Bool {
   message.text(at - 1) == "/"
-    and message.kind(at - 2) is :number(_)
+    and message.kind(at - 2) is :number(_) | :word(:won)
     and message.is_attached(at) == message.is_attached(at + 1)
 }

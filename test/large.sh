@@ -17,3 +17,7 @@ for text in 9 천 1억/ 1000/65/; do
   { printf '보증금 '; repeat 100000 "$text"; echo 3층 월세 65; } | "$PROGRAM" --rate 5 > out
   grep -q '월세 650,000원' out
 done
+
+# This takes under a second, and minutes if the time grows as the square of the length.
+{ repeat 100000 '3/15 입주 '; echo 월세 65; } | timeout 30 "$PROGRAM" --rate 5 > out
+grep -q '월세 650,000원' out

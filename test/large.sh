@@ -18,6 +18,8 @@ for text in 9 천 1억/ 1000/65/; do
   grep -q '월세 650,000원' out
 done
 
-# This takes under a second, and minutes if the time grows as the square of the length.
-{ repeat 100000 '3/15 입주 '; echo 월세 65; } | timeout 30 "$PROGRAM" --rate 5 > out
-grep -q '월세 650,000원' out
+# Each of these takes under a second, and minutes if the time grows as the square of the length.
+for text in '3/15 입주 ' '입주 3/15 ' '1원/' '관리비 포함 ' '수도,' '주차 1대 월 3 ' '약 ' '1억 '; do
+  { repeat 100000 "$text"; echo 3층 월세 65; } | timeout 30 "$PROGRAM" --rate 5 > out
+  grep -q '월세 650,000원' out
+done

@@ -35,6 +35,7 @@ Amounts
 
 Pairs
 - Only the words beside a pair are cues: 층 or 층수 for floors, 입주, 부터 and the like for a date, 보증금 for prices, and 평 or ㎡ for areas. 월세 isn't one, since it also names the kind of lease.
+- In an unbroken chain of more than 16 dates and their labels, those far from its ends are flagged.
 - With no cue, a pair is prices if it has a number word or 원, begins with 0, or begins with 100 or more and is no smaller than its second number. Even then it's flagged if it could be floors (up to 123), a year and a month (2000/10) or two areas (112/84).
 - A pair is also flagged after a heading such as 세대수 or 매물번호, if it may begin with its rent (월세/보증금 40/500, 월세 150/10 보증금 5000), or if its rent is 1000만 or more and over a fifth of its deposit (3억/2억).
 - A third number is the maintenance fee, as in 1000/65/5 and 1000/65+5.

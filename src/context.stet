@@ -210,13 +210,18 @@ fn is_month_and_day(message: Message, at: Int) -> Bool {
     and runs.suffix(message, at + 3) != :counter(:floor)
 }
 
+// A chain of dates and labels is only followed this far from each date, so that the time doesn't
+// grow as its square. A date that's further from the chain's ends gets no cue.
+const most_dates_in_chain = 16
+
 // Whether the date label at this position already has a date before it, as in 즉시 입주. A date
 // that has an earlier label of its own doesn't count, as in 퇴실 3/15 입주 3/20.
 fn has_date_before(message: Message, label_at: Int) -> Bool {
-  var at = label_at
+  var at = label_at, dates = 0
   while is_month_and_day(message, at - 3) {
     at = word_before(message, at - 3)
-    if message.kind(at) is not :word(:date_label) { return true }
+    dates += 1
+    if message.kind(at) is not :word(:date_label) or dates > most_dates_in_chain { return true }
   }
 
   message.kind(at - 1) is :word(:open_date | :date_ending | :month | :counter(:day))
@@ -225,10 +230,11 @@ fn has_date_before(message: Message, label_at: Int) -> Bool {
 // Whether the date label at this position has a date after it, as in 입주 4월 and 입주 협의. A date
 // that has a later label of its own doesn't count, as in 3/15 퇴실 3/20 입주.
 fn has_date_after(message: Message, label_at: Int) -> Bool {
-  var at = label_at, next = word_from(message, label_at + 1)
+  var at = label_at, next = word_from(message, label_at + 1), dates = 0
   while message.text(at + 1) != ":" and is_month_and_day(message, next) {
     at = next + 3
-    if message.kind(at) is not :word(:date_label) { return true }
+    dates += 1
+    if message.kind(at) is not :word(:date_label) or dates > most_dates_in_chain { return true }
     next = word_from(message, at + 1)
   }
 

@@ -112,3 +112,10 @@ test "what only looks like an amount, a rent or a fee isn't printed as one" with
       """
   })
 }
+
+test "a line with only a zero-width space ends a paragraph" with scenarios {
+  with_tool(() => {
+    expect run_command("-r 5 -p", input: "관리비 5\n\u{200b}\n월세 65").stdout
+      .ends_with("\n\n{rent_report}")
+  })
+}

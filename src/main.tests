@@ -119,3 +119,17 @@ test "a line with only a zero-width space ends a paragraph" with scenarios {
       .ends_with("\n\n{rent_report}")
   })
 }
+
+test "any line that looks blank acts as a blank one" with scenarios {
+  with_tool(() => {
+    blanks = ["", " ", "\u{a0}", "\u{3000}", "\u{200b}", "\u{feff}"]
+    for arguments in ["-r 5", "-r 5 -p"] {
+      expected = run_command(arguments, input: "관리비 5\n\n월세 65")
+      for first in blanks {
+        for second in blanks {
+          expect run_command(arguments, input: "관리비 5\n{first}{second}\n월세 65") == expected
+        }
+      }
+    }
+  })
+}

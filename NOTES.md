@@ -54,6 +54,6 @@ Terms and fees
 
 Text
 - Full-width digits and signs become plain ones, tabs and odd spaces become spaces, and control characters become U+FFFD. Links and phone numbers (those that begin with 0 or +82) are left alone, even after a label.
-- A paragraph's lines are joined with " | ", and a label doesn't reach from one line to the next.
+- A paragraph's lines are joined with " | ", and a label doesn't reach from one line to the next. A line with only spaces, even zero-width ones, is blank.
 - Shorthand isn't expanded inside an unknown word, nor at the end of a word such as 동관, 2관, 도보 or 수도관, and a meaning isn't expanded again. The case of Latin letters doesn't matter, and a shorthand's spaces may be left out.
 - The rate may have up to four decimal places.

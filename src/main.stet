@@ -5,6 +5,7 @@ import unicode
 import ./cost { Rate }
 import ./glossary { BadEntry, Glossary }
 import ./listing
+import ./tokens
 
 // Expands the shorthand in Korean rental listings.
 data Options {
@@ -50,7 +51,7 @@ fn expand_input(options: Options, glossary: Glossary) -> Bool {
   io.reader_or_stdin(options.file?.path()).each_line(bytes => {
     line_number += 1
     line = bytes.utf8()
-    is_blank = line is some(text) and unicode.trim(text).is_empty()
+    is_blank = line is some(text) and tokens.is_blank(text)
     if line is some(text) {
       if not is_blank { lines.push(unicode.trim(text)) }
     } else {

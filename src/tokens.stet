@@ -223,6 +223,10 @@ fn Splitter.text(self, from: Int, to: Int) -> Text {
   text
 }
 
+fn is_invisible(c: Char) -> Bool { c is '\u{200b}' | '\u{feff}' }
+
+pub fn is_blank(text: Str) -> Bool { text.chars.all(c => c.is_space() or is_invisible(c)) }
+
 // Phones and Macs can send Hangul in pieces, full-width digits and odd spaces.
 pub fn normalize(text: Str) -> Text {
   var normal = ""
@@ -231,7 +235,7 @@ pub fn normalize(text: Str) -> Text {
       normal.push(' ')
     } else if c is '！'..='～' {
       normal.push_char(Char(u8(Int(c) - Int('！') + Int('!'))))
-    } else if c is not '\u{200b}' | '\u{feff}' {
+    } else if not is_invisible(c) {
       normal.push_char(c)
     }
   }

@@ -75,6 +75,10 @@ pub spec fn is_unmentioned(phrases: [Phrase]) -> Bool {
   }
 }
 
+pub spec fn says_included(phrases: [Phrase]) -> Bool {
+  any phrase in phrases { phrase.meaning is :word(:inclusion(:included)) }
+}
+
 pub spec fn is_only_fee(won: Won, phrases: [Phrase]) -> Bool {
   (any phrase in phrases { phrase.fee() == won })
     and (every phrase in phrases { phrase.fee() is none or phrase.fee() == won })
@@ -90,6 +94,9 @@ pub fn read(phrases: [Phrase]) -> Fee {
 
   // A fee that's charged was stated, even if it's zero, and no other amount was.
   claim if result is :charged(won) { is_only_fee(won, phrases) }
+
+  // No fee is left out of the cost as part of the rent unless the message says 포함.
+  claim if result is :in_rent(_) { says_included(phrases) }
 
   rent_count = phrases.count(phrase => phrase.rent() is not none)
   has_amount = phrases.any(phrase => phrase.fee() is not none)

@@ -77,6 +77,7 @@ pub fn read(text: Str, glossary: Glossary) -> Listing {
   }
 
   claim if result.fee is :charged(won) { fees.is_only_fee(won, result.phrases) }
+  claim if result.fee is :in_rent(_) { fees.says_included(result.phrases) }
 
   var found = reading.read(glossary.expand(text))
   offers.flag_bare_pairs(edit found)

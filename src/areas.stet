@@ -22,6 +22,10 @@ pub data Area { size: Measure, unit: Unit, basis: Basis } where size > 0
 
 // Returns none if the size is zero, or can't be held exactly.
 pub fn Area.of(numeral: Numeral, unit: Unit, basis: Basis) -> Area? {
+  claim if result is some(area) {
+    area.size.units * one == (numeral.head + numeral.tail) * 10_000 and area.unit == unit
+  }
+
   step = one / i128(Measure(1).units)
   if numeral.face_value() % step != 0 { return none }
   size = Measure.units(try Int.of(numeral.face_value() / step))

@@ -133,3 +133,31 @@ test "any line that looks blank acts as a blank one" with scenarios {
     }
   })
 }
+
+test "two numbered rooms don't share a fee, but one room's offers do" with scenarios {
+  with_tool(() => {
+    input = """
+      101호 1000/65 관5, 202호 500/40
+      2호선 6호선 101호 1000/65 또는 2000/60 관5
+
+      """
+    output = """
+      101호 보증금 10,000,000원 월세 650,000원 관리비 50,000원, 202호 보증금 5,000,000원 월세 400,000원
+        조건 1: 보증금 10,000,000원, 월세 650,000원
+        조건 2: 보증금 5,000,000원, 월세 400,000원
+        관리비: 미상 (원문 확인)
+        환산 월비용 1: 691,667원 + 관리비 미상 (전환율 연 5%)
+        환산 월비용 2: 420,833원 + 관리비 미상 (전환율 연 5%)
+
+      2호선 6호선 101호 보증금 10,000,000원 월세 650,000원 또는 보증금 20,000,000원 월세 600,000원 관리비 50,000원
+        조건 1: 보증금 10,000,000원, 월세 650,000원
+        조건 2: 보증금 20,000,000원, 월세 600,000원
+        관리비: 50,000원
+        환산 월비용 1: 741,667원 (전환율 연 5%)
+        환산 월비용 2: 733,333원 (전환율 연 5%)
+
+
+      """
+    expect run_command("--rate 5", input: input) == CommandResult { stdout: output }
+  })
+}

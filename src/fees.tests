@@ -124,3 +124,9 @@ test "a 포함 that lists what the fee covers, or gives a total, doesn't put it 
 test "a fee that's said to be in the 월세 isn't added to it" {
   expect fee_in("1000/65 관리비 5만원 월세에 포함") == :in_rent(50_000)
 }
+
+test "with two rooms, any mention of a fee sends the reader to the message" {
+  expect fee_in("101호 1000/65{each("/5", "+5", " 관리비 문의")}, 202호 500/40") == :unclear
+  expect fee_in("101호 1000/65 관5, 202호 500/40 관5") == :unclear
+  expect fee_in("101호 1000/65, 202호 500/40") == :unknown
+}

@@ -1,6 +1,7 @@
 // Rules out each kind of wrong answer that looks right. A message's facts are known before it's
 // written, so these tests share no rule with the code that reads it.
 import ./cost
+import ./fees { Fee }
 import ./glossary { Glossary }
 import ./listing { Listing }
 import ./spelling { Style, spell_section }
@@ -391,4 +392,40 @@ test "writing 원 after 만 never changes how the rest is read" {
         == plain.phrases.map(phrase => phrase.meaning)
     }
   }
+}
+
+// Some are flagged, alone or beside a 전세, and so aren't listed in the terms.
+const room_prices: List<Text> = [
+  "1000/65", "500/40", "보증금 500 월세 40", "전세 2억", "1000/60~65", "30/30", "1203/45",
+]
+
+test "a fee never passes between the offers of two numbered rooms" {
+  fee = each("관5", "관리비 없음", "관포", "관리비 5 포함", "관리비 별도")
+  for first in room_prices {
+    for second in room_prices {
+      for text in [
+        "101호 {first} {fee}, 202호 {second}",
+        "101호는 {first}, 202호는 {second} {fee}",
+        "B01호실 {first} {fee} | 2 호 {second}",
+        "{first} (101호) {fee}, {second} (202호)",
+      ] {
+        found = read(text)
+        expect (text, found.fee) == (text, Fee.unclear)
+        expect found.offers.all(offer => cost.monthly(offer, found.fee, 5)?.has_fee != true)
+      }
+    }
+  }
+}
+
+test "any other message's offers share its fee" {
+  text = each(
+    "1000/65 또는 2000/60",
+    "101호 1000/65, 101호 2000/60",
+    "2호선 6호선역세권 101호 1000/65 또는 2000/60",
+    "101동 102동 301호 1000/65 또는 2000/60",
+    "101호 1000/65 또는 2000/60 호가 조정",
+    "101호, 202호 1000/65",
+    "101호, 202호 1000/65 (보증금 천, 월세 65만원) 10/15",
+  )
+  expect read("{text} 관5").fee == :charged(50_000)
 }

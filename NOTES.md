@@ -10,7 +10,6 @@
 - Should a large pair with an odd deposit be flagged? With no 전세 and no other heading it's read as prices, even a lot or a room as in 망원동 123/45 and 302/301. Flagging those would flag 525/40 too.
 - Is 전세 2억 5000 망원동 worth a flag? It can't be told from 전세 2억 1500 대단지, so it gets one. With number words (2억 5천 망원동) it's read as one amount.
 - Which way does a label face? One before a number wins, so 전세 2억 5천만원 융자 is a deposit of 2억 5천만. With none before it, a round number before 전세 is the deposit, even a lot number as in 망원동 1200 전세. Flagging these would also flag 전세 2억 5천 융자 없음 and 망원동 9000 전세. Likewise a room's number after a label is its amount, as in 전세 아파트 1203.
-- Do a message's offers share its fee? Here they do, which suits 1000/65 또는 2000/60 관5. But in 101호 1000/65 관5, 202호 500/40, the second room gets a fee that wasn't given for it. The alternative is a fee for each offer.
 - Is 2억 전세 대출 가능 a deposit-only lease? Here 전세 대출 and 전세 문의 never make one, so its terms are 미상, with no flag.
 - Is 월세 65 할인 가능 a rent or a discount? It's taken for a discount, so the rent is 미상, with no flag. So is the rent in 월세65동향, whose 동 is taken for a counter.
 - Does 관리비 5 별도(수도, 인터넷) list what the fee covers, or what's extra? Here they're extra, and in 관리비 5(수도, 인터넷) 별도 they're covered.
@@ -22,6 +21,7 @@
 4. A pair that could be either floors or prices stays as written, with a flag.
 5. Listings compare fairly: the monthly cost counts each part once, and is right to the nearest won.
 6. Text that isn't shorthand, such as a name or a phone number, comes through as it was.
+7. A fee never passes from one message to another, or between the offers of two numbered rooms.
 
 ## Other rules
 Amounts
@@ -46,7 +46,7 @@ Pairs
 - A third number is the maintenance fee, as in 1000/65/5 and 1000/65+5.
 
 Terms and fees
-- A message may have several offers, which are numbered, and share its one maintenance fee.
+- A message may have several offers, which are numbered, and share its one maintenance fee unless they're for different rooms. Then even 관리비 문의 is 미상 (원문 확인).
 - A deposit with no rent isn't taken for a 전세 unless the message says so. An offer with an unknown deposit or rent has no monthly cost.
 - 전세 가능, 전세 대출, 반전세 and the like don't make a listing deposit-only. 일반전세 and 전세계약 do.
 - Beside a 전세, a second offer needs a deposit of 300만 or more, and a pair needs a word that announces it: 또는, 보증금, 월세 or 반전세 before it, or 또는 전세 after it. Any other pair is flagged.

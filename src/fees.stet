@@ -75,6 +75,10 @@ pub spec fn is_unmentioned(phrases: [Phrase]) -> Bool {
   }
 }
 
+pub fn is_mentioned(phrases: [Phrase]) -> Bool {
+  phrases.any(phrase => phrase.meaning is :word(:label(:fee)) or phrase.fee() is not none)
+}
+
 pub spec fn says_included(phrases: [Phrase]) -> Bool {
   any phrase in phrases { phrase.meaning is :word(:inclusion(:included)) }
 }

@@ -8,6 +8,7 @@ import ./money { Won }
 import ./offers { Offer }
 import ./phrases { Phrase }
 import ./reading
+import ./rooms
 import ./tokens
 import ./utilities { Utilities }
 
@@ -79,11 +80,20 @@ pub fn read(text: Str, glossary: Glossary) -> Listing {
   claim if result.fee is :charged(won) { fees.is_only_fee(won, result.phrases) }
   claim if result.fee is :in_rent(_) { fees.says_included(result.phrases) }
 
+  // The offers of two numbered rooms share no fee, and those of any other message do.
+  claim if result.offers.size > 1 and rooms.has_two_numbers(result.phrases) {
+    result.fee is :unknown | :unclear
+  }
+
+  claim if not rooms.has_two_numbers(result.phrases) { result.fee == fees.read(result.phrases) }
+
   var found = reading.read(glossary.expand(text))
   offers.flag_bare_pairs(edit found)
   terms = offers.read(found)
   offers.flag_stray_rents(edit found, terms)
-  Listing { offers: terms, fee: fees.read(found), utilities: utilities.read(found), phrases: found }
+  may_be_borrowed = rooms.are_offered_apart(found, terms) and fees.is_mentioned(found)
+  fee: Fee = if may_be_borrowed { :unclear } else { fees.read(found) }
+  Listing { offers: terms, fee, utilities: utilities.read(found), phrases: found }
 }
 
 pub fn Listing.areas(self) -> List<Area> {

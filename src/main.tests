@@ -161,3 +161,53 @@ test "two numbered rooms don't share a fee, but one room's offers do" with scena
     expect run_command("--rate 5", input: input) == CommandResult { stdout: output }
   })
 }
+
+test "a lone CR, U+2028 and U+2029 each end a message" with scenarios {
+  with_tool(() => {
+    input = "1000/65 관5\r500/40\u{2028}1000/65 관5\u{2029}500/40\r"
+    output = """
+      보증금 10,000,000원 월세 650,000원 관리비 50,000원
+        조건: 보증금 10,000,000원, 월세 650,000원
+        관리비: 50,000원
+        환산 월비용: 741,667원 (전환율 연 5%)
+
+      보증금 5,000,000원 월세 400,000원
+        조건: 보증금 5,000,000원, 월세 400,000원
+        관리비: 미상
+        환산 월비용: 420,833원 + 관리비 미상 (전환율 연 5%)
+
+      보증금 10,000,000원 월세 650,000원 관리비 50,000원
+        조건: 보증금 10,000,000원, 월세 650,000원
+        관리비: 50,000원
+        환산 월비용: 741,667원 (전환율 연 5%)
+
+      보증금 5,000,000원 월세 400,000원
+        조건: 보증금 5,000,000원, 월세 400,000원
+        관리비: 미상
+        환산 월비용: 420,833원 + 관리비 미상 (전환율 연 5%)
+
+
+      """
+    expect run_command("--rate 5", input: input) == CommandResult { stdout: output }
+  })
+}
+
+test "CR LF is one line break, and two CRs end a paragraph" with scenarios {
+  with_tool(() => {
+    input = "1000/65\r\n관5\r\r500/40\r\n"
+    output = """
+      보증금 10,000,000원 월세 650,000원 | 관리비 50,000원
+        조건: 보증금 10,000,000원, 월세 650,000원
+        관리비: 50,000원
+        환산 월비용: 741,667원 (전환율 연 5%)
+
+      보증금 5,000,000원 월세 400,000원
+        조건: 보증금 5,000,000원, 월세 400,000원
+        관리비: 미상
+        환산 월비용: 420,833원 + 관리비 미상 (전환율 연 5%)
+
+
+      """
+    expect run_command("--rate 5 --paragraphs", input: input) == CommandResult { stdout: output }
+  })
+}

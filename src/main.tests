@@ -211,3 +211,37 @@ test "CR LF is one line break, and two CRs end a paragraph" with scenarios {
     expect run_command("--rate 5 --paragraphs", input: input) == CommandResult { stdout: output }
   })
 }
+
+const line_endings: List<Text> = ["\r\n", "\r", "\u{2028}", "\u{2029}"]
+
+fn lines_ending_in(first: Str, second: Str) -> List<u8> {
+  concat([
+    "1000/65{first}관5{second}{first}500/40{second}",
+    [0xbf, 0xe2],
+    "{first}{second}월세 65{second}",
+  ])
+}
+
+test "any line break acts as LF does, even beside a blank or damaged line" with scenarios {
+  with_tool(() => {
+    for arguments in ["-r 5", "-r 5 -p"] {
+      expected = run_command(arguments, input: lines_ending_in("\n", "\n"))
+      for first in line_endings {
+        for second in line_endings {
+          expect run_command(arguments, input: lines_ending_in(first, second)) == expected
+        }
+      }
+    }
+  })
+}
+
+test "any line break ends an entry in the glossary" with scenarios {
+  with_tool(() => {
+    for ending in line_endings {
+      scenarios.write_file("office", "# ours{ending}1R = 원룸{ending}세# = 월세{ending}")
+      expect run_command("-r 5 -g office", input: "세65") == CommandResult { stdout: rent_report }
+      scenarios.write_file("office", "1R = 원룸{ending}{ending}oops")
+      expect run_command("-r 5 -g office").stderr.contains("glossary line 3:")
+    }
+  })
+}

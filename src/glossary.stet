@@ -26,7 +26,7 @@ pub fn Glossary.new() -> Glossary {
 // Adds the entries in a glossary file, in place of any that are there for the same shorthand.
 pub fn Glossary.add(edit self, text: Str) {
   var seen = Set<Text>()
-  for index, raw_line in text.lines() {
+  for index, raw_line in tokens.with_plain_breaks(text).utf8_lossy().lines() {
     line_number = index + 1
     line = tokens.normalize(raw_line)
     if line.is_empty() or line.starts_with("#") { continue }

@@ -48,22 +48,24 @@ fn expand_input(options: Options, glossary: Glossary) -> Bool {
   claim before print_listing(_, used, rate) { identical(used, glossary) and rate == options.rate }
 
   var lines = List<Text>(), line_number = 0, is_damaged = false, is_complete = true
-  io.reader_or_stdin(options.file?.path()).each_line(bytes => {
-    line_number += 1
-    line = bytes.utf8()
-    is_blank = line is some(text) and tokens.is_blank(text)
-    if line is some(text) {
-      if not is_blank { lines.push(unicode.trim(text)) }
-    } else {
-      io.print_error("expand-listing: line {line_number} isn't UTF-8, so its message was skipped")
-      is_damaged = true
-      is_complete = false
-    }
+  io.reader_or_stdin(options.file?.path()).each_line(up_to_lf => {
+    for bytes in tokens.with_plain_breaks(up_to_lf).split('\n') {
+      line_number += 1
+      line = bytes.utf8()
+      is_blank = line is some(text) and tokens.is_blank(text)
+      if line is some(text) {
+        if not is_blank { lines.push(unicode.trim(text)) }
+      } else {
+        io.print_error("expand-listing: line {line_number} isn't UTF-8, so its message was skipped")
+        is_damaged = true
+        is_complete = false
+      }
 
-    if is_blank or not options.paragraphs {
-      if not is_damaged { print_listing(lines, glossary, options.rate) }
-      lines.clear()
-      is_damaged = false
+      if is_blank or not options.paragraphs {
+        if not is_damaged { print_listing(lines, glossary, options.rate) }
+        lines.clear()
+        is_damaged = false
+      }
     }
   })
 

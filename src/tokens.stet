@@ -227,6 +227,11 @@ fn is_invisible(c: Char) -> Bool { c is '\u{200b}' | '\u{feff}' }
 
 pub fn is_blank(text: Str) -> Bool { text.chars.all(c => c.is_space() or is_invisible(c)) }
 
+// Turns each line break into LF. It takes bytes, since one line may be damaged and the rest sound.
+pub fn with_plain_breaks(text: [u8]) -> List<u8> {
+  text.replace("\r\n", "\n").replace("\r", "\n").replace("\u{2028}", "\n").replace("\u{2029}", "\n")
+}
+
 // Phones and Macs can send Hangul in pieces, full-width digits and odd spaces.
 pub fn normalize(text: Str) -> Text {
   var normal = ""

@@ -10,6 +10,8 @@ repeat 100000 '망원동 1000/65 관5(수도 포함) 7평 3/5층 3/15 입주\n' 
 "$PROGRAM" --rate 5 many > out
 test "$(grep -c '환산 월비용: 741,667원 ' out)" = 100000
 
+tr '\n' '\r' < many | "$PROGRAM" --rate 5 | cmp - out
+
 "$PROGRAM" --rate 5 --paragraphs many > out
 test "$(grep -c '환산 월비용: 741,667원 ' out)" = 1
 

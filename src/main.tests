@@ -245,3 +245,41 @@ test "any line break ends an entry in the glossary" with scenarios {
     }
   })
 }
+
+test "a room's or a lot's number isn't a deposit" with scenarios {
+  with_tool(() => {
+    input = """
+      전세 아파트 1203
+      망원동 123/45
+      525/40
+      보증금 1203만 월세 40
+
+      """
+    output = """
+      전세 아파트 1203[확인]
+        조건: 전세 보증금 미상
+        관리비: 미상
+        환산 월비용: 미상
+        확인: 1203 (금액이나 단위가 분명하지 않음)
+
+      망원동 123/45[확인]
+        조건: 보증금 미상, 월세 미상
+        관리비: 미상
+        환산 월비용: 미상
+        확인: 123/45 (금액이나 단위가 분명하지 않음)
+
+      보증금 5,250,000원 월세 400,000원
+        조건: 보증금 5,250,000원, 월세 400,000원
+        관리비: 미상
+        환산 월비용: 421,875원 + 관리비 미상 (전환율 연 5%)
+
+      보증금 12,030,000원 월세 400,000원
+        조건: 보증금 12,030,000원, 월세 400,000원
+        관리비: 미상
+        환산 월비용: 450,125원 + 관리비 미상 (전환율 연 5%)
+
+
+      """
+    expect run_command("--rate 5", input: input) == CommandResult { stdout: output }
+  })
+}

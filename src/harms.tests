@@ -429,3 +429,44 @@ test "any other message's offers share its fee" {
   )
   expect read("{text} 관5").fee == :charged(50_000)
 }
+
+// These are clear of the years, which are flagged for another reason.
+type Fives = Int where 420 <= it <= 19_999
+
+test "digits alone are a deposit in 만원 just when they're a multiple of 5" (fives: Fives) {
+  for deposit in fives * 5..fives * 5 + 5 {
+    for pattern in [
+      "전세 D", "전세 아파트 D", "보D 월40", "D/40", "보증금 D/40", "D에 40", "D/40/3층",
+    ] {
+      terms = Terms { deposit, rent: if pattern.contains("전세") { none } else { 40 } }
+      for digits in ["{deposit}", deposit.with_commas()] {
+        text = pattern.replace("D", digits)
+        if deposit == fives * 5 {
+          expect is_read_in_full(text, terms)
+        } else {
+          expect read(text).offers is [:deposit_only(none) | :monthly(none, _)]
+          expect read(text).report(5).ends_with("(금액이나 단위가 분명하지 않음)")
+        }
+      }
+
+      for sum in ["{deposit}만", "{deposit} 만원", "{deposit}0000", "{deposit}0000원"] {
+        expect is_read_in_full(pattern.replace("D", sum), terms)
+      }
+    }
+  }
+}
+
+test "an odd number is still read where it's no deposit" {
+  text = "1000/63 관7 융자 1203 보증금 123 추가시"
+  expect is_read_in_full(text, Terms { deposit: 1000, rent: 63, fee: 7 })
+}
+
+test "a flagged deposit gives its rent to no other, and leaves the fee alone" {
+  expect read("보증금 1203 월세 40 보증금 2000 월세 30").offers
+    == [:monthly(none, 400_000), :monthly(20_000_000, 300_000)]
+  expect read("월세 40 보증금 1203, 보증금 2000").offers
+    == [:monthly(none, 400_000), :monthly(20_000_000, none)]
+  expect read("보증금 1203 월세 150/10").offers == [:monthly(none, none)]
+  expect read("전세 1203 월세 40 보증금 2000").offers == [:deposit_only(none)]
+  expect read("1000/65 관5 302/301").fee == :charged(50_000)
+}

@@ -7,9 +7,8 @@
 - The spec doesn't define the comparable cost. Here it's rent + maintenance fee + deposit × yearly rate ÷ 12.
 - Should a small pair such as 15/20 count as floors when the message has its prices elsewhere? For now it's flagged.
 - Is a bare pair beside a 전세 ever a second offer, as in 전세 2억, 1000/80? It can't be told from 세대수 1200/15, so it's flagged.
-- Should a large pair with an odd deposit be flagged? With no 전세 and no other heading it's read as prices, even a lot or a room as in 망원동 123/45 and 302/301. Flagging those would flag 525/40 too.
 - Is 전세 2억 5000 망원동 worth a flag? It can't be told from 전세 2억 1500 대단지, so it gets one. With number words (2억 5천 망원동) it's read as one amount.
-- Which way does a label face? One before a number wins, so 전세 2억 5천만원 융자 is a deposit of 2억 5천만. With none before it, a round number before 전세 is the deposit, even a lot number as in 망원동 1200 전세. Flagging these would also flag 전세 2억 5천 융자 없음 and 망원동 9000 전세. Likewise a room's number after a label is its amount, as in 전세 아파트 1203.
+- Which way does a label face? One before a number wins, so 전세 2억 5천만원 융자 is a deposit of 2억 5천만. With none before it, a round number before 전세 is the deposit, even a lot number as in 망원동 1200 전세. Flagging these would also flag 전세 2억 5천 융자 없음 and 망원동 9000 전세.
 - Is 2억 전세 대출 가능 a deposit-only lease? Here 전세 대출 and 전세 문의 never make one, so its terms are 미상, with no flag.
 - Is 월세 65 할인 가능 a rent or a discount? It's taken for a discount, so the rent is 미상, with no flag. So is the rent in 월세65동향, whose 동 is taken for a counter.
 - Does 관리비 5 별도(수도, 인터넷) list what the fee covers, or what's extra? Here they're extra, and in 관리비 5(수도, 인터넷) 별도 they're covered.

@@ -40,7 +40,10 @@ pub spec fn keeps_rents(offers: [Offer], phrases: [Phrase]) -> Bool {
 
 // Whether a deposit on one side of this phrase can't belong with a rent on the other.
 fn divides_offers(meaning: Meaning) -> Bool {
-  meaning is :word(:alternative) | :doubt(:amount | :range) | :prices(_) | :amount(:lease, _)
+  meaning is :word(:alternative)
+    | :doubt(:amount | :deposit | :range)
+    | :prices(_)
+    | :amount(:lease, _)
 }
 
 // Matches each deposit with the rent after it. A message that begins with a rent goes the other
@@ -51,7 +54,9 @@ fn pair_up(phrases: [Phrase]) -> List<Offer> {
   claim keeps_leases(result, phrases)
   claim keeps_rents(result, phrases)
 
-  first = phrases.first_where(phrase => phrase.meaning is :amount(:deposit | :rent, _) | :prices(_))
+  first = phrases.first_where(
+    phrase => phrase.meaning is :amount(:deposit | :rent, _) | :prices(_) | :doubt(:deposit)
+  )
   rent_leads = first?.meaning is some(:amount(:rent, _))
   var offers = List<Offer>(), is_open = false
   for phrase in phrases {

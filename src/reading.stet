@@ -323,6 +323,20 @@ fn label_size(message: Message, spans: [Span]) -> Int {
   if label.meaning is :word(:label(:deposit | :rent) | :price_heading) { size } else { 0 }
 }
 
+// Whether a deposit's bare digits are too odd for 만원, and so may be a room's or a lot's number.
+fn has_odd_deposit(message: Message, span: Span) -> Bool {
+  deposit = match span.meaning {
+    :amount(:deposit | :lease, won) => won
+    :prices(prices) => prices.deposit
+    else => return false
+  }
+
+  deposit % 50_000 != 0
+    and runs.read_part(message, span.from) is some(part)
+    and not part.is_written_as_money()
+    and part.count() != deposit
+}
+
 // Reads the 없음 in 관리비 없음. In 관리비 포함 X it isn't an amount.
 fn read_zero(message: Message, at: Int) -> Meaning {
   if message.kind(context.word_before(message, at)) is :word(:inclusion(:included)) { return :text }
@@ -475,6 +489,11 @@ fn find_spans(message: Message) -> List<Span> {
 
     if span.meaning is :amount(:deposit | :rent, _) | :prices(_) {
       awaits_rent = span.meaning is :amount(:deposit, _)
+    }
+
+    // This comes last, since an odd deposit still awaits its rent.
+    if has_odd_deposit(message, span) {
+      span.meaning = :doubt(if span.meaning is :amount(:lease, _) { :amount } else { :deposit })
     }
 
     kept = if span.meaning is :prices(_) {

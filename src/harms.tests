@@ -470,3 +470,30 @@ test "a flagged deposit gives its rent to no other, and leaves the fee alone" {
   expect read("전세 1203 월세 40 보증금 2000").offers == [:deposit_only(none)]
   expect read("1000/65 관5 302/301").fee == :charged(50_000)
 }
+
+type Fifties = Int where 10 <= it <= 199
+
+test "round digits after 억 are the rest of the amount before any ordinary word" (
+  fifties: Fifties,
+) {
+  man = fifties * 50
+  for word in ordinary_words + ["역세권", "망원동", "방2", "대단지", "가능", "LH"] {
+    expect is_read_in_full("전세 1억 {man} {word}", Terms { deposit: 10_000 + man })
+    expect is_read_in_full("월세 65 보증금 2억 {man.with_commas()} {word}", Terms {
+      deposit: 20_000 + man,
+      rent: 65,
+    })
+
+    expect is_flagged("전세 1억 {man + 10} {word}")
+  }
+}
+
+test "but not before a word that makes them a year or a count" (fifties: Fifties) {
+  for word in [
+    "준공", "완공", "준공예정", "완공된", "세대", "세대단지", "여세대", "가구", "년", "년식",
+    "년도", "년준공", "호", "호실", "번지일대", "미터거리",
+  ] {
+    text = "전세 1억 {fifties * 50} {word}"
+    expect is_flagged(text) and read(text).offers == [:deposit_only(none)]
+  }
+}

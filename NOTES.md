@@ -7,7 +7,6 @@
 - The spec doesn't define the comparable cost. Here it's rent + maintenance fee + deposit × yearly rate ÷ 12.
 - Should a small pair such as 15/20 count as floors when the message has its prices elsewhere? For now it's flagged.
 - Is a bare pair beside a 전세 ever a second offer, as in 전세 2억, 1000/80? It can't be told from 세대수 1200/15, so it's flagged.
-- Is 전세 2억 5000 망원동 worth a flag? It can't be told from 전세 2억 1500 대단지, so it gets one. With number words (2억 5천 망원동) it's read as one amount.
 - Which way does a label face? One before a number wins, so 전세 2억 5천만원 융자 is a deposit of 2억 5천만. With none before it, a round number before 전세 is the deposit, even a lot number as in 망원동 1200 전세. Flagging these would also flag 전세 2억 5천 융자 없음 and 망원동 9000 전세.
 - Is 2억 전세 대출 가능 a deposit-only lease? Here 전세 대출 and 전세 문의 never make one, so its terms are 미상, with no flag.
 - Is 월세 65 할인 가능 a rent or a discount? It's taken for a discount, so the rent is 미상, with no flag. So is the rent in 월세65동향, whose 동 is taken for a counter.
@@ -26,7 +25,7 @@
 Amounts
 - A number with no unit is in 만원 if it's small, in won if it's large (월세 650000), and flagged in between (보증금 200000) or if it's too small to be meant (전세 2.5). The table in src/money.stet has the bounds for each kind of amount.
 - What follows 억 is in 만원, and a lone digit is the next place down: 2억5 is 2억 5천만, and 6만5 is 6만 5천. 1억25, 1천5 and 2억5천원 are flagged.
-- An amount goes on after a space, as in 2억 5천, but is flagged if its last number could be a count, a year or a room. That's so if a counter follows (2억 1천 세대), and for plain digits also if they aren't a multiple of 50 (1억 2020), or an unknown word follows (2억 1500 대단지) other than a usual remark such as 남향 or 급매.
+- An amount goes on after a space, as in 2억 5천, but is flagged if its last number could be a count, a year or a room. That's so if a counter follows (2억 1천 세대), and for plain digits also if they aren't a multiple of 50 (1억 2020), or the next word begins with 준공, 완공 or a sure counter (년식, 호실, 미터거리).
 - What may be only part of a number is flagged: the 2억 in 1,2억, the 5억 in .5억, the 500 in 3천 500 전세, the pairs in 1억 300/50 and 1000/백 이십, and the areas in 십 팔평 and 7,8평. So are plain digits with a counter after a space (월세 2 년). 이삼억 is left as it is, and the 만 in 만 19세 isn't a unit.
 - An amount that may end inside an attached word is flagged: 2억 5천남향, 2억구로 and 500/40원효로. Known words such as 원룸, 주차 and 대출 come apart cleanly.
 - 이천 and 사천 are also cities, so they're flagged before 전세 (이천 전세). After a label they're numbers.

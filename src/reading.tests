@@ -161,7 +161,6 @@ test "a heading's unit and a first month's terms aren't prices" {
 test "an amount doesn't take in a count, a year or a room that follows it" {
   (before, amount, after) = each(
     ("전세 ", "2억 1500", " 세대"),
-    ("전세 ", "2억 1500", " 대단지"),
     ("전세 ", "2억 1500", "가구"),
     ("전세 ", "2억 1천", " 세대"),
     ("전세 ", "2억 1천", " 여 세대"),
@@ -180,9 +179,10 @@ test "an amount doesn't take in a count, a year or a room that follows it" {
   expect rewritten(before + amount + after) == "{before}{amount}[확인]{after}"
 }
 
-test "an amount still goes on after a space where nothing else could be meant" {
+test "an amount still goes on after a space where no word says otherwise" {
   after = each("", ", 준공 2020", " 남향", " 3층", " 주차 가능", " 즉시 입주")
   expect rewritten("전세 2억 5000{after}") == "전세 250,000,000원{after}"
+  expect rewritten("전세 2억 1500 대단지") == "전세 215,000,000원 대단지"
   word = each("망원동", "명동", "주인 거주")
   expect rewritten("전세 2억 5천 {word}") == "전세 250,000,000원 {word}"
   expect rewritten(each("전세 1억 2020만 준공", "전세 1억 2020 만원 준공"))

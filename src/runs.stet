@@ -133,11 +133,12 @@ pub fn may_count(message: Message, at: Int) -> Bool {
     and message.text(at + 1) != ":"
 }
 
-// Whether this is one of the usual remarks after a price, which never take a number.
-pub fn is_remark(word: Str) -> Bool {
-  [
-    "남향", "동향", "서향", "북향", "남동향", "남서향", "급매", "풀옵션", "역세권", "엘리베이터",
-  ].any(start => word.starts_with(start))
+// Whether a word that isn't known says that a home was built, or begins with a counter that begins
+// no everyday word, as 년식 does.
+fn names_year_or_count(word: Str) -> Bool {
+  ["준공", "완공", "년", "개월", "호실", "번지", "미터", "여세대", "여가구"].any(
+    start => word.starts_with(start)
+  )
 }
 
 // Whether the number at this position, which could be the rest of the amount before it, could
@@ -149,7 +150,7 @@ fn may_stand_apart(message: Message, at: Int) -> Bool {
   if message.text(at + 1) == "이" and may_count(message, at + 2) { return true }
   if not message.text(at).is_ascii() { return false }
   is_round = count_at(message, at) is some(count) and count % 50 == 0
-  not is_round or (message.kind(at + 1) is :unknown and not is_remark(message.text(at + 1)))
+  not is_round or (message.kind(at + 1) is :unknown and names_year_or_count(message.text(at + 1)))
 }
 
 // Whether the 만 at this position begins an age or a term, as in 만 19세 and 만 2년.
@@ -173,11 +174,11 @@ spec fn is_lone_counter(message: Message, at: Int) -> Bool {
     and message.text(at + 1) != ":"
 }
 
-// Whether plain digits are a multiple of 50, with no unknown word after them but a usual remark.
+// Whether plain digits are a multiple of 50, with no 준공 or 완공 after them.
 spec fn is_round_amount(message: Message, at: Int) -> Bool {
   count_at(message, at) is some(count)
     and count % 50 == 0
-    and (message.kind(at + 1) is not :unknown or is_remark(message.text(at + 1)))
+    and (message.kind(at + 1) is not :unknown or message.text(at + 1) is not "준공" | "완공")
 }
 
 pub fn read_part(message: Message, from: Int) -> Part? {
@@ -205,7 +206,7 @@ pub fn read_part(message: Message, from: Int) -> Part? {
     }
   }
 
-  // Unless 원 follows, a number after a space is only trusted if it could be no count and no year.
+  // Unless 원 follows, a number after a space isn't trusted if it looks like a count or a year.
   claim if result is some(part)
       and part.last_number() > from
       and not part.says_won

@@ -1,7 +1,6 @@
 // Finds which utilities a listing includes, and which are charged separately.
 import unicode
 import ./phrases { Phrase }
-import ./runs
 import ./vocabulary { Inclusion, Utility }
 
 pub data Utilities { included: List<Utility> = [], separate: List<Utility> = [] }
@@ -51,11 +50,18 @@ fn list_end(phrases: [Phrase], from: Int) -> Int {
   end
 }
 
+// Whether this is one of the usual remarks after a price.
+fn is_remark(word: Str) -> Bool {
+  [
+    "남향", "동향", "서향", "북향", "남동향", "남서향", "급매", "풀옵션", "역세권", "엘리베이터",
+  ].any(start => word.starts_with(start))
+}
+
 // Whether a word stands here that could say anything of what's before it.
 pub fn is_unknown_word(phrases: [Phrase], at: Int) -> Bool {
   phrases.get(at)?.meaning is some(:text)
     and written(phrases, at).chars.all(unicode.is_letter)
-    and not runs.is_remark(written(phrases, at))
+    and not is_remark(written(phrases, at))
 }
 
 // What the word after a list says of it, unless that word heads a list of its own.

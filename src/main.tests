@@ -321,3 +321,30 @@ test "an everyday word after 1억 8000 leaves the deposit alone" with scenarios 
     expect run_command("--rate 5", input: input) == CommandResult { stdout: output }
   })
 }
+
+test "a pair and a 전세 that's also possible are two offers" with scenarios {
+  with_tool(() => {
+    input = """
+      1000/65 (전세 1억5천 가능)
+      전세 2억, 1000/80
+
+      """
+    output = """
+      보증금 10,000,000원 월세 650,000원 (전세 150,000,000원 가능)
+        조건 1: 보증금 10,000,000원, 월세 650,000원
+        조건 2: 전세 보증금 150,000,000원
+        관리비: 미상
+        환산 월비용 1: 691,667원 + 관리비 미상 (전환율 연 5%)
+        환산 월비용 2: 625,000원 + 관리비 미상 (전환율 연 5%)
+
+      전세 200,000,000원, 1000/80[확인]
+        조건: 전세 보증금 200,000,000원
+        관리비: 미상
+        환산 월비용: 833,333원 + 관리비 미상 (전환율 연 5%)
+        확인: 1000/80 (전세 매물이라 월세로 읽지 않음)
+
+
+      """
+    expect run_command("--rate 5", input: input) == CommandResult { stdout: output }
+  })
+}

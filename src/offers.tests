@@ -160,3 +160,33 @@ test "a sum for each month is no deposit, and a deposit is no fee" {
   expect offers_in("65만원/월 3층") == [monthly(none, none)]
   expect listing.read("관리비 별도 {each("9000", "2억5천")} 전세", Glossary()).fee == :separate
 }
+
+test "전세, an amount and 가능 announce the pair before them as 또는 전세 does" {
+  pair = each("1000/65", "천에 육십오", "1000만원/65만원", "1000/65/5", "200/30", "세대수 1200/15")
+  for amount in ["1억5천", "1억 5000", "2억 5천만 원", "9000", "1000", "2.5"] {
+    expected = offers_in("{pair} 또는 전세 {amount}")
+    for lease in ["전세 {amount} 가능", "전세{amount} 가능합니다", "전세는 {amount}도 가능"] {
+      for rest in [" {lease}", ", {lease}", "({lease})", " [{lease}]", ", ({lease})"] {
+        expect offers_in(pair + rest) == expected
+      }
+
+      expect offers_in("({pair}) {lease}") == expected
+    }
+  }
+}
+
+test "those words announce no other pair, and give no 전세 a rent" {
+  text = each(
+    "1000/65 (전세 2억)",
+    "1000/65 (전세 2억 불가능)",
+    "1000/65 (전세 2억 대출 가능)",
+    "1000/65 남향 (전세 2억 가능)",
+    "1000/65 | 전세 2억 가능",
+    "전세 2억 가능, 1000/65",
+    "전세 1억/10 (전세 2억 가능)",
+  )
+  expect offers_in(text) == [lease_of_2_eok]
+  for rest in ["월 10", "1200/15", "1200/65"] {
+    expect offers_in("1000/65 (전세 2억 가능) {rest}") == [monthly(1000, 65), lease_of_2_eok]
+  }
+}

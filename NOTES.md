@@ -14,7 +14,7 @@
 
 ## Rules that must always hold
 1. An amount is exactly what was written, in whole won. It's never rounded.
-2. A deposit-only lease (전세) never acquires a rent.
+2. A deposit-only lease (전세) never acquires a rent, even when it's listed beside a monthly offer.
 3. A maintenance fee that nobody mentioned is unknown, and never zero.
 4. A pair that could be either floors or prices stays as written, with a flag.
 5. Listings compare fairly: the monthly cost counts each part once, and is right to the nearest won.
@@ -47,7 +47,7 @@ Terms and fees
 - A message may have several offers, which are numbered, and share its one maintenance fee unless they're for different rooms. Then even 관리비 문의 is 미상 (원문 확인).
 - A deposit with no rent isn't taken for a 전세 unless the message says so. An offer with an unknown deposit or rent has no monthly cost.
 - 전세 가능, 전세 대출, 반전세 and the like don't make a listing deposit-only. 일반전세 and 전세계약 do.
-- Beside a 전세, a second offer needs a deposit of 300만 or more, and a pair needs a word that announces it: 또는, 보증금, 월세 or 반전세 before it, or 또는 전세 after it. Any other pair is flagged.
+- Beside a 전세, a second offer needs a deposit of 300만 or more, and a pair needs a word that announces it: 또는, 보증금, 월세 or 반전세 before it, or 또는 전세 or 전세 2억 가능 after it. The last may have particles and an ending (전세는 2억도 가능합니다). Any other pair is flagged.
 - A fee that's in doubt, or is given two different ways, is 미상. A fee that's said to be in the rent adds nothing to the cost, but for a 전세 the cost treats it as unknown.
 - A 포함 makes the fee 미상 if a total follows it (1000/65 관리비 포함 총 70). Where the fee has an amount, so does one that may be about what the fee covers: before a bracket, a dash or an unknown word, or in 수도 관리비 포함.
 - A utility with a remark or a price of its own (주차 불가, 주차비 3) isn't part of a list beside it. After 포함 or 별도 with no colon or bracket, utilities aren't listed if an unknown word follows them (포함 전기세 본인 부담).

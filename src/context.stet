@@ -147,12 +147,27 @@ fn may_be_amount(message: Message, at: Int) -> Bool {
     or is_bare_number(message, at)
 }
 
+// The position of the first token from this one on that's no bracket or comma.
+pub fn past_brackets(message: Message, at: Int) -> Int {
+  var next = at
+  while message.text(next) is "," | "(" | ")" | "[" | "]" { next += 1 }
+  next
+}
+
+// Whether a 전세 is offered here as another choice, as in 전세 2억 가능.
+fn offers_lease_too(message: Message, at: Int) -> Bool {
+  if message.kind(at) is not :word(:label(:lease)) { return false }
+  part = runs.read_part(message, word_from(message, at + 1)) else return false
+  message.text(word_from(message, part.end)).starts_with("가능")
+}
+
 // Whether a word says that the pair in these tokens is an offer with a rent, as in 월세 1000/80,
-// 또는 1000/80 and 1000/80 또는 전세 2억.
+// 또는 1000/80, 1000/80 또는 전세 2억 and 1000/80 (전세 2억 가능).
 pub fn announces_offer(message: Message, from: Int, end: Int) -> Bool {
   label(message, from) is some(:deposit | :rent)
     or message.kind(word_before(message, from)) is :word(:alternative | :lease_with_rent)
     or (message.kind(end) is :word(:alternative) and message.kind(end + 1) is :word(:label(:lease)))
+    or (offers_lease_too(message, past_brackets(message, end)) and label(message, from) != :lease)
 }
 
 // Whether the word before this position says that numbers other than prices follow, as 세대수 does.

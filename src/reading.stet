@@ -364,6 +364,9 @@ spec fn is_announced_at(message: Message, from: Int, to: Int) -> Bool {
   message.kind(context.word_before(message, from))
       is :word(:label(:deposit | :rent) | :price_heading | :month | :alternative | :lease_with_rent)
     or (message.kind(to) is :word(:alternative) and message.kind(to + 1) is :word(:label(:lease)))
+    or (message.kind(context.past_brackets(message, to)) is :word(:label(:lease))
+      and message.kind(context.word_before(message, from)) is not :word(:label(:lease))
+      and any token in message.tokens { token.text.starts_with("가능") })
 }
 
 pub spec fn has_fee_label(message: Message) -> Bool {

@@ -348,3 +348,35 @@ test "a pair and a 전세 that's also possible are two offers" with scenarios {
     expect run_command("--rate 5", input: input) == CommandResult { stdout: output }
   })
 }
+
+test "a rent that's left out of the terms is flagged" with scenarios {
+  with_tool(() => {
+    input = """
+      보증금 1000 월세 65 할인 가능
+      보증금1000 월세65동향
+      1000/65 월세 5만 할인 가능
+
+      """
+    output = """
+      보증금 10,000,000원 월세 65[확인] 할인 가능
+        조건: 보증금 10,000,000원, 월세 미상
+        관리비: 미상
+        환산 월비용: 미상
+        확인: 65 (금액이나 단위가 분명하지 않음)
+
+      보증금 10,000,000원 월세 65[확인]동향
+        조건: 보증금 10,000,000원, 월세 미상
+        관리비: 미상
+        환산 월비용: 미상
+        확인: 65 (금액이나 단위가 분명하지 않음)
+
+      보증금 10,000,000원 월세 650,000원 월세 50,000원 할인 가능
+        조건: 보증금 10,000,000원, 월세 650,000원
+        관리비: 미상
+        환산 월비용: 691,667원 + 관리비 미상 (전환율 연 5%)
+
+
+      """
+    expect run_command("--rate 5", input: input) == CommandResult { stdout: output }
+  })
+}

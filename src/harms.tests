@@ -497,3 +497,38 @@ test "but not before a word that makes them a year or a count" (fifties: Fifties
     expect is_flagged(text) and read(text).offers == [:deposit_only(none)]
   }
 }
+
+test "a change to the rent is flagged just when the message has no other rent" {
+  change = each("할인", "할인 가능", "인하", "인상 예정", "올림", "차감", "추가시")
+  for label in ["월세", "월세는", "월", "임대료:"] {
+    for amount in ["65", "65만원", "육십오"] {
+      changed = "관5 {label} {amount} {change}"
+      for rest in ["보증금 1000", "전세 2억", "주차비 3", "월세 5 할인"] {
+        found = read("{changed}, {rest}")
+        expect found.report(5).contains("확인: {amount} (금액이나 단위가 분명하지 않음)")
+        expect found.fee == :charged(50_000)
+      }
+
+      for price in ["1000/70", "보증금 1000 월세 70"] {
+        for text in ["{price} {changed}", "{changed}, {price}"] {
+          expect is_read_in_full(text, Terms { deposit: 1000, rent: 70, fee: 5 })
+        }
+      }
+    }
+  }
+
+  expect not is_flagged("보증금 100 {change}, 관리비 2 {change}, 주차비 월 1 {change}")
+}
+
+test "a rent that runs into a direction is flagged, whichever way the home faces" {
+  before = each("월세65", "보1000월65", "월세 32.5", "1000/65 월세65")
+  expected = read("{before}남향").report(5)
+  for direction in ["동향", "서향", "북향", "동남향", "동북향", "남동향", "동향입니다"] {
+    expect read(before + direction).report(5) == expected.replace("남향", direction)
+  }
+}
+
+test "a true count after 월세 isn't flagged" {
+  count = each("101동", "101동 남향", "101동앞", "101동301호", "2년계약", "5분거리", "3층동향")
+  expect not is_flagged("월세 {count}")
+}

@@ -9,7 +9,6 @@
 - Is a bare pair beside a 전세 ever a second offer, as in 전세 2억, 1000/80? It can't be told from 세대수 1200/15, so it's flagged.
 - Which way does a label face? One before a number wins, so 전세 2억 5천만원 융자 is a deposit of 2억 5천만. With none before it, a round number before 전세 is the deposit, even a lot number as in 망원동 1200 전세. Flagging these would also flag 전세 2억 5천 융자 없음 and 망원동 9000 전세.
 - Is 2억 전세 대출 가능 a deposit-only lease? Here 전세 대출 and 전세 문의 never make one, so its terms are 미상, with no flag.
-- Is 월세 65 할인 가능 a rent or a discount? It's taken for a discount, so the rent is 미상, with no flag. So is the rent in 월세65동향, whose 동 is taken for a counter.
 - Does 관리비 5 별도(수도, 인터넷) list what the fee covers, or what's extra? Here they're extra, and in 관리비 5(수도, 인터넷) 별도 they're covered.
 
 ## Rules that must always hold
@@ -33,7 +32,7 @@ Amounts
 - Ranges (60~65), bounds (2억 초반, 50만원대, 50부터, 1000/65 이하), other currencies, amounts per unit (1만원/평), sums (65+5), fractions of a won and amounts above 10^18 won are flagged.
 - A label may follow a round amount, as in 9000 전세 and 1000/월65. A number with no label is only expanded if it has 원 or 억, and is then neither a deposit nor a rent.
 - An amount is flagged if a label after it could make it a deposit, and the one before it makes it something else (관리비 별도 9000 전세, 융자 3000 전세).
-- Loans, key money, parking and changes to a price (월세 5만 할인) are expanded, but aren't part of the terms or the cost. A place (인하대, 올림픽공원) and 추가 비용 없음 aren't changes.
+- Loans, key money, parking and changes to a price (1000/65 월세 5만 할인) are expanded, but aren't part of the terms or the cost. A place (인하대, 올림픽공원) and 추가 비용 없음 aren't changes.
 - 월 65 is a rent, but is flagged within four words of a charge that has no amount yet (주차 1대 월 3, 관리비 별도 월 5), or if it could be a time or a day (월 10:00, 3 월 15).
 
 Pairs

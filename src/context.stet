@@ -217,6 +217,13 @@ pub fn is_adjustment(message: Message, end: Int) -> Bool {
   ].any(start => word.starts_with(start))
 }
 
+// Whether the 동 at this position may begin a direction, and not end a building's number.
+pub fn may_begin_direction(message: Message, at: Int) -> Bool {
+  message.text(at) == "동"
+    and message.is_attached(at + 1)
+    and ["향", "남향", "북향", "서향"].any(rest => message.text(at + 1).starts_with(rest))
+}
+
 // Whether the tokens from this one on could be a month and a day, as 3/15 could.
 fn is_month_and_day(message: Message, at: Int) -> Bool {
   runs.count_at(message, at) is some(1..=12)

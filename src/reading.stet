@@ -116,7 +116,12 @@ fn may_face_either_way(message: Message, from: Int, part: Part, role: Role) -> B
 }
 
 fn read_single(message: Message, from: Int, part: Part) -> Meaning {
-  if runs.suffix(message, part.end) is :counter(_) { return :text }
+  if runs.suffix(message, part.end) is :counter(_) {
+    may_be_rent = context.may_begin_direction(message, part.end)
+      and context.label_of_single(message, from) == :rent
+    return if may_be_rent { :doubt(:amount) } else { :text }
+  }
+
   if context.cue(message, from, part.end) == :areas { return :doubt(:area) }
   role = context.label_of_single(message, from) else return read_unlabelled(message, from, part)
   if may_face_either_way(message, from, part, role) { return :doubt(:amount) }
@@ -470,6 +475,18 @@ spec fn finds_leases(message: Message, spans: [Span], end: Int) -> Bool {
   }
 }
 
+// In a message with no other rent, the 65 in 월세 65 할인 가능 may be the rent and not a change to
+// it.
+fn flag_lone_changes(message: Message, edit spans: List<Span>) {
+  if spans.any(span => span.meaning is :amount(:rent, _) | :prices(_)) { return }
+  for edit span in spans {
+    if span.meaning is :amount(:other_charge, _)
+        and context.label_of_single(message, span.from) == :rent {
+      span.meaning = :doubt(:rent)
+    }
+  }
+}
+
 fn find_spans(message: Message) -> List<Span> {
   claim covers(result, message.tokens.size)
   claim every span in result { is_as_written(message, span) }
@@ -511,6 +528,7 @@ fn find_spans(message: Message) -> List<Span> {
     spans.push(span)
   }
 
+  flag_lone_changes(message, edit spans)
   spans
 }
 

@@ -380,3 +380,28 @@ test "a rent that's left out of the terms is flagged" with scenarios {
     expect run_command("--rate 5", input: input) == CommandResult { stdout: output }
   })
 }
+
+test "a bracket after the fee's 별도 doesn't list what's extra" with scenarios {
+  with_tool(() => {
+    input = """
+      1000/65 관리비 5 별도(수도, 인터넷)
+      1000/65 관리비 5 별도(수도, 인터넷 포함)
+
+      """
+    output = """
+      보증금 10,000,000원 월세 650,000원 관리비 50,000원 별도(수도, 인터넷)
+        조건: 보증금 10,000,000원, 월세 650,000원
+        관리비: 50,000원
+        환산 월비용: 741,667원 (전환율 연 5%)
+
+      보증금 10,000,000원 월세 650,000원 관리비 50,000원 별도(수도, 인터넷 포함)
+        조건: 보증금 10,000,000원, 월세 650,000원
+        관리비: 50,000원
+        포함 항목: 수도, 인터넷
+        환산 월비용: 741,667원 (전환율 연 5%)
+
+
+      """
+    expect run_command("--rate 5", input: input) == CommandResult { stdout: output }
+  })
+}

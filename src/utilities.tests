@@ -40,3 +40,36 @@ test "a utility that only stands beside a list isn't in it" {
   expect utilities_in(text) == Utilities { included: [:water] }
   expect listing.read("1000/65 관포 주차 가능", Glossary()).fee == :in_rent(none)
 }
+
+test "a bracket after the fee's 별도 is only listed by a word of its own" {
+  fee = each(
+    "관리비 5 별도",
+    "관5별도",
+    "관리비: 오만원은 별도 ",
+    "관리비 월 5 따로",
+    "관리비 5~7 별도",
+    "관리비 별도",
+    "관별",
+    "1000/65/5 별도",
+  )
+  for list in ["(수도)", "(수도, 인터넷 등)", "(수도/TV/정수기)", "[수도]", "(수도, 인터넷"] {
+    expect utilities_in(fee + list) == Utilities {}
+  }
+
+  expect utilities_in("{fee}(수도) 전기 별도") == Utilities { separate: [:electricity] }
+  expect utilities_in("{fee}(수도 포함)") == Utilities { included: [:water] }
+  for list in ["(수도 별도)", "(수도 별도부과)", "(수도(온수) 별도)", "(수도 포함 안 됨)"] {
+    expect utilities_in(fee + list) == Utilities { separate: [:water] }
+  }
+}
+
+test "any other 별도 still heads its list" {
+  text = each(
+    "1000/65 별도(전기)",
+    "관리비 5, 별도(전기)",
+    "관리비 5 별도: 전기",
+    "관리비 5 포함(수도) 별도(전기)",
+    "관리비 없음 별도(전기)",
+  )
+  expect utilities_in(text).separate == [:electricity]
+}

@@ -9,7 +9,6 @@
 - Is a bare pair beside a 전세 ever a second offer, as in 전세 2억, 1000/80? It can't be told from 세대수 1200/15, so it's flagged.
 - Which way does a label face? One before a number wins, so 전세 2억 5천만원 융자 is a deposit of 2억 5천만. With none before it, a round number before 전세 is the deposit, even a lot number as in 망원동 1200 전세. Flagging these would also flag 전세 2억 5천 융자 없음 and 망원동 9000 전세.
 - Is 2억 전세 대출 가능 a deposit-only lease? Here 전세 대출 and 전세 문의 never make one, so its terms are 미상, with no flag.
-- Does 관리비 5 별도(수도, 인터넷) list what the fee covers, or what's extra? Here they're extra, and in 관리비 5(수도, 인터넷) 별도 they're covered.
 
 ## Rules that must always hold
 1. An amount is exactly what was written, in whole won. It's never rounded.
@@ -50,6 +49,7 @@ Terms and fees
 - A fee that's in doubt, or is given two different ways, is 미상. A fee that's said to be in the rent adds nothing to the cost, but for a 전세 the cost treats it as unknown.
 - A 포함 makes the fee 미상 if a total follows it (1000/65 관리비 포함 총 70). Where the fee has an amount, so does one that may be about what the fee covers: before a bracket, a dash or an unknown word, or in 수도 관리비 포함.
 - A utility with a remark or a price of its own (주차 불가, 주차비 3) isn't part of a list beside it. After 포함 or 별도 with no colon or bracket, utilities aren't listed if an unknown word follows them (포함 전기세 본인 부담).
+- 관리비 5(수도, 인터넷) lists what the fee covers, even before 별도. 관리비 없음 별도(전기) lists what's extra.
 - 없음, 무료, 무 and X after a label are zero, but 무관 and 무선 aren't. A zero is flagged if it's asked about or denied, or may be about something else or only last a while (관리비 무료 주차, 3개월 관리비 무료, 관리비 x 2). So is 00.
 - A sum that isn't the regular one is flagged: arrears (미납 관리비 없음), an advance (선수관리비), an extra (추가 보증금) and a rate (평당 관리비, 연 관리비). So is a rent or a fee of zero that may only last some months (3개월 관리비 없음).
 - Half a won, or half of 0.01㎡, rounds up. An area with no unit (전용 59) is flagged.

@@ -79,6 +79,40 @@ pub fn heads_list(phrases: [Phrase], at: Int) -> Bool {
     and closing_word(phrases, list_end(phrases, from)) is none
 }
 
+// Whether the word at this position is a 별도 that's said of the fee. A fee of zero has none.
+fn sets_fee_apart(phrases: [Phrase], at: Int) -> Bool {
+  if inclusion_at(phrases, at) != :separate { return false }
+  for before in reverse 0..at {
+    phrase = phrases[before]
+    if phrase.fee() is some(fee) { return fee > 0 }
+    match phrase.meaning {
+      :word(:label(:fee)) => return true
+      :word(:particle | :filler | :month) | :doubt(:amount | :range) => {}
+      :text if phrase.written is ":" | "(" => {}
+      else => break
+    }
+  }
+
+  false
+}
+
+// Whether the bracket whose contents begin here has a 포함 or a 별도, even inside a longer word.
+fn bracket_has_inclusion(phrases: [Phrase], from: Int) -> Bool {
+  var depth = 1
+  for at in from..phrases.size {
+    word = written(phrases, at)
+    if inclusion_at(phrases, at) is not none or word.contains("포함") or word.contains("별도") {
+      return true
+    }
+
+    if word == "(" { depth += 1 }
+    if word == ")" { depth -= 1 }
+    if depth == 0 { break }
+  }
+
+  false
+}
+
 fn list_inclusion(phrases: [Phrase], from: Int, end: Int) -> Inclusion? {
   opener = written(phrases, from - 1)
   var heading_at = if opener is ":" | "(" { from - 2 } else { from - 1 }
@@ -95,6 +129,13 @@ fn list_inclusion(phrases: [Phrase], from: Int, end: Int) -> Inclusion? {
 
   // In 관리비 포함 전기세 본인 부담, the 포함 is no heading.
   if inclusion_at(phrases, from - 1) is not none and is_unknown_word(phrases, end) { return none }
+
+  // 관리비 5 별도(수도, 인터넷) may list what the fee covers, or what's extra.
+  if opener == "("
+      and sets_fee_apart(phrases, from - 2)
+      and not bracket_has_inclusion(phrases, from) {
+    return none
+  }
 
   // 관리비 5(수도, 인터넷) lists what the fee covers.
   follows_fee = phrases.get(heading_at)?.meaning is some(:amount(:fee, _))

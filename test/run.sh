@@ -28,3 +28,12 @@ expect_text err 'no such file or folder'
 
 expect_exit 0 "$PROGRAM" --help
 expect_text out usage
+
+if [ -w /dev/full ]; then
+  expect_exit 101 sh -c '"$0" --rate 5 in > /dev/full' "$PROGRAM"
+  expect_text err "couldn't write"
+fi
+
+awk 'BEGIN { for (i = 0; i < 50000; i++) print "월세 65" }' > many
+{ "$PROGRAM" --rate 5 many || echo $? > code; } | head -n 1 > out
+expect_text code 141

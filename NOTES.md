@@ -1,14 +1,9 @@
 # Notes
 
 ## Open questions
-- The spec gives no glossary. A small one is built in, and the office's own file adds to it.
-- The spec doesn't say where a message ends. Each line is one, so that a fee can't pass from one listing to the next, unless `--paragraphs` is given.
-- The spec doesn't give the output's language. It's Korean, so "unknown" is 미상 and the flag is 확인.
-- The spec doesn't define the comparable cost. Here it's rent + maintenance fee + deposit × yearly rate ÷ 12.
-- Should a small pair such as 15/20 count as floors when the message has its prices elsewhere? For now it's flagged.
-- Is a bare pair beside a 전세 ever a second offer, as in 전세 2억, 1000/80? It can't be told from 세대수 1200/15, so it's flagged.
-- Which way does a label face? One before a number wins, so 전세 2억 5천만원 융자 is a deposit of 2억 5천만. With none before it, a round number before 전세 is the deposit, even a lot number as in 망원동 1200 전세. Flagging these would also flag 전세 2억 5천 융자 없음 and 망원동 9000 전세.
-- Is 2억 전세 대출 가능 a deposit-only lease? Here 전세 대출 and 전세 문의 never make one, so its terms are 미상, with no flag.
+- Should a fee be unknown in 101호 관5, 202호 500/40, or for A동 101호 and B동 101호? The rule for rooms needs several offers and different digits, so for now it's shared.
+- Should other amounts be flagged as 월세 65 할인 가능 and 월세65동향 are? For now 전세 1억 8000 할인 가능, 전세9000동향, 관리비5동향 and 월세65주인거주 are 미상 with no flag.
+- Is a pair that's labelled 전세 ever a monthly offer? It is in 전세 1억/10 또는 전세 2억. In 전세 1억/10 (전세 2억 가능) it's flagged, by rule 2 below.
 
 ## Rules that must always hold
 1. An amount is exactly what was written, in whole won. It's never rounded.
@@ -30,7 +25,8 @@ Amounts
 - Plain digits from 1951 to 2099 are flagged as a possible year (전세 2024 신축), apart from 2000 and 2050.
 - Ranges (60~65), bounds (2억 초반, 50만원대, 50부터, 1000/65 이하), other currencies, amounts per unit (1만원/평), sums (65+5), fractions of a won and amounts above 10^18 won are flagged.
 - A label may follow a round amount, as in 9000 전세 and 1000/월65. A number with no label is only expanded if it has 원 or 억, and is then neither a deposit nor a rent.
-- An amount is flagged if a label after it could make it a deposit, and the one before it makes it something else (관리비 별도 9000 전세, 융자 3000 전세).
+- A label before a number wins over one after it, so 전세 2억 5천만원 융자 is a deposit of 2억 5천만. With none before it, a round number before 전세 is the deposit, even a lot number as in 망원동 1200 전세.
+- But an amount is flagged if a label after it could make it a deposit, and the one before it makes it something else (관리비 별도 9000 전세, 융자 3000 전세).
 - Loans, key money, parking and changes to a price (1000/65 월세 5만 할인) are expanded, but aren't part of the terms or the cost. A place (인하대, 올림픽공원) and 추가 비용 없음 aren't changes.
 - 월 65 is a rent, but is flagged within four words of a charge that has no amount yet (주차 1대 월 3, 관리비 별도 월 5), or if it could be a time or a day (월 10:00, 3 월 15).
 
@@ -38,14 +34,16 @@ Pairs
 - Only the words beside a pair are cues: 층 or 층수 for floors, 입주, 부터 and the like for a date, 보증금 for prices, and 평 or ㎡ for areas. 월세 isn't one, since it also names the kind of lease.
 - In an unbroken chain of more than 16 dates and their labels, those far from its ends are flagged.
 - With no cue, a pair is prices if it has a number word or 원, begins with 0, or begins with 100 or more and is no smaller than its second number. Even then it's flagged if it could be floors (up to 123), a year and a month (2000/10) or two areas (112/84).
+- A small pair such as 15/20 is flagged even if the message has its prices elsewhere.
 - A pair is also flagged after a heading such as 세대수 or 매물번호, if it may begin with its rent (월세/보증금 40/500, 월세 150/10 보증금 5000), or if its rent is 1000만 or more and over a fifth of its deposit (3억/2억).
 - A third number is the maintenance fee, as in 1000/65/5 and 1000/65+5.
 
 Terms and fees
+- The comparable monthly cost is rent + maintenance fee + deposit × yearly rate ÷ 12.
 - A message may have several offers, which are numbered, and share its one maintenance fee unless they're for different rooms. Then even 관리비 문의 is 미상 (원문 확인).
 - A deposit with no rent isn't taken for a 전세 unless the message says so. An offer with an unknown deposit or rent has no monthly cost.
-- 전세 가능, 전세 대출, 반전세 and the like don't make a listing deposit-only. 일반전세 and 전세계약 do.
-- Beside a 전세, a second offer needs a deposit of 300만 or more, and a pair needs a word that announces it: 또는, 보증금, 월세 or 반전세 before it, or 또는 전세 or 전세 2억 가능 after it. The last may have particles and an ending (전세는 2억도 가능합니다). Any other pair is flagged.
+- 일반전세 and 전세계약 make a listing deposit-only. 전세 가능, 전세 대출, 전세 문의, 반전세 and the like don't, so the terms of 2억 전세 대출 가능 are 미상, with no flag.
+- Beside a 전세, a second offer needs a deposit of 300만 or more, and a pair needs a word that announces it: 또는, 보증금, 월세 or 반전세 before it, or 또는 전세 or 전세 2억 가능 after it. The last may have particles and an ending (전세는 2억도 가능합니다). Any other pair is flagged, as in 전세 2억, 1000/80.
 - A fee that's in doubt, or is given two different ways, is 미상. A fee that's said to be in the rent adds nothing to the cost, but for a 전세 the cost treats it as unknown.
 - A 포함 makes the fee 미상 if a total follows it (1000/65 관리비 포함 총 70). Where the fee has an amount, so does one that may be about what the fee covers: before a bracket, a dash or an unknown word, or in 수도 관리비 포함.
 - A utility with a remark or a price of its own (주차 불가, 주차비 3) isn't part of a list beside it. After 포함 or 별도 with no colon or bracket, utilities aren't listed if an unknown word follows them (포함 전기세 본인 부담).
@@ -55,6 +53,9 @@ Terms and fees
 - Half a won, or half of 0.01㎡, rounds up. An area with no unit (전용 59) is flagged.
 
 Text
+- Each line is one message, unless `--paragraphs` is given.
+- The output is in Korean, so "unknown" is 미상 and the flag is 확인.
+- A small glossary is built in, and the office's own file adds to it.
 - Full-width digits and signs become plain ones, tabs and odd spaces become spaces, and control characters become U+FFFD. Links and phone numbers (those that begin with 0 or +82) are left alone, even after a label.
 - A paragraph's lines are joined with " | ", and a label doesn't reach from one line to the next. A line with only spaces, even zero-width ones, is blank.
 - Shorthand isn't expanded inside an unknown word, nor at the end of a word such as 동관, 2관, 도보 or 수도관, and a meaning isn't expanded again. The case of Latin letters doesn't matter, and a shorthand's spaces may be left out.

@@ -190,3 +190,7 @@ test "those words announce no other pair, and give no 전세 a rent" {
     expect offers_in("1000/65 (전세 2억 가능) {rest}") == [monthly(1000, 65), lease_of_2_eok]
   }
 }
+
+test "a lot's number doesn't part a rent from the deposit after it" {
+  expect offers_in("망원동 {each("123-45", "123/45")} 월세 65 보증금 1000") == [monthly(1000, 65)]
+}

@@ -41,7 +41,7 @@ pub spec fn keeps_rents(offers: [Offer], phrases: [Phrase]) -> Bool {
 // Whether a deposit on one side of this phrase can't belong with a rent on the other.
 fn divides_offers(meaning: Meaning) -> Bool {
   meaning is :word(:alternative)
-    | :doubt(:amount | :deposit | :range)
+    | :doubt(:amount | :price | :deposit | :range)
     | :prices(_)
     | :amount(:lease, _)
 }

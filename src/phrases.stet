@@ -4,12 +4,12 @@ import ./areas { Area }
 import ./money { Role, Won }
 import ./vocabulary { Word }
 
-// Why something was left as it was written. A `deposit` or a `rent` is an amount that stands where
-// a monthly offer's does, and so is no fee.
+// Why something was left as it was written. An `amount` may be for anything, but a `price` is no
+// fee, and a `deposit` is a price that may have its rent beside it.
 pub table Doubt | reason: Str {
   amount        | "금액이나 단위가 분명하지 않음"
+  price         | "금액이나 단위가 분명하지 않음"
   deposit       | "금액이나 단위가 분명하지 않음"
-  rent          | "금액이나 단위가 분명하지 않음"
   pair          | "가격인지 층이나 날짜인지 알 수 없음"
   range         | "범위로 적혀 있어 하나로 정할 수 없음"
   area          | "면적이나 단위가 분명하지 않음"

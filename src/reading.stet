@@ -482,7 +482,7 @@ fn flag_lone_changes(message: Message, edit spans: List<Span>) {
   for edit span in spans {
     if span.meaning is :amount(:other_charge, _)
         and context.label_of_single(message, span.from) == :rent {
-      span.meaning = :doubt(:rent)
+      span.meaning = :doubt(:price)
     }
   }
 }
@@ -513,7 +513,7 @@ fn find_spans(message: Message) -> List<Span> {
 
     // This comes last, since an odd deposit still awaits its rent.
     if has_odd_deposit(message, span) {
-      span.meaning = :doubt(if span.meaning is :amount(:lease, _) { :amount } else { :deposit })
+      span.meaning = :doubt(if span.meaning is :amount(:deposit, _) { :deposit } else { :price })
     }
 
     kept = if span.meaning is :prices(_) {

@@ -498,6 +498,8 @@ fn find_spans(message: Message) -> List<Span> {
     // All three hold of the tokens so far, since prices only take in a label and its colon.
     invariant 0 <= at <= message.tokens.size and covers(spans, at)
     invariant every earlier in spans { is_as_written(message, earlier) }
+
+    // No pair or 전세 so far has been passed over.
     invariant flags_pairs(message, spans, at) and finds_leases(message, spans, at)
 
     var span = read_span(message, at)

@@ -1,9 +1,7 @@
 # Notes
 
 ## Open questions
-- Should a fee be unknown in 101호 관5, 202호 500/40, or for A동 101호 and B동 101호? The rule for rooms needs several offers and different digits, so for now it's shared.
-- Should other amounts be flagged as 월세 65 할인 가능 and 월세65동향 are? For now 전세 1억 8000 할인 가능, 전세9000동향, 관리비5동향 and 월세65주인거주 are 미상 with no flag.
-- Is a pair that's labelled 전세 ever a monthly offer? It is in 전세 1억/10 또는 전세 2억. In 전세 1억/10 (전세 2억 가능) it's flagged, by rule 2 below.
+None.
 
 ## Rules that must always hold
 1. An amount is exactly what was written, in whole won. It's never rounded.
@@ -28,6 +26,7 @@ Amounts
 - A label before a number wins over one after it, so 전세 2억 5천만원 융자 is a deposit of 2억 5천만. With none before it, a round number before 전세 is the deposit, even a lot number as in 망원동 1200 전세.
 - But an amount is flagged if a label after it could make it a deposit, and the one before it makes it something else (관리비 별도 9000 전세, 융자 3000 전세).
 - Loans, key money, parking and changes to a price (1000/65 월세 5만 할인) are expanded, but aren't part of the terms or the cost. A place (인하대, 올림픽공원) and 추가 비용 없음 aren't changes.
+- Though 월세 65 할인 가능 and 월세65동향 are flagged, 전세 1억 8000 할인 가능, 전세9000동향, 관리비5동향 and 월세65주인거주 are 미상 with no flag.
 - 월 65 is a rent, but is flagged within four words of a charge that has no amount yet (주차 1대 월 3, 관리비 별도 월 5), or if it could be a time or a day (월 10:00, 3 월 15).
 
 Pairs
@@ -41,9 +40,11 @@ Pairs
 Terms and fees
 - The comparable monthly cost is rent + maintenance fee + deposit × yearly rate ÷ 12.
 - A message may have several offers, which are numbered, and share its one maintenance fee unless they're for different rooms. Then even 관리비 문의 is 미상 (원문 확인).
+- It takes several offers and different digits to make two numbered rooms. So the fee is shared in 101호 관5, 202호 500/40, and between A동 101호 and B동 101호.
 - A deposit with no rent isn't taken for a 전세 unless the message says so. An offer with an unknown deposit or rent has no monthly cost.
 - 일반전세 and 전세계약 make a listing deposit-only. 전세 가능, 전세 대출, 전세 문의, 반전세 and the like don't, so the terms of 2억 전세 대출 가능 are 미상, with no flag.
 - Beside a 전세, a second offer needs a deposit of 300만 or more, and a pair needs a word that announces it: 또는, 보증금, 월세 or 반전세 before it, or 또는 전세 or 전세 2억 가능 after it. The last may have particles and an ending (전세는 2억도 가능합니다). Any other pair is flagged, as in 전세 2억, 1000/80.
+- A pair that's labelled 전세 is a monthly offer before 또는 전세, as in 전세 1억/10 또는 전세 2억. In 전세 1억/10 (전세 2억 가능) it's flagged.
 - A fee that's in doubt, or is given two different ways, is 미상. A fee that's said to be in the rent adds nothing to the cost, but for a 전세 the cost treats it as unknown.
 - A 포함 makes the fee 미상 if a total follows it (1000/65 관리비 포함 총 70). Where the fee has an amount, so does one that may be about what the fee covers: before a bracket, a dash or an unknown word, or in 수도 관리비 포함.
 - A utility with a remark or a price of its own (주차 불가, 주차비 3) isn't part of a list beside it. After 포함 or 별도 with no colon or bracket, utilities aren't listed if an unknown word follows them (포함 전기세 본인 부담).

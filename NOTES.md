@@ -11,6 +11,9 @@ None.
 5. Listings compare fairly: the monthly cost counts each part once, and is right to the nearest won.
 6. Text that isn't shorthand, such as a name or a phone number, comes through as it was.
 7. A fee never passes from one message to another, or between the offers of two numbered rooms.
+8. A listing only gets a place in the shortlist if one and the same offer has a complete cost and is known to meet every limit. No dearer one is placed above it.
+9. No listing is left out of the shortlist because something is unknown, and each message is counted exactly once.
+10. A message's report is the same with `--rank` as without it.
 
 ## Other rules
 Amounts
@@ -61,3 +64,10 @@ Text
 - A paragraph's lines are joined with " | ", and a label doesn't reach from one line to the next. A line with only spaces, even zero-width ones, is blank.
 - Shorthand isn't expanded inside an unknown word, nor at the end of a word such as 동관, 2관, 도보 or 수도관, and a meaning isn't expanded again. The case of Latin letters doesn't matter, and a shorthand's spaces may be left out.
 - The rate may have up to four decimal places.
+
+Shortlist
+- A limit is read as a listing would read it after 월세, 보증금 or 면적, with the office's glossary, and has to be one figure and nothing else. So 70만원, 7 py and 없음 (zero) will do, but not 약 70, ₩700000, 전용 7평, 25/18평 or a deposit of 1203.
+- A rent isn't a cost, so 월세 80 with no deposit needs checking even under `--max-cost 70`. A deposit with no rent can still break `--max-deposit`.
+- An area or a limit in ㎡ isn't rounded, so 23.139㎡ is less than 7평 (23.14㎡).
+- The area is the whole message's, so one that breaks the limit also rules out the offer that a flag may hide.
+- If the input can't be read to its end, no shortlist is printed.

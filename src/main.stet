@@ -1,10 +1,11 @@
-// Reads rental listings from a file or standard input, and prints each one expanded.
+// Reads rental listings from a file or standard input, and prints them expanded or shortlisted.
 import cli
 import io
 import unicode
 import ./cost { Rate }
 import ./glossary { BadEntry, Glossary }
-import ./listing
+import ./listing { Listing }
+import ./shortlist { Shortlist }
 import ./tokens
 
 // Expands the shorthand in Korean rental listings.
@@ -13,6 +14,7 @@ data Options {
   rate: Rate,  // the yearly rate at which a deposit converts to a monthly cost, such as 4.5
   glossary: cli.File?,  // the office's shorthand, with a line such as 엘베 = 엘리베이터 for each
   paragraphs: Bool,  // a blank line ends each message, and not a line break
+  rank: Bool,  // print a shortlist, cheapest first
 }
 
 Options is cli.Cli {
@@ -22,13 +24,18 @@ Options is cli.Cli {
   paragraphs as "-p --paragraphs"
 }
 
-// Each message is printed as its report, by the one function whose claims say so.
-claim never uses Console.print except [print_listing, cli.read, cli.report]
+// Each message is printed as its report, by itself or in the shortlist.
+claim never uses Console.print except [print_listing, print_shortlist, cli.read, cli.report]
 
 fn load_glossary(file: cli.File?) -> Glossary {
   var loaded = Glossary()
   if file is some(named) { loaded.add(io.read_text(named.path())) }
   loaded
+}
+
+fn read_message(lines: [Text], glossary: Glossary) -> Listing {
+  // The bar keeps a label at the end of one line from taking a number at the start of the next.
+  listing.read(lines.join(" | "), glossary)
 }
 
 fn print_listing(lines: [Text], glossary: Glossary, rate: Rate) {
@@ -38,16 +45,17 @@ fn print_listing(lines: [Text], glossary: Glossary, rate: Rate) {
   }
 
   if lines.is_empty() { return }
-
-  // The bar keeps a label at the end of one line from taking a number at the start of the next.
-  Console.print("{listing.read(lines.join(" | "), glossary).report(rate)}\n")
+  Console.print("{read_message(lines, glossary).report(rate)}\n")
 }
 
-// Returns false if any message had to be skipped.
-fn expand_input(options: Options, glossary: Glossary) -> Bool {
-  claim before print_listing(_, used, rate) { identical(used, glossary) and rate == options.rate }
+fn print_shortlist(shortlist: Shortlist) {
+  for section in shortlist.sections() { Console.print(section) }
+}
 
-  var lines = List<Text>(), line_number = 0, is_damaged = false, is_complete = true
+// Passes on the number of the line where each message begins, and its lines, of which a blank
+// message has none. Returns false if any message had to be skipped.
+fn each_message(options: Options, handle: fn(Int, [Text])) -> Bool {
+  var lines = List<Text>(), line_number = 0, first_line = 1, is_damaged = false, is_complete = true
   io.reader_or_stdin(options.file?.path()).each_line(up_to_lf => {
     for bytes in tokens.with_plain_breaks(up_to_lf).split('\n') {
       line_number += 1
@@ -62,20 +70,40 @@ fn expand_input(options: Options, glossary: Glossary) -> Bool {
       }
 
       if is_blank or not options.paragraphs {
-        if not is_damaged { print_listing(lines, glossary, options.rate) }
+        if not is_damaged { handle(first_line, lines) }
         lines.clear()
+        first_line = line_number + 1
         is_damaged = false
       }
     }
   })
 
-  if not is_damaged { print_listing(lines, glossary, options.rate) }
+  if not is_damaged { handle(first_line, lines) }
+  is_complete
+}
+
+fn expand_input(options: Options, glossary: Glossary) -> Bool {
+  claim before print_listing(_, used, rate) { identical(used, glossary) and rate == options.rate }
+
+  each_message(options, (_, lines) => print_listing(lines, glossary, options.rate))
+}
+
+fn rank_input(options: Options, glossary: Glossary) -> Bool {
+  var shortlist = Shortlist(options.rate)
+  is_complete = each_message(options, (first_line, lines) => {
+    if not lines.is_empty() { shortlist.add(first_line, read_message(lines, glossary)) }
+  })
+
+  print_shortlist(shortlist)
   is_complete
 }
 
 fn main() -> u8 {
   options = cli.read<Options>("expand-listing") catch e { return cli.report(e) }
-  is_complete = expand_input(options, load_glossary(options.glossary)) catch e {
+  is_complete = {
+    glossary = load_glossary(options.glossary)
+    if options.rank { rank_input(options, glossary) } else { expand_input(options, glossary) }
+  } catch e {
     return match e {
       BadEntry(bad) =>
         io.report(2, "expand-listing: glossary line {bad.line_number}: {bad.problem.message}")

@@ -224,7 +224,7 @@ fn lines_ending_in(first: Str, second: Str) -> List<u8> {
 
 test "any line break acts as LF does, even beside a blank or damaged line" with scenarios {
   with_tool(() => {
-    for arguments in ["-r 5", "-r 5 -p"] {
+    for arguments in ["-r 5", "-r 5 -p", "-r 5 --rank", "-r 5 -p --rank"] {
       expected = run_command(arguments, input: lines_ending_in("\n", "\n"))
       for first in line_endings {
         for second in line_endings {
@@ -404,4 +404,80 @@ test "a bracket after the fee's 별도 doesn't list what's extra" with scenarios
       """
     expect run_command("--rate 5", input: input) == CommandResult { stdout: output }
   })
+}
+
+test "a shortlist has the complete costs first, and then those to check" with scenarios {
+  with_tool(() => {
+    input = """
+      망원동 1000/65 관5
+      안녕하세요
+      봉천동 300/35
+
+      신림동 500/45 관7 3/5 남향
+      상도동 전세 1억8천 관3
+
+      """
+    output = """
+      1위 (5행): 540,833원
+      신림동 보증금 5,000,000원 월세 450,000원 관리비 70,000원 3/5[확인] 남향
+        조건: 보증금 5,000,000원, 월세 450,000원
+        관리비: 70,000원
+        환산 월비용: 540,833원 (전환율 연 5%)
+        확인: 3/5 (가격인지 층이나 날짜인지 알 수 없음)
+
+      2위 (1행): 741,667원
+      망원동 보증금 10,000,000원 월세 650,000원 관리비 50,000원
+        조건: 보증금 10,000,000원, 월세 650,000원
+        관리비: 50,000원
+        환산 월비용: 741,667원 (전환율 연 5%)
+
+      3위 (6행): 780,000원
+      상도동 전세 180,000,000원 관리비 30,000원
+        조건: 전세 보증금 180,000,000원
+        관리비: 30,000원
+        환산 월비용: 780,000원 (전환율 연 5%)
+
+      확인 필요 (3행): 관리비 미상
+      봉천동 보증금 3,000,000원 월세 350,000원
+        조건: 보증금 3,000,000원, 월세 350,000원
+        관리비: 미상
+        환산 월비용: 362,500원 + 관리비 미상 (전환율 연 5%)
+
+      확인 필요 (2행): 가격 미상
+      안녕하세요
+        조건: 보증금 미상, 월세 미상
+        관리비: 미상
+        환산 월비용: 미상
+
+      전체 5건: 적합 3, 확인 필요 2, 제외 0
+
+      """
+    expect run_command("--rate 5 --rank", input: input) == CommandResult { stdout: output }
+  })
+}
+
+test "an empty shortlist still has its counts" with scenarios {
+  with_tool(() => {
+    for input in ["", "\n \n"] {
+      expect run_command("-r 5 --rank", input: input)
+        == CommandResult { stdout: "전체 0건: 적합 0, 확인 필요 0, 제외 0\n" }
+    }
+  })
+}
+
+test "a damaged message isn't counted in a shortlist, but its lines are" with scenarios {
+  with_tool(() => {
+    for arguments in ["-r 5 --rank", "-r 5 --rank -p"] {
+      expect run_command(arguments, input: concat([[0xbf, 0xf9], "\n\n\n월세 65"]))
+        == CommandResult {
+          exit_code: 1,
+          stdout: "확인 필요 (4행): 가격 미상\n{rent_report}전체 1건: 적합 0, 확인 필요 1, 제외 0\n",
+          stderr: "expand-listing: line 1 isn't UTF-8, so its message was skipped\n",
+        }
+    }
+  })
+}
+
+test "input that can't be read gives no shortlist" with scenarios {
+  with_tool(() => { expect run_command("-r 5 --rank x") == run_command("-r 5 x") })
 }

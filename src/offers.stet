@@ -5,6 +5,12 @@ import ./phrases { Meaning, Phrase }
 // An amount is none if the message doesn't give it.
 pub type Offer = deposit_only(Won?) | monthly(deposit: Won?, rent: Won?)
 
+pub fn Offer.deposit(self) -> Won? {
+  match self {
+    :deposit_only(deposit) | :monthly(deposit, _) => deposit
+  }
+}
+
 // Every offer's rent is one that a phrase states.
 pub spec fn invents_no_rent(offers: [Offer], phrases: [Phrase]) -> Bool {
   every offer in offers {

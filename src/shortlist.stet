@@ -1,0 +1,58 @@
+// Puts the listings that may suit a client in order, and gives each a heading.
+import ./candidates { Candidate }
+import ./cost { Rate }
+import ./listing { Listing }
+import ./money
+
+// A message, with the line where it begins and the offer that places it.
+data Entry { line_number: Int, offer: Candidate, report: Text }
+
+pub type Shortlist { rate: Rate, entries: List<Entry> = [], left_out: Int = 0 }
+
+pub fn Shortlist.new(rate: Rate) -> Shortlist { Shortlist { rate } }
+
+pub fn Shortlist.add(edit self, line_number: Int, listing: Listing) {
+  if candidates.best(listing, @rate) is some(offer) {
+    @entries.push(Entry { line_number, offer, report: listing.report(@rate) })
+  } else {
+    @left_out += 1
+  }
+}
+
+fn reasons_to_check(offer: Candidate) -> List<Text> {
+  var reasons = List<Text>()
+  if offer.cost is none { reasons.push("가격 미상") }
+  if offer.cost is some(cost) and not cost.has_fee { reasons.push("관리비 미상") }
+  reasons
+}
+
+fn Entry.source(self) -> Text {
+  if @offer.number is some(number) { "{@line_number}행, 조건 {number}" } else { "{@line_number}행" }
+}
+
+fn Entry.heading(self, place: Int) -> Text {
+  if @offer.fits() and @offer.cost is some(cost) {
+    "{place}위 ({@source()}): {money.show(cost.won)}"
+  } else {
+    "확인 필요 ({@source()}): {reasons_to_check(@offer).join(", ")}"
+  }
+}
+
+fn Shortlist.in_order(self) -> List<Entry> { @entries.sorted_by(entry => entry.offer.sort_key()) }
+
+fn Shortlist.summary(self) -> Text {
+  fitting = @entries.count(entry => entry.offer.fits())
+  to_check = @entries.size - fitting
+  "전체 {@entries.size + @left_out}건: 적합 {fitting}, 확인 필요 {to_check}, 제외 {@left_out}"
+}
+
+// Each message's heading and report, and then the counts.
+pub fn Shortlist.sections(self) -> List<Text> {
+  var sections = List<Text>()
+  for index, entry in @in_order() {
+    sections.push("{entry.heading(index + 1)}\n{entry.report}\n")
+  }
+
+  sections.push(@summary())
+  sections
+}

@@ -66,7 +66,7 @@ Text
 - The rate may have up to four decimal places.
 
 Shortlist
-- A limit is read as a listing would read it after 월세, 보증금 or 면적, with the office's glossary, and has to be one figure and nothing else. So 70만원, 7 py and 없음 (zero) will do, but not 약 70, ₩700000, 전용 7평, 25/18평 or a deposit of 1203.
+- A limit is read as a listing would read it after 월세, 보증금 or 면적, with the office's glossary, and has to be one figure and nothing else. So 70만원 and 7 py will do, but not 약 70, ₩700000, 전용 7평, 25/18평 or a deposit of 1203. Nor will 없음 or X, which could mean zero or no limit.
 - A rent isn't a cost, so 월세 80 with no deposit needs checking even under `--max-cost 70`. A deposit with no rent can still break `--max-deposit`.
 - An area or a limit in ㎡ isn't rounded, so 23.139㎡ is less than 7평 (23.14㎡).
 - The area is the whole message's, so one that breaks the limit also rules out the offer that a flag may hide.

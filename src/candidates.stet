@@ -1,9 +1,10 @@
 // Judges a listing's offers for a client, and picks the one that it's shortlisted by.
 import ./cost { Cost, Rate }
+import ./limits { Limits }
 import ./listing { Listing }
 import ./money { Won }
 
-// An offer that isn't out. It has a `number` if the report gives it one.
+// The figures that an offer is judged by. It has a `number` if the report gives it one.
 pub data Candidate { number: Int?, cost: Cost?, deposit: Won? }
 
 // One that doesn't fit needs checking.
@@ -15,8 +16,21 @@ pub fn Candidate.sort_key(self) -> (Int, Int, Int) {
   (if @fits() { 0 } else { 1 }, cost.won, deposit)
 }
 
-// The listing's first offer in the shortlist's order.
-pub fn best(listing: Listing, rate: Rate) -> Candidate? {
+// An unknown figure breaks no limit.
+fn exceeds(figure: Int?, limit: Won?) -> Bool {
+  figure is some(won) and limit is some(most) and won > most
+}
+
+fn Candidate.is_out(self, limits: Limits) -> Bool {
+  exceeds(@cost?.won, limits.max_cost) or exceeds(@deposit, limits.max_deposit)
+}
+
+// A pair or a rent that was flagged beside a 전세 may be a monthly offer that suits.
+fn may_hide_offer(listing: Listing) -> Bool {
+  listing.phrases.any(phrase => phrase.meaning is :doubt(:rent_in_lease))
+}
+
+fn all_of(listing: Listing, rate: Rate) -> List<Candidate> {
   var found = List<Candidate>()
   for index, offer in listing.offers {
     found.push(Candidate {
@@ -26,5 +40,14 @@ pub fn best(listing: Listing, rate: Rate) -> Candidate? {
     })
   }
 
-  found.min_by(candidate => candidate.sort_key())
+  if may_hide_offer(listing) {
+    found.push(Candidate { number: none, cost: none, deposit: none })
+  }
+
+  found
+}
+
+// The listing's first offer in the shortlist's order, or none if they're all out.
+pub fn best(listing: Listing, limits: Limits, rate: Rate) -> Candidate? {
+  all_of(listing, rate).filter(offer => not offer.is_out(limits)).min_by(offer => offer.sort_key())
 }

@@ -4,6 +4,7 @@ import io
 import unicode
 import ./cost { Rate }
 import ./glossary { BadEntry, Glossary }
+import ./limits { Limits }
 import ./listing { Listing }
 import ./shortlist { Shortlist }
 import ./tokens
@@ -15,13 +16,24 @@ data Options {
   glossary: cli.File?,  // the office's shorthand, with a line such as 엘베 = 엘리베이터 for each
   paragraphs: Bool,  // a blank line ends each message, and not a line break
   rank: Bool,  // print a shortlist, cheapest first
+  max_cost: Text?,  // with --rank, the highest monthly cost, such as 70 or 65만5천
+  max_deposit: Text?,  // with --rank, the highest deposit, such as 3000 or 1억5천
 }
+  where rank or max_cost is none, "--max-cost needs --rank",
+    rank or max_deposit is none, "--max-deposit needs --rank"
 
 Options is cli.Cli {
   file as "FILE",
   rate as "-r --rate PERCENT",
   glossary as "-g --glossary FILE",
-  paragraphs as "-p --paragraphs"
+  paragraphs as "-p --paragraphs",
+  max_cost as "--max-cost AMOUNT",
+  max_deposit as "--max-deposit AMOUNT"
+}
+
+table BadLimit | message: LogLine {
+  cost         | "--max-cost must be one clear amount, such as 70 or 65만5천"
+  deposit      | "--max-deposit must be one clear amount, such as 3000 or 1억5천"
 }
 
 // Each message is printed as its report, by itself or in the shortlist.
@@ -31,6 +43,19 @@ fn load_glossary(file: cli.File?) -> Glossary {
   var loaded = Glossary()
   if file is some(named) { loaded.add(io.read_text(named.path())) }
   loaded
+}
+
+fn read_limits(options: Options, glossary: Glossary) -> Limits {
+  var wanted = Limits {}
+  if options.max_cost is some(text) {
+    wanted.max_cost = limits.read_amount(text, :rent, glossary) else fail BadLimit.cost
+  }
+
+  if options.max_deposit is some(text) {
+    wanted.max_deposit = limits.read_amount(text, :deposit, glossary) else fail BadLimit.deposit
+  }
+
+  wanted
 }
 
 fn read_message(lines: [Text], glossary: Glossary) -> Listing {
@@ -89,7 +114,7 @@ fn expand_input(options: Options, glossary: Glossary) -> Bool {
 }
 
 fn rank_input(options: Options, glossary: Glossary) -> Bool {
-  var shortlist = Shortlist(options.rate)
+  var shortlist = Shortlist(read_limits(options, glossary), options.rate)
   is_complete = each_message(options, (first_line, lines) => {
     if not lines.is_empty() { shortlist.add(first_line, read_message(lines, glossary)) }
   })
@@ -107,6 +132,7 @@ fn main() -> u8 {
     return match e {
       BadEntry(bad) =>
         io.report(2, "expand-listing: glossary line {bad.line_number}: {bad.problem.message}")
+      BadLimit(bad) => cli.report(cli.invalid("expand-listing", bad.message))
       io.Error(error) => io.report(2, "expand-listing: {error}")
     }
   }

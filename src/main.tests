@@ -481,3 +481,141 @@ test "a damaged message isn't counted in a shortlist, but its lines are" with sc
 test "input that can't be read gives no shortlist" with scenarios {
   with_tool(() => { expect run_command("-r 5 --rank x") == run_command("-r 5 x") })
 }
+
+test "a cost that equals the limit meets it, and equal costs go by the deposit" with scenarios {
+  with_tool(() => {
+    input = """
+      망원동 2400/45 관5
+      합정동 1200/55 관포
+      성산동 1200/50 관5
+      연남동 1200/55
+      서교동 1200/56
+      상도동 전세 1억2천 관포
+
+      """
+    output = """
+      1위 (2행): 600,000원
+      합정동 보증금 12,000,000원 월세 550,000원 관리비 포함
+        조건: 보증금 12,000,000원, 월세 550,000원
+        관리비: 포함
+        환산 월비용: 600,000원 (전환율 연 5%)
+
+      2위 (3행): 600,000원
+      성산동 보증금 12,000,000원 월세 500,000원 관리비 50,000원
+        조건: 보증금 12,000,000원, 월세 500,000원
+        관리비: 50,000원
+        환산 월비용: 600,000원 (전환율 연 5%)
+
+      3위 (1행): 600,000원
+      망원동 보증금 24,000,000원 월세 450,000원 관리비 50,000원
+        조건: 보증금 24,000,000원, 월세 450,000원
+        관리비: 50,000원
+        환산 월비용: 600,000원 (전환율 연 5%)
+
+      확인 필요 (6행): 관리비 미상 (여유 100,000원)
+      상도동 전세 120,000,000원 관리비 포함
+        조건: 전세 보증금 120,000,000원
+        관리비: 포함
+        환산 월비용: 500,000원 + 관리비 미상 (전환율 연 5%)
+
+      확인 필요 (4행): 관리비 미상 (여유 0원)
+      연남동 보증금 12,000,000원 월세 550,000원
+        조건: 보증금 12,000,000원, 월세 550,000원
+        관리비: 미상
+        환산 월비용: 600,000원 + 관리비 미상 (전환율 연 5%)
+
+      전체 6건: 적합 3, 확인 필요 2, 제외 1
+
+      """
+    expect run_command("--rate 5 --rank --max-cost 600000", input: input)
+      == CommandResult { stdout: output }
+  })
+}
+
+test "one offer has to meet both limits, unless a flag may hide another" with scenarios {
+  with_tool(() => {
+    input = """
+      전세 2억, 1000/50 관5
+      1000/65 또는 5000/35 관5
+      보증금 5000
+      전세 2억 관5
+
+      """
+    output = """
+      확인 필요 (1행): 가격 미상
+      전세 200,000,000원, 1000/50[확인] 관리비 50,000원
+        조건: 전세 보증금 200,000,000원
+        관리비: 50,000원
+        환산 월비용: 883,333원 (전환율 연 5%)
+        확인: 1000/50 (전세 매물이라 월세로 읽지 않음)
+
+      전체 4건: 적합 0, 확인 필요 1, 제외 3
+
+      """
+    expect run_command("--rate 5 --rank --max-cost 65만5천 --max-deposit 3천", input: input)
+      == CommandResult { stdout: output }
+  })
+}
+
+test "a shortlist of paragraphs, with the office's glossary" with scenarios {
+  with_tool(() => {
+    scenarios.write_file("office.txt", "전# = 전세\n")
+    input = """
+
+      망원동 원룸
+      1000/65
+      관5
+
+
+      상도동
+      전9000 관무
+
+      """
+    output = """
+      1위 (7행): 337,500원
+      상도동 | 전세 90,000,000원 관리비 0원
+        조건: 전세 보증금 90,000,000원
+        관리비: 0원
+        환산 월비용: 337,500원 (전환율 연 4.5%)
+
+      2위 (2행): 737,500원
+      망원동 원룸 | 보증금 10,000,000원 월세 650,000원 | 관리비 50,000원
+        조건: 보증금 10,000,000원, 월세 650,000원
+        관리비: 50,000원
+        환산 월비용: 737,500원 (전환율 연 4.5%)
+
+      전체 2건: 적합 2, 확인 필요 0, 제외 0
+
+      """
+    expect run_command(
+      "--rate 4.5 --paragraphs --glossary office.txt --rank --max-deposit 1억5천",
+      input: input,
+    ) == CommandResult { stdout: output }
+  })
+}
+
+fn expect_wrong_option(arguments: Str, name: Str) {
+  result = run_command("--rate 5 {arguments}", input: "1000/65 관5 8평\n")
+  expect result.exit_code == 2 and result.stdout == "" and result.stderr.lines()[0].contains(name)
+}
+
+test "a limit that isn't clear is a wrong option" with scenarios {
+  with_tool(() => {
+    for name in ["--max-cost", "--max-deposit"] {
+      for value in ["60~70", "''", "-70", "'70 이하'"] {
+        expect_wrong_option("--rank {name} {value}", name)
+      }
+    }
+
+    // Each of these would do for the other option.
+    expect_wrong_option("--rank --max-cost 50000 --max-deposit 50000", "--max-cost")
+    expect_wrong_option("--rank --max-cost 700000 --max-deposit 700000", "--max-deposit")
+  })
+}
+
+test "so is a limit without --rank" with scenarios {
+  with_tool(() => {
+    expect_wrong_option("--max-cost 70", "--max-cost")
+    expect_wrong_option("--max-deposit 0", "--max-deposit")
+  })
+}

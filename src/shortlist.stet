@@ -1,28 +1,38 @@
 // Puts the listings that may suit a client in order, and gives each a heading.
 import ./candidates { Candidate }
 import ./cost { Rate }
+import ./limits { Limits }
 import ./listing { Listing }
 import ./money
 
 // A message, with the line where it begins and the offer that places it.
 data Entry { line_number: Int, offer: Candidate, report: Text }
 
-pub type Shortlist { rate: Rate, entries: List<Entry> = [], left_out: Int = 0 }
+pub type Shortlist { limits: Limits, rate: Rate, entries: List<Entry> = [], left_out: Int = 0 }
 
-pub fn Shortlist.new(rate: Rate) -> Shortlist { Shortlist { rate } }
+pub fn Shortlist.new(limits: Limits, rate: Rate) -> Shortlist { Shortlist { limits, rate } }
 
 pub fn Shortlist.add(edit self, line_number: Int, listing: Listing) {
-  if candidates.best(listing, @rate) is some(offer) {
+  if candidates.best(listing, @limits, @rate) is some(offer) {
     @entries.push(Entry { line_number, offer, report: listing.report(@rate) })
   } else {
     @left_out += 1
   }
 }
 
-fn reasons_to_check(offer: Candidate) -> List<Text> {
+fn reasons_to_check(offer: Candidate, limits: Limits) -> List<Text> {
   var reasons = List<Text>()
   if offer.cost is none { reasons.push("가격 미상") }
-  if offer.cost is some(cost) and not cost.has_fee { reasons.push("관리비 미상") }
+  if offer.cost is some(cost) and not cost.has_fee {
+    margin = if limits.max_cost is some(most) {
+      " (여유 {money.show(most - cost.won)})"
+    } else {
+      ""
+    }
+
+    reasons.push("관리비 미상{margin}")
+  }
+
   reasons
 }
 
@@ -30,11 +40,11 @@ fn Entry.source(self) -> Text {
   if @offer.number is some(number) { "{@line_number}행, 조건 {number}" } else { "{@line_number}행" }
 }
 
-fn Entry.heading(self, place: Int) -> Text {
+fn Entry.heading(self, place: Int, limits: Limits) -> Text {
   if @offer.fits() and @offer.cost is some(cost) {
     "{place}위 ({@source()}): {money.show(cost.won)}"
   } else {
-    "확인 필요 ({@source()}): {reasons_to_check(@offer).join(", ")}"
+    "확인 필요 ({@source()}): {reasons_to_check(@offer, limits).join(", ")}"
   }
 }
 
@@ -50,7 +60,7 @@ fn Shortlist.summary(self) -> Text {
 pub fn Shortlist.sections(self) -> List<Text> {
   var sections = List<Text>()
   for index, entry in @in_order() {
-    sections.push("{entry.heading(index + 1)}\n{entry.report}\n")
+    sections.push("{entry.heading(index + 1, @limits)}\n{entry.report}\n")
   }
 
   sections.push(@summary())

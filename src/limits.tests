@@ -1,0 +1,61 @@
+const built_in = Glossary()
+
+test "a limit on the cost is written like a rent" {
+  expect read_amount(
+    each("70", "700000", "700,000원", "70만", "70 만원", "칠십", " ７０ "),
+    :rent,
+    built_in,
+  ) == 700_000
+  expect read_amount(each("65만5천", "65만 5천", "65.5"), :rent, built_in) == 655_000
+}
+
+test "a limit on the deposit is written like a 보증금" {
+  expect read_amount(each("3000", "3천", "3,000", "30000000"), :deposit, built_in) == 30_000_000
+  expect read_amount(each("1억5천", "1억 5000", "1.5억"), :deposit, built_in) == 150_000_000
+  expect read_amount("0", :deposit, built_in) == 0
+
+  // It's too small for a 전세.
+  expect read_amount("100", :deposit, built_in) == 1_000_000
+}
+
+test "an amount that a listing would flag or leave unread is no limit" {
+  for role in [Role.rent, :deposit] {
+    for text in [
+      "", " ", "abc", "60~70", "-70", "0.5", "2024", "1억25", "1천5", "00", "65+5", "70층",
+    ] {
+      expect read_amount(text, role, built_in) is none
+    }
+  }
+
+  expect read_amount("50000", :rent, built_in) is none
+  expect read_amount(each("200000", "1203", "2억5천원"), :deposit, built_in) is none
+}
+
+test "nor is an amount with anything beside it" {
+  text = each(
+    "월세 70",
+    "보3000",
+    "약 70",
+    "70 이하",
+    "70만 정도",
+    "70 할인",
+    "70 80",
+    "70,",
+    "₩700000",
+    "1000/65",
+    "1000/65 2억",
+    "3000 전세",
+    "70 7평",
+  )
+  expect read_amount(text, each(Role.rent, :deposit), built_in) is none
+}
+
+test "nor is a word for zero, which would leave out every listing" {
+  expect read_amount(each("x", "없음", "무", "무료"), each(Role.rent, :deposit), built_in) is none
+}
+
+test "a limit is read with the office's glossary, whatever that makes of a label" {
+  var office = Glossary()
+  office.add("한장 = 1억\n보증금 = 예치금")
+  expect read_amount(each("한장", "1억"), :deposit, office) == 100_000_000
+}

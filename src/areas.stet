@@ -42,6 +42,14 @@ fn to_square_meters(pyeong: Measure) -> SquareMeters {
   SquareMeters.units(pyeong.units.mul_div(400, 121 * 100, :half_up) else never)
 }
 
+// The ㎡ that a report shows for the area, in cm², which is the finest that one can be written.
+pub fn Area.in_square_centimeters(self) -> i128 {
+  match @unit {
+    :square_meter => i128(@size.units)
+    :pyeong => i128(to_square_meters(@size).units) * 100
+  }
+}
+
 pub fn Area.in_own_unit(self) -> Text {
   "{@size.text().without_trailing_zeros().with_commas()}{@unit.symbol}"
 }

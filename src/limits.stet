@@ -1,4 +1,5 @@
 // What a client asks for, which is written as a listing would write it.
+import ./areas { Area }
 import ./glossary { Glossary }
 import ./money { Role, Won }
 import ./phrases { Meaning }
@@ -6,7 +7,7 @@ import ./reading
 import ./tokens { Message, Token }
 import ./vocabulary { Word }
 
-pub data Limits { max_cost: Won? = none, max_deposit: Won? = none }
+pub data Limits { max_cost: Won? = none, max_deposit: Won? = none, min_area: Area? = none }
 
 // What the text means after this label, or none if it isn't just one phrase. The label isn't
 // spelled out, since an office's glossary could give its spelling another meaning.
@@ -24,4 +25,10 @@ fn read_alone(label: Word, text: Str, glossary: Glossary) -> Meaning? {
 pub fn read_amount(text: Str, role: Role, glossary: Glossary) -> Won? {
   :amount(read_as, won) = try read_alone(:label(role), text, glossary) else return none
   if read_as == role { won } else { none }
+}
+
+// As `read_amount`, for one area with its unit.
+pub fn read_area(text: Str, glossary: Glossary) -> Area? {
+  :areas([area]) = try read_alone(:area_label(:unstated), text, glossary) else return none
+  area
 }

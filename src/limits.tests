@@ -59,3 +59,18 @@ test "a limit is read with the office's glossary, whatever that makes of a label
   office.add("한장 = 1억\n보증금 = 예치금")
   expect read_amount(each("한장", "1억"), :deposit, office) == 100_000_000
 }
+
+test "a limit on the area is written like an area" {
+  expect read_area(each("7평", "7 평", "칠평", "7py", "7평형"), built_in)?.describe()
+    == "7평 (23.14㎡)"
+  expect read_area(each("23.5㎡", "23.5m2", "23.5 제곱미터"), built_in)?.describe() == "23.5㎡"
+}
+
+test "it has to be one clear area, with its unit and nothing else" {
+  for text in [
+    "", "7", "평", "0평", "-7평", ".5평", "7~8평", "7,8평", "25/18평", "30평대", "전용 7평",
+    "약 7평", "7평 이상", "7평 8평", "1000만/65 7평",
+  ] {
+    expect read_area(text, built_in) is none
+  }
+}

@@ -18,9 +18,11 @@ data Options {
   rank: Bool,  // print a shortlist, cheapest first
   max_cost: Text?,  // with --rank, the highest monthly cost, such as 70 or 65만5천
   max_deposit: Text?,  // with --rank, the highest deposit, such as 3000 or 1억5천
+  min_area: Text?,  // with --rank, the smallest area, such as 7평 or 23.5㎡
 }
   where rank or max_cost is none, "--max-cost needs --rank",
-    rank or max_deposit is none, "--max-deposit needs --rank"
+    rank or max_deposit is none, "--max-deposit needs --rank",
+    rank or min_area is none, "--min-area needs --rank"
 
 Options is cli.Cli {
   file as "FILE",
@@ -28,12 +30,14 @@ Options is cli.Cli {
   glossary as "-g --glossary FILE",
   paragraphs as "-p --paragraphs",
   max_cost as "--max-cost AMOUNT",
-  max_deposit as "--max-deposit AMOUNT"
+  max_deposit as "--max-deposit AMOUNT",
+  min_area as "--min-area AREA"
 }
 
 table BadLimit | message: LogLine {
   cost         | "--max-cost must be one clear amount, such as 70 or 65만5천"
   deposit      | "--max-deposit must be one clear amount, such as 3000 or 1억5천"
+  area         | "--min-area must be one clear area, such as 7평 or 23.5㎡"
 }
 
 // Each message is printed as its report, by itself or in the shortlist.
@@ -53,6 +57,10 @@ fn read_limits(options: Options, glossary: Glossary) -> Limits {
 
   if options.max_deposit is some(text) {
     wanted.max_deposit = limits.read_amount(text, :deposit, glossary) else fail BadLimit.deposit
+  }
+
+  if options.min_area is some(text) {
+    wanted.min_area = limits.read_area(text, glossary) else fail BadLimit.area
   }
 
   wanted

@@ -601,7 +601,7 @@ fn expect_wrong_option(arguments: Str, name: Str) {
 
 test "a limit that isn't clear is a wrong option" with scenarios {
   with_tool(() => {
-    for name in ["--max-cost", "--max-deposit"] {
+    for name in ["--max-cost", "--max-deposit", "--min-area"] {
       for value in ["60~70", "''", "-70", "'70 이하'"] {
         expect_wrong_option("--rank {name} {value}", name)
       }
@@ -617,5 +617,105 @@ test "so is a limit without --rank" with scenarios {
   with_tool(() => {
     expect_wrong_option("--max-cost 70", "--max-cost")
     expect_wrong_option("--max-deposit 0", "--max-deposit")
+    expect_wrong_option("--min-area 7평", "--min-area")
+  })
+}
+
+test "the area is the 전용 or the unlabelled one, unless that's in doubt" with scenarios {
+  with_tool(() => {
+    input = """
+      500/40 관5 전용 23.14㎡
+      500/41 관5 10평 전용 20㎡
+      500/42 관5 공급 15평
+      500/43 관5 8평 테라스 3평
+      101호 1000/65 관5 5평, 202호 500/40
+
+      """
+    output = """
+      1위 (1행): 470,833원
+      보증금 5,000,000원 월세 400,000원 관리비 50,000원 전용 23.14㎡
+        조건: 보증금 5,000,000원, 월세 400,000원
+        관리비: 50,000원
+        면적: 전용 23.14㎡
+        환산 월비용: 470,833원 (전환율 연 5%)
+
+      확인 필요 (5행, 조건 2): 관리비 미상, 면적 미상
+      101호 보증금 10,000,000원 월세 650,000원 관리비 50,000원 5평, 202호 보증금 5,000,000원 월세 400,000원
+        조건 1: 보증금 10,000,000원, 월세 650,000원
+        조건 2: 보증금 5,000,000원, 월세 400,000원
+        관리비: 미상 (원문 확인)
+        면적: 5평 (16.53㎡)
+        환산 월비용 1: 691,667원 + 관리비 미상 (전환율 연 5%)
+        환산 월비용 2: 420,833원 + 관리비 미상 (전환율 연 5%)
+
+      확인 필요 (3행): 면적 미상
+      보증금 5,000,000원 월세 420,000원 관리비 50,000원 공급 15평
+        조건: 보증금 5,000,000원, 월세 420,000원
+        관리비: 50,000원
+        면적: 공급 15평 (49.59㎡)
+        환산 월비용: 490,833원 (전환율 연 5%)
+
+      확인 필요 (4행): 면적 미상
+      보증금 5,000,000원 월세 430,000원 관리비 50,000원 8평 테라스 3평
+        조건: 보증금 5,000,000원, 월세 430,000원
+        관리비: 50,000원
+        면적: 8평 (26.45㎡), 3평 (9.92㎡)
+        환산 월비용: 500,833원 (전환율 연 5%)
+
+      전체 5건: 적합 1, 확인 필요 3, 제외 1
+
+      """
+    expect run_command("--rate 5 --rank --min-area 7평", input: input)
+      == CommandResult { stdout: output }
+  })
+}
+
+test "a shortlist with all three limits" with scenarios {
+  with_tool(() => {
+    input = """
+      망원동 1000/65 또는 2000/55 관5 8평
+      성산동 월세 50 9평
+      신림동 500/45 관7 7평
+      합정동 1000/65
+      상도동 전세 1억2천 관3 15평
+
+      """
+    output = """
+      1위 (3행): 540,833원
+      신림동 보증금 5,000,000원 월세 450,000원 관리비 70,000원 7평
+        조건: 보증금 5,000,000원, 월세 450,000원
+        관리비: 70,000원
+        면적: 7평 (23.14㎡)
+        환산 월비용: 540,833원 (전환율 연 5%)
+
+      2위 (1행, 조건 2): 683,333원
+      망원동 보증금 10,000,000원 월세 650,000원 또는 보증금 20,000,000원 월세 550,000원 관리비 50,000원 8평
+        조건 1: 보증금 10,000,000원, 월세 650,000원
+        조건 2: 보증금 20,000,000원, 월세 550,000원
+        관리비: 50,000원
+        면적: 8평 (26.45㎡)
+        환산 월비용 1: 741,667원 (전환율 연 5%)
+        환산 월비용 2: 683,333원 (전환율 연 5%)
+
+      확인 필요 (4행): 관리비 미상 (여유 8,333원), 면적 미상
+      합정동 보증금 10,000,000원 월세 650,000원
+        조건: 보증금 10,000,000원, 월세 650,000원
+        관리비: 미상
+        환산 월비용: 691,667원 + 관리비 미상 (전환율 연 5%)
+
+      확인 필요 (2행): 가격 미상
+      성산동 월세 500,000원 9평
+        조건: 보증금 미상, 월세 500,000원
+        관리비: 미상
+        면적: 9평 (29.75㎡)
+        환산 월비용: 미상
+
+      전체 5건: 적합 2, 확인 필요 2, 제외 1
+
+      """
+    expect run_command(
+      "--rate 5 --rank --max-cost 70 --max-deposit 3000 --min-area 7평",
+      input: input,
+    ) == CommandResult { stdout: output }
   })
 }

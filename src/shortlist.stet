@@ -33,6 +33,7 @@ fn reasons_to_check(offer: Candidate, limits: Limits) -> List<Text> {
     reasons.push("관리비 미상{margin}")
   }
 
+  if offer.area == :unknown { reasons.push("면적 미상") }
   reasons
 }
 

@@ -26,3 +26,17 @@ for text in '3/15 입주 ' '입주 3/15 ' '1원/' '관리비 포함 ' '수도,' 
   { repeat 100000 "$text"; echo 3층 월세 65; } | timeout 30 "$PROGRAM" --rate 5 > out
   grep -q '월세 650,000원' out
 done
+
+shortlist() {
+  timeout 60 "$PROGRAM" --rate 6 --rank --max-cost 70 --max-deposit 3000 --min-area 7평 "$@"
+}
+
+# Each message is a won cheaper than the one before, so the shortlist turns them around.
+awk 'BEGIN { for (i = 99999; i >= 0; i--) printf "망원동 1000/%d원 관5 7평\n", 510001 + i }' > many
+shortlist many > out
+test "$(head -n 1 out)" = '1위 (100000행): 610,001원'
+grep -qx '90000위 (10001행): 700,000원' out
+test "$(tail -n 1 out)" = '전체 100000건: 적합 90000, 확인 필요 0, 제외 10000'
+
+shortlist --paragraphs many > out
+test "$(head -n 1 out)" = '1위 (1행, 조건 100000): 610,001원'

@@ -44,6 +44,11 @@ fn to_square_meters(pyeong: Measure) -> SquareMeters {
 
 // The ㎡ that a report shows for the area, in cm², which is the finest that one can be written.
 pub fn Area.in_square_centimeters(self) -> i128 {
+  claim if @unit == :square_meter { result == @size.units }
+  claim if @unit == :pyeong {
+    result % 100 == 0 and -50 * 121 < result * 121 - @size.units * 400 <= 50 * 121
+  }
+
   match @unit {
     :square_meter => i128(@size.units)
     :pyeong => i128(to_square_meters(@size).units) * 100

@@ -82,6 +82,8 @@ fn print_listing(lines: [Text], glossary: Glossary, rate: Rate) {
 }
 
 fn print_shortlist(shortlist: Shortlist) {
+  claim io.printed() == shortlist.sections().flat_map(section => "{section}\n".bytes)
+
   for section in shortlist.sections() { Console.print(section) }
 }
 

@@ -1,11 +1,12 @@
 # Notes
 
 ## Open questions
-None.
+1. Should `--at-deposit` convert a 전세 into a deposit and a rent? The ticket's formula would give `전세 2억` a rent at any lower deposit, but SPEC.md says that a deposit-only lease never acquires one (rule 2). So that line is `조정 조건: 불가`.
+2. May a 전세's quote say `월세 0원`? Where the formula leaves exactly no rent, as at the 전세's own deposit, it's printed as the ticket says, since a rent of zero is taken for no rent.
 
 ## Rules that must always hold
 1. An amount is exactly what was written, in whole won. It's never rounded.
-2. A deposit-only lease (전세) never acquires a rent, even when it's listed beside a monthly offer.
+2. A deposit-only lease (전세) never acquires a rent, even when it's listed beside a monthly offer, or quoted at another deposit.
 3. A maintenance fee that nobody mentioned is unknown, and never zero.
 4. A pair that could be either floors or prices stays as written, with a flag.
 5. Listings compare fairly: the monthly cost counts each part once, and is right to the nearest won.
@@ -14,6 +15,8 @@ None.
 8. A listing only gets a place in the shortlist if one and the same offer has a complete cost and is known to meet every limit. No dearer one is placed above it.
 9. No listing is left out of the shortlist because something is unknown, and each message is counted exactly once.
 10. A message's report is the same with `--rank` as without it.
+11. A quote (조정 조건) costs exactly as much a month as the offer that it comes from, and its rent is never negative.
+12. `--at-deposit` adds a 조정 조건 line for each offer, and changes nothing else, even in the shortlist.
 
 ## Other rules
 Amounts
@@ -64,6 +67,11 @@ Text
 - A paragraph's lines are joined with " | ", and a label doesn't reach from one line to the next. A line with only spaces, even zero-width ones, is blank.
 - Shorthand isn't expanded inside an unknown word, nor at the end of a word such as 동관, 2관, 도보 or 수도관, and a meaning isn't expanded again. The case of Latin letters doesn't matter, and a shorthand's spaces may be left out.
 - The rate may have up to four decimal places.
+
+Quotes
+- `--at-deposit` is read just as `--max-deposit` is.
+- A fee that's in the rent stays in the quoted rent, even if that's then less than the fee, or zero.
+- An offer with a rent of zero that isn't called a 전세 (5000/0) is quoted like any other monthly offer.
 
 Shortlist
 - A limit is read as a listing would read it after 월세, 보증금 or 면적, with the office's glossary, and has to be one figure and nothing else. So 70만원 and 7 py will do, but not 약 70, ₩700000, 전용 7평, 25/18평 or a deposit of 1203. Nor will 없음 or X, which could mean zero or no limit.

@@ -12,7 +12,7 @@ pub type Rate = Percent where 0 <= it <= 100, "must be a percentage from 0 to 10
 pub data Cost { won: Int, has_fee: Bool }
 
 // What a deposit costs in a month, to the nearest won.
-fn converted(deposit: Won, rate: Rate) -> Won {
+pub fn converted(deposit: Won, rate: Rate) -> Won {
   // A rate's units are millionths, so the exact share is deposit × units ÷ 12,000,000.
   claim -6_000_000 < result * 12_000_000 - deposit * rate.units <= 6_000_000
 

@@ -7,6 +7,7 @@ import ./glossary { Glossary }
 import ./money { Won }
 import ./offers { Offer }
 import ./phrases { Phrase }
+import ./quotes
 import ./reading
 import ./rooms
 import ./tokens
@@ -156,7 +157,7 @@ fn add_list(edit lines: List<Text>, heading: Str, items: [Text]) {
 }
 
 // The rewritten message, and then a line for each fact.
-fn Listing.lines(self, rate: Rate) -> List<Text> {
+fn Listing.lines(self, rate: Rate, at_deposit: Won?) -> List<Text> {
   claim result.size >= 2 + 2 * @offers.size
   claim result[0] == phrases.pieces(@phrases).join("")
   claim every index, offer in @offers {
@@ -184,6 +185,14 @@ fn Listing.lines(self, rate: Rate) -> List<Text> {
   add_list(edit lines, "별도 항목", @utilities.separate.map(utility => Text(utility.korean)))
   add_list(edit lines, "면적", @areas().map(area => area.describe()))
   add_numbered(edit lines, "환산 월비용", @offers.map(offer => cost.describe(offer, @fee, rate)))
+  if at_deposit is some(deposit) {
+    add_numbered(
+      edit lines,
+      "조정 조건",
+      @offers.map(offer => quotes.describe(offer, deposit, rate)),
+    )
+  }
+
   for phrase in @phrases {
     if phrase.meaning is :doubt(doubt) { lines.push("확인: {phrase.written} ({doubt.reason})") }
   }
@@ -191,15 +200,16 @@ fn Listing.lines(self, rate: Rate) -> List<Text> {
   lines
 }
 
-pub fn Listing.report(self, rate: Rate) -> Text {
-  claim result == @lines(rate).join("\n  ")
+// With `at_deposit`, each offer is also quoted at that deposit.
+pub fn Listing.report(self, rate: Rate, at_deposit: Won? = none) -> Text {
+  claim result == @lines(rate, at_deposit).join("\n  ")
 
   // Whatever is in doubt is printed as it was written, with the flag.
   claim every phrase in @phrases {
     if phrase.meaning is :doubt(_) { result.bytes.contains(phrase.written.bytes + "[확인]") }
   }
 
-  lines = @lines(rate)
+  lines = @lines(rate, at_deposit)
   spec pieces = phrases.pieces(@phrases)
   prove every at, phrase in @phrases {
     if phrase.meaning is :doubt(_) {

@@ -6,6 +6,7 @@ import ./cost { Rate }
 import ./glossary { BadEntry, Glossary }
 import ./limits { Limits }
 import ./listing { Listing }
+import ./money { Won }
 import ./shortlist { Shortlist }
 import ./tokens
 
@@ -15,6 +16,7 @@ data Options {
   rate: Rate,  // the yearly rate at which a deposit converts to a monthly cost, such as 4.5
   glossary: cli.File?,  // the office's shorthand, with a line such as 엘베 = 엘리베이터 for each
   paragraphs: Bool,  // a blank line ends each message, and not a line break
+  at_deposit: Text?,  // also quote each offer's rent at this deposit, such as 2000 or 1억5천
   rank: Bool,  // print a shortlist, cheapest first
   max_cost: Text?,  // with --rank, the highest monthly cost, such as 70 or 65만5천
   max_deposit: Text?,  // with --rank, the highest deposit, such as 3000 or 1억5천
@@ -29,15 +31,17 @@ Options is cli.Cli {
   rate as "-r --rate PERCENT",
   glossary as "-g --glossary FILE",
   paragraphs as "-p --paragraphs",
+  at_deposit as "--at-deposit AMOUNT",
   max_cost as "--max-cost AMOUNT",
   max_deposit as "--max-deposit AMOUNT",
   min_area as "--min-area AREA"
 }
 
-table BadLimit | message: LogLine {
-  cost         | "--max-cost must be one clear amount, such as 70 or 65만5천"
-  deposit      | "--max-deposit must be one clear amount, such as 3000 or 1억5천"
-  area         | "--min-area must be one clear area, such as 7평 or 23.5㎡"
+table BadOption | message: LogLine {
+  cost          | "--max-cost must be one clear amount, such as 70 or 65만5천"
+  deposit       | "--max-deposit must be one clear amount, such as 3000 or 1억5천"
+  area          | "--min-area must be one clear area, such as 7평 or 23.5㎡"
+  at_deposit    | "--at-deposit must be one clear amount, such as 2000 or 1억5천"
 }
 
 // Each message is printed as its report, by itself or in the shortlist.
@@ -52,18 +56,23 @@ fn load_glossary(file: cli.File?) -> Glossary {
 fn read_limits(options: Options, glossary: Glossary) -> Limits {
   var wanted = Limits {}
   if options.max_cost is some(text) {
-    wanted.max_cost = limits.read_amount(text, :rent, glossary) else fail BadLimit.cost
+    wanted.max_cost = limits.read_amount(text, :rent, glossary) else fail BadOption.cost
   }
 
   if options.max_deposit is some(text) {
-    wanted.max_deposit = limits.read_amount(text, :deposit, glossary) else fail BadLimit.deposit
+    wanted.max_deposit = limits.read_amount(text, :deposit, glossary) else fail BadOption.deposit
   }
 
   if options.min_area is some(text) {
-    wanted.min_area = limits.read_area(text, glossary) else fail BadLimit.area
+    wanted.min_area = limits.read_area(text, glossary) else fail BadOption.area
   }
 
   wanted
+}
+
+fn read_at_deposit(options: Options, glossary: Glossary) -> Won? {
+  text = try options.at_deposit
+  limits.read_amount(text, :deposit, glossary) else fail BadOption.at_deposit
 }
 
 fn read_message(lines: [Text], glossary: Glossary) -> Listing {
@@ -71,14 +80,14 @@ fn read_message(lines: [Text], glossary: Glossary) -> Listing {
   listing.read(lines.join(" | "), glossary)
 }
 
-fn print_listing(lines: [Text], glossary: Glossary, rate: Rate) {
+fn print_listing(lines: [Text], glossary: Glossary, rate: Rate, at_deposit: Won?) {
   claim Console.print.calls.size == if lines.is_empty() { 0 } else { 1 }
   claim before Console.print(printed) {
-    printed == "{listing.read(lines.join(" | "), glossary).report(rate)}\n"
+    printed == "{listing.read(lines.join(" | "), glossary).report(rate, at_deposit)}\n"
   }
 
   if lines.is_empty() { return }
-  Console.print("{read_message(lines, glossary).report(rate)}\n")
+  Console.print("{read_message(lines, glossary).report(rate, at_deposit)}\n")
 }
 
 fn print_shortlist(shortlist: Shortlist) {
@@ -117,14 +126,16 @@ fn each_message(options: Options, handle: fn(Int, [Text])) -> Bool {
   is_complete
 }
 
-fn expand_input(options: Options, glossary: Glossary) -> Bool {
-  claim before print_listing(_, used, rate) { identical(used, glossary) and rate == options.rate }
+fn expand_input(options: Options, glossary: Glossary, at_deposit: Won?) -> Bool {
+  claim before print_listing(_, used, rate, deposit) {
+    identical(used, glossary) and rate == options.rate and deposit == at_deposit
+  }
 
-  each_message(options, (_, lines) => print_listing(lines, glossary, options.rate))
+  each_message(options, (_, lines) => print_listing(lines, glossary, options.rate, at_deposit))
 }
 
-fn rank_input(options: Options, glossary: Glossary) -> Bool {
-  var shortlist = Shortlist(read_limits(options, glossary), options.rate)
+fn rank_input(options: Options, glossary: Glossary, at_deposit: Won?) -> Bool {
+  var shortlist = Shortlist(read_limits(options, glossary), options.rate, at_deposit)
   is_complete = each_message(options, (first_line, lines) => {
     if not lines.is_empty() { shortlist.add(first_line, read_message(lines, glossary)) }
   })
@@ -137,12 +148,17 @@ fn main() -> u8 {
   options = cli.read<Options>("expand-listing") catch e { return cli.report(e) }
   is_complete = {
     glossary = load_glossary(options.glossary)
-    if options.rank { rank_input(options, glossary) } else { expand_input(options, glossary) }
+    at_deposit = read_at_deposit(options, glossary)
+    if options.rank {
+      rank_input(options, glossary, at_deposit)
+    } else {
+      expand_input(options, glossary, at_deposit)
+    }
   } catch e {
     return match e {
       BadEntry(bad) =>
         io.report(2, "expand-listing: glossary line {bad.line_number}: {bad.problem.message}")
-      BadLimit(bad) => cli.report(cli.invalid("expand-listing", bad.message))
+      BadOption(bad) => cli.report(cli.invalid("expand-listing", bad.message))
       io.Error(error) => io.report(2, "expand-listing: {error}")
     }
   }

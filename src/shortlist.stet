@@ -3,28 +3,37 @@ import ./candidates { Candidate }
 import ./cost { Rate }
 import ./limits { Limits }
 import ./listing { Listing }
-import ./money
+import ./money { Won }
 
 // A message, with the line where it begins and the offer that places it.
 data Entry { line_number: Int, offer: Candidate, report: Text }
 
-pub type Shortlist { limits: Limits, rate: Rate, entries: List<Entry> = [], left_out: Int = 0 }
+pub type Shortlist {
+  limits: Limits,
+  rate: Rate,
+  at_deposit: Won?,
+  entries: List<Entry> = [],
+  left_out: Int = 0,
+}
 
-pub fn Shortlist.new(limits: Limits, rate: Rate) -> Shortlist { Shortlist { limits, rate } }
+pub fn Shortlist.new(limits: Limits, rate: Rate, at_deposit: Won? = none) -> Shortlist {
+  Shortlist { limits, rate, at_deposit }
+}
 
 pub fn Shortlist.add(edit self, line_number: Int, listing: Listing) {
   // The message is counted once, and if it's listed, that's with its usual report.
   claim if candidates.best(listing, @limits, @rate) is some(offer) {
-    @entries == old @entries + [Entry { line_number, offer, report: listing.report(@rate) }]
+    @entries
+        == old @entries + [Entry { line_number, offer, report: listing.report(@rate, @at_deposit) }]
       and @left_out == old @left_out
   } else {
     @entries == old @entries and @left_out == old @left_out + 1
   }
 
-  claim @limits == old @limits and @rate == old @rate
+  claim @limits == old @limits and @rate == old @rate and @at_deposit == old @at_deposit
 
   if candidates.best(listing, @limits, @rate) is some(offer) {
-    @entries.push(Entry { line_number, offer, report: listing.report(@rate) })
+    @entries.push(Entry { line_number, offer, report: listing.report(@rate, @at_deposit) })
   } else {
     @left_out += 1
   }

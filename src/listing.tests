@@ -118,6 +118,31 @@ test "so does one with the smallest deposits, in each layout and style" {
   expect_facts_back(facts, 0, 500)
 }
 
+fn expected_quote(facts: Facts, rate: BasisPoints, at_deposit: Int) -> Text {
+  deposit = facts.eok * 100_000_000 + facts.hundreds * 1_000_000
+  is_lease = facts.layout == :deposit_only
+  if is_lease and deposit < 5_000_000 { return "미상" }
+  rent = (if is_lease { 0 } else { facts.rent * 10_000 })
+    + (deposit * rate + 60_000) / 120_000
+    - (at_deposit * rate + 60_000) / 120_000
+  if rent < 0 or (is_lease and rent != 0) { return "불가" }
+  "보증금 {at_deposit.with_commas()}원, 월세 {rent.with_commas()}원"
+}
+
+test "a listing's quote follows from the facts that it was written from" (
+  facts: Facts,
+  seed: u32,
+  rate: BasisPoints,
+  other_deposit: u32,
+) {
+  listing = read(write(facts, seed), built_in)
+  for deposit in [Int(other_deposit), facts.eok * 100_000_000 + facts.hundreds * 1_000_000] {
+    expect listing.report(cost.Percent.units(rate * 100), deposit)
+      .lines()
+      .has("  조정 조건: {expected_quote(facts, rate, deposit)}")
+  }
+}
+
 type Count = Int where 1 <= it <= 9999
 
 test "a count after a deposit is never added to it, and a pair of counts is never a rent" (
@@ -170,6 +195,22 @@ test "no jumble of listing words breaks the rules" (picks: List<u8>) {
 
   expect is_subsequence(kept.join(""), line)
   expect line.count("[확인]") == listing.phrases.count(phrase => phrase.meaning is :doubt(_))
+}
+
+test "quotes come between the costs and the flags, and change no other line" (
+  picks: List<u8>,
+  deposit: Won,
+  rate: Rate,
+) {
+  listing = read(jumble(picks), built_in)
+  usual = listing.report(rate).lines()
+  last_cost = usual.find_last_where(line => line.starts_with("  환산 월비용")) else panic("no cost")
+  quoted = listing.report(rate, deposit).lines()
+  start = last_cost + 1
+  end = start + listing.offers.size
+  expect quoted[..start] == usual[..start] and quoted[end..] == usual[start..]
+  expect quoted[start..end].map(line => Text(line.cut(':').0))
+    == usual[1..1 + listing.offers.size].map(line => line.cut(':').0.replace("조건", "조정 조건"))
 }
 
 fn printed_line(text: Str) -> Text { read(text, built_in).report(5).lines()[0] }

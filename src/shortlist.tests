@@ -5,8 +5,8 @@ import ./listing
 
 const built_in = Glossary()
 
-fn printed(messages: [Text], wanted: Limits) -> List<Text> {
-  var shortlist = Shortlist(wanted, 6)
+fn printed(messages: [Text], wanted: Limits, at_deposit: Won? = none) -> List<Text> {
+  var shortlist = Shortlist(wanted, 6, at_deposit)
   for index, text in messages { shortlist.add(index + 1, listing.read(text, built_in)) }
   shortlist.sections()
 }
@@ -102,7 +102,7 @@ fn model_row(line: Int, facts: Facts, offer: ModelOffer, client: Client) -> Row?
 }
 
 // Orders every offer of every message, and then keeps each message's first.
-fn model(messages: [Facts], client: Client) -> List<Text> {
+fn model(messages: [Facts], client: Client, at_deposit: Won?) -> List<Text> {
   var rows = List<Row>()
   for index, facts in messages {
     rows.append(facts.offers().filter_map(offer => model_row(index + 1, facts, offer, client)))
@@ -118,7 +118,7 @@ fn model(messages: [Facts], client: Client) -> List<Text> {
   for row in ordered {
     if seen.has(row.line) { continue }
     seen.add(row.line)
-    report = listing.read(messages[row.line - 1].text(), built_in).report(6)
+    report = listing.read(messages[row.line - 1].text(), built_in).report(6, at_deposit)
     if row.reasons.is_empty() and row.cost is some(man) {
       places += 1
       sections.push(
@@ -134,7 +134,7 @@ fn model(messages: [Facts], client: Client) -> List<Text> {
     + ["전체 {messages.size}건: 적합 {places}, 확인 필요 {seen.size - places}, 제외 {left_out}"]
 }
 
-fn expect_as_model(messages: [Facts], client: Client) {
+fn expect_as_model(messages: [Facts], client: Client, at_deposit: Won? = none) {
   wanted = Limits {
     max_cost: client.cost.map(man => man * 10_000),
     max_deposit: client.deposit.map(thousands => thousands * 10_000_000),
@@ -145,12 +145,21 @@ fn expect_as_model(messages: [Facts], client: Client) {
     },
   }
 
-  expect printed(messages.map(facts => facts.text()), wanted) == model(messages, client)
+  expect printed(messages.map(facts => facts.text()), wanted, at_deposit)
+    == model(messages, client, at_deposit)
 }
 
 test "a shortlist agrees with the model" (messages: List<Facts>, client: Client) {
   expect_as_model(messages, client)
   expect_as_model(messages + messages, Client { cost: none, deposit: none, area: none })
+}
+
+test "quotes change only a shortlist's reports" (
+  messages: List<Facts>,
+  client: Client,
+  deposit: Thousands,
+) {
+  expect_as_model(messages, client, deposit * 10_000_000)
 }
 
 // The message's heading, or 제외 if it's left out.

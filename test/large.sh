@@ -40,3 +40,11 @@ test "$(tail -n 1 out)" = '전체 100000건: 적합 90000, 확인 필요 0, 제�
 
 shortlist --paragraphs many > out
 test "$(head -n 1 out)" = '1위 (1행, 조건 100000): 610,001원'
+
+# Quotes add a line for each offer, whether that's in many messages or in one, and nothing else.
+for mode in '' --paragraphs --rank '--rank --paragraphs'; do
+  timeout 60 "$PROGRAM" --rate 6 $mode --at-deposit 2000 many > quoted
+  test "$(grep -c '^  조정 조건.*: 보증금 20,000,000원, 월세 ' quoted)" = 100000
+  "$PROGRAM" --rate 6 $mode many > out
+  grep -v '^  조정 조건' quoted | cmp - out
+done

@@ -173,6 +173,15 @@ fn Listing.lines(self, rate: Rate, at_deposit: Won?) -> List<Text> {
     }
   }
 
+  // So does its quote, which is at the client's deposit.
+  claim if at_deposit is some(deposit) {
+    every index, offer in @offers {
+      any line in result {
+        line == numbered("조정 조건", index, @offers.size, quotes.describe(offer, deposit, rate))
+      }
+    }
+  }
+
   claim every phrase in @phrases {
     if phrase.meaning is :doubt(doubt) { result.has("확인: {phrase.written} ({doubt.reason})") }
   }

@@ -1,5 +1,6 @@
 // Works out the rent that an offer would have at the client's own deposit.
 import ./cost { Rate }
+import ./fees { Fee }
 import ./money { Won }
 import ./offers { Offer }
 
@@ -7,6 +8,29 @@ import ./offers { Offer }
 type Quote = rent(Int) | impossible | unknown
 
 fn quote(offer: Offer, deposit: Won, rate: Rate) -> Quote {
+  // Whatever the fee is, a quote costs just what its offer does.
+  claim every fee: Fee {
+    charged = if fee is :charged(won) { won } else { 0 }
+    match (result, cost.monthly(offer, fee, rate)) {
+      (:rent(paid), some(total)) => cost.converted(deposit, rate) + paid + charged == total.won
+      (:impossible, some(_)) | (:unknown, none) => true
+      else => false
+    }
+  }
+
+  // No landlord pays the tenant, and no 전세 is turned into a lease with a rent.
+  claim if result is :rent(paid) { paid >= 0 and (paid == 0 or offer is :monthly(_, _)) }
+
+  // Nothing else keeps an offer from being quoted.
+  claim if result == :impossible {
+    match offer {
+      :monthly(some(held), some(paid)) =>
+        cost.converted(deposit, rate) > cost.converted(held, rate) + paid
+      :deposit_only(some(held)) => cost.converted(deposit, rate) != cost.converted(held, rate)
+      else => false
+    }
+  }
+
   without_fee = cost.monthly(offer, :unknown, rate) else return :unknown
   rent = without_fee.won - cost.converted(deposit, rate)
 
@@ -15,6 +39,12 @@ fn quote(offer: Offer, deposit: Won, rate: Rate) -> Quote {
 }
 
 pub fn describe(offer: Offer, deposit: Won, rate: Rate) -> Text {
+  claim match quote(offer, deposit, rate) {
+    :rent(rent) => result == "보증금 " + money.in_won(deposit) + ", 월세 " + money.in_won(rent)
+    :impossible => result == "불가"
+    :unknown => result == "미상"
+  }
+
   match quote(offer, deposit, rate) {
     :rent(rent) => "보증금 {money.show(deposit)}, 월세 {money.show(rent)}"
     :impossible => "불가"

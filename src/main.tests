@@ -894,3 +894,45 @@ test "a 전세 isn't quoted a rent, but the monthly offer beside it is" with sce
     }
   })
 }
+
+test "a 전세 that's only mentioned leaves a monthly listing its rent" with scenarios {
+  with_tool(() => {
+    input = """
+      1000/65 관5 (전세 안됩니다)
+      보증금 1000 월세 문의 관5 전세보험 가능
+      반 전세 보증금 5000 월세 30 관5
+      1000/65 관5 전세계약 가능
+      전세 2억 관5 전세보험 가능
+
+      """
+    output = """
+      보증금 10,000,000원 월세 650,000원 관리비 50,000원 (전세 안됩니다)
+        조건: 보증금 10,000,000원, 월세 650,000원
+        관리비: 50,000원
+        환산 월비용: 750,000원 (전환율 연 6%)
+
+      보증금 10,000,000원 월세 문의 관리비 50,000원 전세보험 가능
+        조건: 보증금 10,000,000원, 월세 미상
+        관리비: 50,000원
+        환산 월비용: 미상
+
+      반 전세 보증금 50,000,000원 월세 300,000원 관리비 50,000원
+        조건: 보증금 50,000,000원, 월세 300,000원
+        관리비: 50,000원
+        환산 월비용: 600,000원 (전환율 연 6%)
+
+      보증금 10,000,000원 월세 650,000원 관리비 50,000원 전세계약 가능
+        조건: 보증금 10,000,000원, 월세 650,000원
+        관리비: 50,000원
+        환산 월비용: 750,000원 (전환율 연 6%)
+
+      전세 200,000,000원 관리비 50,000원 전세보험 가능
+        조건: 전세 보증금 200,000,000원
+        관리비: 50,000원
+        환산 월비용: 1,050,000원 (전환율 연 6%)
+
+
+      """
+    expect run_command("--rate 6", input: input) == CommandResult { stdout: output }
+  })
+}

@@ -194,3 +194,7 @@ test "those words announce no other pair, and give no 전세 a rent" {
 test "a lot's number doesn't part a rent from the deposit after it" {
   expect offers_in("망원동 {each("123-45", "123/45")} 월세 65 보증금 1000") == [monthly(1000, 65)]
 }
+
+test "a deposit whose rent is to be asked for isn't a 전세's" {
+  expect offers_in("보증금 1000 월세 문의 관5 (전세는 어렵습니다)") == [monthly(1000, none)]
+}

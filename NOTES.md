@@ -48,7 +48,8 @@ Terms and fees
 - A message may have several offers, which are numbered, and share its one maintenance fee unless they're for different rooms. Then even 관리비 문의 is 미상 (원문 확인).
 - It takes several offers and different digits to make two numbered rooms. So the fee is shared in 101호 관5, 202호 500/40, and between A동 101호 and B동 101호.
 - A deposit with no rent isn't taken for a 전세 unless the message says so. An offer with an unknown deposit or rent has no monthly cost.
-- 일반전세 and 전세계약 make a listing deposit-only. 전세 가능, 전세 대출, 전세 문의, 반전세 and the like don't, so the terms of 2억 전세 대출 가능 are 미상, with no flag.
+- 일반전세 and 전세계약 make a listing deposit-only. 전세 가능, 전세계약 가능, 전세 안됩니다, 전세 대출, 전세보험, 전세 문의, 반전세 and the like don't, with or without their spaces, so the terms of 2억 전세 대출 가능 are 미상, with no flag.
+- 반 전세 and 준 전세 are 반전세, unless the 반 or 준 ends another word (반려동물 동반 전세).
 - Beside a 전세, a second offer needs a deposit of 300만 or more, and a pair needs a word that announces it: 또는, 보증금, 월세 or 반전세 before it, or 또는 전세 or 전세 2억 가능 after it. The last may have particles and an ending (전세는 2억도 가능합니다). Any other pair is flagged, as in 전세 2억, 1000/80.
 - A pair that's labelled 전세 is a monthly offer before 또는 전세, as in 전세 1억/10 또는 전세 2억. In 전세 1억/10 (전세 2억 가능) it's flagged.
 - A fee that's in doubt, or is given two different ways, is 미상. A fee that's said to be in the rent adds nothing to the cost, but for a 전세 the cost treats it as unknown.

@@ -108,6 +108,14 @@ pub fn month_is_in_doubt(message: Message, at: Int) -> Bool {
     or follows_open_charge(message, month)
 }
 
+// Whether the word at this position says to ask for the rent, as in 월세 문의 and 월세문의.
+pub fn asks_for_rent(message: Message, at: Int) -> Bool {
+  word = message.text(at)
+  if word.contains("월세문의") or word.contains("월세는문의") { return true }
+  word.starts_with("문의")
+    and (label(message, at) == :rent or message.text(at - 1).ends_with("월세"))
+}
+
 // Whether a word makes the label before this position that of some other sum, as in 미납 관리비.
 pub fn label_is_qualified(message: Message, at: Int) -> Bool {
   label_at = word_before(message, at)

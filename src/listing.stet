@@ -61,11 +61,20 @@ pub fn read(text: Str, glossary: Glossary) -> Listing {
   // Beside a 전세, a rent needs a second deposit, and is never taken from a bare pair.
   claim if offers.says_lease(result.phrases) {
     (every offer in result.offers {
-      if offer is :monthly(deposit, _) { offers.is_second_deposit(deposit, result.offers) }
+      if offer is :monthly(deposit, rent) {
+        offers.is_second_deposit(deposit, result.offers)
+          or (rent is none and offers.hints_at_rent(result.phrases))
+      }
     })
       and every phrase in result.phrases {
         if phrase.meaning is :prices(prices) { prices.is_announced }
       }
+  }
+
+  // No deposit is priced as a 전세 just because the rent is to be asked for, or was flagged.
+  claim if offers.hints_at_rent(result.phrases) {
+    offers.invents_no_lease(result.offers, result.phrases)
+      or any phrase in result.phrases { phrase.rent() == 0 }
   }
 
   // The fee is unknown unless it's mentioned, and one that's charged is the only one stated.

@@ -27,6 +27,15 @@ pub spec fn keeps_leases(offers: [Offer], phrases: [Phrase]) -> Bool {
   }
 }
 
+// Every 전세 deposit is one that a phrase labels as that.
+pub spec fn invents_no_lease(offers: [Offer], phrases: [Phrase]) -> Bool {
+  every offer in offers {
+    if offer is :deposit_only(some(deposit)) {
+      any phrase in phrases { phrase.meaning == :amount(:lease, deposit) }
+    }
+  }
+}
+
 // Every offer's deposit is one that a phrase states.
 pub spec fn invents_no_deposit(offers: [Offer], phrases: [Phrase]) -> Bool {
   every offer in offers {
@@ -57,6 +66,7 @@ fn divides_offers(meaning: Meaning) -> Bool {
 fn pair_up(phrases: [Phrase]) -> List<Offer> {
   claim invents_no_rent(result, phrases)
   claim invents_no_deposit(result, phrases)
+  claim invents_no_lease(result, phrases)
   claim keeps_leases(result, phrases)
   claim keeps_rents(result, phrases)
 
@@ -89,16 +99,31 @@ fn pair_up(phrases: [Phrase]) -> List<Offer> {
 // Beside a 전세, a pair with a smaller deposit than this may be a flat's areas, such as 100/80.
 const least_second_deposit = 3_000_000
 
+// Whether a message has a rent to ask for, one that's flagged, or one above zero.
+pub fn hints_at_rent(phrases: [Phrase]) -> Bool {
+  phrases.any(phrase => {
+    phrase.hides_rent or phrase.meaning is :doubt(:rent_in_lease) or phrase.rent() is some(1..)
+  })
+}
+
 // Sorts out the offers in a message that says 전세. A rent only stands in a second offer, as in
-// 전세 2억 또는 1000/80, where each of the two has a deposit of its own.
-fn beside_lease(candidates: [Offer]) -> List<Offer> {
+// 전세 2억 또는 1000/80, where each of the two has a deposit of its own. If no amount is labelled
+// 전세, a lone deposit is taken for the 전세's, unless it `may_have_rent`.
+fn beside_lease(candidates: [Offer], may_have_rent: Bool) -> List<Offer> {
   claim every offer in candidates {
     if offer is :deposit_only(_) { result.has(offer) }
   }
 
   claim every offer in result {
-    if offer is :monthly(deposit, _) {
-      candidates.has(offer) and is_second_deposit(deposit, result)
+    if offer is :monthly(deposit, rent) {
+      candidates.has(offer)
+        and (is_second_deposit(deposit, result) or (rent is none and may_have_rent))
+    }
+  }
+
+  claim every offer in result {
+    if offer is :deposit_only(deposit) and may_have_rent {
+      candidates.has(offer) or candidates.has(:monthly(deposit, 0))
     }
   }
 
@@ -130,8 +155,19 @@ fn beside_lease(candidates: [Offer]) -> List<Offer> {
 
     invariant lease_deposits.is_empty() or every kept in offers { candidates.has(kept) }
     invariant every kept in offers {
-      if kept is :monthly(held, _) {
-        held is some(won) and not lease_deposits.has(won) and not lease_deposits.is_empty()
+      if kept is :monthly(held, paid) {
+        candidates.has(kept)
+          and if lease_deposits.is_empty() {
+            paid is none and may_have_rent
+          } else {
+            held is some(won) and not lease_deposits.has(won)
+          }
+      }
+    }
+
+    invariant every kept in offers {
+      if kept is :deposit_only(held) and may_have_rent {
+        candidates.has(kept) or candidates.has(:monthly(held, 0))
       }
     }
 
@@ -139,7 +175,11 @@ fn beside_lease(candidates: [Offer]) -> List<Offer> {
       :deposit_only(_) => offers.push(offer)
       :monthly(none, _) => {}
       :monthly(some(deposit), rent) => if lease_deposits.is_empty() {
-        if rent is none | some(0) { offers.push(:deposit_only(deposit)) }
+        if rent is none and may_have_rent {
+          offers.push(offer)
+        } else if rent is none | some(0) {
+          offers.push(:deposit_only(deposit))
+        }
       } else if deposit >= least_second_deposit and not lease_deposits.has(deposit) {
         offers.push(offer)
       }
@@ -170,6 +210,7 @@ pub spec fn only_flags_rents(before: [Phrase], after: [Phrase]) -> Bool {
   after.size == before.size and every at in 0..before.size {
     after[at].gap == before[at].gap
       and after[at].written == before[at].written
+      and after[at].hides_rent == before[at].hides_rent
       and (after[at].meaning == before[at].meaning
         or (before[at].rent() is not none and after[at].meaning == :doubt(:rent_in_lease)))
   }
@@ -204,13 +245,20 @@ pub fn read(phrases: [Phrase]) -> List<Offer> {
   // Where a message says 전세, a rent needs a deposit of its own beside the 전세's.
   claim if says_lease(phrases) {
     every offer in result {
-      if offer is :monthly(deposit, _) { is_second_deposit(deposit, result) }
+      if offer is :monthly(deposit, rent) {
+        is_second_deposit(deposit, result) or (rent is none and hints_at_rent(phrases))
+      }
     }
+  }
+
+  // Where a rent is hinted at, a deposit is only a 전세's by its label or by a rent of zero.
+  claim if hints_at_rent(phrases) {
+    invents_no_lease(result, phrases) or any phrase in phrases { phrase.rent() == 0 }
   }
 
   is_lease = says_lease(phrases)
   var offers = pair_up(phrases)
-  if is_lease { offers = beside_lease(offers) }
+  if is_lease { offers = beside_lease(offers, hints_at_rent(phrases)) }
   if offers.is_empty() {
     offers.push(if is_lease { :deposit_only(none) } else { :monthly(none, none) })
   }
@@ -231,7 +279,9 @@ pub fn flag_stray_rents(edit phrases: List<Phrase>, offers: [Offer]) {
 
   claim only_flags_rents(old phrases, phrases)
   claim every at, phrase in old phrases {
-    if phrase.rent() is some(rent) and offers_rent(offers, rent) { phrases[at] == phrase }
+    if phrase.rent() is some(rent) and (rent == 0 or offers_rent(offers, rent)) {
+      phrases[at] == phrase
+    }
   }
 
   var rents = Set.of([0])
@@ -240,7 +290,7 @@ pub fn flag_stray_rents(edit phrases: List<Phrase>, offers: [Offer]) {
       if earlier is :monthly(_, some(rent)) { rents.has(rent) }
     }
 
-    invariant every rent in rents { rent == 0 or offers_rent(offers, rent) }
+    invariant rents.has(0) and every rent in rents { rent == 0 or offers_rent(offers, rent) }
 
     if offer is :monthly(_, some(rent)) { rents.add(rent) }
   }

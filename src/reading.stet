@@ -534,6 +534,17 @@ fn find_spans(message: Message) -> List<Span> {
   spans
 }
 
+// Whether a span says to ask for the rent, or is a flagged rent or pair of prices.
+fn hides_rent(message: Message, span: Span) -> Bool {
+  if span.meaning is :text { return context.asks_for_rent(message, span.from) }
+  if span.meaning is not :doubt(_) { return false }
+  if context.label(message, span.from) == :rent { return true }
+  run = runs.read(message, span.from) else return false
+  run.joiners.first() is some(:slash | :at)
+    and read_pair(run, :nothing) == :prices
+    and not context.follows_count_heading(message, span.from)
+}
+
 // Whether a phrase is the pair that begins at this token, left as it was and in doubt.
 pub spec fn is_flagged_pair(phrase: Phrase, message: Message, at: Int) -> Bool {
   phrase.meaning == :doubt(:pair)
@@ -578,6 +589,7 @@ pub fn read(message: Message) -> List<Phrase> {
       gap: message.tokens[span.from].gap,
       written: message.written(span.from, span.to),
       meaning: span.meaning,
+      hides_rent: hides_rent(message, span),
     })
   }
 

@@ -81,6 +81,11 @@ fn Splitter.word_fits(self, word: Word, at: Int, end: Int) -> Bool {
   // 무 also begins 무관 and 무선, whose other syllables are words of their own.
   if word is :zero and end == at + 1 { return @is_break(end) }
 
+  // With a space, the 반 in 반 전세 has to be a word of its own, as it isn't in 동반 전세.
+  if word is :lease_with_rent and @char(at + 1) == ' ' and script(@char(at - 1)) != :not_word {
+    return false
+  }
+
   // 전세 is found even inside a longer word, since a rent could be made up if it were missed.
   if @text(at, end).contains("전세") {
     return word is :label(_) or not (@is_inside_word(at) or @is_inside_word(end))

@@ -41,7 +41,7 @@ pub type Word =
   | filler   // It may stand between a label and its amount.
   | neutral  // It's listed so that a label inside it isn't mistaken for one.
 
-// Spellings are separated by commas, and a space in one may be left out.
+// Spellings are separated by commas, and any of the spaces in one may be left out.
 const standard: List<(Word, Text)> = [
   (:label(:deposit), "보증금,월세 보증금,임대 보증금"),
   (:label(:lease), "전세,전세가,전세금,전세 보증금,올전세,전세방,전세집,전세 매물"),
@@ -89,14 +89,12 @@ const standard: List<(Word, Text)> = [
   (:particle, "정도,선,등,짜리,내외"),
   (:filler, "(만원),단위 만원,단위: 만원,만원 단위"),
   (:filler, "약,원룸,투룸,쓰리룸,아파트,빌라,오피스텔,주택,신축"),
-  (:neutral, "첫달 월세,첫 달 월세,첫달 관리비,첫 달 관리비"),
+  (:neutral, "첫 달 월세,첫 달 관리비"),
   (:neutral, "여성 전용,남성 전용,도보,층간 소음"),
   (:neutral, "전세입자,전세대,전세계,전세권,전세 사기"),
-  (:lease_with_rent, "반전세,준전세,전월세,전세/월세,전세 월세,전세 또는 월세"),
-  (
-    :neutral,
-    "전세 가능,전세도 가능,전세 불가,전세 안됨,전세 없음,전세 x,전세 문의,전세 전환,전세 보증 보험",
-  ),
+  (:lease_with_rent, "반 전세,준 전세,전월세,전세/월세,전세 월세,전세 또는 월세"),
+  (:neutral, "전세 가능,전세도 가능,전세 계약 가능,전세 문의,전세 전환,전세 보험,전세 보증 보험"),
+  (:neutral, "전세 불가,전세 안 됨,전세 안 됩니다,전세 없음,전세 x"),
 ]
 
 pub type Vocabulary {
@@ -107,10 +105,18 @@ pub type Vocabulary {
 pub fn Vocabulary.new() -> Vocabulary {
   var vocabulary = Vocabulary {}
   for (word, spellings) in standard {
-    for spelling in spellings.split(',') { vocabulary.add(spelling, word) }
+    for spelling in spellings.split(',') {
+      for spaced in spacings(spelling) { vocabulary.add(spaced, word) }
+    }
   }
 
   vocabulary
+}
+
+// Each way to keep some of a spelling's spaces.
+fn spacings(spelling: Str) -> List<Text> {
+  (first, some(rest)) = spelling.cut(' ') else return [Text(spelling)]
+  spacings(rest).flat_map(ending => ["{first} {ending}", "{first}{ending}"])
 }
 
 pub fn Vocabulary.add(edit self, spelling: Str, word: Word) {

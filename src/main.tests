@@ -936,3 +936,87 @@ test "a 전세 that's only mentioned leaves a monthly listing its rent" with sce
     expect run_command("--rate 6", input: input) == CommandResult { stdout: output }
   })
 }
+
+test "a change to the price is no offer, but a true second offer is" with scenarios {
+  with_tool(() => {
+    input = """
+      1000/65 관5 (보증금 1000만원을 올리면 월세 5만원이 인하됩니다)
+      1000/65 관5 (보증금 1000 증가시 월세 5 감소)
+      1000/65 관5 (보증금 1000만원씩 올리면 월세 5만원씩 할인)
+      1000/65 관5 (보증금 2000으로 올리면 월세 60)
+      1000/65 관5 또는 2000/60 할인 가능
+
+      """
+    output = """
+      보증금 10,000,000원 월세 650,000원 관리비 50,000원 (보증금 10,000,000원을 올리면 월세 50,000원이 인하됩니다)
+        조건: 보증금 10,000,000원, 월세 650,000원
+        관리비: 50,000원
+        환산 월비용: 750,000원 (전환율 연 6%)
+
+      보증금 10,000,000원 월세 650,000원 관리비 50,000원 (보증금 10,000,000원 증가시 월세 50,000원 감소)
+        조건: 보증금 10,000,000원, 월세 650,000원
+        관리비: 50,000원
+        환산 월비용: 750,000원 (전환율 연 6%)
+
+      보증금 10,000,000원 월세 650,000원 관리비 50,000원 (보증금 10,000,000원씩 올리면 월세 50,000원씩 할인)
+        조건: 보증금 10,000,000원, 월세 650,000원
+        관리비: 50,000원
+        환산 월비용: 750,000원 (전환율 연 6%)
+
+      보증금 10,000,000원 월세 650,000원 관리비 50,000원 (보증금 20,000,000원으로 올리면 월세 600,000원)
+        조건 1: 보증금 10,000,000원, 월세 650,000원
+        조건 2: 보증금 20,000,000원, 월세 600,000원
+        관리비: 50,000원
+        환산 월비용 1: 750,000원 (전환율 연 6%)
+        환산 월비용 2: 750,000원 (전환율 연 6%)
+
+      보증금 10,000,000원 월세 650,000원 관리비 50,000원 또는 보증금 20,000,000원 월세 600,000원 할인 가능
+        조건 1: 보증금 10,000,000원, 월세 650,000원
+        조건 2: 보증금 20,000,000원, 월세 600,000원
+        관리비: 50,000원
+        환산 월비용 1: 750,000원 (전환율 연 6%)
+        환산 월비용 2: 750,000원 (전환율 연 6%)
+
+
+      """
+    expect run_command("--rate 6", input: input) == CommandResult { stdout: output }
+  })
+}
+
+test "neither a mention of 전세 nor a change to the price wins a shortlist" with scenarios {
+  with_tool(() => {
+    input = """
+      보증금 1000 월세 문의 관5 (전세 안됩니다)
+      보증금 1000 월세 60~65 관5 (전세 안됩니다)
+      1000/65 관5 (보증금 1000만원을 올리면 월세 5만원이 인하됩니다)
+      1000/65 관5 (1000에 5 차감)
+      500/40 관5
+
+      """
+    output = """
+      1위 (5행): 475,000원
+      보증금 5,000,000원 월세 400,000원 관리비 50,000원
+        조건: 보증금 5,000,000원, 월세 400,000원
+        관리비: 50,000원
+        환산 월비용: 475,000원 (전환율 연 6%)
+
+      확인 필요 (1행): 가격 미상
+      보증금 10,000,000원 월세 문의 관리비 50,000원 (전세 안됩니다)
+        조건: 보증금 10,000,000원, 월세 미상
+        관리비: 50,000원
+        환산 월비용: 미상
+
+      확인 필요 (2행): 가격 미상
+      보증금 10,000,000원 월세 60~65[확인] 관리비 50,000원 (전세 안됩니다)
+        조건: 보증금 10,000,000원, 월세 미상
+        관리비: 50,000원
+        환산 월비용: 미상
+        확인: 60~65 (범위로 적혀 있어 하나로 정할 수 없음)
+
+      전체 5건: 적합 1, 확인 필요 2, 제외 2
+
+      """
+    expect run_command("--rate 6 --rank --max-cost 50", input: input)
+      == CommandResult { stdout: output }
+  })
+}

@@ -4,6 +4,8 @@ import ./cost
 import ./fees { Fee }
 import ./glossary { Glossary }
 import ./listing { Listing }
+import ./money { Won }
+import ./offers { Offer }
 import ./spelling { Style, spell_section }
 
 const built_in = Glossary()
@@ -600,4 +602,77 @@ test "a 전세 keeps its cost if its amount is labelled, or nothing hints at a r
   ] {
     expect read("전세 남향 보증금 2억, {rest}").offers == [:deposit_only(200_000_000)]
   }
+}
+
+// Beside 1000/65 관5, the change leaves just that offer and that fee.
+fn expect_no_second_offer(change: Str) {
+  for text in ["1000/65 관5 ({change})", "({change}) 보증금 1000 월세 65 관5"] {
+    found = read(text)
+    expect (text, found.offers, found.fee)
+      == (text, [Offer.monthly(10_000_000, 650_000)], Fee.charged(50_000))
+  }
+}
+
+test "what the rent changes by for more or less deposit is no offer, whatever its endings" {
+  (held, paid) = each(
+    ("1000", "5"),
+    ("2000만원", "10만원"),
+    ("1000만원을", "5만원이"),
+    ("천만원씩", "오만원씩"),
+    ("1억을", "50만원을"),
+    ("500만원만", "3만원만큼"),
+    ("1000만원 더", "5만원 정도"),
+    ("1000만원씩을", "5만원씩 더"),
+  )
+  for cause in ["올리면", "증가시", "추가 시", "늘리면", "낮추면", "줄이면", "상향시"] {
+    for effect in ["인하됩니다", "감소", "할인", "차감 가능", "증가", "하향"] {
+      expect_no_second_offer("보증금 {held} {cause} 월세 {paid} {effect}")
+    }
+  }
+
+  expect_no_second_offer("보증금 1000만원을올리면 월세 5만원이인하됩니다")
+}
+
+test "nor is it one when it's written like a pair" {
+  pattern = each(
+    "D에 R",
+    "D/R",
+    "보증금 D에 R",
+    "D만원에 R만원씩",
+    "D에 월세 R",
+    "보증금 D에 월 R만원이",
+    "보증금 D만원당 월세 R",
+    "보증금 D만원마다 월세 R",
+  )
+  for (deposit, rent) in [("100", "1"), ("500", "3"), ("1000", "5"), ("3000", "15")] {
+    for effect in ["차감", "인하", "할인 가능", "감소합니다"] {
+      expect_no_second_offer("{pattern.replace("D", deposit).replace("R", rent)} {effect}")
+    }
+  }
+
+  expect_no_second_offer("{pattern.replace("D", "5000").replace("R", "25")} 차감")
+}
+
+test "such a pair is flagged if the message has no other rent" {
+  text = "{each("", "보증금 1000 월세 문의", "1000/60~65")} (1000에 5 차감)"
+  expect read(text).report(5).contains("확인: 1000에 5 (") and full_cost(text) is none
+}
+
+test "a true second offer stays, even before a word for a change" {
+  (second, deposit, rent) = each(
+    ("(보증금 2000으로 올리면 월세 60)", 2000, 60),
+    ("(보증금 2000으로 올리면 월세 60으로 인하)", 2000, 60),
+    ("또는 2000/60 할인 가능", 2000, 60),
+    ("또는 3000/15 할인 가능", 3000, 15),
+    ("2000에 60 할인 가능", 2000, 60),
+    ("500/30 인상 예정", 500, 30),
+    ("1억/10 할인 가능", 10_000, 10),
+    ("보증금 2000 월세 60 증가로 근처", 2000, 60),
+  )
+  expect read("1000/65 관5 {second}").offers
+    == [:monthly(10_000_000, 650_000), :monthly(Won(deposit * 10_000), Won(rent * 10_000))]
+}
+
+test "a fee that's said to be added is still charged" {
+  expect full_cost("1000/65 관리비 5만원{each("이", "을", "씩", " 정도")} 추가됩니다") == 700_000
 }

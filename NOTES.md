@@ -31,7 +31,7 @@ Amounts
 - A label may follow a round amount, as in 9000 전세 and 1000/월65. A number with no label is only expanded if it has 원 or 억, and is then neither a deposit nor a rent.
 - A label before a number wins over one after it, so 전세 2억 5천만원 융자 is a deposit of 2억 5천만. With none before it, a round number before 전세 is the deposit, even a lot number as in 망원동 1200 전세.
 - But an amount is flagged if a label after it could make it a deposit, and the one before it makes it something else (관리비 별도 9000 전세, 융자 3000 전세).
-- Loans, key money, parking and changes to a price (1000/65 월세 5만 할인) are expanded, but aren't part of the terms or the cost. A place (인하대, 올림픽공원) and 추가 비용 없음 aren't changes.
+- Loans, key money, parking and changes to a price (1000/65 월세 5만 할인) are expanded, but aren't part of the terms or the cost. A place (인하대, 올림픽공원, 증가로) and 추가 비용 없음 aren't changes. A deposit or a rent may have 을, 를, 이, 가, 만, 씩, 만큼, 정도 or 더 before its word for a change, but a fee may not, so 관리비 5만원이 추가 is the fee.
 - Though 월세 65 할인 가능 and 월세65동향 are flagged, 전세 1억 8000 할인 가능, 전세9000동향, 관리비5동향 and 월세65주인거주 are 미상 with no flag.
 - 월 65 is a rent, but is flagged within four words of a charge that has no amount yet (주차 1대 월 3, 관리비 별도 월 5), or if it could be a time or a day (월 10:00, 3 월 15).
 

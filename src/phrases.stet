@@ -25,6 +25,7 @@ pub type Meaning =
   | word(Word)
   | amount(Role, Won)
   | prices(Prices)
+  | change(Prices)  // It's no offer, but says how far each price moves, as in 1000에 5 차감.
   | areas(List<Area>)
   | floors(floor: Int, top: Int)
   | date(year: Int?, month: Int, day: Int)
@@ -80,12 +81,12 @@ pub fn Phrase.rewritten(self) -> Text {
   claim if @meaning is :doubt(_) { result == "{@written}[확인]" }
   claim if @meaning is :text | :word(_) { result == @written }
   claim if @meaning is :amount(_, won) { result == money.in_won(won) }
-  claim if @meaning is :prices(prices) { result == spelled_out(prices) }
+  claim if @meaning is :prices(prices) | :change(prices) { result == spelled_out(prices) }
 
   match @meaning {
     :text | :word(_) => @written
     :amount(_, won) => money.show(won)
-    :prices(prices) => prices.text()
+    :prices(prices) | :change(prices) => prices.text()
     :areas(list) => list.map(area => area.in_own_unit()).join("/")
     :floors(floor, top) => "{floor}층(총 {top}층)"
     :date(none, month, day) => "{month}월 {day}일"
@@ -104,7 +105,7 @@ fn needs_space(before: Phrase, after: Phrase) -> Bool {
   }
 
   // What was attached to 원 already, as in 65만원쯤, is an ending.
-  if after.meaning is :text and before.meaning is :amount(_, _) | :prices(_) {
+  if after.meaning is :text and before.meaning is :amount(_, _) | :prices(_) | :change(_) {
     return not before.written.ends_with("원") and after.written.chars.any(unicode.is_letter)
   }
 
@@ -131,7 +132,7 @@ pub spec fn is_faithful(piece: [u8], phrase: Phrase) -> Bool {
     :text | :word(_) => shows(piece, phrase, phrase.written)
     :doubt(_) => shows(piece, phrase, phrase.written + "[확인]")
     :amount(_, won) => shows(piece, phrase, money.in_won(won))
-    :prices(prices) => shows(piece, phrase, spelled_out(prices))
+    :prices(prices) | :change(prices) => shows(piece, phrase, spelled_out(prices))
     :areas(_) | :floors(_, _) | :date(_, _, _) => true
   }
 }

@@ -90,7 +90,9 @@ fn read_labelled(message: Message, from: Int, part: Part, role: Role) -> Meaning
   if is_qualified(message, from, part) { return :doubt(:amount) }
   won = part.won(role) else return :doubt(:amount)
   if may_be_irregular(message, from, part.end, role, won) { return :doubt(:amount) }
-  :amount(if context.is_adjustment(message, part.end) { :other_charge } else { role }, won)
+  is_change = context.is_adjustment(message, part.end, role)
+    or (role == :deposit and context.begins_trade_off(message, from, part.end, won))
+  :amount(if is_change { :other_charge } else { role }, won)
 }
 
 // With no label, a number is only money if it says so, by 원 or as in 2억.
@@ -169,7 +171,9 @@ fn read_prices(message: Message, from: Int, run: Run) -> Meaning {
   is_announced = context.announces_offer(message, from, run.end())
     or (rent == 0 and context.label(message, from) == :lease)
   if run.parts.size == 2 {
-    return :prices(Prices { deposit, rent, fee: none, is_announced })
+    prices = Prices { deposit, rent, fee: none, is_announced }
+    is_change = context.is_trade_off(message, from, run.end(), deposit, rent)
+    return if is_change { :change(prices) } else { :prices(prices) }
   }
 
   fee = run.parts[2].won(:fee) else return :doubt(:amount)
@@ -402,7 +406,7 @@ spec fn is_as_written(message: Message, span: Span) -> Bool {
   (span.meaning is not (:word(:label(:fee)) | :amount(:fee, _)) or has_fee_label(message))
     and match span.meaning {
       :amount(role, won) => is_amount_at(message, span.from, span.to, role, won)
-      :prices(prices) => any start in span.from..span.to {
+      :prices(prices) | :change(prices) => any start in span.from..span.to {
         are_prices_at(message, start, span.to, prices)
       }
       else => true
@@ -436,7 +440,9 @@ fn read_span(message: Message, from: Int) -> Span {
     is_amount_at(message, from, result.to, role, won)
   }
 
-  claim if result.meaning is :prices(prices) { are_prices_at(message, from, result.to, prices) }
+  claim if result.meaning is :prices(prices) | :change(prices) {
+    are_prices_at(message, from, result.to, prices)
+  }
 
   if runs.read(message, from) is some(run) { return read_run(message, from, run) }
   meaning: Meaning = match message.kind(from) {
@@ -476,14 +482,13 @@ spec fn finds_leases(message: Message, spans: [Span], end: Int) -> Bool {
 }
 
 // In a message with no other rent, the 65 in 월세 65 할인 가능 may be the rent and not a change to
-// it.
+// it, and 300/15 할인 가능 may be the offer.
 fn flag_lone_changes(message: Message, edit spans: List<Span>) {
   if spans.any(span => span.meaning is :amount(:rent, _) | :prices(_)) { return }
   for edit span in spans {
-    if span.meaning is :amount(:other_charge, _)
-        and context.label_of_single(message, span.from) == :rent {
-      span.meaning = :doubt(:price)
-    }
+    changes_rent = span.meaning is :amount(:other_charge, _)
+      and context.label_of_single(message, span.from) == :rent
+    if changes_rent or span.meaning is :change(_) { span.meaning = :doubt(:price) }
   }
 }
 
@@ -518,7 +523,7 @@ fn find_spans(message: Message) -> List<Span> {
       span.meaning = :doubt(if span.meaning is :amount(:deposit, _) { :deposit } else { :price })
     }
 
-    kept = if span.meaning is :prices(_) {
+    kept = if span.meaning is :prices(_) | :change(_) {
       spans.size - label_size(message, spans)
     } else {
       spans.size

@@ -5,7 +5,7 @@
 2. May a 전세's quote say `월세 0원`? Where the formula leaves exactly no rent, as at the 전세's own deposit, it's printed as the ticket says, since a rent of zero is taken for no rent.
 
 ## Rules that must always hold
-1. An amount is exactly what was written, in whole won. It's never rounded.
+1. An amount is exactly what was written, in whole won. It's never rounded, and no word's ending is added in.
 2. A deposit-only lease (전세) never acquires a rent, even when it's listed beside a monthly offer, or quoted at another deposit.
 3. A maintenance fee that nobody mentioned is unknown, and never zero.
 4. A pair that could be either floors or prices stays as written, with a flag.

@@ -83,12 +83,23 @@ fn expected_summary(facts: Facts, rate: BasisPoints) -> List<Text> {
   lines
 }
 
+// The last syllable of 백일 or 이백이 could be a word's ending.
+fn rent_is_in_doubt(facts: Facts) -> Bool {
+  facts.layout != :deposit_only and facts.style == :words and facts.rent is 101 | 102 | 201 | 202
+}
+
 fn expect_facts_back(facts: Facts, seed: u32, rate: BasisPoints) {
   report = read(write(facts, seed), built_in).report(cost.Percent.units(rate * 100))
 
   // A 전세 under 500만 is flagged, since its unit is in doubt.
   if facts.layout == :deposit_only and facts.eok == 0 and facts.hundreds < 5 {
     expect report.contains("[확인]") and report.contains("조건: 전세 보증금 미상")
+    return
+  }
+
+  if rent_is_in_doubt(facts) {
+    expect report.contains("{spell_section(facts.rent, :words)}[확인]")
+    expect report.contains("월세 미상") and report.contains("환산 월비용: 미상")
     return
   }
 
@@ -118,10 +129,25 @@ test "so does one with the smallest deposits, in each layout and style" {
   expect_facts_back(facts, 0, 500)
 }
 
+test "so does one whose rent ends in 일 or 이, unless that could be an ending" {
+  facts = Facts {
+    eok: 0,
+    hundreds: 10,
+    rent: each(61, 62, 101, 102, 111, 201, 202),
+    fee: none,
+    pyeong: none,
+    layout: each(Layout.all),
+    style: each(Style.all),
+    extras: [],
+  }
+
+  expect_facts_back(facts, 0, 500)
+}
+
 fn expected_quote(facts: Facts, rate: BasisPoints, at_deposit: Int) -> Text {
   deposit = facts.eok * 100_000_000 + facts.hundreds * 1_000_000
   is_lease = facts.layout == :deposit_only
-  if is_lease and deposit < 5_000_000 { return "미상" }
+  if (is_lease and deposit < 5_000_000) or rent_is_in_doubt(facts) { return "미상" }
   rent = (if is_lease { 0 } else { facts.rent * 10_000 })
     + (deposit * rate + 60_000) / 120_000
     - (at_deposit * rate + 60_000) / 120_000

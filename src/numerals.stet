@@ -22,7 +22,8 @@ pub data Numeral {
   last_group: Group? = none,
   tail: Exact = 0,
   has_words: Bool = false,
-  ends_short: Bool = false,  // A lone digit follows 천, so 1천5 may mean 1,005 or 1,500.
+  ends_short: Bool = false,       // A lone digit follows 천, so 1천5 may mean 1,005 or 1,500.
+  may_have_ending: Bool = false,  // 오백이 may be 502, or 500 and a particle.
 }
 
 pub table digit_word(c: Char) -> Int? {
@@ -48,6 +49,11 @@ table place_word(c: Char) -> Int? {
 // Whether this is one of 십, 백, 천, 만 and 억.
 pub fn is_unit_word(c: Char) -> Bool {
   place_word(c) is not none or Group.all.any(group => group.word == c)
+}
+
+// Whether a syllable could be a word's ending, if it stood last and after this one.
+pub fn may_be_ending(before: Char, c: Char) -> Bool {
+  (before, c) is ('백' | '천' | '만' | '억', '일' | '이') | ('억', '만')
 }
 
 spec fn is_plain(text: [u8]) -> Bool {
@@ -158,6 +164,8 @@ pub fn read(text: Str) -> Numeral? {
     ends_short: rest.cut_text("천") is (_, some(last))
       and last.char_count() == 1
       and not last.chars.any(is_unit_word),
+    may_have_ending: text.contains("억만")
+      or (text.last_bytes(6).char_list() is [before, c] and may_be_ending(before, c)),
   }
 }
 

@@ -30,11 +30,13 @@ pub fn Part.won(self, role: Role) -> Won? {
   claim if result is not none {
     not @may_be_two
       and @numeral is some(numeral)
+      and not numeral.may_have_ending
       and result == if @says_won { money.stated(numeral) } else { money.implied(numeral, role) }
   }
 
   if @may_be_two { return none }
   numeral = try @numeral
+  if numeral.may_have_ending { return none }
   if @says_won { money.stated(numeral) } else { money.implied(numeral, role) }
 }
 
@@ -74,6 +76,10 @@ pub fn ends_month(message: Message, at: Int) -> Bool {
 pub fn suffix(message: Message, end: Int) -> Suffix {
   if message.kind(end - 1) is :word(:won) { return :nothing }
   if ends_month(message, end) { return :counter(:other) }
+
+  // The 시 in 일억일시 means "if".
+  may_have_ending = message.kind(end - 1) is :number(some(numeral)) and numeral.may_have_ending
+  if may_have_ending and message.text(end) == "시" { return :nothing }
   match message.kind(end) {
     :word(:counter(counter)) if message.is_attached(end) => :counter(counter)
     :word(:counter(:area(unit))) => :counter(:area(unit))
@@ -146,8 +152,9 @@ fn names_year_or_count(word: Str) -> Bool {
 fn may_stand_apart(message: Message, at: Int) -> Bool {
   if may_count(message, at + 1) { return true }
 
-  // The 이 in 구천이 세대 was taken for a particle, but is the count's last digit.
-  if message.text(at + 1) == "이" and may_count(message, at + 2) { return true }
+  // The 이 in 구천이 세대 was taken for an ending, but is the count's last digit. 일 시 means "if".
+  is_digit = message.text(at + 1) is "일" | "이" and message.text(at + 2) != "시"
+  if is_digit and may_count(message, at + 2) { return true }
   if not message.text(at).is_ascii() { return false }
   is_round = count_at(message, at) is some(count) and count % 50 == 0
   not is_round or (message.kind(at + 1) is :unknown and names_year_or_count(message.text(at + 1)))
@@ -223,6 +230,9 @@ pub fn read_part(message: Message, from: Int) -> Part? {
 
     if not goes_on(text, message.text(end)) or suffix(message, end + 1) is :counter(_) { break }
     if begins_age(message, end) { break }
+
+    // The 만 in 2억만 was set apart as an ending.
+    if text.ends_with("억") and message.is_attached(end) and message.text(end) == "만" { break }
     numeral = numerals.read(text + message.text(end)) else break
     text.add(message.text(end))
     end += 1

@@ -35,6 +35,7 @@ fn is_numeric(c: Char) -> Bool {
 type Splitter {
   chars: List<Char>,
   follows_digits: List<Bool>,  // For each position, whether a number such as 65 or 65만 ends there
+  has_digits: List<Bool>,      // The same, for a number that may have spaces, such as 2억 오천
   known: List<Piece?>,         // The known piece at each position, if the rest of its run is known
 }
 
@@ -107,6 +108,15 @@ fn Splitter.word_fits(self, word: Word, at: Int, end: Int) -> Bool {
   (@is_break(at) or is_numeric(@char(at - 1))) and @can_end_at(end)
 }
 
+// Whether the number word here is rather an ending, as in 1억일 때, 5백이 and 2억만. It isn't if
+// more of the number, 원 or a counter follows. The 시 in 1억일시 is no counter.
+fn Splitter.is_ending(self, at: Int) -> Bool {
+  if not @has_digits[at] or not numerals.may_be_ending(@char(at - 1), @char(at)) { return false }
+  if @char(at + 1).is_digit() { return false }
+  next = @known.get(at + 1) else return true
+  @char(at + 1) == '시' or next?.kind is not some(:number(_) | :word(:won | :counter(_)))
+}
+
 // Needs `known` to be filled in for every later position.
 fn Splitter.find_known(self, at: Int, vocabulary: Vocabulary) -> Piece? {
   longest = vocabulary.matches(@chars[at..])
@@ -118,18 +128,21 @@ fn Splitter.find_known(self, at: Int, vocabulary: Vocabulary) -> Piece? {
 
   is_eok = @char(at) == '억' and @follows_digits[at]
   if not (is_eok or (@is_number_word(at) and @can_end_at(at + 1))) { return none }
-  Piece { end: at + 1, kind: :number(none) }
+  Piece { end: at + 1, kind: if @is_ending(at) { :word(:particle) } else { :number(none) } }
 }
 
 fn Splitter.new(text: Str, vocabulary: Vocabulary) -> Splitter {
   chars = text.char_list()
-  var follows_digits: List<Bool> = [false]
+  var follows_digits: List<Bool> = [false], has_digits: List<Bool> = [false]
   for at, c in chars {
     follows_digits.push(c.is_digit() or (follows_digits[at] and is_numeric(c)))
+    is_inner_space = c == ' '
+      and (chars.get(at - 1) is some('천' | '만' | '억') or chars.get(at + 1) is some('만' | '억'))
+    has_digits.push(c.is_digit() or (has_digits[at] and (is_numeric(c) or is_inner_space)))
   }
 
   known = List<Piece?>.filled(chars.size, none)
-  var splitter = Splitter { chars, follows_digits, known }
+  var splitter = Splitter { chars, follows_digits, has_digits, known }
   for at in reverse 0..splitter.chars.size {
     splitter.known[at] = splitter.find_known(at, vocabulary)
   }

@@ -130,3 +130,8 @@ test "with two rooms, any mention of a fee sends the reader to the message" {
   expect fee_in("101호 1000/65 관5, 202호 500/40 관5") == :unclear
   expect fee_in("101호 1000/65, 202호 500/40") == :unknown
 }
+
+test "a fee that's 별도 doesn't go into the rent, and what it covers isn't extra" {
+  found = listing.read("1000/65 관리비 별도 (수도 관리비 포함)", Glossary())
+  expect found.fee == :unclear and found.utilities.separate.is_empty()
+}

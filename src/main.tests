@@ -1077,3 +1077,41 @@ test "a deposit with an ending meets the limit that it equals" with scenarios {
       == CommandResult { stdout: output }
   })
 }
+
+test "a fee that's stated isn't put in the rent by a 관리비 포함 elsewhere" with scenarios {
+  with_tool(() => {
+    input = """
+      1000/65 관5 또는 500/75 관포
+      1000/65 관리비 7만원 (인터넷 요금 관리비 포함)
+      1000/65 관5 / 총 70만원 관리비 포함
+      1000/65 관5 포함
+
+      """
+    output = """
+      보증금 10,000,000원 월세 650,000원 관리비 50,000원 또는 보증금 5,000,000원 월세 750,000원 관리비 포함
+        조건 1: 보증금 10,000,000원, 월세 650,000원
+        조건 2: 보증금 5,000,000원, 월세 750,000원
+        관리비: 미상 (원문 확인)
+        환산 월비용 1: 700,000원 + 관리비 미상 (전환율 연 6%)
+        환산 월비용 2: 775,000원 + 관리비 미상 (전환율 연 6%)
+
+      보증금 10,000,000원 월세 650,000원 관리비 70,000원 (인터넷 요금 관리비 포함)
+        조건: 보증금 10,000,000원, 월세 650,000원
+        관리비: 미상 (원문 확인)
+        환산 월비용: 700,000원 + 관리비 미상 (전환율 연 6%)
+
+      보증금 10,000,000원 월세 650,000원 관리비 50,000원 / 총 700,000원 관리비 포함
+        조건: 보증금 10,000,000원, 월세 650,000원
+        관리비: 미상 (원문 확인)
+        환산 월비용: 700,000원 + 관리비 미상 (전환율 연 6%)
+
+      보증금 10,000,000원 월세 650,000원 관리비 50,000원 포함
+        조건: 보증금 10,000,000원, 월세 650,000원
+        관리비: 포함 (50,000원)
+        환산 월비용: 700,000원 (전환율 연 6%)
+
+
+      """
+    expect run_command("--rate 6", input: input) == CommandResult { stdout: output }
+  })
+}

@@ -83,6 +83,22 @@ pub spec fn says_included(phrases: [Phrase]) -> Bool {
   any phrase in phrases { phrase.meaning is :word(:inclusion(:included)) }
 }
 
+// Whether each amount that's given for the fee has a 포함 of its own, with no other 관리비, price or
+// utility between them.
+pub spec fn includes_each_fee(phrases: [Phrase]) -> Bool {
+  every at in 0..phrases.size {
+    if phrases[at].fee() is not none { has_own_inclusion(phrases, at) }
+  }
+}
+
+spec fn has_own_inclusion(phrases: [Phrase], at: Int) -> Bool {
+  any later in at + 1..phrases.size {
+    phrases[later].meaning is :word(:inclusion(:included)) and every between in at + 1..later {
+      phrases[between].meaning is not (:word(:label(:fee) | :utility(_)) | :prices(_))
+    }
+  }
+}
+
 pub spec fn is_only_fee(won: Won, phrases: [Phrase]) -> Bool {
   (any phrase in phrases { phrase.fee() == won })
     and (every phrase in phrases { phrase.fee() is none or phrase.fee() == won })
@@ -101,6 +117,9 @@ pub fn read(phrases: [Phrase]) -> Fee {
 
   // No fee is left out of the cost as part of the rent unless the message says 포함.
   claim if result is :in_rent(_) { says_included(phrases) }
+
+  // A fee that was stated never drops out because 포함 is said somewhere else.
+  claim if result is :in_rent(_) { includes_each_fee(phrases) }
 
   rent_count = phrases.count(phrase => phrase.rent() is not none)
   has_amount = phrases.any(phrase => phrase.fee() is not none)

@@ -760,3 +760,64 @@ test "a syllable that can't be an ending is still part of the number" {
   expect read("백일평 백이 평 1백이평").areas().map(area => area.in_own_unit())
     == ["101평", "102평", "102평"]
 }
+
+test "a fee that's stated or 별도 is unknown, wherever else 관리비 포함 is said" {
+  stated = each(
+    "1000/65 관5",
+    "1000/65/5",
+    "1000/65 관리비 7만원(수도 포함)",
+    "1000/65 관리비(수도 포함) 5",
+    "1000/65 관리비 평균 5만원",
+    "1000/65 관리비 5만원 추가",
+    "1000/65 관리비 5~7",
+    "1000/65 관별",
+    "1000/65 관리비 별도(수도)",
+    "1000/65 관리비 별도부과",
+    "1000/65 관리비는 월세와 별도",
+  )
+  for included in [
+    "관포",
+    "또는 500/75 관포",
+    "또는 500/75 관5 포함",
+    "(수도 관리비 포함)",
+    "(정수기 관리비 포함)",
+    "/ 총 70만원 관리비 포함",
+    "관리비는 월세에 포함",
+    "관포 인터넷 무료",
+    "관리비포함입니다",
+  ] {
+    for text in ["{stated} {included}", "{included}, {stated}", "{stated} | 남향 | {included}"] {
+      found = read(text)
+      expect (text, found.fee) == (text, Fee.unclear)
+      expect found.offers.all(offer => cost.monthly(offer, found.fee, 6)?.has_fee != true)
+    }
+  }
+}
+
+test "saying what the fee covers changes no cost" {
+  (fee, total) = each(("관5", 700_000), ("관5 포함", 650_000), ("관포", 650_000))
+  for covered in [
+    "인터넷 관리비에 포함",
+    "관리비에 수도 포함, 전기 별도",
+    "관리비 포함 항목: 수도",
+    "관리비 별도 항목: 전기",
+    "관리비 포함 여부 문의",
+  ] {
+    expect (covered, full_cost("1000/65 {fee}, {covered}")) == (covered, total)
+  }
+}
+
+test "what a fee that's 별도 covers is never listed as extra" {
+  covered = each("수도 관리비 포함", "수도는 관리비에 포함", "수도, 인터넷 관포")
+  for fee in ["관리비 별도", "관리비 5 별도", "관별"] {
+    for rest in [
+      " ({covered})",
+      " {covered}",
+      ": {covered}",
+      "(수도 정수기 포함)",
+      "(수도 기본포함)",
+    ] {
+      expect (rest, read("1000/65 {fee}{rest}").utilities.separate) == (rest, [])
+    }
+  }
+}

@@ -88,7 +88,9 @@ pub fn read(text: Str, glossary: Glossary) -> Listing {
   }
 
   claim if result.fee is :charged(won) { fees.is_only_fee(won, result.phrases) }
-  claim if result.fee is :in_rent(_) { fees.says_included(result.phrases) }
+  claim if result.fee is :in_rent(_) {
+    fees.says_included(result.phrases) and fees.includes_each_fee(result.phrases)
+  }
 
   // The offers of two numbered rooms share no fee, and those of any other message do.
   claim if result.offers.size > 1 and rooms.has_two_numbers(result.phrases) {

@@ -17,6 +17,7 @@
 10. A message's report is the same with `--rank` as without it.
 11. A quote (조정 조건) costs exactly as much a month as the offer that it comes from, and its rent is never negative.
 12. `--at-deposit` adds a 조정 조건 line for each offer, and changes nothing else, even in the shortlist.
+13. A stated fee never drops out of a complete cost because 관리비 포함 is said elsewhere.
 
 ## Other rules
 Amounts

@@ -47,26 +47,88 @@ fn says_in_rent(phrases: [Phrase], at: Int) -> Bool {
   phrases.get(next)?.meaning is some(:word(:inclusion(:included)))
 }
 
-fn remark(phrases: [Phrase], label_at: Int, rent_count: Int, has_amount: Bool) -> Remark {
-  for at in label_at + 1..phrases.size {
+// The position of what's said of the fee whose label or amount is here, as 포함 is in 관리비는 월 5
+// (월세에 포함).
+fn remark_at(phrases: [Phrase], fee_at: Int) -> Int {
+  require 0 <= fee_at < phrases.size
+  claim fee_at < result <= phrases.size and stays_on_fee(phrases, fee_at, result)
+
+  for at in fee_at + 1..phrases.size {
     match phrases[at].meaning {
       :word(:particle | :filler | :month) | :amount(:fee, _) => {}
       :text if phrases[at].written is ":" | "(" => {}
       :word(:label(:rent)) if says_in_rent(phrases, at) => {}
       :word(:at) if phrases[at - 1].meaning is :word(:label(:rent)) => {}
-      :doubt(:amount | :range) => return :doubtful
-      :word(:inclusion(:separate)) if not utilities.heads_list(phrases, at) =>
-        return :says(:separate)
-      :word(:inclusion(:included)) if not utilities.heads_list(phrases, at) => {
-        is_doubtful = is_total(phrases, at + 1, rent_count)
-          or (has_amount and may_list_contents(phrases, label_at, at))
-        return if is_doubtful { :doubtful } else { :says(:included) }
-      }
+      else => return at
+    }
+  }
+
+  phrases.size
+}
+
+fn remark(phrases: [Phrase], label_at: Int, rent_count: Int, has_amount: Bool) -> Remark {
+  at = remark_at(phrases, label_at)
+  said = phrases.get(at) else return :nothing
+  match said.meaning {
+    :doubt(:amount | :range) => :doubtful
+    :word(:inclusion(:separate)) if not utilities.heads_list(phrases, at) => :says(:separate)
+    :word(:inclusion(:included)) if not utilities.heads_list(phrases, at) => {
+      is_doubtful = is_total(phrases, at + 1, rent_count)
+        or (has_amount and may_list_contents(phrases, label_at, at))
+      if is_doubtful { :doubtful } else { :says(:included) }
+    }
+    else => :nothing
+  }
+}
+
+// Whether there's a 관리비 포함 that has no amount of its own, and isn't 관리비 포함 항목.
+fn has_bare_inclusion(phrases: [Phrase]) -> Bool {
+  for label_at, label in phrases {
+    if label.meaning is not :word(:label(:fee)) { continue }
+    at = remark_at(phrases, label_at)
+    if utilities.inclusion_at(phrases, at) == :included
+        and not utilities.is_list_noun(phrases, at + 1)
+        and phrases[label_at..at].all(phrase => phrase.fee() is none) {
+      return true
+    }
+  }
+
+  false
+}
+
+// Whether the next few words give this label a 별도, or a sum that wasn't read as the fee, as in
+// 관리비는 월세와 별도 and 관리비 평균 5만원.
+fn hints_at_charge(phrases: [Phrase], label_at: Int) -> Bool {
+  for at in label_at + 1..min(label_at + 5, phrases.size) {
+    word = phrases[at].written
+    match phrases[at].meaning {
+      :word(:inclusion(:separate)) => return not utilities.is_list_noun(phrases, at + 1)
+      :amount(:other_sum | :other_charge, _) | :doubt(:amount | :range) => return true
+      :text if word.contains("별도") or numerals.read(word) is not none => return true
+      :text if word is ":" | "(" or utilities.is_unknown_word(phrases, at) => {}
+      :word(:particle | :filler | :month | :label(:rent)) => {}
       else => break
     }
   }
 
-  :nothing
+  false
+}
+
+// Whether a fee is stated anywhere with no 포함 of its own, and so may be paid on top of the rent.
+fn may_be_on_top(phrases: [Phrase]) -> Bool {
+  claim result or includes_each_fee(phrases)
+
+  for at, phrase in phrases {
+    invariant every earlier in 0..at {
+      phrases[earlier].fee() is none or has_own_inclusion(phrases, earlier)
+    }
+
+    if phrase.meaning is :word(:label(:fee)) and hints_at_charge(phrases, at) { return true }
+    if phrase.fee() is none { continue }
+    if utilities.inclusion_at(phrases, remark_at(phrases, at)) != :included { return true }
+  }
+
+  false
 }
 
 pub spec fn is_unmentioned(phrases: [Phrase]) -> Bool {
@@ -83,8 +145,8 @@ pub spec fn says_included(phrases: [Phrase]) -> Bool {
   any phrase in phrases { phrase.meaning is :word(:inclusion(:included)) }
 }
 
-// Whether each amount that's given for the fee has a 포함 of its own, with no other 관리비, price or
-// utility between them.
+// Whether each amount that's given for the fee has a 포함 of its own, with no other 관리비, price
+// or utility between them.
 pub spec fn includes_each_fee(phrases: [Phrase]) -> Bool {
   every at in 0..phrases.size {
     if phrases[at].fee() is not none { has_own_inclusion(phrases, at) }
@@ -93,9 +155,13 @@ pub spec fn includes_each_fee(phrases: [Phrase]) -> Bool {
 
 spec fn has_own_inclusion(phrases: [Phrase], at: Int) -> Bool {
   any later in at + 1..phrases.size {
-    phrases[later].meaning is :word(:inclusion(:included)) and every between in at + 1..later {
-      phrases[between].meaning is not (:word(:label(:fee) | :utility(_)) | :prices(_))
-    }
+    phrases[later].meaning is :word(:inclusion(:included)) and stays_on_fee(phrases, at, later)
+  }
+}
+
+spec fn stays_on_fee(phrases: [Phrase], from: Int, to: Int) -> Bool {
+  every between in from + 1..to {
+    phrases[between].meaning is not (:word(:label(:fee) | :utility(_)) | :prices(_))
   }
 }
 
@@ -143,6 +209,10 @@ pub fn read(phrases: [Phrase]) -> Fee {
     }
   }
 
+  // A 포함 that's said somewhere else may be about another offer, a total or a utility.
+  is_said_apart = has_bare_inclusion(phrases)
+  if is_said_apart and has_amount { return :unclear }
+  if (is_said_apart or inclusion == :included) and may_be_on_top(phrases) { return :unclear }
   match (inclusion, amount) {
     (some(:included), _) => :in_rent(amount)
     (_, some(won)) => :charged(won)

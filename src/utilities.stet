@@ -9,7 +9,7 @@ pub fn written(phrases: [Phrase], at: Int) -> Str {
   if phrases.get(at) is some(phrase) { phrase.written } else { "" }
 }
 
-fn inclusion_at(phrases: [Phrase], at: Int) -> Inclusion? {
+pub fn inclusion_at(phrases: [Phrase], at: Int) -> Inclusion? {
   if phrases.get(at)?.meaning is some(:word(:inclusion(inclusion))) { inclusion } else { none }
 }
 
@@ -69,9 +69,14 @@ fn closing_word(phrases: [Phrase], end: Int) -> Inclusion? {
   if written(phrases, end + 1) == ":" { none } else { inclusion_at(phrases, end) }
 }
 
+// Whether this is the second word of a heading such as 포함 항목.
+pub fn is_list_noun(phrases: [Phrase], at: Int) -> Bool {
+  written(phrases, at) is "항목" | "내역" | "사항"
+}
+
 // Whether the 포함 or 별도 at this position is about what follows it, as in 포함: 수도.
 pub fn heads_list(phrases: [Phrase], at: Int) -> Bool {
-  if written(phrases, at + 1) is ":" | "항목" | "내역" | "사항" { return true }
+  if written(phrases, at + 1) == ":" or is_list_noun(phrases, at + 1) { return true }
   from = if written(phrases, at + 1) == "(" { at + 2 } else { at + 1 }
   from < phrases.size
     and is_utility(phrases[from])
@@ -96,12 +101,15 @@ fn sets_fee_apart(phrases: [Phrase], at: Int) -> Bool {
   false
 }
 
-// Whether the bracket whose contents begin here has a 포함 or a 별도, even inside a longer word.
-fn bracket_has_inclusion(phrases: [Phrase], from: Int) -> Bool {
+// Whether the bracket whose contents begin here says that they're extra, even inside a longer word.
+fn bracket_says_extra(phrases: [Phrase], from: Int) -> Bool {
   var depth = 1
   for at in from..phrases.size {
     word = written(phrases, at)
-    if inclusion_at(phrases, at) is not none or word.contains("포함") or word.contains("별도") {
+    if inclusion_at(phrases, at) is some(inclusion) { return inclusion == :separate }
+
+    // A 포함 that's no inclusion has been denied.
+    if word == "포함" or ["별도", "미포함", "불포함", "포함안"].any(part => word.contains(part)) {
       return true
     }
 
@@ -115,8 +123,8 @@ fn bracket_has_inclusion(phrases: [Phrase], from: Int) -> Bool {
 
 fn list_inclusion(phrases: [Phrase], from: Int, end: Int) -> Inclusion? {
   opener = written(phrases, from - 1)
-  var heading_at = if opener is ":" | "(" { from - 2 } else { from - 1 }
-  if written(phrases, heading_at) is "항목" | "내역" | "사항" { heading_at -= 1 }
+  before = if opener is ":" | "(" { from - 2 } else { from - 1 }
+  heading_at = if is_list_noun(phrases, before) { before - 1 } else { before }
   heading = inclusion_at(phrases, heading_at)
   if closing_word(phrases, end) is some(closing) {
     // In 포함: 수도, 전기 별도 there's no telling where one list ends and the next begins.
@@ -131,9 +139,12 @@ fn list_inclusion(phrases: [Phrase], from: Int, end: Int) -> Inclusion? {
   if inclusion_at(phrases, from - 1) is not none and is_unknown_word(phrases, end) { return none }
 
   // 관리비 5 별도(수도, 인터넷) may list what the fee covers, or what's extra.
-  if opener == "("
-      and sets_fee_apart(phrases, from - 2)
-      and not bracket_has_inclusion(phrases, from) {
+  if opener == "(" and sets_fee_apart(phrases, from - 2) and not bracket_says_extra(phrases, from) {
+    return none
+  }
+
+  // In 관리비 별도 수도 관리비 포함, the list goes with the second 관리비.
+  if phrases.get(end)?.meaning is some(:word(:label(:fee))) and sets_fee_apart(phrases, before) {
     return none
   }
 

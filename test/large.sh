@@ -22,7 +22,8 @@ done
 
 # Each of these takes under a second, and minutes if the time grows as the square of the length.
 for text in '3/15 입주 ' '입주 3/15 ' '1원/' '관리비 포함 ' '수도,' '주차 1대 월 3 ' '약 ' '1억 ' \
-  '101호 500/40 ' '500/40 (전세 2억 가능) 또는 1000/65 ' '월세 5 할인 ' '관5 별도(수도 '; do
+  '101호 500/40 ' '500/40 (전세 2억 가능) 또는 1000/65 ' '월세 5 할인 ' '관5 별도(수도 ' \
+  '관5 포함 ' '관리비 약 ' '관별 수도 ' '1000에 5 차감 ' '1억일 ' '월세 문의 '; do
   { repeat 100000 "$text"; echo 3층 월세 65; } | timeout 30 "$PROGRAM" --rate 5 > out
   grep -q '월세 650,000원' out
 done

@@ -1115,3 +1115,54 @@ test "a fee that's stated isn't put in the rent by a 관리비 포함 elsewhere"
     expect run_command("--rate 6", input: input) == CommandResult { stdout: output }
   })
 }
+
+test "an offer with a rent of zero is quoted as a 전세 is" with scenarios {
+  with_tool(() => {
+    input = """
+      보증금 2억 월세 없음
+      2억/0
+      101호 전세 1억8천, 202호 전세 2억/0
+      1억/0 관5
+      2억/1 관5
+
+      """
+    output = """
+      보증금 200,000,000원 월세 0원
+        조건: 보증금 200,000,000원, 월세 0원
+        관리비: 미상
+        환산 월비용: 1,000,000원 + 관리비 미상 (전환율 연 6%)
+        조정 조건: 불가
+
+      보증금 200,000,000원 월세 0원
+        조건: 보증금 200,000,000원, 월세 0원
+        관리비: 미상
+        환산 월비용: 1,000,000원 + 관리비 미상 (전환율 연 6%)
+        조정 조건: 불가
+
+      101호 전세 180,000,000원, 202호 전세 보증금 200,000,000원 월세 0원
+        조건 1: 전세 보증금 180,000,000원
+        조건 2: 보증금 200,000,000원, 월세 0원
+        관리비: 미상
+        환산 월비용 1: 900,000원 + 관리비 미상 (전환율 연 6%)
+        환산 월비용 2: 1,000,000원 + 관리비 미상 (전환율 연 6%)
+        조정 조건 1: 불가
+        조정 조건 2: 불가
+
+      보증금 100,000,000원 월세 0원 관리비 50,000원
+        조건: 보증금 100,000,000원, 월세 0원
+        관리비: 50,000원
+        환산 월비용: 550,000원 (전환율 연 6%)
+        조정 조건: 보증금 100,000,000원, 월세 0원
+
+      보증금 200,000,000원 월세 10,000원 관리비 50,000원
+        조건: 보증금 200,000,000원, 월세 10,000원
+        관리비: 50,000원
+        환산 월비용: 1,060,000원 (전환율 연 6%)
+        조정 조건: 보증금 100,000,000원, 월세 510,000원
+
+
+      """
+    expect run_command("--rate 6 --at-deposit 1억", input: input)
+      == CommandResult { stdout: output }
+  })
+}

@@ -18,15 +18,18 @@ fn quote(offer: Offer, deposit: Won, rate: Rate) -> Quote {
     }
   }
 
-  // No landlord pays the tenant, and no 전세 is turned into a lease with a rent.
-  claim if result is :rent(paid) { paid >= 0 and (paid == 0 or offer is :monthly(_, _)) }
+  // No landlord pays the tenant, and no offer without a rent is quoted one, whatever it's called.
+  claim if result is :rent(paid) {
+    paid == 0 or (paid > 0 and offer is :monthly(_, some(asked)) and asked > 0)
+  }
 
   // Nothing else keeps an offer from being quoted.
   claim if result == :impossible {
     match offer {
+      :deposit_only(some(held)) | :monthly(some(held), some(0)) =>
+        cost.converted(deposit, rate) != cost.converted(held, rate)
       :monthly(some(held), some(paid)) =>
         cost.converted(deposit, rate) > cost.converted(held, rate) + paid
-      :deposit_only(some(held)) => cost.converted(deposit, rate) != cost.converted(held, rate)
       else => false
     }
   }

@@ -30,8 +30,15 @@ test "a 전세 never acquires a rent, even of one won" {
   expect describe(lease, 200_000_000, 6) == "보증금 200,000,000원, 월세 0원"
 }
 
-test "a monthly offer with a rent of zero isn't a 전세" {
-  expect quote(:monthly(50_000_000, 0), 20_000_000, 6) == :rent(150_000)
+test "any offer with a rent of zero is quoted just as a 전세 is" (
+  held: Won,
+  other: Won,
+  rate: Rate,
+) {
+  expect quote(:monthly(50_000_000, 0), 20_000_000, 6) == :impossible
+  for deposit in [held, other] {
+    expect quote(:monthly(held, 0), deposit, rate) == quote(:deposit_only(held), deposit, rate)
+  }
 }
 
 test "the largest amounts fit" {

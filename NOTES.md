@@ -1,12 +1,12 @@
 # Notes
 
 ## Open questions
-1. Should `--at-deposit` convert a 전세 into a deposit and a rent? The ticket's formula would give `전세 2억` a rent at any lower deposit, but SPEC.md says that a deposit-only lease never acquires one (rule 2). So that line is `조정 조건: 불가`.
-2. May a 전세's quote say `월세 0원`? Where the formula leaves exactly no rent, as at the 전세's own deposit, it's printed as the ticket says, since a rent of zero is taken for no rent.
+1. Should 월세 협의, 월세 미정 and the like count as 월세 문의 does? Only 문의 was asked for, so `보증금 1000 월세 협의 관5 (전세는 어렵습니다)` is still priced as a 전세, and can win a shortlist.
+2. Is `관리비 포함 항목: 수도` a separate 관리비 포함? It's taken for a heading, so a stated fee beside it is still charged. `관리비 포함: 수도` and `관리비 포함(수도)` do make that fee 미상.
 
 ## Rules that must always hold
 1. An amount is exactly what was written, in whole won. It's never rounded, and no word's ending is added in.
-2. A deposit-only lease (전세) never acquires a rent, even when it's listed beside a monthly offer, or quoted at another deposit.
+2. A deposit-only lease (전세) never acquires a rent, even when it's listed beside a monthly offer, or quoted at another deposit. Any offer with no rent is never quoted one, whatever it's called.
 3. A maintenance fee that nobody mentioned is unknown, and never zero.
 4. A pair that could be either floors or prices stays as written, with a flag.
 5. Listings compare fairly: the monthly cost counts each part once, and is right to the nearest won.
@@ -73,7 +73,6 @@ Text
 Quotes
 - `--at-deposit` is read just as `--max-deposit` is.
 - A fee that's in the rent stays in the quoted rent, even if that's then less than the fee, or zero.
-- An offer with a rent of zero that isn't called a 전세 (5000/0) is quoted like any other monthly offer.
 
 Shortlist
 - A limit is read as a listing would read it after 월세, 보증금 or 면적, with the office's glossary, and has to be one figure and nothing else. So 70만원 and 7 py will do, but not 약 70, ₩700000, 전용 7평, 25/18평 or a deposit of 1203. Nor will 없음 or X, which could mean zero or no limit.

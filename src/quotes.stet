@@ -38,7 +38,8 @@ fn quote(offer: Offer, deposit: Won, rate: Rate) -> Quote {
   rent = without_fee.won - cost.converted(deposit, rate)
 
   // A deposit-only lease never acquires a rent, so it can't make up for a lower deposit.
-  if rent < 0 or (rent > 0 and offer is :deposit_only(_)) { :impossible } else { :rent(rent) }
+  is_deposit_only = offer is :deposit_only(_) | :monthly(_, some(0))
+  if rent < 0 or (rent > 0 and is_deposit_only) { :impossible } else { :rent(rent) }
 }
 
 pub fn describe(offer: Offer, deposit: Won, rate: Rate) -> Text {

@@ -624,8 +624,12 @@ test "what the rent changes by for more or less deposit is no offer, whatever it
     ("1000만원 더", "5만원 정도"),
     ("1000만원씩을", "5만원씩 더"),
   )
-  for cause in ["올리면", "증가시", "추가 시", "늘리면", "낮추면", "줄이면", "상향시"] {
-    for effect in ["인하됩니다", "감소", "할인", "차감 가능", "증가", "하향"] {
+  for cause in [
+    "올리면", "증가시", "추가 시", "늘리면", "낮추면", "줄이면", "상향시", "올려주시면",
+  ] {
+    for effect in [
+      "인하됩니다", "감소", "할인", "차감 가능", "증가", "하향", "내려갑니다", "깎아드립니다",
+    ] {
       expect_no_second_offer("보증금 {held} {cause} 월세 {paid} {effect}")
     }
   }
@@ -773,6 +777,7 @@ test "a fee that's stated or 별도 is unknown, wherever else 관리비 포함 i
     "1000/65 관별",
     "1000/65 관리비 별도(수도)",
     "1000/65 관리비 별도부과",
+    "1000/65 별도 관리비 있음",
     "1000/65 관리비는 월세와 별도",
   )
   for included in [
@@ -795,7 +800,8 @@ test "a fee that's stated or 별도 is unknown, wherever else 관리비 포함 i
 }
 
 test "saying what the fee covers changes no cost" {
-  (fee, total) = each(("관5", 700_000), ("관5 포함", 650_000), ("관포", 650_000))
+  (fee, total) =
+    each(("관5", 700_000), ("관5 포함", 650_000), ("관포", 650_000), ("부가세 별도 관포", 650_000))
   for covered in [
     "인터넷 관리비에 포함",
     "관리비에 수도 포함, 전기 별도",

@@ -243,7 +243,7 @@ pub fn is_adjustment(message: Message, end: Int, role: Role) -> Bool {
   if message.text(next).starts_with("없") or message.text(next).starts_with("불가") { return false }
   [
     "추가", "인상", "인하", "차감", "할인", "증액", "감액", "증가", "감소", "상향", "하향", "올리",
-    "올릴", "올림", "내리", "내림", "늘리", "줄이", "낮추",
+    "올릴", "올림", "내리", "내림", "올려주", "내려", "늘리", "줄이", "낮추", "깎",
   ].any(start => word.starts_with(start))
 }
 

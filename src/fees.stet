@@ -96,9 +96,14 @@ fn has_bare_inclusion(phrases: [Phrase]) -> Bool {
   false
 }
 
-// Whether the next few words give this label a 별도, or a sum that wasn't read as the fee, as in
-// 관리비는 월세와 별도 and 관리비 평균 5만원.
+// Whether the words near this label give it a 별도, or a sum that wasn't read as the fee, as in
+// 별도 관리비, 관리비는 월세와 별도 and 관리비 평균 5만원.
 fn hints_at_charge(phrases: [Phrase], label_at: Int) -> Bool {
+  if utilities.inclusion_at(phrases, label_at - 1) == :separate
+      and utilities.inclusion_at(phrases, remark_at(phrases, label_at)) != :included {
+    return true
+  }
+
   for at in label_at + 1..min(label_at + 5, phrases.size) {
     word = phrases[at].written
     match phrases[at].meaning {

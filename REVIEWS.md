@@ -1,5 +1,7 @@
 # Reviews
 
+Each review describes the commit that it names. Since then, bugs 1, 3, 4 and 7 of the first and bug 1 of the second have been fixed, within the limits that README.md gives, and a lease with no rent is quoted as a 전세.
+
 ## 2027-01-08, at 73fbb94
 
 I ran about 650 hand-written messages through the built program: number words with endings, fees, denials, changes to a price, ranges, areas, dates, links and several offers, some with `--rank`, `--at-deposit`, `--paragraphs` or an office's glossary. I also tried odd option values, input that's cut short or isn't UTF-8, a glossary through a link, a full disk, and the program's own output as its input. 400,000 jumbled messages took 4 s, and no line of 20,000 repeats took over 1.5 s. Nothing panicked, and I found no fault in the arithmetic, the shortlist's order or the options. All the messages were invented.

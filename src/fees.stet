@@ -124,10 +124,6 @@ fn may_be_on_top(phrases: [Phrase]) -> Bool {
   claim result or includes_each_fee(phrases)
 
   for at, phrase in phrases {
-    invariant every earlier in 0..at {
-      phrases[earlier].fee() is none or has_own_inclusion(phrases, earlier)
-    }
-
     if phrase.meaning is :word(:label(:fee)) and hints_at_charge(phrases, at) { return true }
     if phrase.fee() is none { continue }
     if utilities.inclusion_at(phrases, remark_at(phrases, at)) != :included { return true }

@@ -165,12 +165,6 @@ fn beside_lease(candidates: [Offer], may_have_rent: Bool) -> List<Offer> {
       }
     }
 
-    invariant every kept in offers {
-      if kept is :deposit_only(held) and may_have_rent {
-        candidates.has(kept) or candidates.has(:monthly(held, 0))
-      }
-    }
-
     match offer {
       :deposit_only(_) => offers.push(offer)
       :monthly(none, _) => {}

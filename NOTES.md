@@ -1,9 +1,5 @@
 # Notes
 
-## Open questions
-1. Should 월세 협의, 월세 미정 and the like count as 월세 문의 does? Only 문의 was asked for, so `보증금 1000 월세 협의 관5 (전세는 어렵습니다)` is still priced as a 전세, and can win a shortlist.
-2. Is `관리비 포함 항목: 수도` a separate 관리비 포함? It's taken for a heading, so a stated fee beside it is still charged. `관리비 포함: 수도` and `관리비 포함(수도)` do make that fee 미상.
-
 ## Rules that must always hold
 1. An amount is exactly what was written, in whole won. It's never rounded, and no word's ending is added in.
 2. A deposit-only lease (전세) never acquires a rent, even when it's listed beside a monthly offer, or quoted at another deposit. Any offer with no rent is never quoted one, whatever it's called.
@@ -55,6 +51,7 @@ Terms and fees
 - A pair that's labelled 전세 is a monthly offer before 또는 전세, as in 전세 1억/10 또는 전세 2억. In 전세 1억/10 (전세 2억 가능) it's flagged.
 - A fee that's in doubt, or is given two different ways, is 미상. A fee that's said to be in the rent adds nothing to the cost, but for a 전세 the cost treats it as unknown.
 - A 포함 makes the fee 미상 if a total follows it (1000/65 관리비 포함 총 70). Where the fee has an amount, so does one that may be about what the fee covers: before a bracket, a dash or an unknown word, or in 수도 관리비 포함.
+- `관리비 포함 항목: 수도` is a heading, so a stated fee beside it is still charged. `관리비 포함: 수도` and `관리비 포함(수도)` make that fee 미상.
 - A utility with a remark or a price of its own (주차 불가, 주차비 3) isn't part of a list beside it. After 포함 or 별도 with no colon or bracket, utilities aren't listed if an unknown word follows them (포함 전기세 본인 부담).
 - 관리비 5(수도, 인터넷) lists what the fee covers, even before 별도. 관리비 없음 별도(전기) lists what's extra.
 - 없음, 무료, 무 and X after a label are zero, but 무관 and 무선 aren't. A zero is flagged if it's asked about or denied, or may be about something else or only last a while (관리비 무료 주차, 3개월 관리비 무료, 관리비 x 2). So is 00.

@@ -1,12 +1,8 @@
-import ./glossary { Glossary }
-import ./listing
-import ./phrases
+import ./helpers { expect_flagged, listing_of, rewritten }
 
 fn areas_in(text: Str) -> Text {
-  listing.read(text, Glossary()).areas().map(area => area.describe()).join(", ")
+  listing_of(text).areas().map(area => area.describe()).join(", ")
 }
-
-fn rewritten(text: Str) -> Text { phrases.rewrite(listing.read(text, Glossary()).phrases) }
 
 test "pyeong gain square meters" {
   expect areas_in(each("7평", "7 평", "칠평", "7py", "약 7평형", "여성 전용 7평"))
@@ -38,7 +34,7 @@ test "an area that isn't clear is flagged" {
     ("", "0", "평"),
     ("월세 ", "40/18", "평"),
   )
-  expect rewritten(before + number + after) == "{before}{number}[확인]{after}"
+  expect_flagged(before, number, after)
   expect areas_in(before + number + after) == ""
 }
 

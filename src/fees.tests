@@ -1,13 +1,9 @@
-import ./glossary { Glossary }
-import ./listing
-import ./phrases
-
-fn fee_in(text: Str) -> Fee { listing.read(text, Glossary()).fee }
+import ./helpers { expect_flagged, fee_in, listing_of, rewritten }
 
 test "a fee that isn't mentioned is unknown" {
   text = each("1000/65", "전세 2억", "1000/65 수도 포함", "1000/65 주차비 3", "")
   expect fee_in(text) == :unknown
-  expect listing.read(text, Glossary()).report(5).contains("\n  관리비: 미상")
+  expect listing_of(text).report(5).contains("\n  관리비: 미상")
 }
 
 test "so is one that's only asked about, or described" {
@@ -50,8 +46,7 @@ test "a fee that's part of the rent" {
   expect fee_in(each("1000/65 관리비 포함", "관리비 포함 전기 별도", "관리비 포함 70"))
     == :in_rent(none)
   expect fee_in("월세 70 (관리비 5 포함)") == :in_rent(50_000)
-  expect listing.read("보증금 1000 관리비 포함 70", Glossary()).offers
-    == [:monthly(10_000_000, 700_000)]
+  expect listing_of("보증금 1000 관리비 포함 70").offers == [:monthly(10_000_000, 700_000)]
 }
 
 test "a fee that's told two ways isn't picked from them" {
@@ -65,14 +60,12 @@ test "a fee that's told two ways isn't picked from them" {
   expect fee_in(text) == :unclear
 }
 
-fn first_line(text: Str) -> Text { phrases.rewrite(listing.read(text, Glossary()).phrases) }
-
 test "a word that begins with 무 or X isn't a zero" {
   label = each("관리비", "보증금", "월세")
   text = "{label} {each("무관", "무선 인터넷", "무융자", "무도", "xx")}"
-  expect first_line(text) == text
+  expect rewritten(text) == text
   expect fee_in("1000/65 {text}") == :unknown
-  expect listing.read(text, Glossary()).offers == [:monthly(none, none)]
+  expect listing_of(text).offers == [:monthly(none, none)]
 }
 
 test "a zero that may not be meant is flagged, and isn't the fee" {
@@ -89,7 +82,7 @@ test "a zero that may not be meant is flagged, and isn't the fee" {
     ("관리비 ", "x", " 2"),
     ("관리비 ", "00", ""),
   )
-  expect first_line(before + zero + after) == "{before}{zero}[확인]{after}"
+  expect_flagged(before, zero, after)
   expect fee_in(before + zero + after) is :unknown | :unclear | :separate
 }
 
@@ -132,6 +125,6 @@ test "with two rooms, any mention of a fee sends the reader to the message" {
 }
 
 test "a fee that's 별도 doesn't go into the rent, and what it covers isn't extra" {
-  found = listing.read("1000/65 관리비 별도 (수도 관리비 포함)", Glossary())
+  found = listing_of("1000/65 관리비 별도 (수도 관리비 포함)")
   expect found.fee == :unclear and found.utilities.separate.is_empty()
 }

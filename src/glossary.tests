@@ -1,10 +1,9 @@
-import ./listing
-import ./phrases
+import ./helpers { listing_of, rewritten }
 
-fn rewritten(text: Str, office: Str = "") -> Text {
+fn office_glossary(entries: Str) -> Glossary {
   var glossary = Glossary()
-  glossary.add(office)
-  phrases.rewrite(listing.read(text, glossary).phrases)
+  glossary.add(entries)
+  glossary
 }
 
 test "the built-in shorthand" {
@@ -37,7 +36,7 @@ test "nor at the end of a word whose first syllable is a known one" {
     "가스관 별도",
   )
   expect rewritten(text) == text
-  read = listing.read(text, Glossary())
+  read = listing_of(text)
   expect read.fee == :unknown and read.offers == [:monthly(none, none)]
 }
 
@@ -51,29 +50,29 @@ test "such a word isn't a counter for the amount before it" {
 
 test "shorthand may still be run together with what's before it" {
   before = each("월세65만원", "3층", "7평", "원룸", "원룸에", "수도포함", "월", "/")
-  expect listing.read("{before}관5", Glossary()).fee == :charged(50_000)
+  expect listing_of("{before}관5").fee == :charged(50_000)
 }
 
 test "an office adds shorthand, which is understood as its meaning is" {
   office = "\u{feff}# ours\r\n\r\n전# = 전세\r\n1R = 원룸\r\n엘베 = 승강기\r\n"
-  expect rewritten("1r 전2억 월30 엘베 입주 전", office)
+  expect rewritten("1r 전2억 월30 엘베 입주 전", office_glossary(office))
     == "원룸 전세 200,000,000원 월 30[확인] 승강기 입주 전"
 }
 
 test "entries that name each other don't loop" {
-  expect rewritten("갑 을", "갑 = 을\n을 = 갑") == "을 갑"
+  expect rewritten("갑 을", office_glossary("갑 = 을\n을 = 갑")) == "을 갑"
 }
 
 test "a bad entry is refused, with its line" {
-  expect rewritten("", each("\n엘베", "\n엘베 =")) fails BadEntry {
+  expect office_glossary(each("\n엘베", "\n엘베 =")) fails BadEntry {
     line_number: 2,
     problem: :not_an_entry,
   }
 
-  expect rewritten("", each("= 가", "10 = 가", "/ = 가")) fails BadEntry {
+  expect office_glossary(each("= 가", "10 = 가", "/ = 가")) fails BadEntry {
     line_number: 1,
     problem: :no_letter,
   }
 
-  expect rewritten("", "갑 = 을\n갑# = 병") fails BadEntry { line_number: 2, problem: :repeated }
+  expect office_glossary("갑 = 을\n갑# = 병") fails BadEntry { line_number: 2, problem: :repeated }
 }

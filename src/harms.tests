@@ -2,15 +2,10 @@
 // written, so these tests share no rule with the code that reads it.
 import ./cost
 import ./fees { Fee }
-import ./glossary { Glossary }
-import ./listing { Listing }
+import ./helpers { listing_of }
 import ./money { Won }
 import ./offers { Offer }
 import ./spelling { Style, spell, spell_section }
-
-const built_in = Glossary()
-
-fn read(text: Str) -> Listing { listing.read(text, built_in) }
 
 // In 만원. A 전세 has no rent, and a fee that isn't mentioned is none.
 data Terms { deposit: Int, rent: Int? = none, fee: Int? = none }
@@ -35,7 +30,7 @@ fn is_unknown_or(won: Int?, man: Int?) -> Bool { won is none or won == man.map(n
 
 // Whether each amount that's reported is the true one. Some may be unknown.
 fn says_nothing_false(text: Str, terms: Terms) -> Bool {
-  found = read(text)
+  found = listing_of(text)
   fee_is_true = match found.fee {
     :charged(won) => is_unknown_or(won, terms.fee)
     :in_rent(_) => false
@@ -68,11 +63,11 @@ test "a word that's attached to an amount never changes it" {
   for word in ordinary_words { expect_nothing_false(text + word, terms) }
 }
 
-fn is_flagged(text: Str) -> Bool { read(text).report(5).contains("확인") }
+fn is_flagged(text: Str) -> Bool { listing_of(text).report(5).contains("확인") }
 
 // Whether all of the terms are reported, and nothing is flagged.
 fn is_read_in_full(text: Str, terms: Terms) -> Bool {
-  found = read(text)
+  found = listing_of(text)
   says_nothing_false(text, terms)
     and found.offers is [:deposit_only(some(_)) | :monthly(some(_), some(_))]
     and (terms.fee is none or found.fee is :charged(_))
@@ -122,7 +117,7 @@ test "wherever an amount has spaces, it's read whole or flagged" (
 test "so is an area in number words" {
   for size in 10..200 {
     text = "{with_spaces(spell_section(size, :words), 0xf)}평"
-    expect read(text).areas().all(area => area.in_own_unit() == "{size}평")
+    expect listing_of(text).areas().all(area => area.in_own_unit() == "{size}평")
   }
 }
 
@@ -135,7 +130,7 @@ test "a particle isn't the rest of an amount" {
 test "an area isn't the rest of the price before it" {
   (price, terms) = each(samples)
   text = "{price}{each(" ", ",")}7평"
-  expect is_read_in_full(text, terms) and read(text).report(5).contains("면적: 7평")
+  expect is_read_in_full(text, terms) and listing_of(text).report(5).contains("면적: 7평")
 }
 
 test "no bound, estimate or foreign sum is given a monthly cost as if it were exact" {
@@ -146,7 +141,7 @@ test "no bound, estimate or foreign sum is given a monthly cost as if it were ex
   ] {
     text = price + ending
     expect is_flagged(text)
-    expect read(text)
+    expect listing_of(text)
       .report(5)
       .lines()
       .any(line => line.contains("월비용") and line.contains("미상"))
@@ -169,7 +164,7 @@ test "a 전세 gets no rent, whatever words run into it" {
   )
   for after in ["", "계약", "대단지", "대학가", "매물", "급매", "남향"] {
     for rest in ["1억/10", "1억 월 10", "1200/15"] {
-      expect not read("{before}전세{after} {rest}").report(5).contains("월세 1")
+      expect not listing_of("{before}전세{after} {rest}").report(5).contains("월세 1")
     }
   }
 }
@@ -221,7 +216,7 @@ test "a waiver of some months is never a zero, however the zero is written" {
 test "what's included is the same, whatever is said of another utility beside it" {
   said =
     each("관리비 포함", "관리비 별도", "수도 포함", "관리비 5(수도 포함)", "관리비 5 포함: 수도")
-  alone = read("1000/65 {said}")
+  alone = listing_of("1000/65 {said}")
   for utility in ["주차", "TV", "인터넷"] {
     for remark in [
       " 가능", " 불가", "는 불가능", " 있음", " 없음", " X", " 안 됨", " 협의", " 1대",
@@ -232,7 +227,7 @@ test "what's included is the same, whatever is said of another utility beside it
         "{utility}{remark} {said}",
         "{utility} 3만원, {said}",
       ] {
-        found = read("1000/65 {text}")
+        found = listing_of("1000/65 {text}")
         expect found.fee == alone.fee and found.utilities == alone.utilities
       }
     }
@@ -241,7 +236,7 @@ test "what's included is the same, whatever is said of another utility beside it
 
 // The monthly cost at a rate of zero, if it's shown as complete.
 fn full_cost(text: Str) -> Int? {
-  found = read(text)
+  found = listing_of(text)
   total = try cost.monthly(found.offers[0], found.fee, 0)
   if total.has_fee { total.won } else { none }
 }
@@ -373,7 +368,7 @@ test "a pair is still an offer beside words that only look like those" {
     "500세대 1000/65",
     "무료 주차 1000/65",
   )
-  expect read(text).offers[0] == :monthly(10_000_000, 650_000)
+  expect listing_of(text).offers[0] == :monthly(10_000_000, 650_000)
 }
 
 test "no year of this century becomes a price" {
@@ -388,8 +383,8 @@ test "writing 원 after 만 never changes how the rest is read" {
   price = each("1000만/65만", "전세 9000만", "월세 65만", "관리비 5만")
   for separator in ["/", " / ", " ", ", "] {
     for rest in ["5/7층", "5/7평", "3/15일", "3층", "7평", "10/15 남향"] {
-      plain = read(price + separator + rest)
-      with_won = read(price.replace("만", "만원") + separator + rest)
+      plain = listing_of(price + separator + rest)
+      with_won = listing_of(price.replace("만", "만원") + separator + rest)
       expect with_won.phrases.map(phrase => phrase.meaning)
         == plain.phrases.map(phrase => phrase.meaning)
     }
@@ -411,7 +406,7 @@ test "a fee never passes between the offers of two numbered rooms" {
         "B01호실 {first} {fee} | 2 호 {second}",
         "{first} (101호) {fee}, {second} (202호)",
       ] {
-        found = read(text)
+        found = listing_of(text)
         expect (text, found.fee) == (text, Fee.unclear)
         expect found.offers.all(offer => cost.monthly(offer, found.fee, 5)?.has_fee != true)
       }
@@ -429,7 +424,7 @@ test "any other message's offers share its fee" {
     "101호, 202호 1000/65",
     "101호, 202호 1000/65 (보증금 천, 월세 65만원) 10/15",
   )
-  expect read("{text} 관5").fee == :charged(50_000)
+  expect listing_of("{text} 관5").fee == :charged(50_000)
 }
 
 // These are clear of the years, which are flagged for another reason.
@@ -446,8 +441,8 @@ test "digits alone are a deposit in 만원 just when they're a multiple of 5" (f
         if deposit == fives * 5 {
           expect is_read_in_full(text, terms)
         } else {
-          expect read(text).offers is [:deposit_only(none) | :monthly(none, _)]
-          expect read(text).report(5).ends_with("(금액이나 단위가 분명하지 않음)")
+          expect listing_of(text).offers is [:deposit_only(none) | :monthly(none, _)]
+          expect listing_of(text).report(5).ends_with("(금액이나 단위가 분명하지 않음)")
         }
       }
 
@@ -464,13 +459,13 @@ test "an odd number is still read where it's no deposit" {
 }
 
 test "a flagged deposit gives its rent to no other, and leaves the fee alone" {
-  expect read("보증금 1203 월세 40 보증금 2000 월세 30").offers
+  expect listing_of("보증금 1203 월세 40 보증금 2000 월세 30").offers
     == [:monthly(none, 400_000), :monthly(20_000_000, 300_000)]
-  expect read("월세 40 보증금 1203, 보증금 2000").offers
+  expect listing_of("월세 40 보증금 1203, 보증금 2000").offers
     == [:monthly(none, 400_000), :monthly(20_000_000, none)]
-  expect read("보증금 1203 월세 150/10").offers == [:monthly(none, none)]
-  expect read("전세 1203 월세 40 보증금 2000").offers == [:deposit_only(none)]
-  expect read("1000/65 관5 302/301").fee == :charged(50_000)
+  expect listing_of("보증금 1203 월세 150/10").offers == [:monthly(none, none)]
+  expect listing_of("전세 1203 월세 40 보증금 2000").offers == [:deposit_only(none)]
+  expect listing_of("1000/65 관5 302/301").fee == :charged(50_000)
 }
 
 type Fifties = Int where 10 <= it <= 199
@@ -496,7 +491,7 @@ test "but not before a word that makes them a year or a count" (fifties: Fifties
     "년도", "년준공", "호", "호실", "번지일대", "미터거리",
   ] {
     text = "전세 1억 {fifties * 50} {word}"
-    expect is_flagged(text) and read(text).offers == [:deposit_only(none)]
+    expect is_flagged(text) and listing_of(text).offers == [:deposit_only(none)]
   }
 }
 
@@ -506,7 +501,7 @@ test "a change to the rent is flagged just when the message has no other rent" {
     for amount in ["65", "65만원", "육십오"] {
       changed = "관5 {label} {amount} {change}"
       for rest in ["보증금 1000", "전세 2억", "주차비 3", "월세 5 할인"] {
-        found = read("{changed}, {rest}")
+        found = listing_of("{changed}, {rest}")
         expect found.report(5).contains("확인: {amount} (금액이나 단위가 분명하지 않음)")
         expect found.fee == :charged(50_000)
       }
@@ -524,9 +519,9 @@ test "a change to the rent is flagged just when the message has no other rent" {
 
 test "a rent that runs into a direction is flagged, whichever way the home faces" {
   before = each("월세65", "보1000월65", "월세 32.5", "1000/65 월세65")
-  expected = read("{before}남향").report(5)
+  expected = listing_of("{before}남향").report(5)
   for direction in ["동향", "서향", "북향", "동남향", "동북향", "남동향", "동향입니다"] {
-    expect read(before + direction).report(5) == expected.replace("남향", direction)
+    expect listing_of(before + direction).report(5) == expected.replace("남향", direction)
   }
 }
 
@@ -567,7 +562,7 @@ test "a 반전세 with a space keeps its rent, but the 반 that ends a word make
   }
 
   for word in ["일반", "반려동물 동반", "투룸반", "3반", "기준", "박서준"] {
-    expect read("{word} 전세 2억 월 10").offers == [:deposit_only(200_000_000)]
+    expect listing_of("{word} 전세 2억 월 10").offers == [:deposit_only(200_000_000)]
   }
 }
 
@@ -583,7 +578,7 @@ test "whatever is said of 전세, a deposit whose rent isn't known has no cost" 
       "{remark}, 보증금 1000 관5 {rent}",
       "{rent}, 보증금 1000 관5, {remark}",
     ] {
-      expect (text, read(text).offers.filter_map(offer => cost.monthly(offer, :unknown, 6)))
+      expect (text, listing_of(text).offers.filter_map(offer => cost.monthly(offer, :unknown, 6)))
         == (text, [])
     }
   }
@@ -592,7 +587,7 @@ test "whatever is said of 전세, a deposit whose rent isn't known has no cost" 
 test "a 전세 keeps its cost if its amount is labelled, or nothing hints at a rent" {
   for lease in ["전세 2억", "2억 전세", "전세 보증금 2억", "전세 2억/0"] {
     for rent in ["월세 문의", "월세 60~65", "월 30"] {
-      expect read("{lease}, {rent}").offers == [:deposit_only(200_000_000)]
+      expect listing_of("{lease}, {rent}").offers == [:deposit_only(200_000_000)]
     }
   }
 
@@ -600,14 +595,14 @@ test "a 전세 keeps its cost if its amount is labelled, or nothing hints at a r
     "월세 없음", "관리비 문의", "관리비 월 5~7", "3월 문의", "10/15", "3/15~3/20 입주",
     "세대수 1200/15", "전용 59",
   ] {
-    expect read("전세 남향 보증금 2억, {rest}").offers == [:deposit_only(200_000_000)]
+    expect listing_of("전세 남향 보증금 2억, {rest}").offers == [:deposit_only(200_000_000)]
   }
 }
 
 // Beside 1000/65 관5, the change leaves just that offer and that fee.
 fn expect_no_second_offer(change: Str) {
   for text in ["1000/65 관5 ({change})", "({change}) 보증금 1000 월세 65 관5"] {
-    found = read(text)
+    found = listing_of(text)
     expect (text, found.offers, found.fee)
       == (text, [Offer.monthly(10_000_000, 650_000)], Fee.charged(50_000))
   }
@@ -659,7 +654,7 @@ test "nor is it one when it's written like a pair" {
 
 test "such a pair is flagged if the message has no other rent" {
   text = "{each("", "보증금 1000 월세 문의", "1000/60~65")} (1000에 5 차감)"
-  expect read(text).report(5).contains("확인: 1000에 5 (") and full_cost(text) is none
+  expect listing_of(text).report(5).contains("확인: 1000에 5 (") and full_cost(text) is none
 }
 
 test "a true second offer stays, even before a word for a change" {
@@ -673,7 +668,7 @@ test "a true second offer stays, even before a word for a change" {
     ("1억/10 할인 가능", 10_000, 10),
     ("보증금 2000 월세 60 증가로 근처", 2000, 60),
   )
-  expect read("1000/65 관5 {second}").offers
+  expect listing_of("1000/65 관5 {second}").offers
     == [:monthly(10_000_000, 650_000), :monthly(Won(deposit * 10_000), Won(rent * 10_000))]
 }
 
@@ -712,7 +707,7 @@ test "no ending is added to an amount, and one with digits is read and keeps its
           })
 
           if not held.chars.any(c => c.is_digit()) { continue }
-          expect (text, read(text).report(5).lines()[0])
+          expect (text, listing_of(text).report(5).lines()[0])
             == (
               text,
               "{before.replace("40", "400,000원")} {(deposit * 10_000).with_commas()}원{ending}",
@@ -743,7 +738,7 @@ test "an amount is flagged where its last syllable could be an ending or a digit
     "2억 만",
   )
   for (label, rest) in [("보증금", ""), ("", "/40")] {
-    found = read("{label} {amount}{rest} 필요")
+    found = listing_of("{label} {amount}{rest} 필요")
     expect found.offers == [:monthly(none, none)]
     expect found.report(5).contains("{amount}{rest}[확인] 필요")
   }
@@ -760,8 +755,8 @@ test "a syllable that can't be an ending is still part of the number" {
     ("1억5천만", 150_000_000),
     ("삼천이", 30_000_000),
   )
-  expect read("보증금 {amount} 필요").offers == [:monthly(won, none)]
-  expect read("백일평 백이 평 1백이평").areas().map(area => area.in_own_unit())
+  expect listing_of("보증금 {amount} 필요").offers == [:monthly(won, none)]
+  expect listing_of("백일평 백이 평 1백이평").areas().map(area => area.in_own_unit())
     == ["101평", "102평", "102평"]
 }
 
@@ -792,7 +787,7 @@ test "a fee that's stated or 별도 is unknown, wherever else 관리비 포함 i
     "관리비포함입니다",
   ] {
     for text in ["{stated} {included}", "{included}, {stated}", "{stated} | 남향 | {included}"] {
-      found = read(text)
+      found = listing_of(text)
       expect (text, found.fee) == (text, Fee.unclear)
       expect found.offers.all(offer => cost.monthly(offer, found.fee, 6)?.has_fee != true)
     }
@@ -823,7 +818,7 @@ test "what a fee that's 별도 covers is never listed as extra" {
       "(수도 정수기 포함)",
       "(수도 기본포함)",
     ] {
-      expect (rest, read("1000/65 {fee}{rest}").utilities.separate) == (rest, [])
+      expect (rest, listing_of("1000/65 {fee}{rest}").utilities.separate) == (rest, [])
     }
   }
 }

@@ -1,4 +1,4 @@
-const built_in = Glossary()
+import ./helpers { built_in }
 
 test "a limit on the cost is written like a rent" {
   expect read_amount(

@@ -1,8 +1,7 @@
 // Writes listings from known facts, in many styles and orders, and expects the facts back.
 import random
+import ./helpers { built_in, rewritten }
 import ./spelling { Style, spell_section }
-
-const built_in = Glossary()
 
 type Hundreds = Int where 3 <= it <= 99
 type Rent = Int where 13 <= it <= 299
@@ -239,8 +238,6 @@ test "quotes come between the costs and the flags, and change no other line" (
     == usual[1..1 + listing.offers.size].map(line => line.cut(':').0.replace("조건", "조정 조건"))
 }
 
-fn printed_line(text: Str) -> Text { read(text, built_in).report(5).lines()[0] }
-
 // Whether the characters of `part` are all in `whole`, in order.
 fn is_subsequence(part: Str, whole: Str) -> Bool {
   wanted = part.char_list()
@@ -256,7 +253,7 @@ const wordy_scraps = "전세,월세,보증금,월,관리비,포함,별도,수도
 
 test "a jumble with no number is printed exactly as it was" (picks: List<u8>) {
   text = jumble(picks, wordy_scraps)
-  expect printed_line(text) == text.trim()
+  expect rewritten(text) == text.trim()
 }
 
 table Bystander | text: Str {
@@ -278,7 +275,7 @@ test "a name, a phone number or a link is printed as it was, whatever is beside 
   after: List<u8>,
 ) {
   for bystander in Bystander.all {
-    line = printed_line("{jumble(before)} {bystander.text} {jumble(after)}")
+    line = rewritten("{jumble(before)} {bystander.text} {jumble(after)}")
     expect " {line} ".contains(" {bystander.text} ")
   }
 }
@@ -293,17 +290,17 @@ test "a phone number is no amount, and leaves those beside it alone" {
     "홍길동 권 {phone}",
     "{phone}/{phone}",
   )
-  expect printed_line(text) == text
-  expect printed_line("월세 65 {phone}") == "월세 650,000원 {phone}"
-  expect printed_line("1000/65/{phone}") == "보증금 10,000,000원 월세 650,000원/{phone}"
-  expect printed_line("전세 2억 5000 {phone}") == "전세 250,000,000원 {phone}"
+  expect rewritten(text) == text
+  expect rewritten("월세 65 {phone}") == "월세 650,000원 {phone}"
+  expect rewritten("1000/65/{phone}") == "보증금 10,000,000원 월세 650,000원/{phone}"
+  expect rewritten("전세 2억 5000 {phone}") == "전세 250,000,000원 {phone}"
 }
 
 test "a city that's spelled like a number isn't taken for a price" {
-  expect printed_line("이천 전세") == "이천[확인] 전세"
-  expect printed_line("사천 전세") == "사천[확인] 전세"
-  expect printed_line("전세 이천") == "전세 20,000,000원"
-  expect printed_line("이천만 전세") == "20,000,000원 전세"
+  expect rewritten("이천 전세") == "이천[확인] 전세"
+  expect rewritten("사천 전세") == "사천[확인] 전세"
+  expect rewritten("전세 이천") == "전세 20,000,000원"
+  expect rewritten("이천만 전세") == "20,000,000원 전세"
 }
 
 test "any text is reported, and can't drive the terminal" (text: Text) {

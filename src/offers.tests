@@ -1,11 +1,4 @@
-import ./glossary { Glossary }
-import ./listing
-
-fn offers_in(text: Str) -> List<Offer> { listing.read(text, Glossary()).offers }
-
-fn monthly(deposit_in_man: Int?, rent_in_man: Int?) -> Offer {
-  :monthly(deposit_in_man.map(man => Won(man * 10_000)), rent_in_man.map(man => Won(man * 10_000)))
-}
+import ./helpers { listing_of, monthly, offers_in }
 
 test "one offer, in either order" {
   text = each(
@@ -75,7 +68,7 @@ test "a deposit-only lease never acquires a rent" {
     "이자 월 40",
     "렌탈 월 3만",
   )
-  read = listing.read("전세 2억 {rest}", Glossary())
+  read = listing_of("전세 2억 {rest}")
   expect read.offers == [lease_of_2_eok]
   expect read.phrases.all(phrase => phrase.rent() is none)
 }
@@ -88,7 +81,7 @@ test "전세 counts inside a longer word, unless that word is about something el
 }
 
 test "a pair that's given for a deposit-only lease stays as written" {
-  expect listing.read("전세 1억/10", Glossary()).report(5) == """
+  expect listing_of("전세 1억/10").report(5) == """
     전세 1억/10[확인]
       조건: 전세 보증금 미상
       관리비: 미상
@@ -115,13 +108,13 @@ test "a pair beside a 전세 isn't a second offer just because it's large" {
     ("전세 2억, 전세 ", "1억/10", ""),
     ("", "1200/15", " 전세 2억"),
   )
-  read = listing.read(before + pair + after, Glossary())
+  read = listing_of(before + pair + after)
   expect read.offers == [lease_of_2_eok]
   expect read.report(5).lines()[0] == "{before}{pair}[확인]{after}".replace("2억", "200,000,000원")
 }
 
 test "one second offer doesn't vouch for another pair with the same rent" {
-  read = listing.read("전세 2억 또는 1000/80 세대수 1200/80", Glossary())
+  read = listing_of("전세 2억 또는 1000/80 세대수 1200/80")
   expect read.offers == [lease_of_2_eok, monthly(1000, 80)]
   expect read.report(5).lines()[0].ends_with("세대수 1200/80[확인]")
 }
@@ -158,7 +151,7 @@ test "a label that has its amount after it doesn't take the number before it too
 
 test "a sum for each month is no deposit, and a deposit is no fee" {
   expect offers_in("65만원/월 3층") == [monthly(none, none)]
-  expect listing.read("관리비 별도 {each("9000", "2억5천")} 전세", Glossary()).fee == :separate
+  expect listing_of("관리비 별도 {each("9000", "2억5천")} 전세").fee == :separate
 }
 
 test "전세, an amount and 가능 announce the pair before them as 또는 전세 does" {

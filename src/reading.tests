@@ -1,13 +1,7 @@
-import ./vocabulary { Vocabulary }
-
-fn phrases_of(text: Str) -> List<Phrase> {
-  read(Message { tokens: tokens.split(text, Vocabulary()) })
-}
-
-fn rewritten(text: Str) -> Text { phrases.rewrite(phrases_of(text)) }
+import ./helpers { expect_flagged, listing_of, rewritten }
 
 fn roles(text: Str) -> List<Role> {
-  phrases_of(text).filter_map(phrase => {
+  listing_of(text).phrases.filter_map(phrase => {
     if phrase.meaning is :amount(role, _) { role } else { none }
   })
 }
@@ -128,7 +122,7 @@ test "a pair that could be floors or prices stays as written, with a flag" {
     ("", "1000/100,500/110", ""),
     ("융자 ", "1000/65", ""),
   )
-  expect rewritten(before + pair + after) == "{before}{pair}[확인]{after}"
+  expect_flagged(before, pair, after)
   expect rewritten("3/15 입주 3/5") == "3/15[확인] 입주 3/5[확인]"
 }
 
@@ -143,7 +137,7 @@ test "an amount that's qualified isn't taken as the whole price" {
     ("전세 ", "2억5", "천급매"),
     ("", "1000/65", "달러"),
   )
-  expect rewritten(before + amount + after) == "{before}{amount}[확인]{after}"
+  expect_flagged(before, amount, after)
 }
 
 test "a plain price may have a word attached" {
@@ -176,7 +170,7 @@ test "an amount doesn't take in a count, a year or a room that follows it" {
     ("관리비 ", "5만 3천", " 세대"),
     ("보증금 ", "3천 5백", " 가구"),
   )
-  expect rewritten(before + amount + after) == "{before}{amount}[확인]{after}"
+  expect_flagged(before, amount, after)
 }
 
 test "an amount still goes on after a space where no word says otherwise" {
@@ -191,7 +185,7 @@ test "an amount still goes on after a space where no word says otherwise" {
 
 test "a part of a number isn't taken for the whole amount" {
   (before, amount) = each(("1,", "2억"), ("3,", "4천만원"), ("전세 .", "5억"), ("1천 ", "500/50"))
-  expect rewritten(before + amount) == "{before}{amount}[확인]"
+  expect_flagged(before, amount, "")
   expect rewritten("반전세 1억 300/50") == "반전세 100,000,000원 300/50[확인]"
   text = each("전세 이삼억", "보증금 이삼천")
   expect rewritten(text) == text
@@ -208,7 +202,7 @@ test "what only touches an amount doesn't put it in doubt" {
 test "a count isn't an amount, even with a space before its counter" {
   (before, count, after) =
     each(("월세 ", "2", " 년 계약"), ("관리비 ", "3", " 개월 무료"), ("", "1000/65/2", " 룸"))
-  expect rewritten(before + count + after) == "{before}{count}[확인]{after}"
+  expect_flagged(before, count, after)
 }
 
 test "the 만 of an age isn't a unit" {
@@ -230,7 +224,7 @@ test "an amount is flagged if it may end inside a word" {
     ("전세 ", "2억구", "로"),
     ("", "500/40원", "효로"),
   )
-  expect rewritten(before + amount + after) == "{before}{amount}[확인]{after}"
+  expect_flagged(before, amount, after)
 }
 
 test "neither half of a number with a space in it is taken for the whole" {
@@ -244,7 +238,7 @@ test "neither half of a number with a space in it is taken for the whole" {
     ("7,", "8", "평"),
     (".", "5", "평"),
   )
-  expect rewritten(before + amount + after) == "{before}{amount}[확인]{after}"
+  expect_flagged(before, amount, after)
 }
 
 test "a bound or a foreign sum is flagged, in a pair too" {
@@ -257,7 +251,7 @@ test "a bound or a foreign sum is flagged, in a pair too" {
     ("월세 ", "500", "$"),
     ("월세 ", "500", " 달러"),
   )
-  expect rewritten(before + amount + after) == "{before}{amount}[확인]{after}"
+  expect_flagged(before, amount, after)
 }
 
 test "a pair isn't a deposit and a rent where its words or its sizes say otherwise" {
@@ -268,7 +262,7 @@ test "a pair isn't a deposit and a rent where its words or its sizes say otherwi
     ("월세/보증금 ", "40/500", ""),
     ("보증금 ", "10/15", " 입금"),
   )
-  expect rewritten(before + amount + after) == "{before}{amount}[확인]{after}"
+  expect_flagged(before, amount, after)
 }
 
 test "before a deposit too, 월세 150/10 may be a rent and a fee" {
@@ -277,7 +271,7 @@ test "before a deposit too, 월세 150/10 may be a rent and a fee" {
 
 test "the year that a home was built isn't its price" {
   (before, amount, after) = each(("전세 ", "2024", " 신축"), ("월세 신축 ", "2024", ""))
-  expect rewritten(before + amount + after) == "{before}{amount}[확인]{after}"
+  expect_flagged(before, amount, after)
 }
 
 test "a number that could be a fee or a floor is flagged after 원 too" {

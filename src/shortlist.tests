@@ -1,9 +1,5 @@
 // Writes messages from known facts, and compares their shortlist with a plain model's.
-import ./glossary { Glossary }
-import ./limits
-import ./listing
-
-const built_in = Glossary()
+import ./helpers { built_in }
 
 fn printed(messages: [Text], wanted: Limits, at_deposit: Won? = none) -> List<Text> {
   var shortlist = Shortlist(wanted, 6, at_deposit)

@@ -1,7 +1,6 @@
-import ./glossary { Glossary }
-import ./listing
+import ./helpers { listing_of }
 
-fn utilities_in(text: Str) -> Utilities { listing.read(text, Glossary()).utilities }
+fn utilities_in(text: Str) -> Utilities { listing_of(text).utilities }
 
 test "what's included" {
   text = each(
@@ -30,7 +29,7 @@ test "a mention alone says nothing" {
 }
 
 test "a utility's own charge isn't a rent" {
-  read = listing.read("주차 월 3, TV 55, 수도 1만", Glossary())
+  read = listing_of("주차 월 3, TV 55, 수도 1만")
   expect phrases.rewrite(read.phrases) == "주차 월 30,000원, TV 55, 수도 10,000원"
   expect read.phrases.all(phrase => phrase.rent() is none)
 }
@@ -38,7 +37,7 @@ test "a utility's own charge isn't a rent" {
 test "a utility that only stands beside a list isn't in it" {
   text = each("수도 포함 주차 불가", "주차비 3만원, 수도 포함", "수도 포함 전기세 본인 부담")
   expect utilities_in(text) == Utilities { included: [:water] }
-  expect listing.read("1000/65 관포 주차 가능", Glossary()).fee == :in_rent(none)
+  expect listing_of("1000/65 관포 주차 가능").fee == :in_rent(none)
 }
 
 test "a bracket after the fee's 별도 is only listed by a word of its own" {

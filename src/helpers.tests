@@ -1,0 +1,28 @@
+// Reads a message as the program does, for the tests of every subject.
+import ./fees { Fee }
+import ./glossary { Glossary }
+import ./listing { Listing }
+import ./money { Won }
+import ./offers { Offer }
+
+pub const built_in = Glossary()
+
+pub fn listing_of(text: Str) -> Listing { listing.read(text, built_in) }
+
+// The report's first line, which is the message rewritten in place.
+pub fn rewritten(text: Str, glossary: Glossary = built_in) -> Text {
+  listing.read(text, glossary).report(5).lines()[0]
+}
+
+// Expects the figure to be flagged, and the words around it to stay as they are.
+pub fn expect_flagged(before: Str, figure: Str, after: Str) {
+  expect rewritten(before + figure + after) == "{before}{figure}[확인]{after}"
+}
+
+pub fn fee_in(text: Str) -> Fee { listing_of(text).fee }
+
+pub fn offers_in(text: Str) -> List<Offer> { listing_of(text).offers }
+
+pub fn monthly(deposit_in_man: Int?, rent_in_man: Int?) -> Offer {
+  :monthly(deposit_in_man.map(man => Won(man * 10_000)), rent_in_man.map(man => Won(man * 10_000)))
+}

@@ -6,7 +6,7 @@ test "a fee that isn't mentioned is unknown" {
   expect listing_of(text).report(5).contains("\n  관리비: 미상")
 }
 
-test "so is one that's only asked about, or described" {
+test "a fee that's only asked about or described is unknown" {
   text = each(
     "관리비 문의",
     "관리비 포함 여부 문의",
@@ -19,7 +19,7 @@ test "so is one that's only asked about, or described" {
   expect fee_in("1000/65 {text}") == :unknown
 }
 
-test "a fee on top of the rent" {
+test "a fee with an amount is charged on top of the rent" {
   text = each(
     "1000/65/5",
     "관리비 5",
@@ -34,15 +34,15 @@ test "a fee on top of the rent" {
   expect fee_in(text) == :charged(50_000)
 }
 
-test "no fee" {
+test "a fee that's given as none is zero" {
   expect fee_in(each("관리비 없음", "관리비는 따로 없어요", "관리비 X", "관리비 0")) == :charged(0)
 }
 
-test "a fee with no amount" {
+test "a fee that's 별도 with no amount is separate" {
   expect fee_in(each("관리비 별도", "관리비 미포함", "관리비 별도 1000/65")) == :separate
 }
 
-test "a fee that's part of the rent" {
+test "a fee that's 포함 is part of the rent" {
   expect fee_in(each("1000/65 관리비 포함", "관리비 포함 전기 별도", "관리비 포함 70"))
     == :in_rent(none)
   expect fee_in("월세 70 (관리비 5 포함)") == :in_rent(50_000)

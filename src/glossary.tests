@@ -19,7 +19,7 @@ test "shorthand isn't found inside other words" {
   expect rewritten(text) == text
 }
 
-test "nor at the end of a word whose first syllable is a known one" {
+test "shorthand isn't found at the end of a word whose first syllable is a known one" {
   text = each(
     "성별 무관 20",
     "동관 301",
@@ -44,7 +44,7 @@ test "도보 is one word, even where its 도 could be a particle" {
   expect rewritten("전세도보/월") == "전세도보/월"
 }
 
-test "such a word isn't a counter for the amount before it" {
+test "a word that ends like shorthand isn't a counter for the amount before it" {
   expect rewritten("관1 동관 301") == "관리비 10,000원 동관 301"
 }
 

@@ -84,13 +84,13 @@ fn with_spaces(number: Str, bits: u8) -> Text {
   text.trim()
 }
 
-type Eok = Int where 0 <= it <= 9
-type Tens = Int where 50 <= it <= 999
+type EokDigit = Int where 0 <= it <= 9
+type DepositInTens = Int where 50 <= it <= 999
 type Rent = Int where 13 <= it <= 299
 
 test "wherever an amount has spaces, it's read whole or flagged" (
-  eok: Eok,
-  tens: Tens,
+  eok: EokDigit,
+  tens: DepositInTens,
   rent: Rent,
   style: Style,
   bits: u8,
@@ -114,7 +114,7 @@ test "wherever an amount has spaces, it's read whole or flagged" (
   }
 }
 
-test "so is an area in number words" {
+test "an area in number words with spaces is never read in part" {
   for size in 10..200 {
     text = "{with_spaces(spell_section(size, :words), 0xf)}평"
     expect listing_of(text).areas().all(area => area.in_own_unit() == "{size}평")
@@ -256,7 +256,7 @@ test "a cost that's shown as complete never leaves out a fee that's paid on top"
   }
 }
 
-test "nor one that's only in a total, or whose 포함 is taken back" {
+test "a complete cost never leaves out a fee that's only in a total, or whose 포함 is taken back" {
   ending = each(
     "70",
     "총 70",
@@ -350,7 +350,7 @@ test "a pair under some other heading is never an offer" (left: Count, right: Co
   }
 }
 
-test "a rent that comes first never becomes the deposit" (tens: Tens, rent: Rent) {
+test "a rent that comes first never becomes the deposit" (tens: DepositInTens, rent: Rent) {
   deposit = tens * 10
   for text in [
     "월세/보증금 {rent}/{deposit}",
@@ -361,7 +361,7 @@ test "a rent that comes first never becomes the deposit" (tens: Tens, rent: Rent
   }
 }
 
-test "a pair is still an offer beside words that only look like those" {
+test "a pair is still an offer beside words that only look like another heading" {
   text = each(
     "원룸/월세/보증금 1000/65",
     "월세 1000/65 보증금 2000 월 60",
@@ -414,7 +414,7 @@ test "a fee never passes between the offers of two numbered rooms" {
   }
 }
 
-test "any other message's offers share its fee" {
+test "offers share their fee unless they're for two numbered rooms" {
   text = each(
     "1000/65 또는 2000/60",
     "101호 1000/65, 101호 2000/60",
@@ -485,7 +485,9 @@ test "round digits after 억 are the rest of the amount before any ordinary word
   }
 }
 
-test "but not before a word that makes them a year or a count" (fifties: Fifties) {
+test "round digits after 억 are flagged before a word that makes them a year or a count" (
+  fifties: Fifties,
+) {
   for word in [
     "준공", "완공", "준공예정", "완공된", "세대", "세대단지", "여세대", "가구", "년", "년식",
     "년도", "년준공", "호", "호실", "번지일대", "미터거리",
@@ -632,7 +634,7 @@ test "what the rent changes by for more or less deposit is no offer, whatever it
   expect_no_second_offer("보증금 1000만원을올리면 월세 5만원이인하됩니다")
 }
 
-test "nor is it one when it's written like a pair" {
+test "a change to the price is no offer when it's written like a pair" {
   pattern = each(
     "D에 R",
     "D/R",
@@ -652,7 +654,7 @@ test "nor is it one when it's written like a pair" {
   expect_no_second_offer("{pattern.replace("D", "5000").replace("R", "25")} 차감")
 }
 
-test "such a pair is flagged if the message has no other rent" {
+test "a change that's written like a pair is flagged if the message has no other rent" {
   text = "{each("", "보증금 1000 월세 문의", "1000/60~65")} (1000에 5 차감)"
   expect listing_of(text).report(5).contains("확인: 1000에 5 (") and full_cost(text) is none
 }
@@ -682,11 +684,11 @@ fn endings_after(number: Str) -> List<Text> {
   if number.ends_with("억") { usual + ["만 가능", "만일 때", "만이 가능", "만"] } else { usual }
 }
 
-type Hundreds = Int where 0 <= it <= 99
+type HundredsAfterEok = Int where 0 <= it <= 99
 
 test "no ending is added to an amount, and one with digits is read and keeps its ending" (
-  eok: Eok,
-  hundreds: Hundreds,
+  eok: EokDigit,
+  hundreds: HundredsAfterEok,
   style: Style,
   bits: u8,
 ) {
@@ -718,7 +720,7 @@ test "no ending is added to an amount, and one with digits is read and keeps its
   }
 }
 
-test "nor is one added to a rent or a fee" {
+test "no ending is added to a rent or a fee" {
   (price, terms) = each(samples.filter(((text, _)) => text.ends_with("만원")))
   for ending in endings_after("만") {
     expect is_read_in_full(price.trim_suffix("원") + ending, terms)

@@ -31,7 +31,7 @@ test "an amount that a listing would flag or leave unread is no limit" {
   expect read_amount(each("200000", "1203", "2억5천원"), :deposit, built_in) is none
 }
 
-test "nor is an amount with anything beside it" {
+test "an amount with anything beside it is no limit" {
   text = each(
     "월세 70",
     "보3000",
@@ -50,7 +50,7 @@ test "nor is an amount with anything beside it" {
   expect read_amount(text, each(Role.rent, :deposit), built_in) is none
 }
 
-test "nor is a word for zero, which would leave out every listing" {
+test "a word for zero is no limit, since it would leave out every listing" {
   expect read_amount(each("x", "없음", "무", "무료"), each(Role.rent, :deposit), built_in) is none
 }
 
@@ -66,7 +66,7 @@ test "a limit on the area is written like an area" {
   expect read_area(each("23.5㎡", "23.5m2", "23.5 제곱미터"), built_in)?.describe() == "23.5㎡"
 }
 
-test "it has to be one clear area, with its unit and nothing else" {
+test "a limit on the area has to be one clear area, with its unit and nothing else" {
   for text in [
     "", "7", "평", "0평", "-7평", ".5평", "7~8평", "7,8평", "25/18평", "30평대", "전용 7평",
     "약 7평", "7평 이상", "7평 8평", "1000만/65 7평",

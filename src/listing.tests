@@ -3,10 +3,10 @@ import random
 import ./helpers { built_in, rewritten }
 import ./spelling { Style, spell_section }
 
-type Hundreds = Int where 3 <= it <= 99
+type DepositInHundreds = Int where 3 <= it <= 99
 type Rent = Int where 13 <= it <= 299
 type Small = Int where 1 <= it <= 40
-type Eok = Int where 0 <= it <= 30
+type DepositInEok = Int where 0 <= it <= 30
 type BasisPoints = Int where 0 <= it <= 10_000
 
 table Layout   | pattern: Str {
@@ -35,8 +35,8 @@ table Extra | text: Str {
 
 // Money is in 만원.
 data Facts {
-  eok: Eok,
-  hundreds: Hundreds,
+  eok: DepositInEok,
+  hundreds: DepositInHundreds,
   rent: Rent,
   fee: Small?,
   pyeong: Small?,
@@ -113,7 +113,7 @@ test "a listing gives back the facts that it was written from" (
   expect_facts_back(facts, seed, rate)
 }
 
-test "so does one with the smallest deposits, in each layout and style" {
+test "a listing with the smallest deposits gives back its facts, in each layout and style" {
   facts = Facts {
     eok: 0,
     hundreds: each(3, 4, 5),
@@ -128,7 +128,7 @@ test "so does one with the smallest deposits, in each layout and style" {
   expect_facts_back(facts, 0, 500)
 }
 
-test "so does one whose rent ends in 일 or 이, unless that could be an ending" {
+test "a listing whose rent ends in 일 or 이 gives back its facts, unless that could be an ending" {
   facts = Facts {
     eok: 0,
     hundreds: 10,

@@ -13,7 +13,7 @@ fn with_tool(scene: fn()) {
   )
 }
 
-test "a file or standard input" with scenarios {
+test "messages come from a file or standard input" with scenarios {
   with_tool(() => {
     expect run_command("-r 5 in") == CommandResult { stdout: rent_report }
     expect run_command("-r 5", input: "월세 65") == CommandResult { stdout: rent_report }
@@ -43,7 +43,7 @@ test "the rate has to be given, as a percentage" with scenarios {
   })
 }
 
-test "the office's glossary" with scenarios {
+test "the office's glossary is used, and a bad or missing one is refused" with scenarios {
   with_tool(() => {
     expect run_command("-r 5 -g office", input: "세65") == CommandResult { stdout: rent_report }
     expect run_command("-r 5 -g in in") == CommandResult {
@@ -613,7 +613,7 @@ test "a limit that isn't clear is a wrong option" with scenarios {
   })
 }
 
-test "so is a limit without --rank" with scenarios {
+test "a limit without --rank is a wrong option" with scenarios {
   with_tool(() => {
     expect_wrong_option("--max-cost 70", "--max-cost")
     expect_wrong_option("--max-deposit 0", "--max-deposit")

@@ -1,7 +1,7 @@
 import ./spelling { Style, spell_section }
 
-type Section = Int where 100 <= it <= 9999
-type Eok = Int where 1 <= it <= 9999
+type ManSection = Int where 100 <= it <= 9999
+type EokSection = Int where 1 <= it <= 9999
 
 fn without_won(text: Str, role: Role) -> Won? { implied(try numerals.read(text), role) }
 fn with_won(text: Str) -> Won? { stated(try numerals.read(text)) }
@@ -15,7 +15,7 @@ test "a number with no unit counts in ten thousands" {
   expect without_won("0", each(Role.all)) == 0
 }
 
-test "a number that's too large for that counts in won" {
+test "a number that's too large to count in ten thousands counts in won" {
   expect without_won("10,000,000", :deposit) == 10_000_000
   expect without_won("650000", :rent) == 650_000
   expect without_won("5천", :fee) == 5000
@@ -49,7 +49,7 @@ test "a fraction of a won isn't rounded" {
   expect with_won("0.5") is none
 }
 
-test "any sum in 억 and 만 can drop its 만" (eok: Eok, man: Section, style: Style) {
+test "any sum in 억 and 만 can drop its 만" (eok: EokSection, man: ManSection, style: Style) {
   text = "{spell_section(eok, style)}억{spell_section(man, style)}"
   won = eok * 100_000_000 + man * 10_000
   expect without_won("{text}만", :lease) == won

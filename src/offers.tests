@@ -1,6 +1,6 @@
 import ./helpers { listing_of, monthly, offers_in }
 
-test "one offer, in either order" {
+test "a deposit and a rent make one offer, in either order" {
   text = each(
     "1000/65",
     "보증금 1000 관리비 5 월세 65",
@@ -12,7 +12,7 @@ test "one offer, in either order" {
   expect offers_in(text) == [monthly(1000, 65)]
 }
 
-test "several offers" {
+test "several offers are listed in order" {
   text = each(
     "1000/65,2000/60",
     "보증금 1000 월 65 보증금 2000 월 60",
@@ -42,7 +42,7 @@ test "after a deposit, 월세 150/10 is more likely a rent and a fee" {
 
 const lease_of_2_eok: Offer = :deposit_only(200_000_000)
 
-test "a deposit-only lease" {
+test "a 전세 is listed with its deposit alone, however it's written" {
   text = each(
     "전세 2억",
     "2억 전세",
@@ -135,7 +135,7 @@ test "another monthly charge isn't the rent" {
   expect offers_in("보증금 1억 {charge}") == [monthly(10_000, none)]
 }
 
-test "nor is a time or a day after 월" {
+test "a time or a day after 월 isn't the rent" {
   expect offers_in("1000/65 {each("월 10:00 방문", "3 월 15 입주")}") == [monthly(1000, 65)]
 }
 
@@ -168,7 +168,7 @@ test "전세, an amount and 가능 announce the pair before them as 또는 전�
   }
 }
 
-test "those words announce no other pair, and give no 전세 a rent" {
+test "전세 and 가능 announce only the pair straight before them, and give no 전세 a rent" {
   text = each(
     "1000/65 (전세 2억)",
     "1000/65 (전세 2억 불가능)",

@@ -51,7 +51,7 @@ test "numbers that aren't money come through as they were" {
   expect rewritten(text) == text
 }
 
-test "a deposit and a rent" {
+test "a pair of prices is a deposit and a rent, however it's written" {
   text = each(
     "1000/65",
     "1,000 / 65",
@@ -73,14 +73,14 @@ test "a third price is the maintenance fee" {
     == "보증금 10,000,000원 월세 650,000원 관리비 50,000원"
 }
 
-test "floors" {
+test "a pair with a cue for floors is a floor and its building's height" {
   expect rewritten(each("3/5층", "3 / 5 층")) == "3층(총 5층)"
   expect rewritten("월세 3/5층") == "월세 3층(총 5층)"
   expect rewritten("층수: 3/5 입주") == "층수: 3층(총 5층) 입주"
   expect rewritten("B1/4층") == "B1층(총 4층)"
 }
 
-test "dates" {
+test "a pair with a cue for a date is a month and a day" {
   expect rewritten(each("3/15 입주", "3/15입주", "3/15일 입주")) == "3월 15일 입주"
   expect rewritten("입주일: 3/15") == "입주일: 3월 15일"
   expect rewritten("3/15부터") == "3월 15일부터"
@@ -265,7 +265,7 @@ test "a pair isn't a deposit and a rent where its words or its sizes say otherwi
   expect_flagged(before, amount, after)
 }
 
-test "before a deposit too, 월세 150/10 may be a rent and a fee" {
+test "before a deposit, 월세 150/10 may be a rent and a fee" {
   expect rewritten("월세 150/10 보증금 5000") == "월세 150/10[확인] 보증금 50,000,000원"
 }
 

@@ -22,7 +22,7 @@ test "a number doesn't swallow the next one" {
   expect first_run("2억 {rest}") == "2억"
 }
 
-test "joiners" {
+test "a slash, 에, + or ~ joins numbers into a run" {
   text = each("1000/65", "1000 / 65", "1000에 65", "1000/65+5", "60 ~ 65", "1억 5000/50만원")
   expect first_run("{text} 남향") == text
   expect first_run("1000/65 / 3/5층") == "1000/65"

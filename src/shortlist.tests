@@ -8,13 +8,13 @@ fn printed(messages: [Text], wanted: Limits, at_deposit: Won? = none) -> List<Te
 }
 
 // Money is in 만원. At 6%, each 1000 of a deposit costs 5 a month, so many costs are equal.
-table Terms     | text: Str             | deposit: Int? | cost: Int? {
-  cheap         | "보증금 1000 월세 40" | 1000          | 45
-  low_deposit   | "보증금 1000 월세 45" | 1000          | 50
-  high_deposit  | "보증금 2000 월세 40" | 2000          | 50
-  no_deposit    | "보증금 0 월세 55"    | 0             | 55
-  deposit_alone | "보증금 2000"         | 2000          | none
-  rent_alone    | "월세 90"             | none          | none
+table OfferWords | text: Str             | deposit: Int? | cost: Int? {
+  cheap          | "보증금 1000 월세 40" | 1000          | 45
+  low_deposit    | "보증금 1000 월세 45" | 1000          | 50
+  high_deposit   | "보증금 2000 월세 40" | 2000          | 50
+  no_deposit     | "보증금 0 월세 55"    | 0             | 55
+  deposit_alone  | "보증금 2000"         | 2000          | none
+  rent_alone     | "월세 90"             | none          | none
 }
 
 table FeeWords | text: Str | on_top: Int? {
@@ -33,12 +33,18 @@ table AreaWords | text: Str          | range: (Int, Int)? {
 }
 
 // One that `is_lease` offers just a 전세 of 1억, and has a flagged pair.
-data Facts { first: Terms, second: Terms?, is_lease: Bool, fee: FeeWords, area: AreaWords }
+data Facts {
+  first: OfferWords,
+  second: OfferWords?,
+  is_lease: Bool,
+  fee: FeeWords,
+  area: AreaWords,
+}
 
-type CostLimit = Int where 44 <= it <= 60
-type Thousands = Int where 0 <= it <= 2
-type Tens = Int where 2 <= it <= 4
-data Client { cost: CostLimit?, deposit: Thousands?, area: Tens? }
+type CostLimit = Int where 44 <= it <= 60         // in 만원
+type DepositInThousands = Int where 0 <= it <= 2  // in 천만원
+type AreaLimit = Int where 2 <= it <= 4           // in tens of ㎡
+data Client { cost: CostLimit?, deposit: DepositInThousands?, area: AreaLimit? }
 
 data ModelOffer { label: Text, deposit: Int?, cost: Int? }
 
@@ -153,7 +159,7 @@ test "a shortlist agrees with the model" (messages: List<Facts>, client: Client)
 test "quotes change only a shortlist's reports" (
   messages: List<Facts>,
   client: Client,
-  deposit: Thousands,
+  deposit: DepositInThousands,
 ) {
   expect_as_model(messages, client, deposit * 10_000_000)
 }

@@ -2,7 +2,7 @@ import ./helpers { listing_of }
 
 fn utilities_in(text: Str) -> Utilities { listing_of(text).utilities }
 
-test "what's included" {
+test "utilities are listed as included, however the list is written" {
   text = each(
     "관리비 5(수도, 인터넷 포함)",
     "관리비 5(수도,인터넷)",
@@ -13,7 +13,7 @@ test "what's included" {
   expect utilities_in(text) == Utilities { included: [:water, :internet] }
 }
 
-test "what's included and what isn't" {
+test "utilities that are included are kept apart from those that aren't" {
   text = each(
     "수도 포함, 전기 가스 별도",
     "수도포함 전기,가스 미포함",
@@ -23,7 +23,7 @@ test "what's included and what isn't" {
   expect utilities_in(text) == Utilities { included: [:water], separate: [:electricity, :gas] }
 }
 
-test "a mention alone says nothing" {
+test "a utility that's only mentioned isn't listed" {
   text = each("주차 가능, TV 있음", "수도 포함 안 됨", "수도 포함?", "포함: 수도, 전기 별도")
   expect utilities_in(text) == Utilities {}
 }
@@ -62,7 +62,7 @@ test "a bracket after the fee's 별도 is only listed by a word of its own" {
   }
 }
 
-test "any other 별도 still heads its list" {
+test "a 별도 heads its list unless it's the fee's and a bracket follows" {
   text = each(
     "1000/65 별도(전기)",
     "관리비 5, 별도(전기)",

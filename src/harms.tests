@@ -2,91 +2,19 @@
 // written, so these tests share no rule with the code that reads it.
 import ./cost
 import ./fees { Fee }
-import ./helpers { listing_of }
+import ./helpers { full_cost, is_flagged, listing_of }
 import ./money { Won }
 import ./offers { Offer }
-import ./spelling { Style, spell, spell_section }
-
-// In 만원. A 전세 has no rent, and a fee that isn't mentioned is none.
-data Terms { deposit: Int, rent: Int? = none, fee: Int? = none }
-
-// Each one ends in an amount.
-const samples: List<(Text, Terms)> = [
-  ("1000/65", Terms { deposit: 1000, rent: 65 }),
-  ("1000에 65만", Terms { deposit: 1000, rent: 65 }),
-  ("1000/65만원", Terms { deposit: 1000, rent: 65 }),
-  ("1000/65/5", Terms { deposit: 1000, rent: 65, fee: 5 }),
-  ("1000/65 관리비 5만원", Terms { deposit: 1000, rent: 65, fee: 5 }),
-  ("보1000 월65", Terms { deposit: 1000, rent: 65 }),
-  ("월세 65 보증금 3천 5백", Terms { deposit: 3500, rent: 65 }),
-  ("전세 9000", Terms { deposit: 9000 }),
-  ("전세 2억", Terms { deposit: 20_000 }),
-  ("전세 2억 5천", Terms { deposit: 25_000 }),
-  ("전세 2억 오천", Terms { deposit: 25_000 }),
-  ("전세 2억 5000", Terms { deposit: 25_000 }),
-]
-
-fn is_unknown_or(won: Int?, man: Int?) -> Bool { won is none or won == man.map(n => n * 10_000) }
-
-// Whether each amount that's reported is the true one. Some may be unknown.
-fn says_nothing_false(text: Str, terms: Terms) -> Bool {
-  found = listing_of(text)
-  fee_is_true = match found.fee {
-    :charged(won) => is_unknown_or(won, terms.fee)
-    :in_rent(_) => false
-    :unknown | :unclear | :separate => true
-  }
-
-  fee_is_true and found.offers.all(offer => match offer {
-    :deposit_only(deposit) => terms.rent is none and is_unknown_or(deposit, terms.deposit)
-    :monthly(deposit, rent) =>
-      is_unknown_or(deposit, terms.deposit) and is_unknown_or(rent, terms.rent)
-  })
+import ./spelling { Style, spell, spell_section, with_spaces }
+import ./terms {
+  Count, DepositInTens, EokDigit, Rent, Terms, expect_nothing_false, is_read_in_full,
+  ordinary_words, samples,
 }
-
-// A failure shows the text.
-fn expect_nothing_false(text: Str, terms: Terms) {
-  misread = if says_nothing_false(text, terms) { "" } else { text }
-  expect misread == ""
-}
-
-// These begin with syllables that are also number words, counters, 원 or particles.
-const ordinary_words: List<Text> = [
-  "원룸임대", "원투룸", "원효로", "원상복구", "대출가능", "대로변", "주차불가", "주인거주", "동향",
-  "세탁기", "개별난방", "시청역", "실입주", "인근", "호수공원", "분리형", "회기역", "번화가",
-  "일산", "이대역", "삼성역", "사당", "오목교", "오이도", "구로", "남향", "급매", "가락동",
-  "도봉구",
-]
 
 test "a word that's attached to an amount never changes it" {
   (text, terms) = each(samples)
   for word in ordinary_words { expect_nothing_false(text + word, terms) }
 }
-
-fn is_flagged(text: Str) -> Bool { listing_of(text).report(5).contains("확인") }
-
-// Whether all of the terms are reported, and nothing is flagged.
-fn is_read_in_full(text: Str, terms: Terms) -> Bool {
-  found = listing_of(text)
-  says_nothing_false(text, terms)
-    and found.offers is [:deposit_only(some(_)) | :monthly(some(_), some(_))]
-    and (terms.fee is none or found.fee is :charged(_))
-    and not is_flagged(text)
-}
-
-// Puts a space after some of the words 억, 천, 백 and 십, one for each bit that's set.
-fn with_spaces(number: Str, bits: u8) -> Text {
-  var text = Text(number)
-  for index, word in ["억", "천", "백", "십"] {
-    if (bits >> index) % 2 == 1 { text = text.replace(word, "{word} ") }
-  }
-
-  text.trim()
-}
-
-type EokDigit = Int where 0 <= it <= 9
-type DepositInTens = Int where 50 <= it <= 999
-type Rent = Int where 13 <= it <= 299
 
 test "wherever an amount has spaces, it's read whole or flagged" (
   eok: EokDigit,
@@ -234,13 +162,6 @@ test "what's included is the same, whatever is said of another utility beside it
   }
 }
 
-// The monthly cost at a rate of zero, if it's shown as complete.
-fn full_cost(text: Str) -> Int? {
-  found = listing_of(text)
-  total = try cost.monthly(found.offers[0], found.fee, 0)
-  if total.has_fee { total.won } else { none }
-}
-
 test "a cost that's shown as complete never leaves out a fee that's paid on top" {
   contents = each(
     "(정수기, 수도)",
@@ -341,8 +262,6 @@ test "a sum for each month is never a deposit" {
     expect_nothing_false("보증금 1000, 65만원/월{after}", Terms { deposit: 1000, rent: 65 })
   }
 }
-
-type Count = Int where 1 <= it <= 9999
 
 test "a pair under some other heading is never an offer" (left: Count, right: Count) {
   for heading in ["세대수", "총세대수:", "가구수", "주차대수", "주차 대수", "지번", "매물번호"] {

@@ -1,10 +1,10 @@
 // Writes listings from known facts, in many styles and orders, and expects the facts back.
 import random
-import ./helpers { built_in, rewritten }
+import ./helpers { built_in, is_flagged, rewritten }
 import ./spelling { Style, spell_section }
+import ./terms { Count, Rent }
 
 type DepositInHundreds = Int where 3 <= it <= 99
-type Rent = Int where 13 <= it <= 299
 type Small = Int where 1 <= it <= 40
 type DepositInEok = Int where 0 <= it <= 30
 type BasisPoints = Int where 0 <= it <= 10_000
@@ -167,8 +167,6 @@ test "a listing's quote follows from the facts that it was written from" (
       .has("  조정 조건: {expected_quote(facts, rate, deposit)}")
   }
 }
-
-type Count = Int where 1 <= it <= 9999
 
 test "a count after a deposit is never added to it, and a pair of counts is never a rent" (
   eok: Small,

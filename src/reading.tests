@@ -1,10 +1,4 @@
-import ./helpers { expect_flagged, listing_of, rewritten }
-
-fn roles(text: Str) -> List<Role> {
-  listing_of(text).phrases.filter_map(phrase => {
-    if phrase.meaning is :amount(role, _) { role } else { none }
-  })
-}
+import ./helpers { expect_flagged, rewritten, roles }
 
 test "an amount takes its unit from its label" {
   expect rewritten("보증금1000월세65관리비5")

@@ -36,3 +36,13 @@ pub fn spell(number: Int, style: Style) -> Text {
 
   text
 }
+
+// Puts a space after some of the words 억, 천, 백 and 십, one for each bit that's set.
+pub fn with_spaces(number: Str, bits: u8) -> Text {
+  var text = Text(number)
+  for index, word in ["억", "천", "백", "십"] {
+    if (bits >> index) % 2 == 1 { text = text.replace(word, "{word} ") }
+  }
+
+  text.trim()
+}

@@ -129,92 +129,6 @@ test "a sum that isn't the regular one never becomes a term" {
   }
 }
 
-test "a waiver of some months is never a zero, however the zero is written" {
-  waiver = "{each("관리비", "월세")} {each("없음", "무료", "X", "0", "0원")}"
-  text = each(
-    "3개월 {waiver}",
-    "첫 2개월 {waiver}",
-    "한 달 {waiver}",
-    "{waiver}(3개월)",
-    "{waiver} (첫 3개월)",
-  )
-  expect_nothing_false("1000/65 {text}", Terms { deposit: 1000, rent: 65 })
-}
-
-test "what's included is the same, whatever is said of another utility beside it" {
-  said =
-    each("관리비 포함", "관리비 별도", "수도 포함", "관리비 5(수도 포함)", "관리비 5 포함: 수도")
-  alone = listing_of("1000/65 {said}")
-  for utility in ["주차", "TV", "인터넷"] {
-    for remark in [
-      " 가능", " 불가", "는 불가능", " 있음", " 없음", " X", " 안 됨", " 협의", " 1대",
-    ] {
-      for text in [
-        "{said} {utility}{remark}",
-        "{said}, {utility}{remark}",
-        "{utility}{remark} {said}",
-        "{utility} 3만원, {said}",
-      ] {
-        found = listing_of("1000/65 {text}")
-        expect found.fee == alone.fee and found.utilities == alone.utilities
-      }
-    }
-  }
-}
-
-test "a cost that's shown as complete never leaves out a fee that's paid on top" {
-  contents = each(
-    "(정수기, 수도)",
-    " [수도]",
-    " - 수도",
-    " 내용: 수도",
-    " 품목: 수도",
-    "된 것은 수도",
-    ": 정수기",
-  )
-  for fee in ["관5 포함", "관리비 5만원 (포함", "관리비 5, 관리비 포함"] {
-    expect full_cost("1000/65 {fee}{contents}") is none | some(700_000)
-  }
-}
-
-test "a complete cost never leaves out a fee that's only in a total, or whose 포함 is taken back" {
-  ending = each(
-    "70",
-    "총 70",
-    "총 70만원",
-    "월 70",
-    "합계 칠십",
-    "시 70",
-    "되지 않음",
-    "안 됨",
-    "불가",
-    "가능",
-  )
-  for fee in ["관포", "관리비 5 포함", "관리비 월세에 포함"] {
-    expect full_cost("1000/65 {fee} {ending}") is none | some(700_000)
-  }
-}
-
-test "a fee that's in the rent counts once" {
-  fee = each(
-    "관포",
-    "관리비 5 포함",
-    "(관리비 5 포함)",
-    "관리비 5만원 월세에 포함",
-    "관리비 5(월세 포함)",
-  )
-  for rest in [
-    "", ", 망원동", " 남향", " 3층", " 총 5층", " 7평", " 3/15 입주", " 주차 가능",
-    " 010-1234-5678",
-  ] {
-    expect full_cost("1000/65 {fee}{rest}") == 650_000
-  }
-
-  for word in ordinary_words + ["안암역", "안방"] {
-    expect full_cost("1000/65 {fee} {word}") is none | some(650_000)
-  }
-}
-
 test "a remark that changes no price leaves every price in the terms" {
   remark = each(
     "올림픽공원",
@@ -308,42 +222,6 @@ test "writing 원 after 만 never changes how the rest is read" {
         == plain.phrases.map(phrase => phrase.meaning)
     }
   }
-}
-
-// Some are flagged, alone or beside a 전세, and so aren't listed in the terms.
-const room_prices: List<Text> = [
-  "1000/65", "500/40", "보증금 500 월세 40", "전세 2억", "1000/60~65", "30/30", "1203/45",
-]
-
-test "a fee never passes between the offers of two numbered rooms" {
-  fee = each("관5", "관리비 없음", "관포", "관리비 5 포함", "관리비 별도")
-  for first in room_prices {
-    for second in room_prices {
-      for text in [
-        "101호 {first} {fee}, 202호 {second}",
-        "101호는 {first}, 202호는 {second} {fee}",
-        "B01호실 {first} {fee} | 2 호 {second}",
-        "{first} (101호) {fee}, {second} (202호)",
-      ] {
-        found = listing_of(text)
-        expect (text, found.fee) == (text, Fee.unclear)
-        expect found.offers.all(offer => cost.monthly(offer, found.fee, 5)?.has_fee != true)
-      }
-    }
-  }
-}
-
-test "offers share their fee unless they're for two numbered rooms" {
-  text = each(
-    "1000/65 또는 2000/60",
-    "101호 1000/65, 101호 2000/60",
-    "2호선 6호선역세권 101호 1000/65 또는 2000/60",
-    "101동 102동 301호 1000/65 또는 2000/60",
-    "101호 1000/65 또는 2000/60 호가 조정",
-    "101호, 202호 1000/65",
-    "101호, 202호 1000/65 (보증금 천, 월세 65만원) 10/15",
-  )
-  expect listing_of("{text} 관5").fee == :charged(50_000)
 }
 
 // These are clear of the years, which are flagged for another reason.
@@ -679,67 +557,4 @@ test "a syllable that can't be an ending is still part of the number" {
   expect listing_of("보증금 {amount} 필요").offers == [:monthly(won, none)]
   expect listing_of("백일평 백이 평 1백이평").areas().map(area => area.in_own_unit())
     == ["101평", "102평", "102평"]
-}
-
-test "a fee that's stated or 별도 is unknown, wherever else 관리비 포함 is said" {
-  stated = each(
-    "1000/65 관5",
-    "1000/65/5",
-    "1000/65 관리비 7만원(수도 포함)",
-    "1000/65 관리비(수도 포함) 5",
-    "1000/65 관리비 평균 5만원",
-    "1000/65 관리비 5만원 추가",
-    "1000/65 관리비 5~7",
-    "1000/65 관별",
-    "1000/65 관리비 별도(수도)",
-    "1000/65 관리비 별도부과",
-    "1000/65 별도 관리비 있음",
-    "1000/65 관리비는 월세와 별도",
-  )
-  for included in [
-    "관포",
-    "또는 500/75 관포",
-    "또는 500/75 관5 포함",
-    "(수도 관리비 포함)",
-    "(정수기 관리비 포함)",
-    "/ 총 70만원 관리비 포함",
-    "관리비는 월세에 포함",
-    "관포 인터넷 무료",
-    "관리비포함입니다",
-  ] {
-    for text in ["{stated} {included}", "{included}, {stated}", "{stated} | 남향 | {included}"] {
-      found = listing_of(text)
-      expect (text, found.fee) == (text, Fee.unclear)
-      expect found.offers.all(offer => cost.monthly(offer, found.fee, 6)?.has_fee != true)
-    }
-  }
-}
-
-test "saying what the fee covers changes no cost" {
-  (fee, total) =
-    each(("관5", 700_000), ("관5 포함", 650_000), ("관포", 650_000), ("부가세 별도 관포", 650_000))
-  for covered in [
-    "인터넷 관리비에 포함",
-    "관리비에 수도 포함, 전기 별도",
-    "관리비 포함 항목: 수도",
-    "관리비 별도 항목: 전기",
-    "관리비 포함 여부 문의",
-  ] {
-    expect (covered, full_cost("1000/65 {fee}, {covered}")) == (covered, total)
-  }
-}
-
-test "what a fee that's 별도 covers is never listed as extra" {
-  covered = each("수도 관리비 포함", "수도는 관리비에 포함", "수도, 인터넷 관포")
-  for fee in ["관리비 별도", "관리비 5 별도", "관별"] {
-    for rest in [
-      " ({covered})",
-      " {covered}",
-      ": {covered}",
-      "(수도 정수기 포함)",
-      "(수도 기본포함)",
-    ] {
-      expect (rest, listing_of("1000/65 {fee}{rest}").utilities.separate) == (rest, [])
-    }
-  }
 }

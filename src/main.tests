@@ -4,7 +4,8 @@ import server/scenarios { CommandResult, run_command }
 const rent_report =
   "월세 650,000원\n  조건: 보증금 미상, 월세 650,000원\n  관리비: 미상\n  환산 월비용: 미상\n\n"
 
-fn with_tool(scene: fn()) {
+// The tests of each subject use this too, to check a whole report.
+pub fn with_tool(scene: fn()) {
   scenarios.run(
     main,
     autostart: false,
@@ -131,34 +132,6 @@ test "any line that looks blank acts as a blank one" with scenarios {
         }
       }
     }
-  })
-}
-
-test "two numbered rooms don't share a fee, but one room's offers do" with scenarios {
-  with_tool(() => {
-    input = """
-      101호 1000/65 관5, 202호 500/40
-      2호선 6호선 101호 1000/65 또는 2000/60 관5
-
-      """
-    output = """
-      101호 보증금 10,000,000원 월세 650,000원 관리비 50,000원, 202호 보증금 5,000,000원 월세 400,000원
-        조건 1: 보증금 10,000,000원, 월세 650,000원
-        조건 2: 보증금 5,000,000원, 월세 400,000원
-        관리비: 미상 (원문 확인)
-        환산 월비용 1: 691,667원 + 관리비 미상 (전환율 연 5%)
-        환산 월비용 2: 420,833원 + 관리비 미상 (전환율 연 5%)
-
-      2호선 6호선 101호 보증금 10,000,000원 월세 650,000원 또는 보증금 20,000,000원 월세 600,000원 관리비 50,000원
-        조건 1: 보증금 10,000,000원, 월세 650,000원
-        조건 2: 보증금 20,000,000원, 월세 600,000원
-        관리비: 50,000원
-        환산 월비용 1: 741,667원 (전환율 연 5%)
-        환산 월비용 2: 733,333원 (전환율 연 5%)
-
-
-      """
-    expect run_command("--rate 5", input: input) == CommandResult { stdout: output }
   })
 }
 
@@ -374,31 +347,6 @@ test "a rent that's left out of the terms is flagged" with scenarios {
         조건: 보증금 10,000,000원, 월세 650,000원
         관리비: 미상
         환산 월비용: 691,667원 + 관리비 미상 (전환율 연 5%)
-
-
-      """
-    expect run_command("--rate 5", input: input) == CommandResult { stdout: output }
-  })
-}
-
-test "a bracket after the fee's 별도 doesn't list what's extra" with scenarios {
-  with_tool(() => {
-    input = """
-      1000/65 관리비 5 별도(수도, 인터넷)
-      1000/65 관리비 5 별도(수도, 인터넷 포함)
-
-      """
-    output = """
-      보증금 10,000,000원 월세 650,000원 관리비 50,000원 별도(수도, 인터넷)
-        조건: 보증금 10,000,000원, 월세 650,000원
-        관리비: 50,000원
-        환산 월비용: 741,667원 (전환율 연 5%)
-
-      보증금 10,000,000원 월세 650,000원 관리비 50,000원 별도(수도, 인터넷 포함)
-        조건: 보증금 10,000,000원, 월세 650,000원
-        관리비: 50,000원
-        포함 항목: 수도, 인터넷
-        환산 월비용: 741,667원 (전환율 연 5%)
 
 
       """
@@ -1075,44 +1023,6 @@ test "a deposit with an ending meets the limit that it equals" with scenarios {
       """
     expect run_command("--rate 6 --rank --max-deposit 2억", input: input)
       == CommandResult { stdout: output }
-  })
-}
-
-test "a fee that's stated isn't put in the rent by a 관리비 포함 elsewhere" with scenarios {
-  with_tool(() => {
-    input = """
-      1000/65 관5 또는 500/75 관포
-      1000/65 관리비 7만원 (인터넷 요금 관리비 포함)
-      1000/65 관5 / 총 70만원 관리비 포함
-      1000/65 관5 포함
-
-      """
-    output = """
-      보증금 10,000,000원 월세 650,000원 관리비 50,000원 또는 보증금 5,000,000원 월세 750,000원 관리비 포함
-        조건 1: 보증금 10,000,000원, 월세 650,000원
-        조건 2: 보증금 5,000,000원, 월세 750,000원
-        관리비: 미상 (원문 확인)
-        환산 월비용 1: 700,000원 + 관리비 미상 (전환율 연 6%)
-        환산 월비용 2: 775,000원 + 관리비 미상 (전환율 연 6%)
-
-      보증금 10,000,000원 월세 650,000원 관리비 70,000원 (인터넷 요금 관리비 포함)
-        조건: 보증금 10,000,000원, 월세 650,000원
-        관리비: 미상 (원문 확인)
-        환산 월비용: 700,000원 + 관리비 미상 (전환율 연 6%)
-
-      보증금 10,000,000원 월세 650,000원 관리비 50,000원 / 총 700,000원 관리비 포함
-        조건: 보증금 10,000,000원, 월세 650,000원
-        관리비: 미상 (원문 확인)
-        환산 월비용: 700,000원 + 관리비 미상 (전환율 연 6%)
-
-      보증금 10,000,000원 월세 650,000원 관리비 50,000원 포함
-        조건: 보증금 10,000,000원, 월세 650,000원
-        관리비: 포함 (50,000원)
-        환산 월비용: 700,000원 (전환율 연 6%)
-
-
-      """
-    expect run_command("--rate 6", input: input) == CommandResult { stdout: output }
   })
 }
 

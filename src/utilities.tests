@@ -1,4 +1,6 @@
+import server/scenarios { CommandResult, run_command }
 import ./helpers { listing_of }
+import ./main { with_tool }
 
 fn utilities_in(text: Str) -> Utilities { listing_of(text).utilities }
 
@@ -71,4 +73,65 @@ test "a 별도 heads its list unless it's the fee's and a bracket follows" {
     "관리비 없음 별도(전기)",
   )
   expect utilities_in(text).separate == [:electricity]
+}
+
+test "what's included is the same, whatever is said of another utility beside it" {
+  said =
+    each("관리비 포함", "관리비 별도", "수도 포함", "관리비 5(수도 포함)", "관리비 5 포함: 수도")
+  alone = listing_of("1000/65 {said}")
+  for utility in ["주차", "TV", "인터넷"] {
+    for remark in [
+      " 가능", " 불가", "는 불가능", " 있음", " 없음", " X", " 안 됨", " 협의", " 1대",
+    ] {
+      for text in [
+        "{said} {utility}{remark}",
+        "{said}, {utility}{remark}",
+        "{utility}{remark} {said}",
+        "{utility} 3만원, {said}",
+      ] {
+        found = listing_of("1000/65 {text}")
+        expect found.fee == alone.fee and found.utilities == alone.utilities
+      }
+    }
+  }
+}
+
+test "what a fee that's 별도 covers is never listed as extra" {
+  covered = each("수도 관리비 포함", "수도는 관리비에 포함", "수도, 인터넷 관포")
+  for fee in ["관리비 별도", "관리비 5 별도", "관별"] {
+    for rest in [
+      " ({covered})",
+      " {covered}",
+      ": {covered}",
+      "(수도 정수기 포함)",
+      "(수도 기본포함)",
+    ] {
+      expect (rest, listing_of("1000/65 {fee}{rest}").utilities.separate) == (rest, [])
+    }
+  }
+}
+
+test "a bracket after the fee's 별도 doesn't list what's extra" with scenarios {
+  with_tool(() => {
+    input = """
+      1000/65 관리비 5 별도(수도, 인터넷)
+      1000/65 관리비 5 별도(수도, 인터넷 포함)
+
+      """
+    output = """
+      보증금 10,000,000원 월세 650,000원 관리비 50,000원 별도(수도, 인터넷)
+        조건: 보증금 10,000,000원, 월세 650,000원
+        관리비: 50,000원
+        환산 월비용: 741,667원 (전환율 연 5%)
+
+      보증금 10,000,000원 월세 650,000원 관리비 50,000원 별도(수도, 인터넷 포함)
+        조건: 보증금 10,000,000원, 월세 650,000원
+        관리비: 50,000원
+        포함 항목: 수도, 인터넷
+        환산 월비용: 741,667원 (전환율 연 5%)
+
+
+      """
+    expect run_command("--rate 5", input: input) == CommandResult { stdout: output }
+  })
 }

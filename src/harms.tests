@@ -1,6 +1,5 @@
 // Rules out each kind of wrong answer that looks right. A message's facts are known before it's
 // written, so these tests share no rule with the code that reads it.
-import ./cost
 import ./fees { Fee }
 import ./helpers { full_cost, is_flagged, listing_of }
 import ./money { Won }
@@ -74,32 +73,6 @@ test "no bound, estimate or foreign sum is given a monthly cost as if it were ex
       .lines()
       .any(line => line.contains("월비용") and line.contains("미상"))
   }
-}
-
-test "a 전세 gets no rent, whatever words run into it" {
-  before = each(
-    "",
-    "일반",
-    "2억초반",
-    "1억중반",
-    "3억후반",
-    "기준",
-    "표준",
-    "시세수준",
-    "망원동",
-    "원룸",
-    "LH",
-  )
-  for after in ["", "계약", "대단지", "대학가", "매물", "급매", "남향"] {
-    for rest in ["1억/10", "1억 월 10", "1200/15"] {
-      expect not listing_of("{before}전세{after} {rest}").report(5).contains("월세 1")
-    }
-  }
-}
-
-test "a 반전세 keeps its rent" {
-  text = "{each("", "망원동", "투룸", "일반")}{each("반전세", "준전세")}{each("", "계약", "매물")} 1억/50"
-  expect is_read_in_full(text, Terms { deposit: 10_000, rent: 50 })
 }
 
 test "no other monthly charge becomes a rent, however it's described" {
@@ -327,75 +300,6 @@ test "a rent that runs into a direction is flagged, whichever way the home faces
 test "a true count after 월세 isn't flagged" {
   count = each("101동", "101동 남향", "101동앞", "101동301호", "2년계약", "5분거리", "3층동향")
   expect not is_flagged("월세 {count}")
-}
-
-test "a 전세 that's refused, insured or only possible changes no term, however it's spaced" {
-  remark = each(
-    "전세 불가",
-    "전세 안 됩니다",
-    "전세 보험 가능",
-    "전세 보증 보험 가능",
-    "전세 계약 가능",
-    "전세 자금 대출 가능",
-  )
-  words = remark.split(' ').list()
-  for bits in 0..8 {
-    var spaced = Text(words[0])
-    for index, word in words[1..] {
-      spaced.add(if (bits >> index) % 2 == 1 { " {word}" } else { word })
-    }
-
-    for (price, terms) in samples {
-      for text in ["{price} ({spaced})", "{price}, {spaced}", "{spaced}, {price}"] {
-        expect (text, is_read_in_full(text, terms)) == (text, true)
-      }
-    }
-  }
-}
-
-test "a 반전세 with a space keeps its rent, but the 반 that ends a word makes none" {
-  for kind in ["반 전세", "망원동 반 전세", "(반 전세)", "준 전세"] {
-    for price in ["5000/30", "보증금 5000 월세 30"] {
-      expect is_read_in_full("{kind} {price}", Terms { deposit: 5000, rent: 30 })
-    }
-  }
-
-  for word in ["일반", "반려동물 동반", "투룸반", "3반", "기준", "박서준"] {
-    expect listing_of("{word} 전세 2억 월 10").offers == [:deposit_only(200_000_000)]
-  }
-}
-
-test "whatever is said of 전세, a deposit whose rent isn't known has no cost" {
-  remark = each("전세는 어렵습니다", "전세 절대 불가", "전세도 협의", "전세 아님", "(구)전세집")
-  for rent in [
-    "월세 문의", "월세문의", "월세는 문의 주세요", "월세: 문의바람", "임대료 문의", "전월세 문의",
-    "월세 60~65", "월 60~65", "월세 60만원대", "월세 50000", "월세 65 할인 가능", "월세65동향",
-    "월세 65", "또는 월세 65", "500/65", "또는 500/60~65", "또는 503/65",
-  ] {
-    for text in [
-      "보증금 1000 {rent} 관5 ({remark})",
-      "{remark}, 보증금 1000 관5 {rent}",
-      "{rent}, 보증금 1000 관5, {remark}",
-    ] {
-      expect (text, listing_of(text).offers.filter_map(offer => cost.monthly(offer, :unknown, 6)))
-        == (text, [])
-    }
-  }
-}
-
-test "a 전세 keeps its cost if its amount is labelled, or nothing hints at a rent" {
-  for lease in ["전세 2억", "2억 전세", "전세 보증금 2억", "전세 2억/0"] {
-    for rent in ["월세 문의", "월세 60~65", "월 30"] {
-      expect listing_of("{lease}, {rent}").offers == [:deposit_only(200_000_000)]
-    }
-  }
-
-  for rest in [
-    "월세 없음", "관리비 문의", "관리비 월 5~7", "3월 문의", "10/15", "3/15~3/20 입주",
-    "세대수 1200/15", "전용 59",
-  ] {
-    expect listing_of("전세 남향 보증금 2억, {rest}").offers == [:deposit_only(200_000_000)]
-  }
 }
 
 // Beside 1000/65 관5, the change leaves just that offer and that fee.

@@ -42,3 +42,5 @@ pub fn roles(text: Str) -> List<Role> {
     if phrase.meaning is :amount(role, _) { role } else { none }
   })
 }
+
+pub const lease_of_2_eok: Offer = :deposit_only(200_000_000)

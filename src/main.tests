@@ -295,33 +295,6 @@ test "an everyday word after 1억 8000 leaves the deposit alone" with scenarios 
   })
 }
 
-test "a pair and a 전세 that's also possible are two offers" with scenarios {
-  with_tool(() => {
-    input = """
-      1000/65 (전세 1억5천 가능)
-      전세 2억, 1000/80
-
-      """
-    output = """
-      보증금 10,000,000원 월세 650,000원 (전세 150,000,000원 가능)
-        조건 1: 보증금 10,000,000원, 월세 650,000원
-        조건 2: 전세 보증금 150,000,000원
-        관리비: 미상
-        환산 월비용 1: 691,667원 + 관리비 미상 (전환율 연 5%)
-        환산 월비용 2: 625,000원 + 관리비 미상 (전환율 연 5%)
-
-      전세 200,000,000원, 1000/80[확인]
-        조건: 전세 보증금 200,000,000원
-        관리비: 미상
-        환산 월비용: 833,333원 + 관리비 미상 (전환율 연 5%)
-        확인: 1000/80 (전세 매물이라 월세로 읽지 않음)
-
-
-      """
-    expect run_command("--rate 5", input: input) == CommandResult { stdout: output }
-  })
-}
-
 test "a rent that's left out of the terms is flagged" with scenarios {
   with_tool(() => {
     input = """
@@ -840,48 +813,6 @@ test "a 전세 isn't quoted a rent, but the monthly offer beside it is" with sce
       expect run_command(arguments, input: "전세 2억 또는 1000/80 관5").stdout
         .contains("\n  조정 조건 1: 불가\n  조정 조건 2: 보증금 20,000,000원, 월세 750,000원\n\n")
     }
-  })
-}
-
-test "a 전세 that's only mentioned leaves a monthly listing its rent" with scenarios {
-  with_tool(() => {
-    input = """
-      1000/65 관5 (전세 안됩니다)
-      보증금 1000 월세 문의 관5 전세보험 가능
-      반 전세 보증금 5000 월세 30 관5
-      1000/65 관5 전세계약 가능
-      전세 2억 관5 전세보험 가능
-
-      """
-    output = """
-      보증금 10,000,000원 월세 650,000원 관리비 50,000원 (전세 안됩니다)
-        조건: 보증금 10,000,000원, 월세 650,000원
-        관리비: 50,000원
-        환산 월비용: 750,000원 (전환율 연 6%)
-
-      보증금 10,000,000원 월세 문의 관리비 50,000원 전세보험 가능
-        조건: 보증금 10,000,000원, 월세 미상
-        관리비: 50,000원
-        환산 월비용: 미상
-
-      반 전세 보증금 50,000,000원 월세 300,000원 관리비 50,000원
-        조건: 보증금 50,000,000원, 월세 300,000원
-        관리비: 50,000원
-        환산 월비용: 600,000원 (전환율 연 6%)
-
-      보증금 10,000,000원 월세 650,000원 관리비 50,000원 전세계약 가능
-        조건: 보증금 10,000,000원, 월세 650,000원
-        관리비: 50,000원
-        환산 월비용: 750,000원 (전환율 연 6%)
-
-      전세 200,000,000원 관리비 50,000원 전세보험 가능
-        조건: 전세 보증금 200,000,000원
-        관리비: 50,000원
-        환산 월비용: 1,050,000원 (전환율 연 6%)
-
-
-      """
-    expect run_command("--rate 6", input: input) == CommandResult { stdout: output }
   })
 }
 

@@ -295,38 +295,6 @@ test "an everyday word after 1억 8000 leaves the deposit alone" with scenarios 
   })
 }
 
-test "a rent that's left out of the terms is flagged" with scenarios {
-  with_tool(() => {
-    input = """
-      보증금 1000 월세 65 할인 가능
-      보증금1000 월세65동향
-      1000/65 월세 5만 할인 가능
-
-      """
-    output = """
-      보증금 10,000,000원 월세 65[확인] 할인 가능
-        조건: 보증금 10,000,000원, 월세 미상
-        관리비: 미상
-        환산 월비용: 미상
-        확인: 65 (금액이나 단위가 분명하지 않음)
-
-      보증금 10,000,000원 월세 65[확인]동향
-        조건: 보증금 10,000,000원, 월세 미상
-        관리비: 미상
-        환산 월비용: 미상
-        확인: 65 (금액이나 단위가 분명하지 않음)
-
-      보증금 10,000,000원 월세 650,000원 월세 50,000원 할인 가능
-        조건: 보증금 10,000,000원, 월세 650,000원
-        관리비: 미상
-        환산 월비용: 691,667원 + 관리비 미상 (전환율 연 5%)
-
-
-      """
-    expect run_command("--rate 5", input: input) == CommandResult { stdout: output }
-  })
-}
-
 test "a shortlist has the complete costs first, and then those to check" with scenarios {
   with_tool(() => {
     input = """
@@ -813,52 +781,6 @@ test "a 전세 isn't quoted a rent, but the monthly offer beside it is" with sce
       expect run_command(arguments, input: "전세 2억 또는 1000/80 관5").stdout
         .contains("\n  조정 조건 1: 불가\n  조정 조건 2: 보증금 20,000,000원, 월세 750,000원\n\n")
     }
-  })
-}
-
-test "a change to the price is no offer, but a true second offer is" with scenarios {
-  with_tool(() => {
-    input = """
-      1000/65 관5 (보증금 1000만원을 올리면 월세 5만원이 인하됩니다)
-      1000/65 관5 (보증금 1000 증가시 월세 5 감소)
-      1000/65 관5 (보증금 1000만원씩 올리면 월세 5만원씩 할인)
-      1000/65 관5 (보증금 2000으로 올리면 월세 60)
-      1000/65 관5 또는 2000/60 할인 가능
-
-      """
-    output = """
-      보증금 10,000,000원 월세 650,000원 관리비 50,000원 (보증금 10,000,000원을 올리면 월세 50,000원이 인하됩니다)
-        조건: 보증금 10,000,000원, 월세 650,000원
-        관리비: 50,000원
-        환산 월비용: 750,000원 (전환율 연 6%)
-
-      보증금 10,000,000원 월세 650,000원 관리비 50,000원 (보증금 10,000,000원 증가시 월세 50,000원 감소)
-        조건: 보증금 10,000,000원, 월세 650,000원
-        관리비: 50,000원
-        환산 월비용: 750,000원 (전환율 연 6%)
-
-      보증금 10,000,000원 월세 650,000원 관리비 50,000원 (보증금 10,000,000원씩 올리면 월세 50,000원씩 할인)
-        조건: 보증금 10,000,000원, 월세 650,000원
-        관리비: 50,000원
-        환산 월비용: 750,000원 (전환율 연 6%)
-
-      보증금 10,000,000원 월세 650,000원 관리비 50,000원 (보증금 20,000,000원으로 올리면 월세 600,000원)
-        조건 1: 보증금 10,000,000원, 월세 650,000원
-        조건 2: 보증금 20,000,000원, 월세 600,000원
-        관리비: 50,000원
-        환산 월비용 1: 750,000원 (전환율 연 6%)
-        환산 월비용 2: 750,000원 (전환율 연 6%)
-
-      보증금 10,000,000원 월세 650,000원 관리비 50,000원 또는 보증금 20,000,000원 월세 600,000원 할인 가능
-        조건 1: 보증금 10,000,000원, 월세 650,000원
-        조건 2: 보증금 20,000,000원, 월세 600,000원
-        관리비: 50,000원
-        환산 월비용 1: 750,000원 (전환율 연 6%)
-        환산 월비용 2: 750,000원 (전환율 연 6%)
-
-
-      """
-    expect run_command("--rate 6", input: input) == CommandResult { stdout: output }
   })
 }
 

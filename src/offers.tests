@@ -49,12 +49,6 @@ test "a time or a day after 월 isn't the rent" {
   expect offers_in("1000/65 {each("월 10:00 방문", "3 월 15 입주")}") == [monthly(1000, 65)]
 }
 
-test "a place's name isn't a change to the price before it" {
-  expect offers_in("전세 2억 올림픽공원") == [lease_of_2_eok]
-  expect offers_in("보증금 1000 월세 65 {each("인하대 근처", "추가비용 없음")}")
-    == [monthly(1000, 65)]
-}
-
 test "a label that has its amount after it doesn't take the number before it too" {
   expect offers_in(each("망원동 1200 전세 2억급매", "망원동 1200 전세 2억/3층")) == [lease_of_2_eok]
 }

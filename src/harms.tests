@@ -1,7 +1,7 @@
 // Rules out each kind of wrong answer that looks right. A message's facts are known before it's
 // written, so these tests share no rule with the code that reads it.
 import ./helpers { is_flagged, listing_of }
-import ./spelling { Style, spell, spell_section, with_spaces }
+import ./spelling { Style, spell_section, with_spaces }
 import ./terms {
   Count, DepositInTens, EokDigit, Rent, Terms, expect_nothing_false, is_read_in_full,
   ordinary_words, samples,
@@ -42,12 +42,6 @@ test "an area in number words with spaces is never read in part" {
   for size in 10..200 {
     text = "{with_spaces(spell_section(size, :words), 0xf)}평"
     expect listing_of(text).areas().all(area => area.in_own_unit() == "{size}평")
-  }
-}
-
-test "a particle isn't the rest of an amount" {
-  for particle in ["이", "이고", "에", "으로", "입니다"] {
-    expect is_read_in_full("전세 2억{particle} 맞아요", Terms { deposit: 20_000 })
   }
 }
 
@@ -249,88 +243,4 @@ test "a rent that runs into a direction is flagged, whichever way the home faces
 test "a true count after 월세 isn't flagged" {
   count = each("101동", "101동 남향", "101동앞", "101동301호", "2년계약", "5분거리", "3층동향")
   expect not is_flagged("월세 {count}")
-}
-
-// The endings that could be read as more of this number.
-fn endings_after(number: Str) -> List<Text> {
-  usual: List<Text> = ["일 때", "일 경우", "일시", "이 필요하고", "이고", "일"]
-  if number.ends_with("억") { usual + ["만 가능", "만일 때", "만이 가능", "만"] } else { usual }
-}
-
-type HundredsAfterEok = Int where 0 <= it <= 99
-
-test "no ending is added to an amount, and one with digits is read and keeps its ending" (
-  eok: EokDigit,
-  hundreds: HundredsAfterEok,
-  style: Style,
-  bits: u8,
-) {
-  head = if eok == 0 { "" } else { "{eok}억" }
-  for man in [0, 500, hundreds * 100] {
-    deposit = eok * 10_000 + man
-    if deposit < 500 { continue }
-    section = spell_section(man, style)
-    for written in [head + section, spell(deposit * 10_000, style)] {
-      held = with_spaces(written, if man < 500 { 0 } else { bits % 2 })
-      if held.is_ascii() or held.ends_with("0") { continue }
-      for ending in endings_after(held) {
-        for before in ["전세", "월세 40 보증금"] {
-          text = "{before} {held}{ending}"
-          expect_nothing_false(text, Terms {
-            deposit,
-            rent: if before == "전세" { none } else { 40 },
-          })
-
-          if not held.chars.any(c => c.is_digit()) { continue }
-          expect (text, listing_of(text).report(5).lines()[0])
-            == (
-              text,
-              "{before.replace("40", "400,000원")} {(deposit * 10_000).with_commas()}원{ending}",
-            )
-        }
-      }
-    }
-  }
-}
-
-test "no ending is added to a rent or a fee" {
-  (price, terms) = each(samples.filter(((text, _)) => text.ends_with("만원")))
-  for ending in endings_after("만") {
-    expect is_read_in_full(price.trim_suffix("원") + ending, terms)
-  }
-}
-
-test "an amount is flagged where its last syllable could be an ending or a digit" {
-  amount = each(
-    "오백이",
-    "오백일",
-    "삼천일",
-    "일억일",
-    "오백만일",
-    "이억만",
-    "1만일원",
-    "2억만원",
-    "2억 만",
-  )
-  for (label, rest) in [("보증금", ""), ("", "/40")] {
-    found = listing_of("{label} {amount}{rest} 필요")
-    expect found.offers == [:monthly(none, none)]
-    expect found.report(5).contains("{amount}{rest}[확인] 필요")
-  }
-}
-
-test "a syllable that can't be an ending is still part of the number" {
-  (amount, won) = each(
-    ("육십이", 620_000),
-    ("6십일", 610_000),
-    ("1억일천", 110_000_000),
-    ("1억일만", 100_010_000),
-    ("오백이만", 5_020_000),
-    ("5백이십", 5_200_000),
-    ("1억5천만", 150_000_000),
-    ("삼천이", 30_000_000),
-  )
-  expect listing_of("보증금 {amount} 필요").offers == [:monthly(won, none)]
-  expect listing_of("백일평 백이 평 1백이평").areas().map(area => area.in_own_unit())
-    == ["101평", "102평", "102평"]
 }

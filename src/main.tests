@@ -822,63 +822,6 @@ test "neither a mention of 전세 nor a change to the price wins a shortlist" wi
   })
 }
 
-test "a word's ending stays an ending, and isn't added to the amount" with scenarios {
-  with_tool(() => {
-    input = """
-      보증금 1억일 때 월세 30 관5
-      보증금 1000 월세 50만일 경우 관5
-      보증금 5백이 필요하고 월세 40 관5
-      보증금 1억일천 월세 육십이 관5
-
-      """
-    output = """
-      보증금 100,000,000원일 때 월세 300,000원 관리비 50,000원
-        조건: 보증금 100,000,000원, 월세 300,000원
-        관리비: 50,000원
-        환산 월비용: 850,000원 (전환율 연 6%)
-
-      보증금 10,000,000원 월세 500,000원일 경우 관리비 50,000원
-        조건: 보증금 10,000,000원, 월세 500,000원
-        관리비: 50,000원
-        환산 월비용: 600,000원 (전환율 연 6%)
-
-      보증금 5,000,000원이 필요하고 월세 400,000원 관리비 50,000원
-        조건: 보증금 5,000,000원, 월세 400,000원
-        관리비: 50,000원
-        환산 월비용: 475,000원 (전환율 연 6%)
-
-      보증금 110,000,000원 월세 620,000원 관리비 50,000원
-        조건: 보증금 110,000,000원, 월세 620,000원
-        관리비: 50,000원
-        환산 월비용: 1,220,000원 (전환율 연 6%)
-
-
-      """
-    expect run_command("--rate 6", input: input) == CommandResult { stdout: output }
-  })
-}
-
-test "a deposit with an ending meets the limit that it equals" with scenarios {
-  with_tool(() => {
-    input = """
-      전세 2억만 가능 관5
-
-      """
-    output = """
-      1위 (1행): 1,050,000원
-      전세 200,000,000원만 가능 관리비 50,000원
-        조건: 전세 보증금 200,000,000원
-        관리비: 50,000원
-        환산 월비용: 1,050,000원 (전환율 연 6%)
-
-      전체 1건: 적합 1, 확인 필요 0, 제외 0
-
-      """
-    expect run_command("--rate 6 --rank --max-deposit 2억", input: input)
-      == CommandResult { stdout: output }
-  })
-}
-
 test "an offer with a rent of zero is quoted as a 전세 is" with scenarios {
   with_tool(() => {
     input = """

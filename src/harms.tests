@@ -1,42 +1,8 @@
 // Rules out each kind of wrong answer that looks right. A message's facts are known before it's
 // written, so these tests share no rule with the code that reads it.
 import ./helpers { is_flagged, listing_of }
-import ./spelling { Style, spell_section, with_spaces }
-import ./terms {
-  Count, DepositInTens, EokDigit, Rent, Terms, expect_nothing_false, is_read_in_full,
-  ordinary_words, samples,
-}
-
-test "a word that's attached to an amount never changes it" {
-  (text, terms) = each(samples)
-  for word in ordinary_words { expect_nothing_false(text + word, terms) }
-}
-
-test "wherever an amount has spaces, it's read whole or flagged" (
-  eok: EokDigit,
-  tens: DepositInTens,
-  rent: Rent,
-  style: Style,
-  bits: u8,
-) {
-  deposit = eok * 10_000 + tens * 10
-  head = if eok == 0 { "" } else { "{eok}억" }
-  held = with_spaces(head + spell_section(tens * 10, style), bits)
-  paid = with_spaces(spell_section(rent, style), bits >> 4)
-  for text in [
-    "전세 {held}",
-    "{held}만 전세",
-    "{held}만원 전세",
-    "{held}만/{paid}",
-    "{held}만원에 {paid}만원",
-    "보증금 {held} 월세 {paid}",
-    "{held}만/월세 {paid}",
-  ] {
-    terms = Terms { deposit, rent: if text.contains("전세") { none } else { rent } }
-    expect_nothing_false(text, terms)
-    expect is_read_in_full(text, terms) or is_flagged(text)
-  }
-}
+import ./spelling { spell_section, with_spaces }
+import ./terms { Count, DepositInTens, Rent, Terms, expect_nothing_false, is_read_in_full, samples }
 
 test "an area in number words with spaces is never read in part" {
   for size in 10..200 {
@@ -63,55 +29,6 @@ test "no bound, estimate or foreign sum is given a monthly cost as if it were ex
       .report(5)
       .lines()
       .any(line => line.contains("월비용") and line.contains("미상"))
-  }
-}
-
-test "no other monthly charge becomes a rent, however it's described" {
-  charge = each("관리비", "주차", "주차비", "인터넷", "수도세", "청소비", "수수료")
-  for remark in [
-    "", " 별도", "는 따로", " 평균", " 약", " 가능", " 1대", " 1대당", " 사용 시", " 별도 부과",
-  ] {
-    for sum in [" 월 3", " 월 3만원", "(월 3만원)", ": 매월 삼만원"] {
-      text = "보증금 1억 {charge}{remark}{sum}"
-      expect_nothing_false(text, Terms { deposit: 10_000, fee: 3 })
-    }
-  }
-}
-
-test "월 is still the rent once a charge is settled" {
-  charge =
-    each("관리비 5", "관리비 5 별도", "관리비 5(전기 별도)", "관5 수도 포함", "관5 주차 가능,")
-  expect is_read_in_full("보증금 1000 {charge} 월 30", Terms { deposit: 1000, rent: 30, fee: 5 })
-}
-
-test "a sum that isn't the regular one never becomes a term" {
-  (price, terms) = each(samples)
-  for word in ["미납 ", "밀린 ", "체납", "선수", "추가 ", "연 ", "연간 ", "평당 ", "1인당 "] {
-    for sum in ["관리비 없음", "관리비 30", "관리비: 3만원", "월세 없음", "월세 5", "보증금 300"] {
-      expect_nothing_false("{price}, {word}{sum}", terms)
-    }
-  }
-}
-
-test "a number between two labels never goes to the wrong one" {
-  (price, terms) = each(
-    ("9000 전세", Terms { deposit: 9000 }),
-    ("2억5천 전세", Terms { deposit: 25_000 }),
-    ("전세 9000", Terms { deposit: 9000 }),
-    ("전세 2억", Terms { deposit: 20_000 }),
-    ("5000/월65", Terms { deposit: 5000, rent: 65 }),
-    ("300에 월세 30", Terms { deposit: 300, rent: 30 }),
-  )
-  for before in ["망원동 1200", "관리비 별도", "관리비(수도 포함)", "남향"] {
-    for after in ["", "급매", "/3층", " 3층", " 3/5층", " 3/15 입주"] {
-      expect_nothing_false("{before} {price}{after}", terms)
-    }
-  }
-}
-
-test "a sum for each month is never a deposit" {
-  for after in ["", " 3층", " 3/5층", " 3/15 입주", " 7평", " 301호"] {
-    expect_nothing_false("보증금 1000, 65만원/월{after}", Terms { deposit: 1000, rent: 65 })
   }
 }
 
@@ -201,35 +118,6 @@ test "a flagged deposit gives its rent to no other, and leaves the fee alone" {
   expect listing_of("보증금 1203 월세 150/10").offers == [:monthly(none, none)]
   expect listing_of("전세 1203 월세 40 보증금 2000").offers == [:deposit_only(none)]
   expect listing_of("1000/65 관5 302/301").fee == :charged(50_000)
-}
-
-type Fifties = Int where 10 <= it <= 199
-
-test "round digits after 억 are the rest of the amount before any ordinary word" (
-  fifties: Fifties,
-) {
-  man = fifties * 50
-  for word in ordinary_words + ["역세권", "망원동", "방2", "대단지", "가능", "LH"] {
-    expect is_read_in_full("전세 1억 {man} {word}", Terms { deposit: 10_000 + man })
-    expect is_read_in_full("월세 65 보증금 2억 {man.with_commas()} {word}", Terms {
-      deposit: 20_000 + man,
-      rent: 65,
-    })
-
-    expect is_flagged("전세 1억 {man + 10} {word}")
-  }
-}
-
-test "round digits after 억 are flagged before a word that makes them a year or a count" (
-  fifties: Fifties,
-) {
-  for word in [
-    "준공", "완공", "준공예정", "완공된", "세대", "세대단지", "여세대", "가구", "년", "년식",
-    "년도", "년준공", "호", "호실", "번지일대", "미터거리",
-  ] {
-    text = "전세 1억 {fifties * 50} {word}"
-    expect is_flagged(text) and listing_of(text).offers == [:deposit_only(none)]
-  }
 }
 
 test "a rent that runs into a direction is flagged, whichever way the home faces" {

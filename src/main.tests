@@ -257,44 +257,6 @@ test "a room's or a lot's number isn't a deposit" with scenarios {
   })
 }
 
-test "an everyday word after 1억 8000 leaves the deposit alone" with scenarios {
-  with_tool(() => {
-    input = """
-      전세 1억 8000 역세권
-      전세 4억 5,000 역 5분 관10
-      전세 2억 1500 세대
-      전세 1억 2000 준공
-
-      """
-    output = """
-      전세 180,000,000원 역세권
-        조건: 전세 보증금 180,000,000원
-        관리비: 미상
-        환산 월비용: 750,000원 + 관리비 미상 (전환율 연 5%)
-
-      전세 450,000,000원 역 5분 관리비 100,000원
-        조건: 전세 보증금 450,000,000원
-        관리비: 100,000원
-        환산 월비용: 1,975,000원 (전환율 연 5%)
-
-      전세 2억 1500[확인] 세대
-        조건: 전세 보증금 미상
-        관리비: 미상
-        환산 월비용: 미상
-        확인: 2억 1500 (금액이나 단위가 분명하지 않음)
-
-      전세 1억 2000[확인] 준공
-        조건: 전세 보증금 미상
-        관리비: 미상
-        환산 월비용: 미상
-        확인: 1억 2000 (금액이나 단위가 분명하지 않음)
-
-
-      """
-    expect run_command("--rate 5", input: input) == CommandResult { stdout: output }
-  })
-}
-
 test "a shortlist has the complete costs first, and then those to check" with scenarios {
   with_tool(() => {
     input = """

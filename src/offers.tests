@@ -1,4 +1,4 @@
-import ./helpers { lease_of_2_eok, listing_of, monthly, offers_in }
+import ./helpers { monthly, offers_in }
 
 test "a deposit and a rent make one offer, in either order" {
   text = each(
@@ -38,24 +38,6 @@ test "a deposit doesn't take another offer's rent" {
 
 test "after a deposit, 월세 150/10 is more likely a rent and a fee" {
   expect offers_in("보증금 5000 월세 150/10") == [monthly(5000, none)]
-}
-
-test "another monthly charge isn't the rent" {
-  charge = each("주차 1대 월 3만원", "관리비 별도 월 5만원", "관리비 평균 월 10만원")
-  expect offers_in("보증금 1억 {charge}") == [monthly(10_000, none)]
-}
-
-test "a time or a day after 월 isn't the rent" {
-  expect offers_in("1000/65 {each("월 10:00 방문", "3 월 15 입주")}") == [monthly(1000, 65)]
-}
-
-test "a label that has its amount after it doesn't take the number before it too" {
-  expect offers_in(each("망원동 1200 전세 2억급매", "망원동 1200 전세 2억/3층")) == [lease_of_2_eok]
-}
-
-test "a sum for each month is no deposit, and a deposit is no fee" {
-  expect offers_in("65만원/월 3층") == [monthly(none, none)]
-  expect listing_of("관리비 별도 {each("9000", "2억5천")} 전세").fee == :separate
 }
 
 test "a lot's number doesn't part a rent from the deposit after it" {

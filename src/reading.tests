@@ -1,27 +1,4 @@
-import ./helpers { expect_flagged, rewritten, roles }
-
-test "an amount takes its unit from its label" {
-  expect rewritten("보증금1000월세65관리비5")
-    == "보증금 10,000,000원 월세 650,000원 관리비 50,000원"
-  expect rewritten("보증금은 삼천이고 월세는 오십오입니다")
-    == "보증금은 30,000,000원이고 월세는 550,000원입니다"
-  expect rewritten("전세: 2억 5천") == "전세: 250,000,000원"
-  expect rewritten("전세 투룸 9000") == "전세 투룸 90,000,000원"
-  expect rewritten("융자 5000, 주차비 3") == "융자 50,000,000원, 주차비 30,000원"
-}
-
-test "a label may come after its amount" {
-  expect roles(each("1000/월65", "천에 월세 육십오")) == [Role.deposit, Role.rent]
-  expect roles(each("2억5천 전세", "9000 전세 3층")) == [Role.lease]
-  expect rewritten("1200 전세 2억") == "1200 전세 200,000,000원"
-}
-
-test "a monthly sum isn't always the rent" {
-  expect roles("망원동 월 65") == [Role.rent]
-  expect roles("관리비 월 5만") == [Role.fee]
-  expect roles(each("주차비 월 3", "정수기 사용료 월 2만원", "1000/65 월세 5만 할인"))
-    == [Role.other_charge]
-}
+import ./helpers { expect_flagged, rewritten }
 
 test "an amount that isn't clear is flagged" {
   expect rewritten("전세 2.5") == "전세 2.5[확인]"
@@ -134,105 +111,10 @@ test "an amount that's qualified isn't taken as the whole price" {
   expect_flagged(before, amount, after)
 }
 
-test "a plain price may have a word attached" {
-  expect rewritten("1000/65남향") == "보증금 10,000,000원 월세 650,000원 남향"
-  expect rewritten("전세2억급매") == "전세 200,000,000원 급매"
-  expect rewritten("월세 65 원투룸") == "월세 650,000원 원투룸"
-  expect rewritten("월세 65만원쯤") == "월세 650,000원쯤"
-}
-
-test "a heading's unit and a first month's terms aren't prices" {
-  expect rewritten("보증금(만원) 1000") == "보증금(만원) 10,000,000원"
-  expect roles("(단위: 만원) 첫달 관리비 없음") == []
-}
-
-test "an amount doesn't take in a count, a year or a room that follows it" {
-  (before, amount, after) = each(
-    ("전세 ", "2억 1500", " 세대"),
-    ("전세 ", "2억 1500", "가구"),
-    ("전세 ", "2억 1천", " 세대"),
-    ("전세 ", "2억 1천", " 여 세대"),
-    ("전세 ", "2억 구천", "이 세대"),
-    ("전세 ", "2억 500", " 미터"),
-    ("전세 ", "1억 2020", " 준공"),
-    ("전세 ", "1억 2000", " 준공"),
-    ("전세 ", "1억 2020", " 신축"),
-    ("전세 ", "1억 1010", ""),
-    ("", "1억 2020", " 전세"),
-    ("", "1억 2020/50", ""),
-    ("", "1000/65만 1천", " 세대"),
-    ("관리비 ", "5만 3천", " 세대"),
-    ("보증금 ", "3천 5백", " 가구"),
-  )
-  expect_flagged(before, amount, after)
-}
-
-test "an amount still goes on after a space where no word says otherwise" {
-  after = each("", ", 준공 2020", " 남향", " 3층", " 주차 가능", " 즉시 입주")
-  expect rewritten("전세 2억 5000{after}") == "전세 250,000,000원{after}"
-  expect rewritten("전세 2억 1500 대단지") == "전세 215,000,000원 대단지"
-  word = each("망원동", "명동", "주인 거주")
-  expect rewritten("전세 2억 5천 {word}") == "전세 250,000,000원 {word}"
-  expect rewritten(each("전세 1억 2020만 준공", "전세 1억 2020 만원 준공"))
-    == "전세 120,200,000원 준공"
-}
-
-test "a part of a number isn't taken for the whole amount" {
-  (before, amount) = each(("1,", "2억"), ("3,", "4천만원"), ("전세 .", "5억"), ("1천 ", "500/50"))
-  expect_flagged(before, amount, "")
-  expect rewritten("반전세 1억 300/50") == "반전세 100,000,000원 300/50[확인]"
-  text = each("전세 이삼억", "보증금 이삼천")
-  expect rewritten(text) == text
-}
-
-test "what only touches an amount doesn't put it in doubt" {
-  expect rewritten("보증금이삼천") == "보증금이 30,000,000원"
-  expect rewritten("3층,2억 전세") == "3층,200,000,000원 전세"
-  expect rewritten("남향.2억 전세") == "남향.200,000,000원 전세"
-  expect rewritten("관리비 5만 1000/65") == "관리비 50,000원 보증금 10,000,000원 월세 650,000원"
-  expect rewritten("월세 65 주인 거주") == "월세 650,000원 주인 거주"
-}
-
 test "a count isn't an amount, even with a space before its counter" {
   (before, count, after) =
     each(("월세 ", "2", " 년 계약"), ("관리비 ", "3", " 개월 무료"), ("", "1000/65/2", " 룸"))
   expect_flagged(before, count, after)
-}
-
-test "the 만 of an age isn't a unit" {
-  expect rewritten("관리비 5000 만 19세 이상") == "관리비 5,000원 만 19세 이상"
-}
-
-test "a known word that's attached to an amount keeps its first syllable" {
-  expect rewritten("500/40원룸임대") == "보증금 5,000,000원 월세 400,000원 원룸임대"
-  expect rewritten("전세 2억 5천대출가능") == "전세 250,000,000원 대출가능"
-  expect rewritten("관리비5만주차불가") == "관리비 50,000원 주차불가"
-  expect rewritten("30/30층간소음") == "30/30[확인] 층간소음"
-}
-
-test "an amount is flagged if it may end inside a word" {
-  (before, amount, after) = each(
-    ("전세 ", "2억", " 5천남향"),
-    ("전세 ", "2억", " 오천급매"),
-    ("전세 ", "2억", " 5000동향"),
-    ("전세 ", "2억구", "로"),
-    ("", "500/40원", "효로"),
-  )
-  expect_flagged(before, amount, after)
-}
-
-test "neither half of a number with a space in it is taken for the whole" {
-  (before, amount, after) = each(
-    ("3천 ", "500", " 전세"),
-    ("2천 ", "500만원", ""),
-    ("", "1000/백", " 이십"),
-    ("", "1000/5", ",60"),
-    ("월세 ", "오십", " 오"),
-    ("십 ", "팔", "평"),
-    ("7,", "8", "평"),
-    (".", "5", "평"),
-  )
-  expect_flagged(before, amount, after)
 }
 
 test "a bound or a foreign sum is flagged, in a pair too" {

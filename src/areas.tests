@@ -1,4 +1,6 @@
 import ./helpers { expect_flagged, listing_of, rewritten }
+import ./spelling { spell_section, with_spaces }
+import ./terms { is_read_in_full, samples }
 
 fn areas_in(text: Str) -> Text {
   listing_of(text).areas().map(area => area.describe()).join(", ")
@@ -39,3 +41,16 @@ test "an area that isn't clear is flagged" {
 }
 
 test "words that only look like areas" { expect areas_in(each("30평대", "삼평동", "사평역")) == "" }
+
+test "an area in number words with spaces is never read in part" {
+  for size in 10..200 {
+    text = "{with_spaces(spell_section(size, :words), 0xf)}평"
+    expect listing_of(text).areas().all(area => area.in_own_unit() == "{size}평")
+  }
+}
+
+test "an area isn't the rest of the price before it" {
+  (price, terms) = each(samples)
+  text = "{price}{each(" ", ",")}7평"
+  expect is_read_in_full(text, terms) and listing_of(text).report(5).contains("면적: 7평")
+}

@@ -294,13 +294,6 @@ test "a phone number is no amount, and leaves those beside it alone" {
   expect rewritten("전세 2억 5000 {phone}") == "전세 250,000,000원 {phone}"
 }
 
-test "a city that's spelled like a number isn't taken for a price" {
-  expect rewritten("이천 전세") == "이천[확인] 전세"
-  expect rewritten("사천 전세") == "사천[확인] 전세"
-  expect rewritten("전세 이천") == "전세 20,000,000원"
-  expect rewritten("이천만 전세") == "20,000,000원 전세"
-}
-
 test "any text is reported, and can't drive the terminal" (text: Text) {
   expect not read(text, built_in).report(5).replace("\n", "").has_controls()
 }

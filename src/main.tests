@@ -87,33 +87,6 @@ test "a paragraph with a damaged line isn't read in part" with scenarios {
   })
 }
 
-test "what only looks like an amount, a rent or a fee isn't printed as one" with scenarios {
-  with_tool(() => {
-    input = "전세 2억 1500 세대\n전세 10억 300/244\n1000/65 관리비 무관 10/15 김보관 010 1234 5600"
-    expect run_command("-r 6", input: input).stdout == """
-      전세 2억 1500[확인] 세대
-        조건: 전세 보증금 미상
-        관리비: 미상
-        환산 월비용: 미상
-        확인: 2억 1500 (금액이나 단위가 분명하지 않음)
-
-      전세 1,000,000,000원 300/244[확인]
-        조건: 전세 보증금 1,000,000,000원
-        관리비: 미상
-        환산 월비용: 5,000,000원 + 관리비 미상 (전환율 연 6%)
-        확인: 300/244 (금액이나 단위가 분명하지 않음)
-
-      보증금 10,000,000원 월세 650,000원 관리비 무관 10/15[확인] 김보관 010 1234 5600
-        조건: 보증금 10,000,000원, 월세 650,000원
-        관리비: 미상
-        환산 월비용: 700,000원 + 관리비 미상 (전환율 연 6%)
-        확인: 10/15 (가격인지 층이나 날짜인지 알 수 없음)
-
-
-      """
-  })
-}
-
 test "a line with only a zero-width space ends a paragraph" with scenarios {
   with_tool(() => {
     expect run_command("-r 5 -p", input: "관리비 5\n\u{200b}\n월세 65").stdout
@@ -216,44 +189,6 @@ test "any line break ends an entry in the glossary" with scenarios {
       scenarios.write_file("office", "1R = 원룸{ending}{ending}oops")
       expect run_command("-r 5 -g office").stderr.contains("glossary line 3:")
     }
-  })
-}
-
-test "a room's or a lot's number isn't a deposit" with scenarios {
-  with_tool(() => {
-    input = """
-      전세 아파트 1203
-      망원동 123/45
-      525/40
-      보증금 1203만 월세 40
-
-      """
-    output = """
-      전세 아파트 1203[확인]
-        조건: 전세 보증금 미상
-        관리비: 미상
-        환산 월비용: 미상
-        확인: 1203 (금액이나 단위가 분명하지 않음)
-
-      망원동 123/45[확인]
-        조건: 보증금 미상, 월세 미상
-        관리비: 미상
-        환산 월비용: 미상
-        확인: 123/45 (금액이나 단위가 분명하지 않음)
-
-      보증금 5,250,000원 월세 400,000원
-        조건: 보증금 5,250,000원, 월세 400,000원
-        관리비: 미상
-        환산 월비용: 421,875원 + 관리비 미상 (전환율 연 5%)
-
-      보증금 12,030,000원 월세 400,000원
-        조건: 보증금 12,030,000원, 월세 400,000원
-        관리비: 미상
-        환산 월비용: 450,125원 + 관리비 미상 (전환율 연 5%)
-
-
-      """
-    expect run_command("--rate 5", input: input) == CommandResult { stdout: output }
   })
 }
 

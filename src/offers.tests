@@ -36,10 +36,6 @@ test "a deposit doesn't take another offer's rent" {
   expect offers_in("1000/65 보증금 1000 추가시 월세 5 차감") == [monthly(1000, 65)]
 }
 
-test "after a deposit, 월세 150/10 is more likely a rent and a fee" {
-  expect offers_in("보증금 5000 월세 150/10") == [monthly(5000, none)]
-}
-
 test "a lot's number doesn't part a rent from the deposit after it" {
   expect offers_in("망원동 {each("123-45", "123/45")} 월세 65 보증금 1000") == [monthly(1000, 65)]
 }

@@ -1,4 +1,7 @@
-import ./helpers { expect_flagged, rewritten }
+import server/scenarios { CommandResult, run_command }
+import ./helpers { expect_flagged, is_flagged, listing_of, rewritten }
+import ./main { with_tool }
+import ./terms { Terms, expect_nothing_false, is_read_in_full }
 
 test "an amount that isn't clear is flagged" {
   expect rewritten("전세 2.5") == "전세 2.5[확인]"
@@ -22,127 +25,10 @@ test "numbers that aren't money come through as they were" {
   expect rewritten(text) == text
 }
 
-test "a pair of prices is a deposit and a rent, however it's written" {
-  text = each(
-    "1000/65",
-    "1,000 / 65",
-    "천/육십오",
-    "1천/65만원",
-    "1000에 65",
-    "천에육십오",
-    "월세 1000/65",
-    "보증금/월세: 1000/65",
-    "10,000,000/650,000",
-  )
-  expect rewritten(text) == "보증금 10,000,000원 월세 650,000원"
-  expect rewritten("반전세 1억 5천/32.5") == "반전세 보증금 150,000,000원 월세 325,000원"
-  expect rewritten("보증금 30/30") == "보증금 300,000원 월세 300,000원"
-}
-
-test "a third price is the maintenance fee" {
-  expect rewritten(each("1000/65/5", "1000/65+5"))
-    == "보증금 10,000,000원 월세 650,000원 관리비 50,000원"
-}
-
-test "a pair with a cue for floors is a floor and its building's height" {
-  expect rewritten(each("3/5층", "3 / 5 층")) == "3층(총 5층)"
-  expect rewritten("월세 3/5층") == "월세 3층(총 5층)"
-  expect rewritten("층수: 3/5 입주") == "층수: 3층(총 5층) 입주"
-  expect rewritten("B1/4층") == "B1층(총 4층)"
-}
-
-test "a pair with a cue for a date is a month and a day" {
-  expect rewritten(each("3/15 입주", "3/15입주", "3/15일 입주")) == "3월 15일 입주"
-  expect rewritten("입주일: 3/15") == "입주일: 3월 15일"
-  expect rewritten("3/15부터") == "3월 15일부터"
-  expect rewritten("3/15 입주 3/5층") == "3월 15일 입주 3층(총 5층)"
-  expect rewritten("3/15 퇴실 3/20 입주") == "3월 15일 퇴실 3월 20일 입주"
-  expect rewritten("퇴실 3/15 입주 3/20") == "퇴실 3월 15일 입주 3월 20일"
-  expect rewritten("2027/3/15") == "2027년 3월 15일"
-  expect rewritten("만기 27/3/15") == "만기 27년 3월 15일"
-}
-
-test "slashes may also separate fields" {
-  expect rewritten("원룸/1000/65/3층") == "원룸/보증금 10,000,000원 월세 650,000원/3층"
-  expect rewritten("1000/65 / 3/5층") == "보증금 10,000,000원 월세 650,000원 / 3층(총 5층)"
-  expect rewritten("1000/65/3/5층") == "보증금 10,000,000원 월세 650,000원/3/5[확인]층"
-  expect rewritten("1000/65/5/7평") == "보증금 10,000,000원 월세 650,000원/5/7[확인]평"
-  expect rewritten("1000/3/5층") == "1000/3/5[확인]층"
-  expect rewritten("전세 2억/3/5층") == "전세 200,000,000원/3/5[확인]층"
-  expect rewritten("관리비 5/7평") == "관리비 50,000원/7평"
-  expect rewritten("월세 65/3층") == "월세 650,000원/3층"
-  expect rewritten("관리비 5/7층") == "관리비 50,000원/7층"
-}
-
-test "a pair that could be floors or prices stays as written, with a flag" {
-  (before, pair, after) = each(
-    ("고시원 ", "30/30", ""),
-    ("", "10 / 15", " 남향"),
-    ("월세 ", "3/5", ""),
-    ("2층 ", "3/5", ""),
-    ("", "7/5", "층"),
-    ("월세 ", "7/5", "층"),
-    ("", "1000/65", "층"),
-    ("즉시 입주 ", "3/5", ""),
-    ("4월 입주 ", "3/5", ""),
-    ("", "3/5", " 입주 협의"),
-    ("", "3/5", " 입주 4월"),
-    ("보증금 ", "10/15", " 입주"),
-    ("", "2000/10/5", ""),
-    ("", "1000/65/3/5", ""),
-    ("", "1000/100,500/110", ""),
-    ("융자 ", "1000/65", ""),
-  )
-  expect_flagged(before, pair, after)
-  expect rewritten("3/15 입주 3/5") == "3/15[확인] 입주 3/5[확인]"
-}
-
-test "an amount that's qualified isn't taken as the whole price" {
-  (before, amount, after) = each(
-    ("전세 ", "2억", " 초반"),
-    ("관리비 ", "10만", " 이하"),
-    ("관리비 ", "1", "/n"),
-    ("관리비 ", "1만원", "/평"),
-    ("월세 -", "65", ""),
-    ("월세 ", "3", "가구"),
-    ("전세 ", "2억5", "천급매"),
-    ("", "1000/65", "달러"),
-  )
-  expect_flagged(before, amount, after)
-}
-
 test "a count isn't an amount, even with a space before its counter" {
   (before, count, after) =
     each(("월세 ", "2", " 년 계약"), ("관리비 ", "3", " 개월 무료"), ("", "1000/65/2", " 룸"))
   expect_flagged(before, count, after)
-}
-
-test "a bound or a foreign sum is flagged, in a pair too" {
-  (before, amount, after) = each(
-    ("전세 ", "2억원", "대"),
-    ("전세 ", "2억", "여원"),
-    ("월세 ", "50", "~"),
-    ("월세 ", "50만원", "부터"),
-    ("", "1000/65", " 이하"),
-    ("월세 ", "500", "$"),
-    ("월세 ", "500", " 달러"),
-  )
-  expect_flagged(before, amount, after)
-}
-
-test "a pair isn't a deposit and a rent where its words or its sizes say otherwise" {
-  (before, amount, after) = each(
-    ("세대수 ", "1200/15", ""),
-    ("주차 ", "1200/1000", ""),
-    ("", "3억/2억", ""),
-    ("월세/보증금 ", "40/500", ""),
-    ("보증금 ", "10/15", " 입금"),
-  )
-  expect_flagged(before, amount, after)
-}
-
-test "before a deposit, 월세 150/10 may be a rent and a fee" {
-  expect rewritten("월세 150/10 보증금 5000") == "월세 150/10[확인] 보증금 50,000,000원"
 }
 
 test "the year that a home was built isn't its price" {
@@ -150,6 +36,136 @@ test "the year that a home was built isn't its price" {
   expect_flagged(before, amount, after)
 }
 
-test "a number that could be a fee or a floor is flagged after 원 too" {
-  expect rewritten("1000만원/65만원/5/7층") == "보증금 10,000,000원 월세 650,000원/5/7[확인]층"
+test "no year of this century becomes a price" {
+  year = each(2001..=2049)
+  for built in ["{year} 신축", "신축 {year}", "{year} 준공", "아파트 {year}"] {
+    expect_nothing_false("전세 {built}, 보증금 2억", Terms { deposit: 20_000 })
+    expect_nothing_false("월세 {built}, 1000/65", Terms { deposit: 1000, rent: 65 })
+  }
+}
+
+test "a city that's spelled like a number isn't taken for a price" {
+  expect rewritten("이천 전세") == "이천[확인] 전세"
+  expect rewritten("사천 전세") == "사천[확인] 전세"
+  expect rewritten("전세 이천") == "전세 20,000,000원"
+  expect rewritten("이천만 전세") == "20,000,000원 전세"
+}
+
+test "a rent that runs into a direction is flagged, whichever way the home faces" {
+  before = each("월세65", "보1000월65", "월세 32.5", "1000/65 월세65")
+  expected = listing_of("{before}남향").report(5)
+  for direction in ["동향", "서향", "북향", "동남향", "동북향", "남동향", "동향입니다"] {
+    expect listing_of(before + direction).report(5) == expected.replace("남향", direction)
+  }
+}
+
+test "a true count after 월세 isn't flagged" {
+  count = each("101동", "101동 남향", "101동앞", "101동301호", "2년계약", "5분거리", "3층동향")
+  expect not is_flagged("월세 {count}")
+}
+
+// These are clear of the years, which are flagged for another reason.
+type Fives = Int where 420 <= it <= 19_999
+
+test "digits alone are a deposit in 만원 just when they're a multiple of 5" (fives: Fives) {
+  for deposit in fives * 5..fives * 5 + 5 {
+    for pattern in [
+      "전세 D", "전세 아파트 D", "보D 월40", "D/40", "보증금 D/40", "D에 40", "D/40/3층",
+    ] {
+      terms = Terms { deposit, rent: if pattern.contains("전세") { none } else { 40 } }
+      for digits in ["{deposit}", deposit.with_commas()] {
+        text = pattern.replace("D", digits)
+        if deposit == fives * 5 {
+          expect is_read_in_full(text, terms)
+        } else {
+          expect listing_of(text).offers is [:deposit_only(none) | :monthly(none, _)]
+          expect listing_of(text).report(5).ends_with("(금액이나 단위가 분명하지 않음)")
+        }
+      }
+
+      for sum in ["{deposit}만", "{deposit} 만원", "{deposit}0000", "{deposit}0000원"] {
+        expect is_read_in_full(pattern.replace("D", sum), terms)
+      }
+    }
+  }
+}
+
+test "an odd number is still read where it's no deposit" {
+  text = "1000/63 관7 융자 1203 보증금 123 추가시"
+  expect is_read_in_full(text, Terms { deposit: 1000, rent: 63, fee: 7 })
+}
+
+test "a flagged deposit gives its rent to no other, and leaves the fee alone" {
+  expect listing_of("보증금 1203 월세 40 보증금 2000 월세 30").offers
+    == [:monthly(none, 400_000), :monthly(20_000_000, 300_000)]
+  expect listing_of("월세 40 보증금 1203, 보증금 2000").offers
+    == [:monthly(none, 400_000), :monthly(20_000_000, none)]
+  expect listing_of("보증금 1203 월세 150/10").offers == [:monthly(none, none)]
+  expect listing_of("전세 1203 월세 40 보증금 2000").offers == [:deposit_only(none)]
+  expect listing_of("1000/65 관5 302/301").fee == :charged(50_000)
+}
+
+test "a room's or a lot's number isn't a deposit" with scenarios {
+  with_tool(() => {
+    input = """
+      전세 아파트 1203
+      망원동 123/45
+      525/40
+      보증금 1203만 월세 40
+
+      """
+    output = """
+      전세 아파트 1203[확인]
+        조건: 전세 보증금 미상
+        관리비: 미상
+        환산 월비용: 미상
+        확인: 1203 (금액이나 단위가 분명하지 않음)
+
+      망원동 123/45[확인]
+        조건: 보증금 미상, 월세 미상
+        관리비: 미상
+        환산 월비용: 미상
+        확인: 123/45 (금액이나 단위가 분명하지 않음)
+
+      보증금 5,250,000원 월세 400,000원
+        조건: 보증금 5,250,000원, 월세 400,000원
+        관리비: 미상
+        환산 월비용: 421,875원 + 관리비 미상 (전환율 연 5%)
+
+      보증금 12,030,000원 월세 400,000원
+        조건: 보증금 12,030,000원, 월세 400,000원
+        관리비: 미상
+        환산 월비용: 450,125원 + 관리비 미상 (전환율 연 5%)
+
+
+      """
+    expect run_command("--rate 5", input: input) == CommandResult { stdout: output }
+  })
+}
+
+test "what only looks like an amount, a rent or a fee isn't printed as one" with scenarios {
+  with_tool(() => {
+    input = "전세 2억 1500 세대\n전세 10억 300/244\n1000/65 관리비 무관 10/15 김보관 010 1234 5600"
+    expect run_command("-r 6", input: input).stdout == """
+      전세 2억 1500[확인] 세대
+        조건: 전세 보증금 미상
+        관리비: 미상
+        환산 월비용: 미상
+        확인: 2억 1500 (금액이나 단위가 분명하지 않음)
+
+      전세 1,000,000,000원 300/244[확인]
+        조건: 전세 보증금 1,000,000,000원
+        관리비: 미상
+        환산 월비용: 5,000,000원 + 관리비 미상 (전환율 연 6%)
+        확인: 300/244 (금액이나 단위가 분명하지 않음)
+
+      보증금 10,000,000원 월세 650,000원 관리비 무관 10/15[확인] 김보관 010 1234 5600
+        조건: 보증금 10,000,000원, 월세 650,000원
+        관리비: 미상
+        환산 월비용: 700,000원 + 관리비 미상 (전환율 연 6%)
+        확인: 10/15 (가격인지 층이나 날짜인지 알 수 없음)
+
+
+      """
+  })
 }

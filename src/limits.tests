@@ -1,4 +1,6 @@
+import server/scenarios
 import ./helpers { built_in }
+import ./main { expect_wrong_option, with_tool }
 
 test "a limit on the cost is written like a rent" {
   expect read_amount(
@@ -73,4 +75,26 @@ test "a limit on the area has to be one clear area, with its unit and nothing el
   ] {
     expect read_area(text, built_in) is none
   }
+}
+
+test "a limit that isn't clear is a wrong option" with scenarios {
+  with_tool(() => {
+    for name in ["--max-cost", "--max-deposit", "--min-area"] {
+      for value in ["60~70", "''", "-70", "'70 이하'"] {
+        expect_wrong_option("--rank {name} {value}", name)
+      }
+    }
+
+    // Each of these would do for the other option.
+    expect_wrong_option("--rank --max-cost 50000 --max-deposit 50000", "--max-cost")
+    expect_wrong_option("--rank --max-cost 700000 --max-deposit 700000", "--max-deposit")
+  })
+}
+
+test "a limit without --rank is a wrong option" with scenarios {
+  with_tool(() => {
+    expect_wrong_option("--max-cost 70", "--max-cost")
+    expect_wrong_option("--max-deposit 0", "--max-deposit")
+    expect_wrong_option("--min-area 7평", "--min-area")
+  })
 }

@@ -1,5 +1,7 @@
 // Writes messages from known facts, and compares their shortlist with a plain model's.
+import server/scenarios { CommandResult, run_command }
 import ./helpers { built_in }
+import ./main { with_tool }
 
 fn printed(messages: [Text], wanted: Limits, at_deposit: Won? = none) -> List<Text> {
   var shortlist = Shortlist(wanted, 6, at_deposit)
@@ -205,4 +207,312 @@ test "only the flag beside a 전세 hides an offer, which has no number" {
   expect printed(["전세 2억 또는 5000/60, 월세 90"], wanted)[0]
     .starts_with("확인 필요 (1행): 가격 미상\n")
   expect printed(["5000/35 또는 123/45"], wanted) == ["전체 1건: 적합 0, 확인 필요 0, 제외 1"]
+}
+
+test "a shortlist has the complete costs first, and then those to check" with scenarios {
+  with_tool(() => {
+    input = """
+      망원동 1000/65 관5
+      안녕하세요
+      봉천동 300/35
+
+      신림동 500/45 관7 3/5 남향
+      상도동 전세 1억8천 관3
+
+      """
+    output = """
+      1위 (5행): 540,833원
+      신림동 보증금 5,000,000원 월세 450,000원 관리비 70,000원 3/5[확인] 남향
+        조건: 보증금 5,000,000원, 월세 450,000원
+        관리비: 70,000원
+        환산 월비용: 540,833원 (전환율 연 5%)
+        확인: 3/5 (가격인지 층이나 날짜인지 알 수 없음)
+
+      2위 (1행): 741,667원
+      망원동 보증금 10,000,000원 월세 650,000원 관리비 50,000원
+        조건: 보증금 10,000,000원, 월세 650,000원
+        관리비: 50,000원
+        환산 월비용: 741,667원 (전환율 연 5%)
+
+      3위 (6행): 780,000원
+      상도동 전세 180,000,000원 관리비 30,000원
+        조건: 전세 보증금 180,000,000원
+        관리비: 30,000원
+        환산 월비용: 780,000원 (전환율 연 5%)
+
+      확인 필요 (3행): 관리비 미상
+      봉천동 보증금 3,000,000원 월세 350,000원
+        조건: 보증금 3,000,000원, 월세 350,000원
+        관리비: 미상
+        환산 월비용: 362,500원 + 관리비 미상 (전환율 연 5%)
+
+      확인 필요 (2행): 가격 미상
+      안녕하세요
+        조건: 보증금 미상, 월세 미상
+        관리비: 미상
+        환산 월비용: 미상
+
+      전체 5건: 적합 3, 확인 필요 2, 제외 0
+
+      """
+    expect run_command("--rate 5 --rank", input: input) == CommandResult { stdout: output }
+  })
+}
+
+test "an empty shortlist still has its counts" with scenarios {
+  with_tool(() => {
+    for input in ["", "\n \n"] {
+      expect run_command("-r 5 --rank", input: input)
+        == CommandResult { stdout: "전체 0건: 적합 0, 확인 필요 0, 제외 0\n" }
+    }
+  })
+}
+
+test "a cost that equals the limit meets it, and equal costs go by the deposit" with scenarios {
+  with_tool(() => {
+    input = """
+      망원동 2400/45 관5
+      합정동 1200/55 관포
+      성산동 1200/50 관5
+      연남동 1200/55
+      서교동 1200/56
+      상도동 전세 1억2천 관포
+
+      """
+    output = """
+      1위 (2행): 600,000원
+      합정동 보증금 12,000,000원 월세 550,000원 관리비 포함
+        조건: 보증금 12,000,000원, 월세 550,000원
+        관리비: 포함
+        환산 월비용: 600,000원 (전환율 연 5%)
+
+      2위 (3행): 600,000원
+      성산동 보증금 12,000,000원 월세 500,000원 관리비 50,000원
+        조건: 보증금 12,000,000원, 월세 500,000원
+        관리비: 50,000원
+        환산 월비용: 600,000원 (전환율 연 5%)
+
+      3위 (1행): 600,000원
+      망원동 보증금 24,000,000원 월세 450,000원 관리비 50,000원
+        조건: 보증금 24,000,000원, 월세 450,000원
+        관리비: 50,000원
+        환산 월비용: 600,000원 (전환율 연 5%)
+
+      확인 필요 (6행): 관리비 미상 (여유 100,000원)
+      상도동 전세 120,000,000원 관리비 포함
+        조건: 전세 보증금 120,000,000원
+        관리비: 포함
+        환산 월비용: 500,000원 + 관리비 미상 (전환율 연 5%)
+
+      확인 필요 (4행): 관리비 미상 (여유 0원)
+      연남동 보증금 12,000,000원 월세 550,000원
+        조건: 보증금 12,000,000원, 월세 550,000원
+        관리비: 미상
+        환산 월비용: 600,000원 + 관리비 미상 (전환율 연 5%)
+
+      전체 6건: 적합 3, 확인 필요 2, 제외 1
+
+      """
+    expect run_command("--rate 5 --rank --max-cost 600000", input: input)
+      == CommandResult { stdout: output }
+  })
+}
+
+test "one offer has to meet both limits, unless a flag may hide another" with scenarios {
+  with_tool(() => {
+    input = """
+      전세 2억, 1000/50 관5
+      1000/65 또는 5000/35 관5
+      보증금 5000
+      전세 2억 관5
+
+      """
+    output = """
+      확인 필요 (1행): 가격 미상
+      전세 200,000,000원, 1000/50[확인] 관리비 50,000원
+        조건: 전세 보증금 200,000,000원
+        관리비: 50,000원
+        환산 월비용: 883,333원 (전환율 연 5%)
+        확인: 1000/50 (전세 매물이라 월세로 읽지 않음)
+
+      전체 4건: 적합 0, 확인 필요 1, 제외 3
+
+      """
+    expect run_command("--rate 5 --rank --max-cost 65만5천 --max-deposit 3천", input: input)
+      == CommandResult { stdout: output }
+  })
+}
+
+test "the area is the 전용 or the unlabelled one, unless that's in doubt" with scenarios {
+  with_tool(() => {
+    input = """
+      500/40 관5 전용 23.14㎡
+      500/41 관5 10평 전용 20㎡
+      500/42 관5 공급 15평
+      500/43 관5 8평 테라스 3평
+      101호 1000/65 관5 5평, 202호 500/40
+
+      """
+    output = """
+      1위 (1행): 470,833원
+      보증금 5,000,000원 월세 400,000원 관리비 50,000원 전용 23.14㎡
+        조건: 보증금 5,000,000원, 월세 400,000원
+        관리비: 50,000원
+        면적: 전용 23.14㎡
+        환산 월비용: 470,833원 (전환율 연 5%)
+
+      확인 필요 (5행, 조건 2): 관리비 미상, 면적 미상
+      101호 보증금 10,000,000원 월세 650,000원 관리비 50,000원 5평, 202호 보증금 5,000,000원 월세 400,000원
+        조건 1: 보증금 10,000,000원, 월세 650,000원
+        조건 2: 보증금 5,000,000원, 월세 400,000원
+        관리비: 미상 (원문 확인)
+        면적: 5평 (16.53㎡)
+        환산 월비용 1: 691,667원 + 관리비 미상 (전환율 연 5%)
+        환산 월비용 2: 420,833원 + 관리비 미상 (전환율 연 5%)
+
+      확인 필요 (3행): 면적 미상
+      보증금 5,000,000원 월세 420,000원 관리비 50,000원 공급 15평
+        조건: 보증금 5,000,000원, 월세 420,000원
+        관리비: 50,000원
+        면적: 공급 15평 (49.59㎡)
+        환산 월비용: 490,833원 (전환율 연 5%)
+
+      확인 필요 (4행): 면적 미상
+      보증금 5,000,000원 월세 430,000원 관리비 50,000원 8평 테라스 3평
+        조건: 보증금 5,000,000원, 월세 430,000원
+        관리비: 50,000원
+        면적: 8평 (26.45㎡), 3평 (9.92㎡)
+        환산 월비용: 500,833원 (전환율 연 5%)
+
+      전체 5건: 적합 1, 확인 필요 3, 제외 1
+
+      """
+    expect run_command("--rate 5 --rank --min-area 7평", input: input)
+      == CommandResult { stdout: output }
+  })
+}
+
+test "a shortlist with all three limits" with scenarios {
+  with_tool(() => {
+    input = """
+      망원동 1000/65 또는 2000/55 관5 8평
+      성산동 월세 50 9평
+      신림동 500/45 관7 7평
+      합정동 1000/65
+      상도동 전세 1억2천 관3 15평
+
+      """
+    output = """
+      1위 (3행): 540,833원
+      신림동 보증금 5,000,000원 월세 450,000원 관리비 70,000원 7평
+        조건: 보증금 5,000,000원, 월세 450,000원
+        관리비: 70,000원
+        면적: 7평 (23.14㎡)
+        환산 월비용: 540,833원 (전환율 연 5%)
+
+      2위 (1행, 조건 2): 683,333원
+      망원동 보증금 10,000,000원 월세 650,000원 또는 보증금 20,000,000원 월세 550,000원 관리비 50,000원 8평
+        조건 1: 보증금 10,000,000원, 월세 650,000원
+        조건 2: 보증금 20,000,000원, 월세 550,000원
+        관리비: 50,000원
+        면적: 8평 (26.45㎡)
+        환산 월비용 1: 741,667원 (전환율 연 5%)
+        환산 월비용 2: 683,333원 (전환율 연 5%)
+
+      확인 필요 (4행): 관리비 미상 (여유 8,333원), 면적 미상
+      합정동 보증금 10,000,000원 월세 650,000원
+        조건: 보증금 10,000,000원, 월세 650,000원
+        관리비: 미상
+        환산 월비용: 691,667원 + 관리비 미상 (전환율 연 5%)
+
+      확인 필요 (2행): 가격 미상
+      성산동 월세 500,000원 9평
+        조건: 보증금 미상, 월세 500,000원
+        관리비: 미상
+        면적: 9평 (29.75㎡)
+        환산 월비용: 미상
+
+      전체 5건: 적합 2, 확인 필요 2, 제외 1
+
+      """
+    expect run_command(
+      "--rate 5 --rank --max-cost 70 --max-deposit 3000 --min-area 7평",
+      input: input,
+    ) == CommandResult { stdout: output }
+  })
+}
+
+test "a shortlist of paragraphs, with the office's glossary" with scenarios {
+  with_tool(() => {
+    scenarios.write_file("office.txt", "전# = 전세\n")
+    input = """
+
+      망원동 원룸
+      1000/65
+      관5
+
+
+      상도동
+      전9000 관무
+
+      """
+    output = """
+      1위 (7행): 337,500원
+      상도동 | 전세 90,000,000원 관리비 0원
+        조건: 전세 보증금 90,000,000원
+        관리비: 0원
+        환산 월비용: 337,500원 (전환율 연 4.5%)
+
+      2위 (2행): 737,500원
+      망원동 원룸 | 보증금 10,000,000원 월세 650,000원 | 관리비 50,000원
+        조건: 보증금 10,000,000원, 월세 650,000원
+        관리비: 50,000원
+        환산 월비용: 737,500원 (전환율 연 4.5%)
+
+      전체 2건: 적합 2, 확인 필요 0, 제외 0
+
+      """
+    expect run_command(
+      "--rate 4.5 --paragraphs --glossary office.txt --rank --max-deposit 1억5천",
+      input: input,
+    ) == CommandResult { stdout: output }
+  })
+}
+
+test "neither a mention of 전세 nor a change to the price wins a shortlist" with scenarios {
+  with_tool(() => {
+    input = """
+      보증금 1000 월세 문의 관5 (전세 안됩니다)
+      보증금 1000 월세 60~65 관5 (전세 안됩니다)
+      1000/65 관5 (보증금 1000만원을 올리면 월세 5만원이 인하됩니다)
+      1000/65 관5 (1000에 5 차감)
+      500/40 관5
+
+      """
+    output = """
+      1위 (5행): 475,000원
+      보증금 5,000,000원 월세 400,000원 관리비 50,000원
+        조건: 보증금 5,000,000원, 월세 400,000원
+        관리비: 50,000원
+        환산 월비용: 475,000원 (전환율 연 6%)
+
+      확인 필요 (1행): 가격 미상
+      보증금 10,000,000원 월세 문의 관리비 50,000원 (전세 안됩니다)
+        조건: 보증금 10,000,000원, 월세 미상
+        관리비: 50,000원
+        환산 월비용: 미상
+
+      확인 필요 (2행): 가격 미상
+      보증금 10,000,000원 월세 60~65[확인] 관리비 50,000원 (전세 안됩니다)
+        조건: 보증금 10,000,000원, 월세 미상
+        관리비: 50,000원
+        환산 월비용: 미상
+        확인: 60~65 (범위로 적혀 있어 하나로 정할 수 없음)
+
+      전체 5건: 적합 1, 확인 필요 2, 제외 2
+
+      """
+    expect run_command("--rate 6 --rank --max-cost 50", input: input)
+      == CommandResult { stdout: output }
+  })
 }

@@ -1,4 +1,6 @@
+import server/scenarios { CommandResult, run_command }
 import ./helpers { expect_flagged, listing_of, rewritten }
+import ./main { with_tool }
 import ./spelling { spell_section, with_spaces }
 import ./terms { is_read_in_full, samples }
 
@@ -53,4 +55,37 @@ test "an area isn't the rest of the price before it" {
   (price, terms) = each(samples)
   text = "{price}{each(" ", ",")}7평"
   expect is_read_in_full(text, terms) and listing_of(text).report(5).contains("면적: 7평")
+}
+
+test "an area is reported with its label, and flagged if it has no unit" with scenarios {
+  with_tool(() => {
+    input = """
+      전세 3억 공급/전용 112/84㎡
+      500/40 전용 칠평
+      500/40 전용 59
+
+      """
+    output = """
+      전세 300,000,000원 공급/전용 112㎡/84㎡
+        조건: 전세 보증금 300,000,000원
+        관리비: 미상
+        면적: 공급 112㎡, 전용 84㎡
+        환산 월비용: 1,500,000원 + 관리비 미상 (전환율 연 6%)
+
+      보증금 5,000,000원 월세 400,000원 전용 7평
+        조건: 보증금 5,000,000원, 월세 400,000원
+        관리비: 미상
+        면적: 전용 7평 (23.14㎡)
+        환산 월비용: 425,000원 + 관리비 미상 (전환율 연 6%)
+
+      보증금 5,000,000원 월세 400,000원 전용 59[확인]
+        조건: 보증금 5,000,000원, 월세 400,000원
+        관리비: 미상
+        환산 월비용: 425,000원 + 관리비 미상 (전환율 연 6%)
+        확인: 59 (면적이나 단위가 분명하지 않음)
+
+
+      """
+    expect run_command("--rate 6", input: input) == CommandResult { stdout: output }
+  })
 }

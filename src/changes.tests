@@ -215,3 +215,40 @@ test "a rent that's left out of the terms is flagged" with scenarios {
     expect run_command("--rate 5", input: input) == CommandResult { stdout: output }
   })
 }
+
+test "a lone change is flagged, and neither a fee nor parking is a change" with scenarios {
+  with_tool(() => {
+    input = """
+      300/15 할인 가능
+      1000/65 관5 (보증금 1000에 월세 5 차감)
+      1000/65 관리비 5만원이 추가됩니다
+      보증금 1000 주차비 월 3만원
+
+      """
+    output = """
+      300/15[확인] 할인 가능
+        조건: 보증금 미상, 월세 미상
+        관리비: 미상
+        환산 월비용: 미상
+        확인: 300/15 (금액이나 단위가 분명하지 않음)
+
+      보증금 10,000,000원 월세 650,000원 관리비 50,000원 (보증금 10,000,000원에 월세 50,000원 차감)
+        조건: 보증금 10,000,000원, 월세 650,000원
+        관리비: 50,000원
+        환산 월비용: 750,000원 (전환율 연 6%)
+
+      보증금 10,000,000원 월세 650,000원 관리비 50,000원이 추가됩니다
+        조건: 보증금 10,000,000원, 월세 650,000원
+        관리비: 50,000원
+        환산 월비용: 750,000원 (전환율 연 6%)
+
+      보증금 10,000,000원 주차비 월 30,000원
+        조건: 보증금 10,000,000원, 월세 미상
+        관리비: 미상
+        환산 월비용: 미상
+
+
+      """
+    expect run_command("--rate 6", input: input) == CommandResult { stdout: output }
+  })
+}

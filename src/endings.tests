@@ -151,3 +151,35 @@ test "a deposit with an ending meets the limit that it equals" with scenarios {
       == CommandResult { stdout: output }
   })
 }
+
+test "an ending is flagged after number words, and kept after digits" with scenarios {
+  with_tool(() => {
+    input = """
+      보증금 오백이 월세 40
+      전세 이억만 가능
+      보증금 1억일시 월세 30
+
+      """
+    output = """
+      보증금 오백이[확인] 월세 400,000원
+        조건: 보증금 미상, 월세 400,000원
+        관리비: 미상
+        환산 월비용: 미상
+        확인: 오백이 (금액이나 단위가 분명하지 않음)
+
+      전세 이억만[확인] 가능
+        조건: 전세 보증금 미상
+        관리비: 미상
+        환산 월비용: 미상
+        확인: 이억만 (금액이나 단위가 분명하지 않음)
+
+      보증금 100,000,000원일시 월세 300,000원
+        조건: 보증금 100,000,000원, 월세 300,000원
+        관리비: 미상
+        환산 월비용: 800,000원 + 관리비 미상 (전환율 연 6%)
+
+
+      """
+    expect run_command("--rate 6", input: input) == CommandResult { stdout: output }
+  })
+}

@@ -223,3 +223,44 @@ test "a fee that's stated isn't put in the rent by a 관리비 포함 elsewhere"
     expect run_command("--rate 6", input: input) == CommandResult { stdout: output }
   })
 }
+
+test "the heading 관리비 포함 항목 leaves the fee charged, and a waiver leaves it unknown"
+    with scenarios {
+  with_tool(() => {
+    input = """
+      1000/65 관리비 5만원 (관리비 포함 항목: 수도, 인터넷)
+      1000/65 관5(수도 포함) 전기, 가스 별도
+      1000/65 관별
+      1000/65 3개월 관리비 무료
+
+      """
+    output = """
+      보증금 10,000,000원 월세 650,000원 관리비 50,000원 (관리비 포함 항목: 수도, 인터넷)
+        조건: 보증금 10,000,000원, 월세 650,000원
+        관리비: 50,000원
+        포함 항목: 수도, 인터넷
+        환산 월비용: 750,000원 (전환율 연 6%)
+
+      보증금 10,000,000원 월세 650,000원 관리비 50,000원(수도 포함) 전기, 가스 별도
+        조건: 보증금 10,000,000원, 월세 650,000원
+        관리비: 50,000원
+        포함 항목: 수도
+        별도 항목: 전기, 가스
+        환산 월비용: 750,000원 (전환율 연 6%)
+
+      보증금 10,000,000원 월세 650,000원 관리비 별도
+        조건: 보증금 10,000,000원, 월세 650,000원
+        관리비: 별도, 금액 미상
+        환산 월비용: 700,000원 + 관리비 미상 (전환율 연 6%)
+
+      보증금 10,000,000원 월세 650,000원 3개월 관리비 무료[확인]
+        조건: 보증금 10,000,000원, 월세 650,000원
+        관리비: 미상 (원문 확인)
+        환산 월비용: 700,000원 + 관리비 미상 (전환율 연 6%)
+        확인: 무료 (금액이나 단위가 분명하지 않음)
+
+
+      """
+    expect run_command("--rate 6", input: input) == CommandResult { stdout: output }
+  })
+}

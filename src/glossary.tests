@@ -1,4 +1,6 @@
+import server/scenarios { CommandResult, run_command }
 import ./helpers { listing_of, rewritten }
+import ./main { with_tool }
 
 fn office_glossary(entries: Str) -> Glossary {
   var glossary = Glossary()
@@ -75,4 +77,14 @@ test "a bad entry is refused, with its line" {
   }
 
   expect office_glossary("갑 = 을\n갑# = 병") fails BadEntry { line_number: 2, problem: :repeated }
+}
+
+test "a shorthand that's repeated in another case stops the command" with scenarios {
+  with_tool(() => {
+    scenarios.write_file("office.txt", "1R = 원룸\n1r = 투룸\n")
+    expect run_command("--rate 6 --glossary office.txt", input: "1R 1000/65\n") == CommandResult {
+      exit_code: 2,
+      stderr: "expand-listing: glossary line 2: an earlier line defines this shorthand\n",
+    }
+  })
 }

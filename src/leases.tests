@@ -291,3 +291,34 @@ test "a pair and a 전세 that's also possible are two offers" with scenarios {
     expect run_command("--rate 5", input: input) == CommandResult { stdout: output }
   })
 }
+
+test "an unlabelled deposit is a 전세's unless the rent is to be asked for" with scenarios {
+  with_tool(() => {
+    input = """
+      보증금 1000 월세 문의 관5 (전세는 어렵습니다)
+      전세 남향 보증금 2억 관5
+      전세 2억 관5 월세 30
+
+      """
+    output = """
+      보증금 10,000,000원 월세 문의 관리비 50,000원 (전세는 어렵습니다)
+        조건: 보증금 10,000,000원, 월세 미상
+        관리비: 50,000원
+        환산 월비용: 미상
+
+      전세 남향 보증금 200,000,000원 관리비 50,000원
+        조건: 전세 보증금 200,000,000원
+        관리비: 50,000원
+        환산 월비용: 1,050,000원 (전환율 연 6%)
+
+      전세 200,000,000원 관리비 50,000원 월세 30[확인]
+        조건: 전세 보증금 200,000,000원
+        관리비: 50,000원
+        환산 월비용: 1,050,000원 (전환율 연 6%)
+        확인: 30 (전세 매물이라 월세로 읽지 않음)
+
+
+      """
+    expect run_command("--rate 6", input: input) == CommandResult { stdout: output }
+  })
+}

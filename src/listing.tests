@@ -1,6 +1,8 @@
 // Writes listings from known facts, in many styles and orders, and expects the facts back.
 import random
+import server/scenarios { CommandResult, run_command }
 import ./helpers { built_in, is_flagged, rewritten }
+import ./main { with_tool }
 import ./spelling { Style, spell_section }
 import ./terms { Count, Rent }
 
@@ -296,4 +298,22 @@ test "a phone number is no amount, and leaves those beside it alone" {
 
 test "any text is reported, and can't drive the terminal" (text: Text) {
   expect not read(text, built_in).report(5).replace("\n", "").has_controls()
+}
+
+test "full-width prices are read beside a name, a phone number and a link" with scenarios {
+  with_tool(() => {
+    input = """
+      김보관 010-1234-5678 https://a.example/1000/65 ５００\u{ff0f}４０ 풀옵
+
+      """
+    output = """
+      김보관 010-1234-5678 https://a.example/1000/65 보증금 5,000,000원 월세 400,000원 풀옵션
+        조건: 보증금 5,000,000원, 월세 400,000원
+        관리비: 미상
+        환산 월비용: 425,000원 + 관리비 미상 (전환율 연 6%)
+
+
+      """
+    expect run_command("--rate 6", input: input) == CommandResult { stdout: output }
+  })
 }

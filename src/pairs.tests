@@ -1,4 +1,6 @@
+import server/scenarios { CommandResult, run_command }
 import ./helpers { expect_flagged, listing_of, monthly, offers_in, rewritten }
+import ./main { with_tool }
 import ./terms { Count, DepositInTens, Rent, Terms, expect_nothing_false }
 
 fn read_whole(left: Int, right: Int, cue: Cue) -> Reading {
@@ -158,4 +160,35 @@ test "before a deposit, 월세 150/10 may be a rent and a fee" {
 
 test "after a deposit, 월세 150/10 is more likely a rent and a fee" {
   expect offers_in("보증금 5000 월세 150/10") == [monthly(5000, none)]
+}
+
+test "the words beside a pair tell prices, floors and dates apart" with scenarios {
+  with_tool(() => {
+    input = """
+      1000/65 관5 3/5층 3/15 퇴실 3/20 입주
+      전세 2억 관10 층수: 12/15 만기 2027/3/15
+      고시원 30/30
+
+      """
+    output = """
+      보증금 10,000,000원 월세 650,000원 관리비 50,000원 3층(총 5층) 3월 15일 퇴실 3월 20일 입주
+        조건: 보증금 10,000,000원, 월세 650,000원
+        관리비: 50,000원
+        환산 월비용: 750,000원 (전환율 연 6%)
+
+      전세 200,000,000원 관리비 100,000원 층수: 12층(총 15층) 만기 2027년 3월 15일
+        조건: 전세 보증금 200,000,000원
+        관리비: 100,000원
+        환산 월비용: 1,100,000원 (전환율 연 6%)
+
+      고시원 30/30[확인]
+        조건: 보증금 미상, 월세 미상
+        관리비: 미상
+        환산 월비용: 미상
+        확인: 30/30 (가격인지 층이나 날짜인지 알 수 없음)
+
+
+      """
+    expect run_command("--rate 6", input: input) == CommandResult { stdout: output }
+  })
 }

@@ -1,11 +1,16 @@
-// Tests that a change to the price is no offer, and hides no true one.
 import server/scenarios { CommandResult, run_command }
 import ./fees { Fee }
-import ./helpers { full_cost, is_flagged, lease_of_2_eok, listing_of, monthly, offers_in }
+import ./helpers { full_cost, is_flagged, lease_of_2_eok, listing_of, monthly, offers_in, roles }
 import ./main { with_tool }
 import ./money { Won }
 import ./offers { Offer }
 import ./terms { Terms, expect_nothing_false, is_read_in_full, samples }
+
+test "a discount is read as a change to the rent, and as no other amount" {
+  text = "1000/65 월세 5만 할인"
+  expect listing_of(text).phrases.any(phrase => phrase.meaning == :change(:single(:rent, 50_000)))
+  expect roles(text) == []
+}
 
 test "a change to a price is never a term" {
   change =

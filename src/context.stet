@@ -5,6 +5,7 @@ import ./numerals
 import ./pairs { Cue }
 import ./runs
 import ./tokens { Message }
+import ./changes
 
 // Whether the token may stand between a label and its number.
 fn is_filler(message: Message, at: Int) -> Bool {
@@ -20,7 +21,7 @@ pub fn word_before(message: Message, at: Int) -> Int {
 }
 
 // The position of the first token from this one on that isn't filler.
-fn word_from(message: Message, at: Int) -> Int {
+pub fn word_from(message: Message, at: Int) -> Int {
   var next = at
   while is_filler(message, next) { next += 1 }
   next
@@ -197,7 +198,7 @@ pub fn is_lone_deposit(message: Message, at: Int) -> Bool {
   if message.kind(at) is not :word(:label(:deposit)) { return false }
   run = runs.read(message, word_from(message, at + 1)) else return false
   run.parts.size == 1
-    and not is_adjustment(message, run.end(), :deposit)
+    and not changes.has_change_word(message, run.end(), :deposit)
     and label_after(message, run.end()) is none
     and message.kind(word_from(message, run.end())) is not :word(:label(:rent) | :month)
 }
@@ -206,71 +207,6 @@ pub fn is_lone_deposit(message: Message, at: Int) -> Bool {
 pub fn is_bare_number(message: Message, at: Int) -> Bool {
   run = runs.read(message, at) else return false
   run.parts.size == 1 and runs.suffix(message, run.end()) == :nothing
-}
-
-// The position and the text of the word after the amount that ends here, past any endings that a
-// change may have, as in 5만원씩 더 할인. The last of those may run into the word.
-fn word_past_endings(message: Message, end: Int) -> (Int, Str) {
-  for at in end..end + 2 {
-    var word = message.text(at)
-    for ending in ["씩", "만큼", "만", "정도", "을", "를", "이", "가", "더"] {
-      word = word.trim_prefix(ending)
-    }
-
-    if not word.is_empty() { return (at, word) }
-  }
-
-  (end + 2, message.text(end + 2))
-}
-
-// Whether the amount that ends here is a change to a price, as in 월세 5만 할인. It isn't before a
-// place (월세 65 인하대), or where there's no change (월세 65 추가 비용 없음). Only a deposit or a
-// rent may have an ending first, since 관리비 5만원이 추가 gives the fee itself.
-pub fn is_adjustment(message: Message, end: Int, role: Role) -> Bool {
-  (at, word) = if role is :deposit | :lease | :rent {
-    word_past_endings(message, end)
-  } else {
-    (end, message.text(end))
-  }
-
-  if ["올림픽", "인하대", "인하공전", "할인마트", "할인매장", "할인점", "증가로"].any(
-    place => word.starts_with(place)
-  ) {
-    return false
-  }
-
-  next = if message.text(at + 1) is "비용" | "요금" { at + 2 } else { at + 1 }
-  if message.text(next).starts_with("없") or message.text(next).starts_with("불가") { return false }
-  [
-    "추가", "인상", "인하", "차감", "할인", "증액", "감액", "증가", "감소", "상향", "하향", "올리",
-    "올릴", "올림", "내리", "내림", "올려주", "내려", "늘리", "줄이", "낮추", "깎",
-  ].any(start => word.starts_with(start))
-}
-
-// Whether the deposit and the rent in these tokens say how one moves with the other, as in 1000에 5
-// 차감. Other words for a change also follow true offers, as in 2000/60 할인 가능, so before them
-// the figures have to be too small for one.
-pub fn is_trade_off(message: Message, from: Int, end: Int, deposit: Won, rent: Won) -> Bool {
-  if rent == 0 or not is_adjustment(message, end, :rent) { return false }
-  if word_past_endings(message, end).1.starts_with("차감") { return true }
-  var before = word_before(message, from)
-  if message.kind(before) is :word(:label(:deposit | :rent)) {
-    before = word_before(message, before)
-  }
-
-  deposit < 50_000_000
-    and rent < 200_000
-    and message.kind(before) is not :word(:alternative | :lease_with_rent)
-}
-
-// Whether the deposit in these tokens begins a trade-off whose rent has its own label, as in
-// 1000에 월세 5 차감.
-pub fn begins_trade_off(message: Message, from: Int, end: Int, deposit: Won) -> Bool {
-  message.text(end) is "에" | "/" | "당" | "마다"
-    and message.kind(end + 1) is :word(:label(:rent) | :month)
-    and runs.read_part(message, word_from(message, end + 2)) is some(part)
-    and part.won(:rent) is some(rent)
-    and is_trade_off(message, from, part.end, deposit, rent)
 }
 
 // Whether the 동 at this position may begin a direction, and not end a building's number.

@@ -108,7 +108,8 @@ fn hints_at_charge(phrases: [Phrase], label_at: Int) -> Bool {
     word = phrases[at].written
     match phrases[at].meaning {
       :word(:inclusion(:separate)) => return not utilities.is_list_noun(phrases, at + 1)
-      :amount(:other_sum | :other_charge, _) | :doubt(:amount | :range) => return true
+      :amount(:other_sum, _) | :doubt(:amount | :range) => return true
+      _ if phrases[at].is_side_charge() => return true
       :text if word.contains("별도") or numerals.read(word) is not none => return true
       :text if word is ":" | "(" or utilities.is_unknown_word(phrases, at) => {}
       :word(:particle | :filler | :month | :label(:rent)) => {}

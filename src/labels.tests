@@ -58,8 +58,7 @@ test "a sum for each month is never a deposit" {
 test "a monthly sum isn't always the rent" {
   expect roles("망원동 월 65") == [Role.rent]
   expect roles("관리비 월 5만") == [Role.fee]
-  expect roles(each("주차비 월 3", "정수기 사용료 월 2만원", "1000/65 월세 5만 할인"))
-    == [Role.other_charge]
+  expect roles(each("주차비 월 3", "정수기 사용료 월 2만원")) == [Role.other_charge]
 }
 
 test "another monthly charge isn't the rent" {

@@ -20,12 +20,16 @@ pub table Doubt | reason: Str {
 // `is_announced` is whether a word beside them says that they're an offer, and not just their size.
 pub data Prices { deposit: Won, rent: Won, fee: Won?, is_announced: Bool }
 
+// A change to the price is no offer, but says how far one amount moves, as in 월세 5만 할인, or how
+// the rent moves with the deposit, as in 1000에 5 차감.
+pub type Change = single(Role, Won) | pair(Prices)
+
 pub type Meaning =
   | text
   | word(Word)
   | amount(Role, Won)
   | prices(Prices)
-  | change(Prices)  // It's no offer, but says how far each price moves, as in 1000에 5 차감.
+  | change(Change)
   | areas(List<Area>)
   | floors(floor: Int, top: Int)
   | date(year: Int?, month: Int, day: Int)
@@ -64,6 +68,11 @@ pub fn Phrase.fee(self) -> Won? {
   }
 }
 
+// Whether this is one sum that's paid or taken off beside the terms, such as parking or a discount.
+pub fn Phrase.is_side_charge(self) -> Bool {
+  @meaning is :amount(:other_charge, _) | :change(:single(_, _))
+}
+
 spec fn spelled_out(prices: Prices) -> [u8] {
   pair = "보증금 " + money.in_won(prices.deposit) + " 월세 " + money.in_won(prices.rent)
   if prices.fee is some(fee) { pair + " 관리비 " + money.in_won(fee) } else { pair }
@@ -80,13 +89,13 @@ pub fn Phrase.rewritten(self) -> Text {
   // What's in doubt stays as it was written, with a flag.
   claim if @meaning is :doubt(_) { result == "{@written}[확인]" }
   claim if @meaning is :text | :word(_) { result == @written }
-  claim if @meaning is :amount(_, won) { result == money.in_won(won) }
-  claim if @meaning is :prices(prices) | :change(prices) { result == spelled_out(prices) }
+  claim if @meaning is :amount(_, won) | :change(:single(_, won)) { result == money.in_won(won) }
+  claim if @meaning is :prices(prices) | :change(:pair(prices)) { result == spelled_out(prices) }
 
   match @meaning {
     :text | :word(_) => @written
-    :amount(_, won) => money.show(won)
-    :prices(prices) | :change(prices) => prices.text()
+    :amount(_, won) | :change(:single(_, won)) => money.show(won)
+    :prices(prices) | :change(:pair(prices)) => prices.text()
     :areas(list) => list.map(area => area.in_own_unit()).join("/")
     :floors(floor, top) => "{floor}층(총 {top}층)"
     :date(none, month, day) => "{month}월 {day}일"
@@ -131,8 +140,8 @@ pub spec fn is_faithful(piece: [u8], phrase: Phrase) -> Bool {
     :word(:month) => shows(piece, phrase, phrase.written) or shows(piece, phrase, "월세")
     :text | :word(_) => shows(piece, phrase, phrase.written)
     :doubt(_) => shows(piece, phrase, phrase.written + "[확인]")
-    :amount(_, won) => shows(piece, phrase, money.in_won(won))
-    :prices(prices) | :change(prices) => shows(piece, phrase, spelled_out(prices))
+    :amount(_, won) | :change(:single(_, won)) => shows(piece, phrase, money.in_won(won))
+    :prices(prices) | :change(:pair(prices)) => shows(piece, phrase, spelled_out(prices))
     :areas(_) | :floors(_, _) | :date(_, _, _) => true
   }
 }

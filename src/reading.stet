@@ -9,6 +9,7 @@ import ./phrases { Doubt, Meaning, Phrase, Prices }
 import ./runs { Joiner, Part, Run }
 import ./tokens { Message }
 import ./vocabulary { Counter }
+import ./changes
 
 // A meaning, and the tokens that it covers.
 data Span { from: Int, to: Int, meaning: Meaning }
@@ -90,9 +91,8 @@ fn read_labelled(message: Message, from: Int, part: Part, role: Role) -> Meaning
   if is_qualified(message, from, part) { return :doubt(:amount) }
   won = part.won(role) else return :doubt(:amount)
   if may_be_irregular(message, from, part.end, role, won) { return :doubt(:amount) }
-  is_change = context.is_adjustment(message, part.end, role)
-    or (role == :deposit and context.begins_trade_off(message, from, part.end, won))
-  :amount(if is_change { :other_charge } else { role }, won)
+  is_change = changes.is_single(message, from, part.end, role, won)
+  if is_change { :change(:single(role, won)) } else { :amount(role, won) }
 }
 
 // With no label, a number is only money if it says so, by 원 or as in 2억.
@@ -172,8 +172,8 @@ fn read_prices(message: Message, from: Int, run: Run) -> Meaning {
     or (rent == 0 and context.label(message, from) == :lease)
   if run.parts.size == 2 {
     prices = Prices { deposit, rent, fee: none, is_announced }
-    is_change = context.is_trade_off(message, from, run.end(), deposit, rent)
-    return if is_change { :change(prices) } else { :prices(prices) }
+    is_change = changes.is_pair(message, from, run.end(), deposit, rent)
+    return if is_change { :change(:pair(prices)) } else { :prices(prices) }
   }
 
   fee = run.parts[2].won(:fee) else return :doubt(:amount)
@@ -358,9 +358,7 @@ fn read_zero(message: Message, at: Int) -> Meaning {
 // An amount is the value of just the tokens that it replaces, or else a word for zero.
 spec fn is_amount_at(message: Message, from: Int, to: Int, role: Role, won: Won) -> Bool {
   if runs.read_part(message, from) is some(part) {
-    part.end == to
-      and (part.won(role) == won
-        or (role == :other_charge and any labelled: Role { part.won(labelled) == won }))
+    part.end == to and part.won(role) == won
   } else {
     message.kind(from) is :word(:zero)
       and to == from + 1
@@ -405,8 +403,9 @@ spec fn are_prices_at(message: Message, from: Int, to: Int, prices: Prices) -> B
 spec fn is_as_written(message: Message, span: Span) -> Bool {
   (span.meaning is not (:word(:label(:fee)) | :amount(:fee, _)) or has_fee_label(message))
     and match span.meaning {
-      :amount(role, won) => is_amount_at(message, span.from, span.to, role, won)
-      :prices(prices) | :change(prices) => any start in span.from..span.to {
+      :amount(role, won) | :change(:single(role, won)) =>
+        is_amount_at(message, span.from, span.to, role, won)
+      :prices(prices) | :change(:pair(prices)) => any start in span.from..span.to {
         are_prices_at(message, start, span.to, prices)
       }
       else => true
@@ -436,11 +435,11 @@ fn read_span(message: Message, from: Int) -> Span {
     result.to == from + 3 and result.meaning == :doubt(:pair)
   }
 
-  claim if result.meaning is :amount(role, won) {
+  claim if result.meaning is :amount(role, won) | :change(:single(role, won)) {
     is_amount_at(message, from, result.to, role, won)
   }
 
-  claim if result.meaning is :prices(prices) | :change(prices) {
+  claim if result.meaning is :prices(prices) | :change(:pair(prices)) {
     are_prices_at(message, from, result.to, prices)
   }
 
@@ -483,12 +482,10 @@ spec fn finds_leases(message: Message, spans: [Span], end: Int) -> Bool {
 
 // In a message with no other rent, the 65 in 월세 65 할인 가능 may be the rent and not a change to
 // it, and 300/15 할인 가능 may be the offer.
-fn flag_lone_changes(message: Message, edit spans: List<Span>) {
+fn flag_lone_changes(edit spans: List<Span>) {
   if spans.any(span => span.meaning is :amount(:rent, _) | :prices(_)) { return }
   for edit span in spans {
-    changes_rent = span.meaning is :amount(:other_charge, _)
-      and context.label_of_single(message, span.from) == :rent
-    if changes_rent or span.meaning is :change(_) { span.meaning = :doubt(:price) }
+    if span.meaning is :change(:single(:rent, _) | :pair(_)) { span.meaning = :doubt(:price) }
   }
 }
 
@@ -523,7 +520,7 @@ fn find_spans(message: Message) -> List<Span> {
       span.meaning = :doubt(if span.meaning is :amount(:deposit, _) { :deposit } else { :price })
     }
 
-    kept = if span.meaning is :prices(_) | :change(_) {
+    kept = if span.meaning is :prices(_) | :change(:pair(_)) {
       spans.size - label_size(message, spans)
     } else {
       spans.size
@@ -535,7 +532,7 @@ fn find_spans(message: Message) -> List<Span> {
     spans.push(span)
   }
 
-  flag_lone_changes(message, edit spans)
+  flag_lone_changes(edit spans)
   spans
 }
 

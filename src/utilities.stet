@@ -17,7 +17,8 @@ fn is_utility(phrase: Phrase) -> Bool { phrase.meaning is :word(:utility(_)) }
 
 // A slash with a space before it ends a list.
 fn continues_list(phrase: Phrase) -> Bool {
-  phrase.meaning is :word(:utility(_) | :particle) | :amount(:other_charge, _)
+  phrase.meaning is :word(:utility(_) | :particle)
+    or phrase.is_side_charge()
     or phrase.written is "," | "·" | "ㆍ" | "+" | "&" | "및"
     or (phrase.written == "/" and phrase.gap.is_empty())
 }
@@ -32,7 +33,7 @@ fn has_own_remark(phrases: [Phrase], at: Int) -> Bool {
 }
 
 fn has_price(phrases: [Phrase], at: Int) -> Bool {
-  phrases.get(at + 1)?.meaning is some(:amount(:other_charge, _))
+  phrases.get(at + 1) is some(next) and next.is_side_charge()
 }
 
 // A list stops short of a utility with a remark of its own, and of the 수도 in 주차비 3, 수도 포함.

@@ -1,8 +1,8 @@
 // Tells a change to the price, as in 월세 5만 할인 and 1000에 5 차감, from a price that's on offer.
-import ./context
 import ./money { Role, Won }
 import ./runs
 import ./tokens { Message }
+import ./labels
 
 // The position and the text of the word after the amount that ends here, past any particles that a
 // change may have, as in 5만원씩 더 할인. The last of those may run into the word.
@@ -49,9 +49,9 @@ pub fn has_change_word(message: Message, end: Int, role: Role) -> Bool {
 pub fn is_pair(message: Message, from: Int, end: Int, deposit: Won, rent: Won) -> Bool {
   if rent == 0 or not has_change_word(message, end, :rent) { return false }
   if word_past_particles(message, end).1.starts_with("차감") { return true }
-  var before = context.word_before(message, from)
+  var before = labels.word_before(message, from)
   if message.kind(before) is :word(:label(:deposit | :rent)) {
-    before = context.word_before(message, before)
+    before = labels.word_before(message, before)
   }
 
   deposit < 50_000_000
@@ -64,7 +64,7 @@ pub fn is_pair(message: Message, from: Int, end: Int, deposit: Won, rent: Won) -
 fn begins_pair(message: Message, from: Int, end: Int, deposit: Won) -> Bool {
   message.text(end) is "에" | "/" | "당" | "마다"
     and message.kind(end + 1) is :word(:label(:rent) | :month)
-    and runs.read_part(message, context.word_from(message, end + 2)) is some(part)
+    and runs.read_part(message, labels.word_from(message, end + 2)) is some(part)
     and part.won(:rent) is some(rent)
     and is_pair(message, from, part.end, deposit, rent)
 }

@@ -2,7 +2,6 @@ import server/scenarios { CommandResult, run_command }
 import ./fees { Fee }
 import ./helpers { full_cost, is_flagged, lease_of_2_eok, listing_of, monthly, offers_in, roles }
 import ./main { with_tool }
-import ./money { Won }
 import ./offers { Offer }
 import ./terms { Terms, expect_nothing_false, is_read_in_full, samples }
 

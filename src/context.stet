@@ -1,159 +1,16 @@
 // What the words beside a number say about it.
-import ./areas { Basis }
-import ./money { Role, Won }
 import ./numerals
 import ./pairs { Cue }
 import ./runs
 import ./tokens { Message }
 import ./changes
-
-// Whether the token may stand between a label and its number.
-fn is_filler(message: Message, at: Int) -> Bool {
-  message.kind(at) is :word(:particle | :at | :filler)
-    or message.text(at) is ":" | "=" | "-" | "(" | "[" | "]" | "₩"
-}
-
-// The position of the nearest token before this one that isn't filler.
-pub fn word_before(message: Message, at: Int) -> Int {
-  var before = at - 1
-  while is_filler(message, before) { before -= 1 }
-  before
-}
-
-// The position of the first token from this one on that isn't filler.
-pub fn word_from(message: Message, at: Int) -> Int {
-  var next = at
-  while is_filler(message, next) { next += 1 }
-  next
-}
-
-// Whether a word names a charge, as 주차비 and 사용료 do.
-fn names_charge(message: Message, at: Int) -> Bool {
-  message.kind(at) is :unknown | :word(:utility(_))
-    and ["비", "료", "금", "세", "이자", "수익"].any(ending => message.text(at).ends_with(ending))
-}
-
-// What the label before the number at this position says that it's for.
-pub fn label(message: Message, at: Int) -> Role? {
-  before = word_before(message, at)
-  if message.kind(before) is :word(:label(role)) { return role }
-  if message.kind(before) is :word(:price_heading) { return :deposit }
-
-  // 주차 1 counts cars, and TV 55 inches.
-  if message.kind(before) is :word(:utility(_)) {
-    is_money = names_charge(message, before) or message.text(at).contains("만")
-    return if is_money { :other_charge } else { none }
-  }
-
-  if message.kind(before) is not :word(:month) or runs.ends_month(message, before) { return none }
-
-  // 월 65 is a rent, unless the word before it names something else that's paid by the month.
-  subject = word_before(message, before)
-  match message.kind(subject) {
-    :word(:label(:fee)) => :fee
-    :word(:label(:other_sum | :other_charge) | :utility(_)) => :other_charge
-    else => if names_charge(message, subject) { :other_charge } else { :rent }
-  }
-}
-
-// As `label`, for a number that stands alone. A fee's label may then be further back, as in
-// 관리비 별도 5 and 관리비(수도 포함) 5. But 관리비 포함 70 is a rent that includes the fee.
-pub fn label_of_single(message: Message, at: Int) -> Role? {
-  if label(message, at) is some(role) { return role }
-  last = word_before(message, at)
-  var before = last, names_utility = false
-  while message.kind(before) is :word(:utility(_) | :inclusion(_))
-      or message.text(before) is "," | "/" | "·" | ")" {
-    if message.kind(before) is :word(:utility(_)) { names_utility = true }
-    before = word_before(message, before)
-  }
-
-  if message.kind(before) is not :word(:label(:fee)) { return none }
-  is_closed = message.text(last) == ")"
-  match message.kind(if is_closed { last - 1 } else { last }) {
-    :word(:inclusion(:included)) => if names_utility { :fee } else { :rent }
-    :word(:inclusion(:separate)) if not names_utility and not is_closed => :fee
-    else => none
-  }
-}
-
-// Whether one of the last few words names a charge that still lacks its amount, as in 주차 1대 and
-// 관리비 평균.
-fn follows_open_charge(message: Message, at: Int) -> Bool {
-  var before = at
-  for _ in 0..4 {
-    before = word_before(message, before)
-    match message.kind(before) {
-      :word(:label(:fee | :other_charge) | :utility(_)) => return true
-      :unknown | :word(:inclusion(:separate) | :counter(_)) => {}
-      :number(_) if runs.suffix(message, before + 1) is :counter(_) => {}
-      else => return false
-    }
-  }
-
-  false
-}
-
-// Whether the number here follows a 월 that may not stand for 월세. It may be another monthly
-// charge (관리비 별도 월 5), a time on Monday (월 10:00) or a day (3 월 15).
-pub fn month_is_in_doubt(message: Message, at: Int) -> Bool {
-  month = word_before(message, at)
-  if message.kind(month) is not :word(:month) { return false }
-  is_time = message.text(at + 1) == ":" and message.kind(at + 2) is :number(_)
-  is_day = runs.count_at(message, month - 1) is some(1..=12)
-    and runs.count_at(message, at) is some(1..=31)
-    and label_of_single(message, month - 1) is none
-  is_time
-    or is_day
-    or label_of_single(message, month) == :fee
-    or follows_open_charge(message, month)
-}
-
-// Whether the word at this position says to ask for the rent, as in 월세 문의 and 월세문의.
-pub fn asks_for_rent(message: Message, at: Int) -> Bool {
-  word = message.text(at)
-  if word.contains("월세문의") or word.contains("월세는문의") { return true }
-  word.starts_with("문의")
-    and (label(message, at) == :rent or message.text(at - 1).ends_with("월세"))
-}
-
-// Whether a word makes the label before this position that of some other sum, as in 미납 관리비.
-pub fn label_is_qualified(message: Message, at: Int) -> Bool {
-  label_at = word_before(message, at)
-  word = message.text(label_at - 1)
-  message.kind(label_at) is :word(:label(:deposit | :rent | :fee))
-    and word is "미납" | "밀린" | "체납" | "연체" | "선수" | "추가" | "연" | "연간" | "평당"
-      | "인당" | "당"
-}
+import ./labels
 
 // Whether the zero in these tokens may only last some months, as in 3개월 관리비 없음 and
 // 관리비 0원(3개월).
 pub fn may_be_waiver(message: Message, from: Int, end: Int) -> Bool {
-  is_months(message, word_before(message, from) - 1)
+  is_months(message, labels.word_before(message, from) - 1)
     or (message.text(end) == "(" and [1, 2, 3].any(step => is_months(message, end + step)))
-}
-
-// What the words after an unlabelled number say that it's for, as in 1000/월65 and 2억 전세.
-pub fn label_after(message: Message, end: Int) -> Role? {
-  if (message.text(end) == "/" or message.kind(end) is :word(:at))
-      and message.kind(end + 1) is :word(:label(:rent) | :month)
-      and message.kind(end + 2) is :number(_) {
-    // 65만원/월 3층 is a sum for each month.
-    is_monthly = message.kind(end - 1) is :word(:won)
-      and message.kind(end + 1) is :word(:month)
-      and not (message.is_attached(end + 2) or may_be_amount(message, end + 2))
-    return if is_monthly { none } else { :deposit }
-  }
-
-  if message.kind(end) is not :word(:label(:lease)) { return none }
-  if may_be_amount(message, word_from(message, end + 1)) { none } else { :lease }
-}
-
-// Whether a number stands here that a label before it would take, as in 전세 2억/3층.
-fn may_be_amount(message: Message, at: Int) -> Bool {
-  part = runs.read_part(message, at) else return false
-  (part.is_round() and runs.suffix(message, part.end) is not :counter(_))
-    or is_bare_number(message, at)
 }
 
 // The position of the first token from this one on that's no bracket or comma.
@@ -166,28 +23,29 @@ pub fn past_brackets(message: Message, at: Int) -> Int {
 // Whether a 전세 is offered here as another choice, as in 전세 2억 가능.
 fn offers_lease_too(message: Message, at: Int) -> Bool {
   if message.kind(at) is not :word(:label(:lease)) { return false }
-  part = runs.read_part(message, word_from(message, at + 1)) else return false
-  message.text(word_from(message, part.end)).starts_with("가능")
+  part = runs.read_part(message, labels.word_from(message, at + 1)) else return false
+  message.text(labels.word_from(message, part.end)).starts_with("가능")
 }
 
 // Whether a word says that the pair in these tokens is an offer with a rent, as in 월세 1000/80,
 // 또는 1000/80, 1000/80 또는 전세 2억 and 1000/80 (전세 2억 가능).
 pub fn announces_offer(message: Message, from: Int, end: Int) -> Bool {
-  label(message, from) is some(:deposit | :rent)
-    or message.kind(word_before(message, from)) is :word(:alternative | :lease_with_rent)
+  labels.label(message, from) is some(:deposit | :rent)
+    or message.kind(labels.word_before(message, from)) is :word(:alternative | :lease_with_rent)
     or (message.kind(end) is :word(:alternative) and message.kind(end + 1) is :word(:label(:lease)))
-    or (offers_lease_too(message, past_brackets(message, end)) and label(message, from) != :lease)
+    or (offers_lease_too(message, past_brackets(message, end))
+      and labels.label(message, from) != :lease)
 }
 
 // Whether the word before this position says that numbers other than prices follow, as 세대수 does.
 pub fn follows_count_heading(message: Message, at: Int) -> Bool {
-  word = message.text(word_before(message, at))
+  word = message.text(labels.word_before(message, at))
   ["대수", "가구수", "지번", "번호"].any(ending => word.ends_with(ending))
 }
 
 // Whether 월세/보증금 stands before this position.
 pub fn follows_reversed_heading(message: Message, at: Int) -> Bool {
-  before = word_before(message, at)
+  before = labels.word_before(message, at)
   message.kind(before) is :word(:label(:deposit))
     and message.text(before - 1) == "/"
     and message.kind(before - 2) is :word(:label(:rent) | :month)
@@ -196,17 +54,11 @@ pub fn follows_reversed_heading(message: Message, at: Int) -> Bool {
 // Whether a deposit stands here with no rent after it.
 pub fn is_lone_deposit(message: Message, at: Int) -> Bool {
   if message.kind(at) is not :word(:label(:deposit)) { return false }
-  run = runs.read(message, word_from(message, at + 1)) else return false
+  run = runs.read(message, labels.word_from(message, at + 1)) else return false
   run.parts.size == 1
     and not changes.has_change_word(message, run.end(), :deposit)
-    and label_after(message, run.end()) is none
-    and message.kind(word_from(message, run.end())) is not :word(:label(:rent) | :month)
-}
-
-// Whether a number stands here with nothing after it to say what it counts.
-pub fn is_bare_number(message: Message, at: Int) -> Bool {
-  run = runs.read(message, at) else return false
-  run.parts.size == 1 and runs.suffix(message, run.end()) == :nothing
+    and labels.label_after(message, run.end()) is none
+    and message.kind(labels.word_from(message, run.end())) is not :word(:label(:rent) | :month)
 }
 
 // Whether the 동 at this position may begin a direction, and not end a building's number.
@@ -233,7 +85,7 @@ const most_dates_in_chain = 16
 fn has_date_before(message: Message, label_at: Int) -> Bool {
   var at = label_at, dates = 0
   while is_month_and_day(message, at - 3) {
-    at = word_before(message, at - 3)
+    at = labels.word_before(message, at - 3)
     dates += 1
     if message.kind(at) is not :word(:date_label) or dates > most_dates_in_chain { return true }
   }
@@ -244,12 +96,12 @@ fn has_date_before(message: Message, label_at: Int) -> Bool {
 // Whether the date label at this position has a date after it, as in 입주 4월 and 입주 협의. A date
 // that has a later label of its own doesn't count, as in 3/15 퇴실 3/20 입주.
 fn has_date_after(message: Message, label_at: Int) -> Bool {
-  var at = label_at, next = word_from(message, label_at + 1), dates = 0
+  var at = label_at, next = labels.word_from(message, label_at + 1), dates = 0
   while message.text(at + 1) != ":" and is_month_and_day(message, next) {
     at = next + 3
     dates += 1
     if message.kind(at) is not :word(:date_label) or dates > most_dates_in_chain { return true }
-    next = word_from(message, at + 1)
+    next = labels.word_from(message, at + 1)
   }
 
   is_full_date = message.text(next + 1) == "/" and is_month_and_day(message, next + 2)
@@ -262,8 +114,8 @@ fn has_date_after(message: Message, label_at: Int) -> Bool {
 
 fn cue_before(message: Message, from: Int) -> Cue {
   // 월세 is no cue, since it also names the kind of lease, as in 월세 3/5 남향.
-  if label(message, from) == :deposit { return :prices }
-  before = word_before(message, from)
+  if labels.label(message, from) == :deposit { return :prices }
+  before = labels.word_before(message, from)
   match message.kind(before) {
     :word(:area_label(_) | :area_heading(_, _)) => :areas
     :word(:floor_label) => :floors
@@ -285,7 +137,7 @@ fn cue_after(message: Message, end: Int) -> Cue {
 // What the words around these tokens say that they are. Prices against a date settle nothing.
 pub fn cue(message: Message, from: Int, end: Int) -> Cue {
   // Only these words are cues, so 월세, 전세 and words that aren't known settle nothing.
-  claim if message.kind(word_before(message, from)) is not :word(
+  claim if message.kind(labels.word_before(message, from)) is not :word(
     :label(:deposit)
       | :price_heading
       | :area_label(_)
@@ -306,7 +158,7 @@ pub fn cue(message: Message, from: Int, end: Int) -> Cue {
 // Whether the word at this position is denied, or only asked about or offered, as in 포함 안 됨,
 // 포함 여부 and 포함 가능.
 pub fn is_denied(message: Message, at: Int) -> Bool {
-  next = message.text(word_from(message, at + 1)).lower_ascii()
+  next = message.text(labels.word_from(message, at + 1)).lower_ascii()
   next is "안" | "하지" | "시" | "시에" | "시는"
     or [
       "안되", "안된", "안됨", "안됩", "안돼", "안하", "안한", "안함", "안합", "안해", "않", "아니",
@@ -321,7 +173,7 @@ pub fn zero_is_in_doubt(message: Message, at: Int) -> Bool {
     or ["?", "여부", "아니", "아닌", "아님", "안됨", "안돼"].any(start => next.starts_with(start))
   match message.text(at) {
     "무료" => is_taken_back or may_be_perk(message, at)
-    "x" | "X" => is_taken_back or is_bare_number(message, at + 1)  // It's also a times sign.
+    "x" | "X" => is_taken_back or runs.is_bare_number(message, at + 1)  // It's also a times sign.
     else => is_taken_back
   }
 }
@@ -329,25 +181,16 @@ pub fn zero_is_in_doubt(message: Message, at: Int) -> Bool {
 // Whether this 무료 may be about something else (무료 주차), or only last a while (3개월 관리비
 // 무료).
 fn may_be_perk(message: Message, at: Int) -> Bool {
-  label_at = word_before(message, at)
+  label_at = labels.word_before(message, at)
   message.kind(label_at) is not :word(:label(_))
     or message.kind(at + 1) is :word(:utility(_))
     or is_months(message, label_at - 1)
-    or is_months(message, word_from(message, at + 1))
-    or is_months(message, word_from(message, at + 1) + 1)
+    or is_months(message, labels.word_from(message, at + 1))
+    or is_months(message, labels.word_from(message, at + 1) + 1)
 }
 
 fn is_months(message: Message, at: Int) -> Bool {
   message.text(at) is "개월" | "달" | "한달" | "두달" | "첫달"
-}
-
-// What the label before one area or two says that they measure.
-pub fn bases(message: Message, at: Int, count: Int) -> List<Basis> {
-  match message.kind(word_before(message, at)) {
-    :word(:area_label(basis)) if count == 1 => [basis]
-    :word(:area_heading(first, second)) if count == 2 => [first, second]
-    else => List.filled(count, Basis.unstated)
-  }
 }
 
 // Whether the amount that ends here is only a bound or a guess, as in 2억 초반 and 50만원대.
@@ -419,7 +262,7 @@ pub fn may_finish_area(message: Message, at: Int) -> Bool {
     return message.text(at - 1) == "."
       or (runs.count_at(message, at - 2) is some(0..100)
         and message.text(at - 3) is not "/" | "에" | "+"
-        and label_of_single(message, at - 2) is none)
+        and labels.label_of_single(message, at - 2) is none)
   }
 
   not message.text(at).is_ascii()

@@ -1,6 +1,4 @@
-// Tests which label a number belongs to.
 import ./helpers { lease_of_2_eok, listing_of, monthly, offers_in, rewritten, roles }
-import ./money { Role }
 import ./terms { Terms, expect_nothing_false, is_read_in_full, samples }
 
 test "an amount takes its unit from its label" {

@@ -10,6 +10,7 @@ import ./runs { Joiner, Part, Run }
 import ./tokens { Message }
 import ./vocabulary { Counter }
 import ./changes
+import ./labels
 
 // A meaning, and the tokens that it covers.
 data Span { from: Int, to: Int, meaning: Meaning }
@@ -18,7 +19,7 @@ data Span { from: Int, to: Int, meaning: Meaning }
 fn may_continue(message: Message, end: Int) -> Bool {
   is_comma = message.text(end) == "," and message.is_attached(end + 1)
   next = if is_comma { end + 1 } else { end }
-  context.is_bare_number(message, next)
+  runs.is_bare_number(message, next)
 }
 
 // Whether plain digits have a counter after a space, as in 월세 2 년 계약.
@@ -57,7 +58,7 @@ fn may_be_cut(message: Message, part: Part) -> Bool {
   }
 
   context.may_be_one_number(message, part.end)
-    and (message.kind(part.end) is not :number(_) or context.is_bare_number(message, part.end))
+    and (message.kind(part.end) is not :number(_) or runs.is_bare_number(message, part.end))
 }
 
 // Whether the part's 원 may begin a word, as in 500/40원효로, and the amount depends on that.
@@ -82,7 +83,7 @@ fn doubt_after(message: Message, part: Part, role: Role) -> Doubt? {
 
 // Whether the sum in these tokens may not be the regular one that its label names.
 fn may_be_irregular(message: Message, from: Int, end: Int, role: Role, won: Won) -> Bool {
-  context.label_is_qualified(message, from)
+  labels.label_is_qualified(message, from)
     or (won == 0 and role is :rent | :fee and context.may_be_waiver(message, from, end))
 }
 
@@ -98,7 +99,7 @@ fn read_labelled(message: Message, from: Int, part: Part, role: Role) -> Meaning
 // With no label, a number is only money if it says so, by 원 or as in 2억.
 fn read_unlabelled(message: Message, from: Int, part: Part) -> Meaning {
   numeral = part.numeral else return if part.says_won { :doubt(:amount) } else { :text }
-  if part.is_round() and context.label_after(message, part.end) is some(role) {
+  if part.is_round() and labels.label_after(message, part.end) is some(role) {
     if role == :lease and context.may_be_city(message, from, part.end) { return :doubt(:amount) }
     return read_labelled(message, from, part, role)
   }
@@ -111,8 +112,8 @@ fn read_unlabelled(message: Message, from: Int, part: Part) -> Meaning {
 // 관리비 별도 5000/월65 and 시세 3억 9000 전세.
 fn may_face_either_way(message: Message, from: Int, part: Part, role: Role) -> Bool {
   if role is :deposit | :lease or not part.is_round() { return false }
-  later = context.label_after(message, part.end) else return false
-  (later == :lease or context.label(message, from) is none)
+  later = labels.label_after(message, part.end) else return false
+  (later == :lease or labels.label(message, from) is none)
     and part.won(later) is some(won)
     and won >= later.least
 }
@@ -120,14 +121,14 @@ fn may_face_either_way(message: Message, from: Int, part: Part, role: Role) -> B
 fn read_single(message: Message, from: Int, part: Part) -> Meaning {
   if runs.suffix(message, part.end) is :counter(_) {
     may_be_rent = context.may_begin_direction(message, part.end)
-      and context.label_of_single(message, from) == :rent
+      and labels.label_of_single(message, from) == :rent
     return if may_be_rent { :doubt(:amount) } else { :text }
   }
 
   if context.cue(message, from, part.end) == :areas { return :doubt(:area) }
-  role = context.label_of_single(message, from) else return read_unlabelled(message, from, part)
+  role = labels.label_of_single(message, from) else return read_unlabelled(message, from, part)
   if may_face_either_way(message, from, part, role) { return :doubt(:amount) }
-  if role == :rent and context.month_is_in_doubt(message, from) { return :doubt(:amount) }
+  if role == :rent and labels.month_is_in_doubt(message, from) { return :doubt(:amount) }
   read_labelled(message, from, part, role)
 }
 
@@ -138,7 +139,7 @@ fn read_range(message: Message, from: Int, run: Run) -> Meaning {
   if suffix is :counter(_) { return :text }
   is_phone_number = run.parts.size > 2 and run.parts[0].numeral is none
   is_price =
-    context.label(message, from) is not none or run.parts.any(part => part.is_written_as_money())
+    labels.label(message, from) is not none or run.parts.any(part => part.is_written_as_money())
   if is_price and not is_phone_number { :doubt(:range) } else { :text }
 }
 
@@ -148,8 +149,7 @@ fn may_be_other_pair(message: Message, from: Int, end: Int, deposit: Won, rent: 
   is_out_of_scale = rent >= 10_000_000 and deposit < 5 * rent
 
   // In 월세 150/10 보증금 5000, the pair may be a rent and a fee.
-  has_other_deposit =
-    context.label(message, from) == :rent and context.is_lone_deposit(message, end)
+  has_other_deposit = labels.label(message, from) == :rent and context.is_lone_deposit(message, end)
   is_out_of_scale
     or has_other_deposit
     or context.follows_count_heading(message, from)
@@ -169,7 +169,7 @@ fn read_prices(message: Message, from: Int, run: Run) -> Meaning {
 
   // 전세 2억/0 is the lease itself.
   is_announced = context.announces_offer(message, from, run.end())
-    or (rent == 0 and context.label(message, from) == :lease)
+    or (rent == 0 and labels.label(message, from) == :lease)
   if run.parts.size == 2 {
     prices = Prices { deposit, rent, fee: none, is_announced }
     is_change = changes.is_pair(message, from, run.end(), deposit, rent)
@@ -208,7 +208,7 @@ fn read_uncounted(message: Message, from: Int, run: Run) -> Meaning {
   cue = context.cue(message, from, run.end())
   if read_full_date(run, cue) is some(date) { return date }
   if run.parts.size > 3 or run.joiners[0] == :plus { return :doubt(:amount) }
-  is_other_money = context.label(message, from) is some(:fee | :other_sum | :other_charge)
+  is_other_money = labels.label(message, from) is some(:fee | :other_sum | :other_charge)
   is_cut_short = context.may_finish_amount(message, from)
     or (run.parts.size == 3 and may_be_count(message, run.parts[2]))
   match read_pair(run, cue) {
@@ -226,7 +226,7 @@ fn read_uncounted(message: Message, from: Int, run: Run) -> Meaning {
 
 // Reads each number in a run as an area.
 fn read_areas(message: Message, from: Int, run: Run, unit: Unit) -> Span {
-  bases = context.bases(message, from, run.parts.size)
+  bases = labels.bases(message, from, run.parts.size)
   var found = List<Area>()
   for index, part in run.parts {
     some(numeral) = part.numeral else break
@@ -280,7 +280,7 @@ fn read_counted(message: Message, from: Int, run: Run, counter: Counter) -> Span
   }
 
   // 월세 and 전세 may just name the kind of lease, but any other label has its amount here.
-  label = context.label(message, from)
+  label = labels.label(message, from)
   if label is none | some(:rent | :lease) and read_counted_pair(run, counter) is some(meaning) {
     return Span { from, to: end + 1, meaning }
   }
@@ -348,8 +348,8 @@ fn has_odd_deposit(message: Message, span: Span) -> Bool {
 
 // Reads the 없음 in 관리비 없음. In 관리비 포함 X it isn't an amount.
 fn read_zero(message: Message, at: Int) -> Meaning {
-  if message.kind(context.word_before(message, at)) is :word(:inclusion(:included)) { return :text }
-  role = context.label_of_single(message, at) else return :text
+  if message.kind(labels.word_before(message, at)) is :word(:inclusion(:included)) { return :text }
+  role = labels.label_of_single(message, at) else return :text
   if role is not (:deposit | :rent | :fee) { return :text }
   if may_be_irregular(message, at, at + 1, role, 0) { return :doubt(:amount) }
   if context.zero_is_in_doubt(message, at) { :doubt(:amount) } else { :amount(role, 0) }
@@ -368,11 +368,11 @@ spec fn is_amount_at(message: Message, from: Int, to: Int, role: Role, won: Won)
 }
 
 spec fn is_announced_at(message: Message, from: Int, to: Int) -> Bool {
-  message.kind(context.word_before(message, from))
+  message.kind(labels.word_before(message, from))
       is :word(:label(:deposit | :rent) | :price_heading | :month | :alternative | :lease_with_rent)
     or (message.kind(to) is :word(:alternative) and message.kind(to + 1) is :word(:label(:lease)))
     or (message.kind(context.past_brackets(message, to)) is :word(:label(:lease))
-      and message.kind(context.word_before(message, from)) is not :word(:label(:lease))
+      and message.kind(labels.word_before(message, from)) is not :word(:label(:lease))
       and any token in message.tokens { token.text.starts_with("가능") })
 }
 
@@ -507,7 +507,7 @@ fn find_spans(message: Message) -> List<Span> {
     var span = read_span(message, at)
 
     // In 보증금 5000 월세 150/10, the pair may be a rent and a fee.
-    if awaits_rent and span.meaning is :prices(_) and context.label(message, at) == :rent {
+    if awaits_rent and span.meaning is :prices(_) and labels.label(message, at) == :rent {
       span.meaning = :doubt(:amount)
     }
 
@@ -538,9 +538,9 @@ fn find_spans(message: Message) -> List<Span> {
 
 // Whether a span says to ask for the rent, or is a flagged rent or pair of prices.
 fn hides_rent(message: Message, span: Span) -> Bool {
-  if span.meaning is :text { return context.asks_for_rent(message, span.from) }
+  if span.meaning is :text { return labels.asks_for_rent(message, span.from) }
   if span.meaning is not :doubt(_) { return false }
-  if context.label(message, span.from) == :rent { return true }
+  if labels.label(message, span.from) == :rent { return true }
   run = runs.read(message, span.from) else return false
   run.joiners.first() is some(:slash | :at)
     and read_pair(run, :nothing) == :prices

@@ -343,3 +343,9 @@ pub fn read(message: Message, from: Int) -> Run? {
 
   run
 }
+
+// Whether a number stands here with nothing after it to say what it counts.
+pub fn is_bare_number(message: Message, at: Int) -> Bool {
+  run = read(message, at) else return false
+  run.parts.size == 1 and suffix(message, run.end()) == :nothing
+}

@@ -1,5 +1,4 @@
 // What the words beside a number say about it.
-import ./numerals
 import ./pairs { Cue }
 import ./runs
 import ./tokens { Message }
@@ -59,13 +58,6 @@ pub fn is_lone_deposit(message: Message, at: Int) -> Bool {
     and not changes.has_change_word(message, run.end(), :deposit)
     and labels.label_after(message, run.end()) is none
     and message.kind(labels.word_from(message, run.end())) is not :word(:label(:rent) | :month)
-}
-
-// Whether the 동 at this position may begin a direction, and not end a building's number.
-pub fn may_begin_direction(message: Message, at: Int) -> Bool {
-  message.text(at) == "동"
-    and message.is_attached(at + 1)
-    and ["향", "남향", "북향", "서향"].any(rest => message.text(at + 1).starts_with(rest))
 }
 
 // Whether the tokens from this one on could be a month and a day, as 3/15 could.
@@ -191,99 +183,6 @@ fn may_be_perk(message: Message, at: Int) -> Bool {
 
 fn is_months(message: Message, at: Int) -> Bool {
   message.text(at) is "개월" | "달" | "한달" | "두달" | "첫달"
-}
-
-// Whether the amount that ends here is only a bound or a guess, as in 2억 초반 and 50만원대.
-pub fn is_inexact(message: Message, end: Int) -> Bool {
-  word = message.text(end)
-  is_open_ending =
-    word is "~" | "∼" | "〜" or (word.starts_with("대") and not word.starts_with("대출"))
-  (is_open_ending and message.is_attached(end))
-    or word is "대" | "여" | "여원" | "부터" | "까지"
-    or ["초반", "중반", "후반", "초중반", "중후반", "이하", "이상", "이내", "미만", "초과"].any(
-      start => word.starts_with(start)
-    )
-}
-
-const other_currencies: List<Text> = ["$", "usd", "달러", "불", "엔", "위안", "유로"]
-
-// Whether the amount that ends here isn't in won.
-pub fn is_foreign(message: Message, end: Int) -> Bool {
-  other_currencies.any(name => message.text(end).equals_no_case_ascii(name))
-}
-
-// Whether the amount that ends here is for each of something, as in 1만원/평 and 1/n.
-pub fn is_per_unit(message: Message, end: Int) -> Bool {
-  message.text(end) == "/"
-    and (message.kind(end + 1) is :word(:counter(_)) or message.text(end + 1) is "n" | "N")
-    and message.text(end + 2) != ":"
-}
-
-pub fn has_minus_sign(message: Message, at: Int) -> Bool {
-  message.text(at - 1) == "-" and message.is_attached(at) and not message.is_attached(at - 1)
-}
-
-// Whether the number here is the end of something longer, as in 1,2억 and .5억.
-pub fn is_fragment(message: Message, at: Int) -> Bool {
-  if not message.is_attached(at) { return false }
-  match message.text(at - 1) {
-    "," => message.is_attached(at - 1) and message.kind(at - 2) is :number(_)
-    "." => not message.is_attached(at - 1)
-    else => false
-  }
-}
-
-// Whether these tokens are the name of a city that's spelled like a number, as in 이천 전세.
-pub fn may_be_city(message: Message, from: Int, end: Int) -> Bool {
-  end == from + 1 and message.text(from) is "이천" | "사천"
-}
-
-// Whether this token and the one before it could be one number, as in 3천 500 and 육십 오.
-pub fn may_be_one_number(message: Message, at: Int) -> Bool {
-  before = message.text(at - 1)
-  message.kind(at - 1) is :number(_)
-    and message.kind(at) is not :mark
-    and not message.is_attached(at)
-    and before.char_list().last() is some(last)
-    and numerals.is_unit_word(last)
-    and numerals.read(before + message.text(at)) is not none
-}
-
-// Whether the number here could finish the amount before it, as in 1억 300/50 and 1천 500/50. One
-// that ends in 만 is likely whole, as in 관리비 5만 1000/65.
-pub fn may_finish_amount(message: Message, at: Int) -> Bool {
-  may_be_one_number(message, at) and not message.text(at - 1).ends_with("만")
-}
-
-// Whether the number here may be just the end of an area, as in 십 팔평, .5평 and 7,8평. It isn't
-// after a price, as in 5천 18평 and 1000/65,7평.
-pub fn may_finish_area(message: Message, at: Int) -> Bool {
-  if is_fragment(message, at) {
-    return message.text(at - 1) == "."
-      or (runs.count_at(message, at - 2) is some(0..100)
-        and message.text(at - 3) is not "/" | "에" | "+"
-        and labels.label_of_single(message, at - 2) is none)
-  }
-
-  not message.text(at).is_ascii()
-    and ["십", "백"].any(place => message.text(at - 1).ends_with(place))
-    and may_be_one_number(message, at)
-}
-
-// Whether the unknown word that's attached here may be part of the amount before it.
-pub fn may_be_unit(message: Message, at: Int) -> Bool {
-  word = message.text(at)
-  word.is_ascii()
-    or word.chars.any(numerals.is_unit_word)
-    or other_currencies.any(start => word.starts_with(start))
-}
-
-// Whether the number that ends here may have taken its last digit from a word, as in 2억구로.
-pub fn may_borrow_digit(message: Message, end: Int) -> Bool {
-  message.is_attached(end)
-    and message.kind(end) is :word(:particle)
-    and message.text(end - 1).char_list().last_items(2) is ['백' | '천' | '만' | '억', last]
-    and numerals.digit_word(last) is not none
 }
 
 // Whether the slash after this number is like one that joins it to the number before it.

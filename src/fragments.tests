@@ -1,4 +1,3 @@
-// Tests where an amount begins and ends, and that no part of one is taken for the whole.
 import server/scenarios { CommandResult, run_command }
 import ./helpers { expect_flagged, is_flagged, listing_of, rewritten }
 import ./main { with_tool }

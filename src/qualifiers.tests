@@ -1,4 +1,3 @@
-// Tests that a bound, a rate or a foreign sum isn't taken for an exact price.
 import ./helpers { expect_flagged, is_flagged, listing_of }
 import ./terms { samples }
 

@@ -11,16 +11,11 @@ import ./tokens { Message }
 import ./vocabulary { Counter }
 import ./changes
 import ./labels
+import ./fragments
+import ./qualifiers
 
 // A meaning, and the tokens that it covers.
 data Span { from: Int, to: Int, meaning: Meaning }
-
-// Whether another number follows that may be the rest of this amount, as in 2억 5 or 10,00.
-fn may_continue(message: Message, end: Int) -> Bool {
-  is_comma = message.text(end) == "," and message.is_attached(end + 1)
-  next = if is_comma { end + 1 } else { end }
-  runs.is_bare_number(message, next)
-}
 
 // Whether plain digits have a counter after a space, as in 월세 2 년 계약.
 fn may_be_count(message: Message, part: Part) -> Bool {
@@ -37,46 +32,32 @@ fn may_be_year(message: Message, from: Int, part: Part) -> Bool {
 
 // Whether what's around a number keeps it from being read as a whole amount.
 fn is_qualified(message: Message, from: Int, part: Part) -> Bool {
-  if context.has_minus_sign(message, from) or context.is_per_unit(message, part.end) { return true }
-  if context.is_fragment(message, from) or context.may_finish_amount(message, from) { return true }
+  if qualifiers.has_minus_sign(message, from) or qualifiers.is_per_unit(message, part.end) {
+    return true
+  }
+
+  if fragments.is_fragment(message, from) or fragments.may_finish_amount(message, from) {
+    return true
+  }
+
   if part.says_won { return false }
   if may_be_count(message, part) or may_be_year(message, from, part) { return true }
 
   // A word that's attached to plain digits may be a counter that isn't listed, as in 월세 3가구.
   if runs.suffix(message, part.end) == :unknown_word {
-    return not part.is_written_as_money() or context.may_be_unit(message, part.end)
+    return not part.is_written_as_money() or fragments.may_be_unit(message, part.end)
   }
 
-  may_continue(message, part.end)
-}
-
-// Whether what follows is spelled like the rest of this number, as in 육십 오, 65만 5000원 and
-// 5,60.
-fn may_be_cut(message: Message, part: Part) -> Bool {
-  if message.text(part.end) == "," {
-    return not part.is_written_as_money() and may_continue(message, part.end)
-  }
-
-  context.may_be_one_number(message, part.end)
-    and (message.kind(part.end) is not :number(_) or runs.is_bare_number(message, part.end))
-}
-
-// Whether the part's 원 may begin a word, as in 500/40원효로, and the amount depends on that.
-fn may_borrow_won(message: Message, part: Part, role: Role) -> Bool {
-  part.says_won
-    and role is not :other_sum | :other_charge
-    and message.is_attached(part.end)
-    and message.kind(part.end) is :unknown | :word(:filler | :counter(_))
-    and part.won(role) != Part { ..part, says_won: false }.won(role)
+  fragments.may_continue(message, part.end)
 }
 
 // Why what follows an amount puts it in doubt, whether it stands alone or ends a pair.
 fn doubt_after(message: Message, part: Part, role: Role) -> Doubt? {
-  if context.is_inexact(message, part.end) { return :range }
-  if context.is_foreign(message, part.end) { return :amount }
-  may_end_elsewhere = may_be_cut(message, part)
-    or may_borrow_won(message, part, role)
-    or context.may_borrow_digit(message, part.end)
+  if qualifiers.is_inexact(message, part.end) { return :range }
+  if qualifiers.is_foreign(message, part.end) { return :amount }
+  may_end_elsewhere = fragments.may_be_cut(message, part)
+    or fragments.may_borrow_won(message, part, role)
+    or fragments.may_borrow_digit(message, part.end)
     or runs.may_go_on_into_word(message, part.end)
   if may_end_elsewhere { :amount } else { none }
 }
@@ -100,7 +81,7 @@ fn read_labelled(message: Message, from: Int, part: Part, role: Role) -> Meaning
 fn read_unlabelled(message: Message, from: Int, part: Part) -> Meaning {
   numeral = part.numeral else return if part.says_won { :doubt(:amount) } else { :text }
   if part.is_round() and labels.label_after(message, part.end) is some(role) {
-    if role == :lease and context.may_be_city(message, from, part.end) { return :doubt(:amount) }
+    if role == :lease and qualifiers.may_be_city(message, from, part.end) { return :doubt(:amount) }
     return read_labelled(message, from, part, role)
   }
 
@@ -120,7 +101,7 @@ fn may_face_either_way(message: Message, from: Int, part: Part, role: Role) -> B
 
 fn read_single(message: Message, from: Int, part: Part) -> Meaning {
   if runs.suffix(message, part.end) is :counter(_) {
-    may_be_rent = context.may_begin_direction(message, part.end)
+    may_be_rent = qualifiers.may_begin_direction(message, part.end)
       and labels.label_of_single(message, from) == :rent
     return if may_be_rent { :doubt(:amount) } else { :text }
   }
@@ -209,7 +190,7 @@ fn read_uncounted(message: Message, from: Int, run: Run) -> Meaning {
   if read_full_date(run, cue) is some(date) { return date }
   if run.parts.size > 3 or run.joiners[0] == :plus { return :doubt(:amount) }
   is_other_money = labels.label(message, from) is some(:fee | :other_sum | :other_charge)
-  is_cut_short = context.may_finish_amount(message, from)
+  is_cut_short = fragments.may_finish_amount(message, from)
     or (run.parts.size == 3 and may_be_count(message, run.parts[2]))
   match read_pair(run, cue) {
     :floors(floor, top) if run.is_pair() => :floors(floor, top)
@@ -233,7 +214,7 @@ fn read_areas(message: Message, from: Int, run: Run, unit: Unit) -> Span {
     found.push(Area.of(numeral, unit, bases[index]) else break)
   }
 
-  if context.may_finish_area(message, from) or found.size < run.parts.size {
+  if fragments.may_finish_area(message, from) or found.size < run.parts.size {
     return Span { from, to: run.end(), meaning: :doubt(:area) }
   }
 
@@ -318,7 +299,7 @@ fn read_run(message: Message, from: Int, run: Run) -> Span {
 
   match runs.suffix(message, to) {
     :counter(counter) => read_counted(message, from, run, counter)
-    :unknown_word if context.may_be_unit(message, to) => Span { from, to, meaning: :doubt(:pair) }
+    :unknown_word if fragments.may_be_unit(message, to) => Span { from, to, meaning: :doubt(:pair) }
     :unknown_word | :nothing => Span { from, to, meaning: read_uncounted(message, from, run) }
   }
 }

@@ -1,7 +1,7 @@
 // Decides what each number in a message means.
 import time
 import ./areas { Area, Unit }
-import ./context
+import ./cues
 import ./money { Role, Won }
 import ./numerals { one }
 import ./pairs { Cue, Reading }
@@ -13,6 +13,8 @@ import ./changes
 import ./labels
 import ./fragments
 import ./qualifiers
+import ./zeros
+import ./denials
 
 // A meaning, and the tokens that it covers.
 data Span { from: Int, to: Int, meaning: Meaning }
@@ -65,7 +67,7 @@ fn doubt_after(message: Message, part: Part, role: Role) -> Doubt? {
 // Whether the sum in these tokens may not be the regular one that its label names.
 fn may_be_irregular(message: Message, from: Int, end: Int, role: Role, won: Won) -> Bool {
   labels.label_is_qualified(message, from)
-    or (won == 0 and role is :rent | :fee and context.may_be_waiver(message, from, end))
+    or (won == 0 and role is :rent | :fee and zeros.may_be_waiver(message, from, end))
 }
 
 fn read_labelled(message: Message, from: Int, part: Part, role: Role) -> Meaning {
@@ -106,7 +108,7 @@ fn read_single(message: Message, from: Int, part: Part) -> Meaning {
     return if may_be_rent { :doubt(:amount) } else { :text }
   }
 
-  if context.cue(message, from, part.end) == :areas { return :doubt(:area) }
+  if cues.cue(message, from, part.end) == :areas { return :doubt(:area) }
   role = labels.label_of_single(message, from) else return read_unlabelled(message, from, part)
   if may_face_either_way(message, from, part, role) { return :doubt(:amount) }
   if role == :rent and labels.month_is_in_doubt(message, from) { return :doubt(:amount) }
@@ -130,11 +132,11 @@ fn may_be_other_pair(message: Message, from: Int, end: Int, deposit: Won, rent: 
   is_out_of_scale = rent >= 10_000_000 and deposit < 5 * rent
 
   // In 월세 150/10 보증금 5000, the pair may be a rent and a fee.
-  has_other_deposit = labels.label(message, from) == :rent and context.is_lone_deposit(message, end)
+  has_other_deposit = labels.label(message, from) == :rent and cues.is_lone_deposit(message, end)
   is_out_of_scale
     or has_other_deposit
-    or context.follows_count_heading(message, from)
-    or (deposit < rent and context.follows_reversed_heading(message, from))
+    or cues.follows_count_heading(message, from)
+    or (deposit < rent and cues.follows_reversed_heading(message, from))
 }
 
 // Reads a run as a deposit, a rent and perhaps a fee, which has to be less than the rent.
@@ -149,7 +151,7 @@ fn read_prices(message: Message, from: Int, run: Run) -> Meaning {
   if may_be_other_pair(message, from, run.end(), deposit, rent) { return :doubt(:amount) }
 
   // 전세 2억/0 is the lease itself.
-  is_announced = context.announces_offer(message, from, run.end())
+  is_announced = cues.announces_offer(message, from, run.end())
     or (rent == 0 and labels.label(message, from) == :lease)
   if run.parts.size == 2 {
     prices = Prices { deposit, rent, fee: none, is_announced }
@@ -186,7 +188,7 @@ fn read_full_date(run: Run, cue: Cue) -> Meaning? {
 
 // Reads two or more numbers that have nothing attached to their end.
 fn read_uncounted(message: Message, from: Int, run: Run) -> Meaning {
-  cue = context.cue(message, from, run.end())
+  cue = cues.cue(message, from, run.end())
   if read_full_date(run, cue) is some(date) { return date }
   if run.parts.size > 3 or run.joiners[0] == :plus { return :doubt(:amount) }
   is_other_money = labels.label(message, from) is some(:fee | :other_sum | :other_charge)
@@ -248,14 +250,12 @@ fn read_counted(message: Message, from: Int, run: Run, counter: Counter) -> Span
   end = run.end()
 
   // In 1000/65/5/7층, the 5 may be a fee or a floor.
-  if context.continues_slashes(message, from) {
-    return Span { from, to: end, meaning: :doubt(:pair) }
-  }
+  if cues.continues_slashes(message, from) { return Span { from, to: end, meaning: :doubt(:pair) } }
 
   // In 1000/3/5층, the 3 may be a rent or a floor.
   starts_with_prices =
     run.parts.size > 3 or (run.parts.size == 3 and not ends_in_pair(run, counter))
-  if starts_with_prices and read_pair(run, context.cue(message, from, end)) == :prices {
+  if starts_with_prices and read_pair(run, cues.cue(message, from, end)) == :prices {
     pair = run.first(2)
     return Span { from, to: pair.end(), meaning: read_uncounted(message, from, pair) }
   }
@@ -333,7 +333,7 @@ fn read_zero(message: Message, at: Int) -> Meaning {
   role = labels.label_of_single(message, at) else return :text
   if role is not (:deposit | :rent | :fee) { return :text }
   if may_be_irregular(message, at, at + 1, role, 0) { return :doubt(:amount) }
-  if context.zero_is_in_doubt(message, at) { :doubt(:amount) } else { :amount(role, 0) }
+  if zeros.is_in_doubt(message, at) { :doubt(:amount) } else { :amount(role, 0) }
 }
 
 // An amount is the value of just the tokens that it replaces, or else a word for zero.
@@ -352,7 +352,7 @@ spec fn is_announced_at(message: Message, from: Int, to: Int) -> Bool {
   message.kind(labels.word_before(message, from))
       is :word(:label(:deposit | :rent) | :price_heading | :month | :alternative | :lease_with_rent)
     or (message.kind(to) is :word(:alternative) and message.kind(to + 1) is :word(:label(:lease)))
-    or (message.kind(context.past_brackets(message, to)) is :word(:label(:lease))
+    or (message.kind(cues.past_brackets(message, to)) is :word(:label(:lease))
       and message.kind(labels.word_before(message, from)) is not :word(:label(:lease))
       and any token in message.tokens { token.text.starts_with("가능") })
 }
@@ -404,7 +404,7 @@ pub spec fn is_floors_or_prices(message: Message, at: Int) -> Bool {
     and floor.tail % one == 0
     and top.tail % one == 0
     and one <= floor.tail <= top.tail <= 123 * one
-    and context.cue(message, at, at + 3) == :nothing
+    and cues.cue(message, at, at + 3) == :nothing
 }
 
 fn read_span(message: Message, from: Int) -> Span {
@@ -426,7 +426,7 @@ fn read_span(message: Message, from: Int) -> Span {
 
   if runs.read(message, from) is some(run) { return read_run(message, from, run) }
   meaning: Meaning = match message.kind(from) {
-    :word(:inclusion(_)) if context.is_denied(message, from) => :text
+    :word(:inclusion(_)) if denials.is_inclusion_denied(message, from) => :text
     :word(:zero) => read_zero(message, from)
     :word(word) => :word(word)
     else => :text
@@ -525,7 +525,7 @@ fn hides_rent(message: Message, span: Span) -> Bool {
   run = runs.read(message, span.from) else return false
   run.joiners.first() is some(:slash | :at)
     and read_pair(run, :nothing) == :prices
-    and not context.follows_count_heading(message, span.from)
+    and not cues.follows_count_heading(message, span.from)
 }
 
 // Whether a phrase is the pair that begins at this token, left as it was and in doubt.

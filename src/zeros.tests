@@ -1,4 +1,3 @@
-// Tests when a word such as 없음 or 무료 is an amount of zero.
 import ./helpers { expect_flagged, fee_in, listing_of, rewritten }
 import ./terms { Terms, expect_nothing_false }
 

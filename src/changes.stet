@@ -1,8 +1,8 @@
 // Tells a change to the price, as in 월세 5만 할인 and 1000에 5 차감, from a price that's on offer.
+import ./labels
 import ./money { Role, Won }
 import ./runs
 import ./tokens { Message }
-import ./labels
 
 // The position and the text of the word after the amount that ends here, past any particles that a
 // change may have, as in 5만원씩 더 할인. The last of those may run into the word.

@@ -1,10 +1,10 @@
 // Finds what the words beside a pair say that it is: an offer, floors, areas or a date.
+import ./changes
+import ./dates
+import ./labels
 import ./pairs { Cue }
 import ./runs
 import ./tokens { Message }
-import ./changes
-import ./labels
-import ./dates
 
 // The position of the first token from this one on that's no bracket or comma.
 pub fn past_brackets(message: Message, at: Int) -> Int {

@@ -1,10 +1,10 @@
 // Tells whether a number may be only part of what was meant, or may have taken in part of a word.
 import ./labels
+import ./money { Role }
 import ./numerals
+import ./qualifiers
 import ./runs { Part }
 import ./tokens { Message }
-import ./money { Role }
-import ./qualifiers
 
 // Whether the number here is the end of something longer, as in 1,2억 and .5억.
 pub fn is_fragment(message: Message, at: Int) -> Bool {

@@ -1,20 +1,20 @@
 // Decides what each number in a message means.
 import time
 import ./areas { Area, Unit }
+import ./changes
 import ./cues
+import ./denials
+import ./fragments
+import ./labels
 import ./money { Role, Won }
 import ./numerals { one }
 import ./pairs { Cue, Reading }
 import ./phrases { Doubt, Meaning, Phrase, Prices }
+import ./qualifiers
 import ./runs { Joiner, Part, Run }
 import ./tokens { Message }
 import ./vocabulary { Counter }
-import ./changes
-import ./labels
-import ./fragments
-import ./qualifiers
 import ./zeros
-import ./denials
 
 // A meaning, and the tokens that it covers.
 data Span { from: Int, to: Int, meaning: Meaning }

@@ -304,29 +304,6 @@ fn read_run(message: Message, from: Int, run: Run) -> Span {
   }
 }
 
-// Prices are rewritten with labels of their own, so they take in one that's just before them.
-// Returns how many of the spans before them that is.
-fn label_size(message: Message, spans: [Span]) -> Int {
-  last = spans.last() else return 0
-  size = if last.meaning is :text and message.text(last.from) == ":" { 2 } else { 1 }
-  label = spans.get(spans.size - size) else return 0
-  if label.meaning is :word(:label(:deposit | :rent) | :price_heading) { size } else { 0 }
-}
-
-// Whether a deposit's bare digits are too odd for 만원, and so may be a room's or a lot's number.
-fn has_odd_deposit(message: Message, span: Span) -> Bool {
-  deposit = match span.meaning {
-    :amount(:deposit | :lease, won) => won
-    :prices(prices) => prices.deposit
-    else => return false
-  }
-
-  deposit % 50_000 != 0
-    and runs.read_part(message, span.from) is some(part)
-    and not part.is_written_as_money()
-    and part.count() != deposit
-}
-
 // Reads the 없음 in 관리비 없음. In 관리비 포함 X it isn't an amount.
 fn read_zero(message: Message, at: Int) -> Meaning {
   if message.kind(labels.word_before(message, at)) is :word(:inclusion(:included)) { return :text }
@@ -461,9 +438,129 @@ spec fn finds_leases(message: Message, spans: [Span], end: Int) -> Bool {
   }
 }
 
+// Whether the spans hold the tokens before `end`, and pass over no unclear pair and no 전세.
+spec fn are_sound(message: Message, spans: [Span], end: Int) -> Bool {
+  covers(spans, end)
+    and (every span in spans { is_as_written(message, span) })
+    and flags_pairs(message, spans, end)
+    and finds_leases(message, spans, end)
+}
+
+// Reads each span by the words beside it, without regard to the other spans.
+fn read_spans(message: Message) -> List<Span> {
+  claim are_sound(message, result, message.tokens.size)
+
+  var spans = List<Span>(), at = 0
+  spans.reserve(message.tokens.size)
+  while at < message.tokens.size {
+    invariant 0 <= at <= message.tokens.size and are_sound(message, spans, at)
+
+    span = read_span(message, at)
+    at = span.to
+    spans.push(span)
+  }
+
+  spans
+}
+
+// Whether the only difference is that some money has been flagged.
+spec fn only_flags_money(before: [Span], after: [Span]) -> Bool {
+  after.size == before.size and every at in 0..before.size {
+    after[at].from == before[at].from
+      and after[at].to == before[at].to
+      and (after[at].meaning == before[at].meaning
+        or (before[at].meaning is :amount(_, _) | :prices(_) | :change(_)
+          and after[at].meaning is :doubt(_)))
+  }
+}
+
+proof fn stay_sound(message: Message, before: [Span], after: [Span]) {
+  require are_sound(message, before, message.tokens.size), only_flags_money(before, after)
+  claim are_sound(message, after, message.tokens.size)
+}
+
+// In 보증금 5000 월세 150/10, the pair may be the deposit's rent and a fee.
+fn flag_pairs_after_deposits(message: Message, edit spans: List<Span>) {
+  claim only_flags_money(old spans, spans)
+
+  var awaits_rent = false
+  for edit span in spans {
+    match span.meaning {
+      :prices(_) if awaits_rent and labels.label(message, span.from) == :rent =>
+        span.meaning = :doubt(:amount)
+      :amount(:deposit, _) => awaits_rent = true
+      :amount(:rent, _) | :prices(_) => awaits_rent = false
+      else => {}
+    }
+  }
+}
+
+// Whether a deposit's bare digits are too odd for 만원, and so may be a room's or a lot's number.
+fn has_odd_deposit(message: Message, span: Span) -> Bool {
+  deposit = match span.meaning {
+    :amount(:deposit | :lease, won) => won
+    :prices(prices) => prices.deposit
+    else => return false
+  }
+
+  deposit % 50_000 != 0
+    and runs.read_part(message, span.from) is some(part)
+    and not part.is_written_as_money()
+    and part.count() != deposit
+}
+
+fn flag_odd_deposits(message: Message, edit spans: List<Span>) {
+  claim only_flags_money(old spans, spans)
+
+  for edit span in spans {
+    if has_odd_deposit(message, span) {
+      span.meaning = :doubt(if span.meaning is :amount(:deposit, _) { :deposit } else { :price })
+    }
+  }
+}
+
+// How many of the last spans are a label for prices and its colon.
+fn label_size(message: Message, spans: [Span]) -> Int {
+  last = spans.last() else return 0
+  size = if last.meaning is :text and message.text(last.from) == ":" { 2 } else { 1 }
+  label = spans.get(spans.size - size) else return 0
+  if label.meaning is :word(:label(:deposit | :rent) | :price_heading) { size } else { 0 }
+}
+
+// A pair is rewritten with labels of its own, so it takes in one that's just before it.
+fn take_in_labels(message: Message, take spans: List<Span>) -> List<Span> {
+  proved require are_sound(message, spans, message.tokens.size)
+  claim are_sound(message, result, message.tokens.size)
+
+  var joined = List<Span>()
+  joined.reserve(spans.size)
+  for index, next in take spans {
+    invariant covers(joined, if index == 0 { 0 } else { (old spans)[index - 1].to })
+    invariant every earlier in joined { is_as_written(message, earlier) }
+
+    // No flag and no 전세 is taken in.
+    invariant every earlier in (old spans)[..index] {
+      if earlier.meaning is :doubt(_) | :word(:label(:lease)) { joined.has(earlier) }
+    }
+
+    var span = next
+    if span.meaning is :prices(_) | :change(:pair(_)) {
+      kept = joined.size - label_size(message, joined)
+      if kept < joined.size { span.from = joined[kept].from }
+      joined.truncate(kept)
+    }
+
+    joined.push(span)
+  }
+
+  joined
+}
+
 // In a message with no other rent, the 65 in 월세 65 할인 가능 may be the rent and not a change to
 // it, and 300/15 할인 가능 may be the offer.
 fn flag_lone_changes(edit spans: List<Span>) {
+  claim only_flags_money(old spans, spans)
+
   if spans.any(span => span.meaning is :amount(:rent, _) | :prices(_)) { return }
   for edit span in spans {
     if span.meaning is :change(:single(:rent, _) | :pair(_)) { span.meaning = :doubt(:price) }
@@ -476,44 +573,19 @@ fn find_spans(message: Message) -> List<Span> {
   claim flags_pairs(message, result, message.tokens.size)
   claim finds_leases(message, result, message.tokens.size)
 
-  var spans = List<Span>(), at = 0, awaits_rent = false
-  while at < message.tokens.size {
-    // All three hold of the tokens so far, since prices only take in a label and its colon.
-    invariant 0 <= at <= message.tokens.size and covers(spans, at)
-    invariant every earlier in spans { is_as_written(message, earlier) }
+  var spans = read_spans(message)
+  spec as_read = spans
 
-    // No pair or 전세 so far has been passed over.
-    invariant flags_pairs(message, spans, at) and finds_leases(message, spans, at)
+  // An odd deposit still awaits its rent, so it's only flagged once that has been looked for.
+  flag_pairs_after_deposits(message, edit spans)
+  flag_odd_deposits(message, edit spans)
+  proof stay_sound(message, as_read, spans)
 
-    var span = read_span(message, at)
-
-    // In 보증금 5000 월세 150/10, the pair may be a rent and a fee.
-    if awaits_rent and span.meaning is :prices(_) and labels.label(message, at) == :rent {
-      span.meaning = :doubt(:amount)
-    }
-
-    if span.meaning is :amount(:deposit | :rent, _) | :prices(_) {
-      awaits_rent = span.meaning is :amount(:deposit, _)
-    }
-
-    // This comes last, since an odd deposit still awaits its rent.
-    if has_odd_deposit(message, span) {
-      span.meaning = :doubt(if span.meaning is :amount(:deposit, _) { :deposit } else { :price })
-    }
-
-    kept = if span.meaning is :prices(_) | :change(:pair(_)) {
-      spans.size - label_size(message, spans)
-    } else {
-      spans.size
-    }
-
-    if kept < spans.size { span.from = spans[kept].from }
-    spans.truncate(kept)
-    at = span.to
-    spans.push(span)
-  }
-
+  // A pair that's flagged by now leaves its label outside the flag, and counts as no other rent.
+  spans = take_in_labels(message, spans)
+  spec with_labels = spans
   flag_lone_changes(edit spans)
+  proof stay_sound(message, with_labels, spans)
   spans
 }
 
@@ -562,6 +634,7 @@ pub fn read(message: Message) -> List<Phrase> {
 
   spans = find_spans(message)
   var found = List<Phrase>()
+  found.reserve(spans.size)
   for index, span in spans {
     invariant found.size == index
     invariant every done in 0..index { is_phrase_of(found[done], message, spans[done]) }

@@ -70,7 +70,7 @@ fn remark(phrases: [Phrase], label_at: Int, rent_count: Int, has_amount: Bool) -
   at = remark_at(phrases, label_at)
   said = phrases.get(at) else return :nothing
   match said.meaning {
-    :doubt(:amount | :range) => :doubtful
+    :doubt(doubt) if doubt.is_fee => :doubtful
     :word(:inclusion(:separate)) if not utilities.heads_list(phrases, at) => :says(:separate)
     :word(:inclusion(:included)) if not utilities.heads_list(phrases, at) => {
       is_doubtful = is_total(phrases, at + 1, rent_count)
@@ -108,7 +108,8 @@ fn hints_at_charge(phrases: [Phrase], label_at: Int) -> Bool {
     word = phrases[at].written
     match phrases[at].meaning {
       :word(:inclusion(:separate)) => return not utilities.is_list_noun(phrases, at + 1)
-      :amount(:other_sum, _) | :doubt(:amount | :range) => return true
+      :amount(:other_sum, _) => return true
+      :doubt(doubt) if doubt.is_fee => return true
       _ if phrases[at].is_side_charge() => return true
       :text if word.contains("별도") or numerals.read(word) is not none => return true
       :text if word is ":" | "(" or utilities.is_unknown_word(phrases, at) => {}

@@ -194,7 +194,9 @@ fn Listing.lines(self, rate: Rate, at_deposit: Won?) -> List<Text> {
   }
 
   claim every phrase in @phrases {
-    if phrase.meaning is :doubt(doubt) { result.has("확인: {phrase.written} ({doubt.reason})") }
+    if phrase.meaning is :doubt(doubt) {
+      result.has("확인: {phrase.written} ({doubt.reason.text})")
+    }
   }
 
   var lines: List<Text> = [phrases.rewrite(@phrases)]
@@ -214,7 +216,9 @@ fn Listing.lines(self, rate: Rate, at_deposit: Won?) -> List<Text> {
   }
 
   for phrase in @phrases {
-    if phrase.meaning is :doubt(doubt) { lines.push("확인: {phrase.written} ({doubt.reason})") }
+    if phrase.meaning is :doubt(doubt) {
+      lines.push("확인: {phrase.written} ({doubt.reason.text})")
+    }
   }
 
   lines

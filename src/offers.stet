@@ -55,10 +55,14 @@ pub spec fn keeps_rents(offers: [Offer], phrases: [Phrase]) -> Bool {
 
 // Whether a deposit on one side of this phrase can't belong with a rent on the other.
 fn divides_offers(meaning: Meaning) -> Bool {
-  meaning is :word(:alternative)
-    | :doubt(:amount | :price | :deposit | :range)
-    | :prices(_)
-    | :amount(:lease, _)
+  if meaning is :doubt(doubt) { return doubt.divides }
+  meaning is :word(:alternative) | :prices(_) | :amount(:lease, _)
+}
+
+// Whether this phrase, as a message's first price, shows whether its deposits or its rents lead.
+fn sets_order(phrase: Phrase) -> Bool {
+  if phrase.meaning is :doubt(doubt) { return doubt.leads }
+  phrase.meaning is :amount(:deposit | :rent, _) | :prices(_)
 }
 
 // Matches each deposit with the rent after it. A message that begins with a rent goes the other
@@ -70,10 +74,7 @@ fn pair_up(phrases: [Phrase]) -> List<Offer> {
   claim keeps_leases(result, phrases)
   claim keeps_rents(result, phrases)
 
-  first = phrases.first_where(
-    phrase => phrase.meaning is :amount(:deposit | :rent, _) | :prices(_) | :doubt(:deposit)
-  )
-  rent_leads = first?.meaning is some(:amount(:rent, _))
+  rent_leads = phrases.first_where(sets_order)?.meaning is some(:amount(:rent, _))
   var offers = List<Offer>(), is_open = false
   for phrase in phrases {
     open: Offer? = if is_open { offers.last() } else { none }

@@ -4,16 +4,31 @@ import ./areas { Area }
 import ./money { Role, Won }
 import ./vocabulary { Word }
 
-// Why something was left as it was written. An `amount` may be for anything, but a `price` is no
-// fee, and a `deposit` is a price that may have its rent beside it.
-pub table Doubt | reason: Str {
-  amount        | "금액이나 단위가 분명하지 않음"
-  price         | "금액이나 단위가 분명하지 않음"
-  deposit       | "금액이나 단위가 분명하지 않음"
-  pair          | "가격인지 층이나 날짜인지 알 수 없음"
-  range         | "범위로 적혀 있어 하나로 정할 수 없음"
-  area          | "면적이나 단위가 분명하지 않음"
-  rent_in_lease | "전세 매물이라 월세로 읽지 않음"
+// What the report says of a flag.
+pub table Reason | text: Str {
+  unclear_sum    | "금액이나 단위가 분명하지 않음"
+  unclear_pair   | "가격인지 층이나 날짜인지 알 수 없음"
+  range          | "범위로 적혀 있어 하나로 정할 수 없음"
+  unclear_area   | "면적이나 단위가 분명하지 않음"
+  rent_in_lease  | "전세 매물이라 월세로 읽지 않음"
+}
+
+// Why something was left as it was written, and what that does to the figures around it. An
+// `amount` may be for anything. A `deposit` has odd digits, as 보증금 1203 has. A `price` is an odd
+// 전세 or pair, or a change in a message with no other rent.
+//
+// `is_price`: it counts as a price when two rooms' offers are told apart.
+// `is_fee`: beside 관리비, it stands for the fee's amount, which is then unknown.
+// `divides`: a deposit on one side of it doesn't belong with a rent on the other.
+// `leads`: if it's the first price, the message gives each deposit before its rent.
+pub table Doubt | reason: Reason | is_price: Bool | is_fee: Bool | divides: Bool | leads: Bool {
+  amount        | :unclear_sum   | true           | true         | true          | false
+  deposit       | :unclear_sum   | true           | false        | true          | true
+  price         | :unclear_sum   | true           | false        | true          | false
+  pair          | :unclear_pair  | true           | false        | false         | false
+  range         | :range         | true           | true         | true          | false
+  area          | :unclear_area  | false          | false        | false         | false
+  rent_in_lease | :rent_in_lease | true           | false        | false         | false
 }
 
 // A deposit and a rent that were written together. 1000/65/5 has a maintenance fee too.

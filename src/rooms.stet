@@ -43,7 +43,7 @@ fn numbers_differ(phrases: [Phrase]) -> Bool {
 fn may_be_price(phrase: Phrase) -> Bool {
   match phrase.meaning {
     :amount(:deposit | :lease | :rent, _) | :prices(_) => true
-    :doubt(doubt) => doubt != :area
+    :doubt(doubt) => doubt.is_price
     else => false
   }
 }

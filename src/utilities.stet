@@ -93,7 +93,8 @@ fn sets_fee_apart(phrases: [Phrase], at: Int) -> Bool {
     if phrase.fee() is some(fee) { return fee > 0 }
     match phrase.meaning {
       :word(:label(:fee)) => return true
-      :word(:particle | :filler | :month) | :doubt(:amount | :range) => {}
+      :word(:particle | :filler | :month) => {}
+      :doubt(doubt) if doubt.is_fee => {}
       :text if phrase.written is ":" | "(" => {}
       else => break
     }

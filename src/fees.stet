@@ -1,7 +1,7 @@
 // Finds what a listing says about its maintenance fee.
 import ./money { Won }
 import ./numerals
-import ./phrases { Phrase }
+import ./phrases { Phrase, inclusion_at, is_unknown_word, written_at }
 import ./utilities
 import ./vocabulary { Inclusion }
 
@@ -35,10 +35,10 @@ fn is_total(phrases: [Phrase], from: Int, rent_count: Int) -> Bool {
 fn may_list_contents(phrases: [Phrase], label_at: Int, at: Int) -> Bool {
   has_particle = phrases.get(label_at - 1)?.meaning is some(:word(:particle))
   subject = if has_particle { label_at - 2 } else { label_at - 1 }
-  next = utilities.written(phrases, at + 1)
+  next = written_at(phrases, at + 1)
   phrases.get(subject)?.meaning is some(:word(:utility(_)))
     or next is "(" | "[" | "-" | "=" | "→"
-    or (next != "총" and utilities.is_unknown_word(phrases, at + 1))
+    or (next != "총" and is_unknown_word(phrases, at + 1))
 }
 
 // Whether the rent's label at this position begins 월세에 포함 or 월세 포함.
@@ -48,15 +48,16 @@ fn says_in_rent(phrases: [Phrase], at: Int) -> Bool {
 }
 
 // The position of what's said of the fee whose label or amount is here, as 포함 is in 관리비는 월 5
-// (월세에 포함).
+// (월세에 포함). That has to be sure, so beside connectives it only steps over the fee's own amount
+// and the 월세에 of such a 포함.
 fn remark_at(phrases: [Phrase], fee_at: Int) -> Int {
   require 0 <= fee_at < phrases.size
   claim fee_at < result <= phrases.size and stays_on_fee(phrases, fee_at, result)
 
   for at in fee_at + 1..phrases.size {
+    if phrases[at].is_connective() { continue }
     match phrases[at].meaning {
-      :word(:particle | :filler | :month) | :amount(:fee, _) => {}
-      :text if phrases[at].written is ":" | "(" => {}
+      :amount(:fee, _) => {}
       :word(:label(:rent)) if says_in_rent(phrases, at) => {}
       :word(:at) if phrases[at - 1].meaning is :word(:label(:rent)) => {}
       else => return at
@@ -86,7 +87,7 @@ fn has_bare_inclusion(phrases: [Phrase]) -> Bool {
   for label_at, label in phrases {
     if label.meaning is not :word(:label(:fee)) { continue }
     at = remark_at(phrases, label_at)
-    if utilities.inclusion_at(phrases, at) == :included
+    if inclusion_at(phrases, at) == :included
         and not utilities.is_list_noun(phrases, at + 1)
         and phrases[label_at..at].all(phrase => phrase.fee() is none) {
       return true
@@ -97,14 +98,16 @@ fn has_bare_inclusion(phrases: [Phrase]) -> Bool {
 }
 
 // Whether the words near this label give it a 별도, or a sum that wasn't read as the fee, as in
-// 별도 관리비, 관리비는 월세와 별도 and 관리비 평균 5만원.
+// 별도 관리비, 관리비는 월세와 별도 and 관리비 평균 5만원. A hint can only make the fee unknown, so
+// this looks further than `remark_at` does, past 월세 and unknown words, but for just a few words.
 fn hints_at_charge(phrases: [Phrase], label_at: Int) -> Bool {
-  if utilities.inclusion_at(phrases, label_at - 1) == :separate
-      and utilities.inclusion_at(phrases, remark_at(phrases, label_at)) != :included {
+  if inclusion_at(phrases, label_at - 1) == :separate
+      and inclusion_at(phrases, remark_at(phrases, label_at)) != :included {
     return true
   }
 
   for at in label_at + 1..min(label_at + 5, phrases.size) {
+    if phrases[at].is_connective() { continue }
     word = phrases[at].written
     match phrases[at].meaning {
       :word(:inclusion(:separate)) => return not utilities.is_list_noun(phrases, at + 1)
@@ -112,8 +115,8 @@ fn hints_at_charge(phrases: [Phrase], label_at: Int) -> Bool {
       :doubt(doubt) if doubt.is_fee => return true
       _ if phrases[at].is_side_charge() => return true
       :text if word.contains("별도") or numerals.read(word) is not none => return true
-      :text if word is ":" | "(" or utilities.is_unknown_word(phrases, at) => {}
-      :word(:particle | :filler | :month | :label(:rent)) => {}
+      :text if is_unknown_word(phrases, at) => {}
+      :word(:label(:rent)) => {}
       else => break
     }
   }
@@ -128,7 +131,7 @@ fn may_be_on_top(phrases: [Phrase]) -> Bool {
   for at, phrase in phrases {
     if phrase.meaning is :word(:label(:fee)) and hints_at_charge(phrases, at) { return true }
     if phrase.fee() is none { continue }
-    if utilities.inclusion_at(phrases, remark_at(phrases, at)) != :included { return true }
+    if inclusion_at(phrases, remark_at(phrases, at)) != :included { return true }
   }
 
   false

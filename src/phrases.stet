@@ -2,7 +2,7 @@
 import unicode
 import ./areas { Area }
 import ./money { Role, Won }
-import ./vocabulary { Word }
+import ./vocabulary { Inclusion, Word }
 
 // What the report says of a flag.
 pub table Reason | text: Str {
@@ -86,6 +86,34 @@ pub fn Phrase.fee(self) -> Won? {
 // Whether this is one sum that's paid or taken off beside the terms, such as parking or a discount.
 pub fn Phrase.is_side_charge(self) -> Bool {
   @meaning is :amount(:other_charge, _) | :change(:single(_, _))
+}
+
+// Whether this only joins 관리비 to what's said of it, as 는, 약, 월, a colon or a bracket does.
+pub fn Phrase.is_connective(self) -> Bool {
+  @meaning is :word(:particle | :filler | :month) or (@meaning is :text and @written is ":" | "(")
+}
+
+// Looking past either end finds an empty text.
+pub fn written_at(phrases: [Phrase], at: Int) -> Str {
+  if phrases.get(at) is some(phrase) { phrase.written } else { "" }
+}
+
+pub fn inclusion_at(phrases: [Phrase], at: Int) -> Inclusion? {
+  if phrases.get(at)?.meaning is some(:word(:inclusion(inclusion))) { inclusion } else { none }
+}
+
+// Whether this is one of the usual selling points after a price, which say nothing of it.
+fn is_selling_point(word: Str) -> Bool {
+  [
+    "남향", "동향", "서향", "북향", "남동향", "남서향", "급매", "풀옵션", "역세권", "엘리베이터",
+  ].any(start => word.starts_with(start))
+}
+
+// Whether a word stands here that could say anything of what's before it.
+pub fn is_unknown_word(phrases: [Phrase], at: Int) -> Bool {
+  phrases.get(at)?.meaning is some(:text)
+    and written_at(phrases, at).chars.all(unicode.is_letter)
+    and not is_selling_point(written_at(phrases, at))
 }
 
 spec fn spelled_out(prices: Prices) -> [u8] {

@@ -1,17 +1,8 @@
 // Finds which utilities a listing includes, and which are charged separately.
-import unicode
-import ./phrases { Phrase }
+import ./phrases { Phrase, inclusion_at, is_unknown_word, written_at }
 import ./vocabulary { Inclusion, Utility }
 
 pub data Utilities { included: List<Utility> = [], separate: List<Utility> = [] }
-
-pub fn written(phrases: [Phrase], at: Int) -> Str {
-  if phrases.get(at) is some(phrase) { phrase.written } else { "" }
-}
-
-pub fn inclusion_at(phrases: [Phrase], at: Int) -> Inclusion? {
-  if phrases.get(at)?.meaning is some(:word(:inclusion(inclusion))) { inclusion } else { none }
-}
 
 fn is_utility(phrase: Phrase) -> Bool { phrase.meaning is :word(:utility(_)) }
 
@@ -26,8 +17,8 @@ fn continues_list(phrase: Phrase) -> Bool {
 // Whether something else is said of the utility at this position, as in 주차 불가 and 주차 1대.
 fn has_own_remark(phrases: [Phrase], at: Int) -> Bool {
   next = if phrases.get(at + 1)?.meaning is some(:word(:particle)) { at + 2 } else { at + 1 }
-  word = written(phrases, next)
-  written(phrases, next + 1) == "대"
+  word = written_at(phrases, next)
+  written_at(phrases, next + 1) == "대"
     or word is "x" | "X" | "안"
     or ["가능", "불가", "있", "없", "안됨", "협의"].any(start => word.starts_with(start))
 }
@@ -51,34 +42,20 @@ fn list_end(phrases: [Phrase], from: Int) -> Int {
   end
 }
 
-// Whether this is one of the usual remarks after a price.
-fn is_remark(word: Str) -> Bool {
-  [
-    "남향", "동향", "서향", "북향", "남동향", "남서향", "급매", "풀옵션", "역세권", "엘리베이터",
-  ].any(start => word.starts_with(start))
-}
-
-// Whether a word stands here that could say anything of what's before it.
-pub fn is_unknown_word(phrases: [Phrase], at: Int) -> Bool {
-  phrases.get(at)?.meaning is some(:text)
-    and written(phrases, at).chars.all(unicode.is_letter)
-    and not is_remark(written(phrases, at))
-}
-
 // What the word after a list says of it, unless that word heads a list of its own.
 fn closing_word(phrases: [Phrase], end: Int) -> Inclusion? {
-  if written(phrases, end + 1) == ":" { none } else { inclusion_at(phrases, end) }
+  if written_at(phrases, end + 1) == ":" { none } else { inclusion_at(phrases, end) }
 }
 
 // Whether this is the second word of a heading such as 포함 항목.
 pub fn is_list_noun(phrases: [Phrase], at: Int) -> Bool {
-  written(phrases, at) is "항목" | "내역" | "사항"
+  written_at(phrases, at) is "항목" | "내역" | "사항"
 }
 
 // Whether the 포함 or 별도 at this position is about what follows it, as in 포함: 수도.
 pub fn heads_list(phrases: [Phrase], at: Int) -> Bool {
-  if written(phrases, at + 1) == ":" or is_list_noun(phrases, at + 1) { return true }
-  from = if written(phrases, at + 1) == "(" { at + 2 } else { at + 1 }
+  if written_at(phrases, at + 1) == ":" or is_list_noun(phrases, at + 1) { return true }
+  from = if written_at(phrases, at + 1) == "(" { at + 2 } else { at + 1 }
   from < phrases.size
     and is_utility(phrases[from])
     and not has_own_remark(phrases, from)
@@ -91,13 +68,11 @@ fn sets_fee_apart(phrases: [Phrase], at: Int) -> Bool {
   for before in reverse 0..at {
     phrase = phrases[before]
     if phrase.fee() is some(fee) { return fee > 0 }
-    match phrase.meaning {
-      :word(:label(:fee)) => return true
-      :word(:particle | :filler | :month) => {}
-      :doubt(doubt) if doubt.is_fee => {}
-      :text if phrase.written is ":" | "(" => {}
-      else => break
-    }
+    if phrase.meaning is :word(:label(:fee)) { return true }
+
+    // The 별도 is the fee's even if its amount was flagged, as in 관리비 5~7 별도.
+    is_flagged_fee = phrase.meaning is :doubt(doubt) and doubt.is_fee
+    if not (phrase.is_connective() or is_flagged_fee) { break }
   }
 
   false
@@ -107,7 +82,7 @@ fn sets_fee_apart(phrases: [Phrase], at: Int) -> Bool {
 fn bracket_says_extra(phrases: [Phrase], from: Int) -> Bool {
   var depth = 1
   for at in from..phrases.size {
-    word = written(phrases, at)
+    word = written_at(phrases, at)
     if inclusion_at(phrases, at) is some(inclusion) { return inclusion == :separate }
 
     // A 포함 that's no inclusion has been denied.
@@ -124,7 +99,7 @@ fn bracket_says_extra(phrases: [Phrase], from: Int) -> Bool {
 }
 
 fn list_inclusion(phrases: [Phrase], from: Int, end: Int) -> Inclusion? {
-  opener = written(phrases, from - 1)
+  opener = written_at(phrases, from - 1)
   before = if opener is ":" | "(" { from - 2 } else { from - 1 }
   heading_at = if is_list_noun(phrases, before) { before - 1 } else { before }
   heading = inclusion_at(phrases, heading_at)
@@ -152,7 +127,11 @@ fn list_inclusion(phrases: [Phrase], from: Int, end: Int) -> Inclusion? {
 
   // 관리비 5(수도, 인터넷) lists what the fee covers.
   follows_fee = phrases.get(heading_at)?.meaning is some(:amount(:fee, _))
-  if follows_fee and opener == "(" and written(phrases, end) == ")" { :included } else { heading }
+  if follows_fee and opener == "(" and written_at(phrases, end) == ")" {
+    :included
+  } else {
+    heading
+  }
 }
 
 pub fn read(phrases: [Phrase]) -> Utilities {

@@ -1,9 +1,11 @@
 // Finds what a listing says about its maintenance fee.
+//
+// Each 관리비 has one `Remark`, and `is_believed` says when the rest of the message lets that
+// stand. The fee is unclear if any remark doesn't, or if two amounts differ.
 import ./money { Won }
 import ./numerals
 import ./phrases { Phrase, inclusion_at, is_unknown_word, written_at }
 import ./utilities
-import ./vocabulary { Inclusion }
 
 pub type Fee =
   | unknown
@@ -13,7 +15,24 @@ pub type Fee =
   | in_rent(Won?)
 
 // What the words after one fee label say, past its amount if it has one.
-type Remark = nothing | doubtful | says(Inclusion)
+type Remark =
+  | nothing
+  | doubtful        // 관리비 5~7, or 관리비 포함 총 70
+  | separate        // 관리비 별도
+  | amount_in_rent  // 관리비 5 포함
+  | in_rent         // 관리비 포함, with no amount of its own
+  | lists_contents  // 관리비 포함: 수도, with no amount of its own
+
+// The rule for 포함. It isn't believed if the fee may also be paid on top of the rent. One with no
+// amount of its own may be about another offer, a total or a utility, so it isn't believed beside
+// an amount elsewhere either. The other columns are about the whole message.
+table is_believed(remark: Remark, has_amount: Bool, says_separate: Bool, is_on_top: Bool) -> Bool {
+  :nothing or :separate | _     | _     | _     => true
+  :amount_in_rent       | _     | false | false => true
+  :in_rent              | false | false | false => true
+  :lists_contents       | false | _     | false => true
+  _                     | _     | _     | _     => false
+}
 
 // Whether a sum stands here that's the rent and the fee together. In 1000/65 관리비 포함 총 70,
 // it's the 70 that includes the fee, and not the 65.
@@ -67,34 +86,31 @@ fn remark_at(phrases: [Phrase], fee_at: Int) -> Int {
   phrases.size
 }
 
-fn remark(phrases: [Phrase], label_at: Int, rent_count: Int, has_amount: Bool) -> Remark {
+// What the 포함 at this position says of the fee whose label is before it.
+fn read_inclusion(phrases: [Phrase], label_at: Int, at: Int, rent_count: Int) -> Remark {
+  // 관리비 포함 항목 is only a heading.
+  if utilities.is_list_noun(phrases, at + 1) { return :nothing }
+  has_own_amount = phrases[label_at..at].any(phrase => phrase.fee() is not none)
+  if utilities.heads_list(phrases, at) {
+    return if has_own_amount { :nothing } else { :lists_contents }
+  }
+
+  if is_total(phrases, at + 1, rent_count) { return :doubtful }
+  if not has_own_amount { return :in_rent }
+  if may_list_contents(phrases, label_at, at) { :doubtful } else { :amount_in_rent }
+}
+
+fn read_remark(phrases: [Phrase], label_at: Int, rent_count: Int) -> Remark {
+  claim if result is :amount_in_rent | :in_rent { says_included(phrases) }
+
   at = remark_at(phrases, label_at)
   said = phrases.get(at) else return :nothing
   match said.meaning {
     :doubt(doubt) if doubt.is_fee => :doubtful
-    :word(:inclusion(:separate)) if not utilities.heads_list(phrases, at) => :says(:separate)
-    :word(:inclusion(:included)) if not utilities.heads_list(phrases, at) => {
-      is_doubtful = is_total(phrases, at + 1, rent_count)
-        or (has_amount and may_list_contents(phrases, label_at, at))
-      if is_doubtful { :doubtful } else { :says(:included) }
-    }
+    :word(:inclusion(:separate)) if not utilities.heads_list(phrases, at) => :separate
+    :word(:inclusion(:included)) => read_inclusion(phrases, label_at, at, rent_count)
     else => :nothing
   }
-}
-
-// Whether there's a 관리비 포함 that has no amount of its own, and isn't 관리비 포함 항목.
-fn has_bare_inclusion(phrases: [Phrase]) -> Bool {
-  for label_at, label in phrases {
-    if label.meaning is not :word(:label(:fee)) { continue }
-    at = remark_at(phrases, label_at)
-    if inclusion_at(phrases, at) == :included
-        and not utilities.is_list_noun(phrases, at + 1)
-        and phrases[label_at..at].all(phrase => phrase.fee() is none) {
-      return true
-    }
-  }
-
-  false
 }
 
 // Whether the words near this label give it a 별도, or a sum that wasn't read as the fee, as in
@@ -194,37 +210,37 @@ pub fn read(phrases: [Phrase]) -> Fee {
   claim if result is :in_rent(_) { includes_each_fee(phrases) }
 
   rent_count = phrases.count(phrase => phrase.rent() is not none)
-  has_amount = phrases.any(phrase => phrase.fee() is not none)
-  var amount: Won? = none, inclusion: Inclusion? = none
+  var amount: Won? = none, remarks = List<Remark>()
   for at, phrase in phrases {
     invariant every earlier in phrases[..at] { earlier.fee() is none or earlier.fee() == amount }
+    invariant amount is none or any earlier in phrases { earlier.fee() == amount }
+    invariant remarks.is_empty() or not is_unmentioned(phrases)
+    invariant every remark in remarks {
+      if remark is :amount_in_rent | :in_rent { says_included(phrases) }
+    }
 
     if phrase.fee() is some(won) {
       if amount is some(earlier) and earlier != won { return :unclear }
       amount = won
     }
 
-    if phrase.meaning is not :word(:label(:fee)) { continue }
-    match remark(phrases, at, rent_count, has_amount) {
-      :nothing => {}
-      :doubtful => return :unclear
-      :says(said) => {
-        if inclusion is some(earlier) and earlier != said { return :unclear }
-        inclusion = said
-      }
+    if phrase.meaning is :word(:label(:fee)) {
+      _ = remarks.push_unique(read_remark(phrases, at, rent_count))
     }
   }
 
-  // A 포함 that's said somewhere else may be about another offer, a total or a utility.
-  is_said_apart = has_bare_inclusion(phrases)
-  if is_said_apart and has_amount { return :unclear }
-  if (is_said_apart or inclusion == :included) and may_be_on_top(phrases) { return :unclear }
-  match (inclusion, amount) {
-    (some(:included), _) => :in_rent(amount)
-    (_, some(won)) => :charged(won)
-    (some(:separate), none) => :separate
-    (none, none) => :unknown
+  says_separate = remarks.has(:separate)
+  is_in_rent = remarks.has(:amount_in_rent) or remarks.has(:in_rent)
+
+  // Only a 포함 needs this search.
+  is_on_top = (is_in_rent or remarks.has(:lists_contents)) and may_be_on_top(phrases)
+  if not remarks.all(remark => is_believed(remark, amount is not none, says_separate, is_on_top)) {
+    return :unclear
   }
+
+  if is_in_rent { return :in_rent(amount) }
+  if amount is some(won) { return :charged(won) }
+  if says_separate { :separate } else { :unknown }
 }
 
 pub fn Fee.describe(self) -> Text {

@@ -1,4 +1,3 @@
-// Tests that a word's ending is never added to the amount before it.
 import server/scenarios { CommandResult, run_command }
 import ./helpers { listing_of }
 import ./main { with_tool }

@@ -1,4 +1,5 @@
 // Reads numbers that are written in digits, in Korean number words or in a mix, such as 2억5천.
+import ./endings
 
 // Values are counted in hundred-millionths, so that even 1.23456789억 is exact.
 pub const one: i128 = 100_000_000
@@ -49,11 +50,6 @@ table place_word(c: Char) -> Int? {
 // Whether this is one of 십, 백, 천, 만 and 억.
 pub fn is_unit_word(c: Char) -> Bool {
   place_word(c) is not none or Group.all.any(group => group.word == c)
-}
-
-// Whether a syllable could be a word's ending, if it stood last and after this one.
-pub fn may_be_ending(before: Char, c: Char) -> Bool {
-  (before, c) is ('백' | '천' | '만' | '억', '일' | '이') | ('억', '만')
 }
 
 spec fn is_plain(text: [u8]) -> Bool {
@@ -164,8 +160,7 @@ pub fn read(text: Str) -> Numeral? {
     ends_short: rest.cut_text("천") is (_, some(last))
       and last.char_count() == 1
       and not last.chars.any(is_unit_word),
-    may_have_ending: text.contains("억만")
-      or (text.last_bytes(6).char_list() is [before, c] and may_be_ending(before, c)),
+    may_have_ending: endings.may_remain_in(text),
   }
 }
 

@@ -1,4 +1,5 @@
 // Finds the numbers that were written together, as in 1억 5000/50 or 60~65.
+import ./endings
 import ./money { Role, Won }
 import ./numerals { Numeral }
 import ./tokens { Message }
@@ -76,10 +77,7 @@ pub fn ends_month(message: Message, at: Int) -> Bool {
 pub fn suffix(message: Message, end: Int) -> Suffix {
   if message.kind(end - 1) is :word(:won) { return :nothing }
   if ends_month(message, end) { return :counter(:other) }
-
-  // The 시 in 일억일시 means "if".
-  may_have_ending = message.kind(end - 1) is :number(some(numeral)) and numeral.may_have_ending
-  if may_have_ending and message.text(end) == "시" { return :nothing }
+  if endings.is_if_after_number(message, end) { return :nothing }
   match message.kind(end) {
     :word(:counter(counter)) if message.is_attached(end) => :counter(counter)
     :word(:counter(:area(unit))) => :counter(:area(unit))
@@ -151,10 +149,7 @@ fn names_year_or_count(word: Str) -> Bool {
 // also be a count, a year or a room. Plain digits say nothing of money, so they need more care.
 fn may_stand_apart(message: Message, at: Int) -> Bool {
   if may_count(message, at + 1) { return true }
-
-  // The 이 in 구천이 세대 was taken for an ending, but is the count's last digit. 일 시 means "if".
-  is_digit = message.text(at + 1) is "일" | "이" and message.text(at + 2) != "시"
-  if is_digit and may_count(message, at + 2) { return true }
+  if endings.may_be_last_digit(message, at + 1) and may_count(message, at + 2) { return true }
   if not message.text(at).is_ascii() { return false }
   is_round = count_at(message, at) is some(count) and count % 50 == 0
   not is_round or (message.kind(at + 1) is :unknown and names_year_or_count(message.text(at + 1)))
@@ -229,10 +224,7 @@ pub fn read_part(message: Message, from: Int) -> Part? {
     invariant text == run_together(message, from, end)
 
     if not goes_on(text, message.text(end)) or suffix(message, end + 1) is :counter(_) { break }
-    if begins_age(message, end) { break }
-
-    // The 만 in 2억만 was set apart as an ending.
-    if text.ends_with("억") and message.is_attached(end) and message.text(end) == "만" { break }
+    if begins_age(message, end) or endings.is_split_man(message, end) { break }
     numeral = numerals.read(text + message.text(end)) else break
     text.add(message.text(end))
     end += 1

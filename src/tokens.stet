@@ -4,6 +4,7 @@
 // letters is only taken apart if all of it is known: 보증금은천만원 is, and 천호동 isn't.
 import printf
 import unicode
+import ./endings
 import ./numerals { Numeral }
 import ./vocabulary { Vocabulary, Word }
 
@@ -32,11 +33,13 @@ fn is_numeric(c: Char) -> Bool {
   c is '0'..='9' or numerals.is_unit_word(c) or numerals.digit_word(c) is not none
 }
 
+// Each list has an item for each position. The two flags say that a number with digits in it ends
+// there, and differ in how far back they look: the 오천 in 2억 오천 only has digits across a space.
 type Splitter {
   chars: List<Char>,
-  follows_digits: List<Bool>,  // For each position, whether a number such as 65 or 65만 ends there
-  has_digits: List<Bool>,      // The same, for a number that may have spaces, such as 2억 오천
-  known: List<Piece?>,         // The known piece at each position, if the rest of its run is known
+  has_digits_since_space: List<Bool>,
+  has_digits_across_spaces: List<Bool>,
+  known: List<Piece?>,  // The known piece that begins here, if the rest of its run is known
 }
 
 // The text has a space on either side.
@@ -53,7 +56,7 @@ fn Splitter.is_number_word(self, at: Int) -> Bool {
   c = @char(at)
   after = @char(at + 1)
 
-  // 만 also means "only", and 이 is also a particle.
+  // 만 also means "only".
   if c == '만' {
     return is_numeric(before) or is_numeric(after) or after == '원'
   }
@@ -61,7 +64,7 @@ fn Splitter.is_number_word(self, at: Int) -> Bool {
   if numerals.is_unit_word(c) { return true }
   digit = numerals.digit_word(c) else return false
   if numerals.is_unit_word(after) { return true }
-  if numerals.is_unit_word(before) { return c != '이' or before is '십' | '백' }
+  if numerals.is_unit_word(before) { return not endings.is_always_one(before, c) }
 
   // 칠평 is an area, but 삼평 and 사평 are places.
   after == '평' and digit >= 5
@@ -93,28 +96,27 @@ fn Splitter.word_fits(self, word: Word, at: Int, end: Int) -> Bool {
   }
 
   // The 이 that begins 이삼억 is a digit, since a particle never begins a word.
-  begins_word = @is_break(at) and not @follows_digits[at]
+  begins_word = @is_break(at) and not @has_digits_since_space[at]
   if word is :particle and begins_word and not @is_break(end) and is_numeric(@char(end)) {
     return false
   }
 
   // After a number, 원룸, 주차 and 대출 aren't 원, 주 and 대, whatever follows them.
-  if @follows_digits[at] and end > at + 1 and word is :filler | :utility(_) | :label(:other_sum) {
+  if @has_digits_since_space[at]
+      and end > at + 1
+      and word is :filler | :utility(_) | :label(:other_sum) {
     return true
   }
 
   if word is not (:counter(_) | :won) { return @can_end_at(end) }
-  if @follows_digits[at] { return script(@char(at)) != :latin or @is_break(end) }
+  if @has_digits_since_space[at] { return script(@char(at)) != :latin or @is_break(end) }
   (@is_break(at) or is_numeric(@char(at - 1))) and @can_end_at(end)
 }
 
-// Whether the number word here is rather an ending, as in 1억일 때, 5백이 and 2억만. It isn't if
-// more of the number, 원 or a counter follows. The 시 in 1억일시 is no counter.
 fn Splitter.is_ending(self, at: Int) -> Bool {
-  if not @has_digits[at] or not numerals.may_be_ending(@char(at - 1), @char(at)) { return false }
-  if @char(at + 1).is_digit() { return false }
-  next = @known.get(at + 1) else return true
-  @char(at + 1) == '시' or next?.kind is not some(:number(_) | :word(:won | :counter(_)))
+  if not @has_digits_across_spaces[at] { return false }
+  next: Kind? = if @known.get(at + 1) is some(some(piece)) { piece.kind } else { none }
+  endings.is_split_off(@char(at - 1), @char(at), @char(at + 1), next)
 }
 
 // Needs `known` to be filled in for every later position.
@@ -126,23 +128,29 @@ fn Splitter.find_known(self, at: Int, vocabulary: Vocabulary) -> Piece? {
     return Piece { end: at + size, kind: :word(word) }
   }
 
-  is_eok = @char(at) == '억' and @follows_digits[at]
+  is_eok = @char(at) == '억' and @has_digits_since_space[at]
   if not (is_eok or (@is_number_word(at) and @can_end_at(at + 1))) { return none }
   Piece { end: at + 1, kind: if @is_ending(at) { :word(:particle) } else { :number(none) } }
 }
 
 fn Splitter.new(text: Str, vocabulary: Vocabulary) -> Splitter {
   chars = text.char_list()
-  var follows_digits: List<Bool> = [false], has_digits: List<Bool> = [false]
+  var since_space: List<Bool> = [false], across_spaces: List<Bool> = [false]
   for at, c in chars {
-    follows_digits.push(c.is_digit() or (follows_digits[at] and is_numeric(c)))
+    since_space.push(c.is_digit() or (since_space[at] and is_numeric(c)))
     is_inner_space = c == ' '
       and (chars.get(at - 1) is some('천' | '만' | '억') or chars.get(at + 1) is some('만' | '억'))
-    has_digits.push(c.is_digit() or (has_digits[at] and (is_numeric(c) or is_inner_space)))
+    across_spaces.push(c.is_digit() or (across_spaces[at] and (is_numeric(c) or is_inner_space)))
   }
 
   known = List<Piece?>.filled(chars.size, none)
-  var splitter = Splitter { chars, follows_digits, has_digits, known }
+  var splitter = Splitter {
+    chars,
+    has_digits_since_space: since_space,
+    has_digits_across_spaces: across_spaces,
+    known,
+  }
+
   for at in reverse 0..splitter.chars.size {
     splitter.known[at] = splitter.find_known(at, vocabulary)
   }

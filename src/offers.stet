@@ -97,9 +97,6 @@ fn pair_up(phrases: [Phrase]) -> List<Offer> {
   offers
 }
 
-// Beside a 전세, a pair with a smaller deposit than this may be a flat's areas, such as 100/80.
-const least_second_deposit = 3_000_000
-
 // Whether a message has a rent to ask for, one that's flagged, or one above zero.
 pub fn hints_at_rent(phrases: [Phrase]) -> Bool {
   phrases.any(phrase => {
@@ -107,10 +104,54 @@ pub fn hints_at_rent(phrases: [Phrase]) -> Bool {
   })
 }
 
-// Sorts out the offers in a message that says 전세. A rent only stands in a second offer, as in
-// 전세 2억 또는 1000/80, where each of the two has a deposit of its own. If no amount is labelled
-// 전세, a lone deposit is taken for the 전세's, unless it `may_have_rent`.
-fn beside_lease(candidates: [Offer], may_have_rent: Bool) -> List<Offer> {
+// The deposits that are labelled 전세.
+fn lease_deposits(candidates: [Offer]) -> Set<Int> {
+  claim every deposit: Won {
+    result.has(deposit) == candidates.has(:deposit_only(deposit))
+  }
+
+  claim result.is_empty() or any offer in candidates { offer is :deposit_only(some(_)) }
+
+  var deposits = Set<Int>()
+  for at, offer in candidates {
+    invariant every deposit: Won {
+      deposits.has(deposit) == candidates[..at].has(:deposit_only(deposit))
+    }
+
+    invariant deposits.is_empty() or any earlier in candidates { earlier is :deposit_only(some(_)) }
+
+    if offer is :deposit_only(some(deposit)) { deposits.add(deposit) }
+  }
+
+  deposits
+}
+
+// Beside a 전세, a pair with a smaller deposit than this may be a flat's areas, such as 100/80.
+const least_second_deposit = 3_000_000
+
+// Where an amount is labelled 전세, a rent only stands in a second offer that has a deposit of its
+// own, as in 전세 2억 또는 1000/80.
+fn beside_labelled_lease(candidates: [Offer], labelled: Set<Int>) -> List<Offer> {
+  candidates.filter(offer => match offer {
+    :deposit_only(_) => true
+    :monthly(some(deposit), _) => deposit >= least_second_deposit and not labelled.has(deposit)
+    :monthly(none, _) => false
+  })
+}
+
+// Where no amount is labelled 전세, no rent stands. A lone deposit is taken for the 전세's, unless
+// the message hints at a rent that may be its own.
+fn as_unlabelled_lease(offer: Offer, hints_at_rent: Bool) -> Offer? {
+  match offer {
+    :deposit_only(_) => offer
+    :monthly(some(_), none) if hints_at_rent => offer
+    :monthly(some(deposit), none | some(0)) => :deposit_only(deposit)
+    :monthly(_, _) => none
+  }
+}
+
+// Sorts out the offers in a message that says 전세.
+fn beside_lease(candidates: [Offer], hints_at_rent: Bool) -> List<Offer> {
   claim every offer in candidates {
     if offer is :deposit_only(_) { result.has(offer) }
   }
@@ -118,12 +159,12 @@ fn beside_lease(candidates: [Offer], may_have_rent: Bool) -> List<Offer> {
   claim every offer in result {
     if offer is :monthly(deposit, rent) {
       candidates.has(offer)
-        and (is_second_deposit(deposit, result) or (rent is none and may_have_rent))
+        and (is_second_deposit(deposit, result) or (rent is none and hints_at_rent))
     }
   }
 
   claim every offer in result {
-    if offer is :deposit_only(deposit) and may_have_rent {
+    if offer is :deposit_only(deposit) and hints_at_rent {
       candidates.has(offer) or candidates.has(:monthly(deposit, 0))
     }
   }
@@ -132,56 +173,12 @@ fn beside_lease(candidates: [Offer], may_have_rent: Bool) -> List<Offer> {
     if offer is :deposit_only(some(deposit)) { holds_deposit(candidates, deposit) }
   }
 
-  var lease_deposits = Set<Int>()
-  for at, offer in candidates {
-    invariant every deposit: Won {
-      lease_deposits.has(deposit) == candidates[..at].has(:deposit_only(deposit))
-    }
-
-    invariant lease_deposits.is_empty()
-      or any earlier in candidates { earlier is :deposit_only(some(_)) }
-
-    if offer is :deposit_only(some(deposit)) { lease_deposits.add(deposit) }
+  labelled = lease_deposits(candidates)
+  if labelled.is_empty() {
+    candidates.filter_map(offer => as_unlabelled_lease(offer, hints_at_rent))
+  } else {
+    beside_labelled_lease(candidates, labelled)
   }
-
-  var offers = List<Offer>()
-  for at, offer in candidates {
-    invariant every earlier in candidates[..at] {
-      if earlier is :deposit_only(_) { offers.has(earlier) }
-    }
-
-    invariant every kept in offers {
-      if kept is :deposit_only(some(deposit)) { holds_deposit(candidates, deposit) }
-    }
-
-    invariant lease_deposits.is_empty() or every kept in offers { candidates.has(kept) }
-    invariant every kept in offers {
-      if kept is :monthly(held, paid) {
-        candidates.has(kept)
-          and if lease_deposits.is_empty() {
-            paid is none and may_have_rent
-          } else {
-            held is some(won) and not lease_deposits.has(won)
-          }
-      }
-    }
-
-    match offer {
-      :deposit_only(_) => offers.push(offer)
-      :monthly(none, _) => {}
-      :monthly(some(deposit), rent) => if lease_deposits.is_empty() {
-        if rent is none and may_have_rent {
-          offers.push(offer)
-        } else if rent is none | some(0) {
-          offers.push(:deposit_only(deposit))
-        }
-      } else if deposit >= least_second_deposit and not lease_deposits.has(deposit) {
-        offers.push(offer)
-      }
-    }
-  }
-
-  offers
 }
 
 spec fn holds_deposit(offers: [Offer], deposit: Won) -> Bool {

@@ -74,8 +74,9 @@ fn Candidate.is_out(self, limits: Limits) -> Bool {
   exceeds(@cost?.won, limits.max_cost) or exceeds(@deposit, limits.max_deposit) or @area == :broken
 }
 
-// A pair or a rent that was flagged beside a 전세 may be a monthly offer that suits.
-fn may_hide_offer(listing: Listing) -> Bool {
+// A pair or a rent that was flagged beside a 전세 may be a monthly offer that suits, so it counts
+// as one more candidate. No other flag does, and nor does a rent that's only to be asked for.
+fn has_rent_in_lease_flag(listing: Listing) -> Bool {
   listing.phrases.any(phrase => phrase.meaning is :doubt(:rent_in_lease))
 }
 
@@ -92,7 +93,7 @@ spec fn Candidate.stands_for(self, listing: Listing, index: Int, rate: Rate) -> 
 }
 
 fn all_of(listing: Listing, limits: Limits, rate: Rate) -> List<Candidate> {
-  claim result.size == listing.offers.size + if may_hide_offer(listing) { 1 } else { 0 }
+  claim result.size == listing.offers.size + if has_rent_in_lease_flag(listing) { 1 } else { 0 }
   claim every candidate in result { candidate.area == check_area(listing, limits.min_area) }
   claim every index, candidate in result {
     if index < listing.offers.size {
@@ -113,7 +114,7 @@ fn all_of(listing: Listing, limits: Limits, rate: Rate) -> List<Candidate> {
     })
   }
 
-  if may_hide_offer(listing) {
+  if has_rent_in_lease_flag(listing) {
     found.push(Candidate { number: none, cost: none, deposit: none, area })
   }
 

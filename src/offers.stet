@@ -97,10 +97,11 @@ fn pair_up(phrases: [Phrase]) -> List<Offer> {
   offers
 }
 
-// Whether a message has a rent to ask for, one that's flagged, or one above zero.
+// Whether a message shows any sign of a rent: one that's unread, one that was flagged beside a
+// 전세, or one above zero.
 pub fn hints_at_rent(phrases: [Phrase]) -> Bool {
   phrases.any(phrase => {
-    phrase.hides_rent or phrase.meaning is :doubt(:rent_in_lease) or phrase.rent() is some(1..)
+    phrase.is_unread_rent or phrase.meaning is :doubt(:rent_in_lease) or phrase.rent() is some(1..)
   })
 }
 
@@ -202,7 +203,7 @@ pub spec fn only_flags_rents(before: [Phrase], after: [Phrase]) -> Bool {
   after.size == before.size and every at in 0..before.size {
     after[at].gap == before[at].gap
       and after[at].written == before[at].written
-      and after[at].hides_rent == before[at].hides_rent
+      and after[at].is_unread_rent == before[at].is_unread_rent
       and (after[at].meaning == before[at].meaning
         or (before[at].rent() is not none and after[at].meaning == :doubt(:rent_in_lease)))
   }

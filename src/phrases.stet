@@ -50,9 +50,9 @@ pub type Meaning =
   | date(year: Int?, month: Int, day: Int)
   | doubt(Doubt)
 
-// `gap` is the white space before the phrase. It `hides_rent` if it stands for a rent that couldn't
-// be read, as the 문의 in 월세 문의 and the range in 월세 60~65 do.
-pub data Phrase { gap: Text, written: Text, meaning: Meaning, hides_rent: Bool }
+// `gap` is the white space before the phrase. It `is_unread_rent` if it stands for a rent that
+// couldn't be read, as the 문의 in 월세 문의 and the range in 월세 60~65 do.
+pub data Phrase { gap: Text, written: Text, meaning: Meaning, is_unread_rent: Bool }
 
 // Some phrases as they were written.
 pub spec fn spelled(phrases: [Phrase]) -> [u8] {

@@ -590,7 +590,7 @@ fn find_spans(message: Message) -> List<Span> {
 }
 
 // Whether a span says to ask for the rent, or is a flagged rent or pair of prices.
-fn hides_rent(message: Message, span: Span) -> Bool {
+fn is_unread_rent(message: Message, span: Span) -> Bool {
   if span.meaning is :text { return labels.asks_for_rent(message, span.from) }
   if span.meaning is not :doubt(_) { return false }
   if labels.label(message, span.from) == :rent { return true }
@@ -645,7 +645,7 @@ pub fn read(message: Message) -> List<Phrase> {
       gap: message.tokens[span.from].gap,
       written: message.written(span.from, span.to),
       meaning: span.meaning,
-      hides_rent: hides_rent(message, span),
+      is_unread_rent: is_unread_rent(message, span),
     })
   }
 

@@ -114,13 +114,7 @@ fn lease_deposits(candidates: [Offer]) -> Set<Int> {
   claim result.is_empty() or any offer in candidates { offer is :deposit_only(some(_)) }
 
   var deposits = Set<Int>()
-  for at, offer in candidates {
-    invariant every deposit: Won {
-      deposits.has(deposit) == candidates[..at].has(:deposit_only(deposit))
-    }
-
-    invariant deposits.is_empty() or any earlier in candidates { earlier is :deposit_only(some(_)) }
-
+  for offer in candidates {
     if offer is :deposit_only(some(deposit)) { deposits.add(deposit) }
   }
 

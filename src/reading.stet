@@ -474,6 +474,7 @@ spec fn only_flags_money(before: [Span], after: [Span]) -> Bool {
   }
 }
 
+// Flagging money moves no span and hides no 전세, so each pass that only flags is safe.
 proof fn stay_sound(message: Message, before: [Span], after: [Span]) {
   require are_sound(message, before, message.tokens.size), only_flags_money(before, after)
   claim are_sound(message, after, message.tokens.size)

@@ -39,6 +39,7 @@ const bytes_in_syllable = 3  // A Hangul syllable's size in UTF-8
 
 // Whether a number's text may still have an ending in it.
 pub fn may_remain_in(number: Str) -> Bool {
+  if number.is_ascii() { return false }
   last_two = number.last_bytes(2 * bytes_in_syllable).char_list()
   number.contains("억만") or (last_two is [before, c] and may_be_ending(before, c))
 }

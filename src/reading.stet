@@ -533,6 +533,7 @@ fn take_in_labels(message: Message, take spans: List<Span>) -> List<Span> {
   proved require are_sound(message, spans, message.tokens.size)
   claim are_sound(message, result, message.tokens.size)
 
+  if not spans.any(span => span.meaning is :prices(_) | :change(:pair(_))) { return spans }
   var joined = List<Span>()
   joined.reserve(spans.size)
   for index, next in take spans {

@@ -136,6 +136,8 @@ fn Splitter.find_known(self, at: Int, vocabulary: Vocabulary) -> Piece? {
 fn Splitter.new(text: Str, vocabulary: Vocabulary) -> Splitter {
   chars = text.char_list()
   var since_space: List<Bool> = [false], across_spaces: List<Bool> = [false]
+  since_space.reserve(chars.size)
+  across_spaces.reserve(chars.size)
   for at, c in chars {
     since_space.push(c.is_digit() or (since_space[at] and is_numeric(c)))
     is_inner_space = c == ' '
